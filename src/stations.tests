@@ -1,0 +1,23 @@
+import keys
+import tasks
+import server/scenarios
+import ./scenes { admin, station_json, with_server }
+
+with scenarios, Keys, keys.KeyChecks = scenes.test_keys()
+
+test "a code has one spelling" {
+  with_server(() => {
+    for code in ["furi", "FURI ", "", "FU/RI", "ABCDEFGHIJKLMNOPQ"] {
+      expect admin().post("/stations", station_json(code)).status() == 400
+    }
+
+    expect admin().post("/stations", station_json("FURI")).text_at("code") == "FURI"
+  })
+}
+
+test "when two technicians add a code at once, only one gets it" {
+  with_server(() => {
+    statuses = tasks.map_index(2, _ => admin().post("/stations", station_json("FURI")).status())
+    expect statuses.sorted() == [201, 409]
+  })
+}
