@@ -1,0 +1,151 @@
+// The stations' histories, and what each station was doing during an earthquake.
+import json { Json }
+import sql { Row }
+import ./globe { Path, Place }
+
+// It includes its start but not its end. With no end, it's still going on.
+pub data Period { starts_at: Moment, ends_at: Moment? }
+
+pub fn Period.covers(self, moment: Moment) -> Bool {
+  @starts_at <= moment and (if @ends_at is some(end) { moment < end } else { true })
+}
+
+// Whether it covers a moment from `first` to `last`, both included.
+fn Period.touches(self, first: Moment, last: Moment) -> Bool {
+  claim result == any moment: Moment { first <= moment <= last and @covers(moment) }
+
+  earliest = max(first, @starts_at)
+  earliest <= last and @covers(earliest)
+}
+
+pub type FaultKind = outage | clock
+pub FaultKind is Json, Row
+
+pub data Position { period: Period, place: Place }
+pub data Fault { period: Period, kind: FaultKind }
+pub data Station { positions: List<Position> = [], faults: List<Fault> = [] }
+
+// The stations, by their codes.
+pub type Network = Map<Text, Station>
+
+pub data Arrival { station: Text, time: Moment }
+pub data Quake { origin_time: Moment, epicenter: Place, arrivals: List<Arrival> }
+
+// A silent station was working, but has no arrival for the event.
+pub type Standing = counted | silent | outage | clock_fault
+pub Standing is Json
+
+pub fn Standing.is_broken(self) -> Bool { self is :outage | :clock_fault }
+
+// One station, as seen from an epicenter.
+pub data Sighting { station: Text, path: Path, standing: Standing }
+
+fn Station.place_at(self, moment: Moment) -> Place? {
+  @positions.first_where(position => position.period.covers(moment))?.place
+}
+
+fn Station.had_fault(self, kind: FaultKind, first: Moment, last: Moment) -> Bool {
+  @faults.any(fault => fault.kind == kind and fault.period.touches(first, last))
+}
+
+fn Quake.first_arrival(self, code: Str) -> Moment? {
+  claim (result is none) == every arrival in @arrivals { arrival.station != code }
+  claim if result is some(time) {
+    (any arrival in @arrivals { arrival.station == code and arrival.time == time })
+      and every arrival in @arrivals {
+        if arrival.station == code { time <= arrival.time }
+      }
+  }
+
+  @arrivals.filter_map(arrival => if arrival.station == code { arrival.time } else { none }).min()
+}
+
+spec fn is_sound_at(station: Station, moment: Moment) -> Bool {
+  every fault in station.faults { not fault.period.covers(moment) }
+}
+
+// A station has to be working all the way from the origin time to its first arrival.
+fn Station.standing(self, origin_time: Moment, first_arrival: Moment?) -> Standing {
+  claim (result is :counted) == (first_arrival is not none and not result.is_broken())
+  claim result.is_broken() == any fault in @faults {
+    time = first_arrival else origin_time
+    fault.period.touches(min(origin_time, time), max(origin_time, time))
+  }
+
+  claim if result is :counted {
+    first_arrival is some(time) and is_sound_at(self, origin_time) and is_sound_at(self, time)
+  }
+
+  heard_at = first_arrival else origin_time
+  (first, last) = (min(origin_time, heard_at), max(origin_time, heard_at))
+  if @had_fault(:outage, first, last) { return :outage }
+  if @had_fault(:clock, first, last) { return :clock_fault }
+  if first_arrival is none { :silent } else { :counted }
+}
+
+// Whether the station was working when the earthquake began, and when it timed one of its waves.
+spec fn recorded_soundly(station: Station, code: Str, quake: Quake) -> Bool {
+  is_sound_at(station, quake.origin_time) and any arrival in quake.arrivals {
+    arrival.station == code and is_sound_at(station, arrival.time)
+  }
+}
+
+fn sight(station: Station, code: Str, quake: Quake) -> Sighting? {
+  claim (result is none)
+    == every position in station.positions { not position.period.covers(quake.origin_time) }
+  claim if result is some(sighting) {
+    sighting.station == code
+      and sighting.standing == station.standing(quake.origin_time, quake.first_arrival(code))
+      and if sighting.standing is :counted { recorded_soundly(station, code, quake) }
+  }
+
+  claim if result is some(sighting) {
+    any position in station.positions {
+      position.period.covers(quake.origin_time)
+        and sighting.path == globe.path(quake.epicenter, position.place)
+    }
+  }
+
+  place = try station.place_at(quake.origin_time)
+  Sighting {
+    station: code,
+    path: globe.path(quake.epicenter, place),
+    standing: station.standing(quake.origin_time, quake.first_arrival(code)),
+  }
+}
+
+// Returns the stations that had a position at the origin time.
+pub fn sightings(network: Network, quake: Quake) -> List<Sighting> {
+  // No station appears twice, however many arrivals or positions it has.
+  claim every j in 0..result.size {
+    every i in 0..j { result[i].station != result[j].station }
+  }
+
+  // None counts on the word of a faulty clock, or while it's logged as out.
+  claim every sighting in result {
+    network.get(sighting.station) is some(station)
+      and if sighting.standing is :counted { recorded_soundly(station, sighting.station, quake) }
+  }
+
+  // None is made up, and none is left out.
+  claim every sighting in result {
+    network.get(sighting.station) is some(station)
+      and sight(station, sighting.station, quake) == sighting
+  }
+
+  claim every code, station in network {
+    if sight(station, code, quake) is some(sighting) { result.has(sighting) }
+  }
+
+  var found = List<Sighting>()
+  for code, station in network {
+    invariant every sighting in found { not _rest.has(sighting.station) }
+    invariant every j in 0..found.size {
+      every i in 0..j { found[i].station != found[j].station }
+    }
+
+    if sight(station, code, quake) is some(sighting) { found.push(sighting) }
+  }
+
+  found
+}

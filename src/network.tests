@@ -1,0 +1,69 @@
+fn second(n: Int) -> Moment { Moment.from_seconds(n) }
+
+fn period(start: Int, end: Int?) -> Period {
+  Period { starts_at: second(start), ends_at: end.map(n => second(n)) }
+}
+
+const epicenter = Place { latitude: 8.0, longitude: 39.0 }
+const to_north = Place { latitude: 9.0, longitude: 39.0 }
+const to_south = Place { latitude: 7.0, longitude: 39.0 }
+
+// The earthquake is at second 100.
+fn seen(station: Station, arrival_seconds: [Int]) -> List<Sighting> {
+  arrivals = arrival_seconds.map(n => Arrival { station: "FURI", time: second(n) })
+  sightings(Map.of_pairs([("FURI", station)]), Quake {
+    origin_time: second(100),
+    epicenter,
+    arrivals,
+  })
+}
+
+fn standing_with(faults: List<Fault>, arrival_seconds: [Int]) -> Standing {
+  positions: List<Position> = [Position { period: period(0, none), place: to_north }]
+  found = seen(Station { positions, faults }, arrival_seconds)
+  expect found.size == 1
+  found[0].standing
+}
+
+fn clock(start: Int, end: Int?) -> Fault { Fault { period: period(start, end), kind: :clock } }
+fn outage(start: Int, end: Int?) -> Fault { Fault { period: period(start, end), kind: :outage } }
+
+test "a working station counts once if it has any arrival" {
+  expect standing_with([], []) == :silent
+  expect standing_with([], [110]) == :counted
+  expect standing_with([], [120, 110]) == :counted
+}
+
+test "a fault matters from the origin time to the first arrival" {
+  expect standing_with([clock(0, 100)], [120, 110]) == :counted
+  expect standing_with([clock(0, 101)], [120, 110]) == :clock_fault
+  expect standing_with([clock(103, 104)], [120, 110]) == :clock_fault
+  expect standing_with([clock(110, none)], [120, 110]) == :clock_fault
+  expect standing_with([clock(111, none)], [120, 110]) == :counted
+  expect standing_with([clock(111, none)], [120]) == :clock_fault
+}
+
+test "a station with no arrival is judged at the origin time" {
+  expect standing_with([outage(100, none)], []) == :outage
+  expect standing_with([clock(100, none)], []) == :clock_fault
+  expect standing_with([outage(101, none)], []) == :silent
+}
+
+test "an outage outweighs an arrival, and is named ahead of a clock fault" {
+  expect standing_with([outage(0, none)], [110]) == :outage
+  expect standing_with([clock(0, none), outage(0, none)], [110]) == :outage
+}
+
+test "a station is seen where it was at the origin time" {
+  moved_at = each(100, 101)
+  positions: List<Position> = [
+    Position { period: period(moved_at, none), place: to_south },
+    Position { period: period(0, moved_at), place: to_north },
+  ]
+  expect seen(Station { positions }, [110])[0].path.azimuth == if moved_at == 100 { 180 } else { 0 }
+}
+
+test "a station that had no position isn't seen, even if it has an arrival" {
+  positions: List<Position> = [Position { period: period(101, none), place: to_north }]
+  expect seen(Station { positions }, [110]).is_empty()
+}
