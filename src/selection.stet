@@ -1,0 +1,94 @@
+// How well an earthquake was recorded, and whether that's well enough.
+import ./compass
+import ./globe { Meters, Path }
+import ./network { Sighting }
+
+// An event, and the stations as they were when it happened.
+pub data Observation { event_id: Int, sightings: List<Sighting> }
+
+// Returns one path for each station that counts.
+pub fn Observation.counted_paths(self) -> List<Path> {
+  claim result.size == @sightings.count(sighting => sighting.standing is :counted)
+  claim every path in result {
+    any sighting in @sightings { sighting.standing is :counted and sighting.path == path }
+  }
+
+  claim every sighting in @sightings {
+    if sighting.standing is :counted { result.has(sighting.path) }
+  }
+
+  @sightings.filter_map(sighting => if sighting.standing is :counted {
+    sighting.path
+  } else {
+    none
+  })
+}
+
+pub fn azimuths(paths: [Path]) -> List<compass.Azimuth> { paths.filter_map(path => path.azimuth) }
+
+pub data Quality { station_count: Int, nearest: Meters?, largest_gap: Int }
+
+pub fn measure(paths: [Path]) -> Quality {
+  claim result.station_count == paths.size
+  claim (result.nearest is none) == paths.is_empty()
+  claim if result.nearest is some(meters) {
+    (any path in paths { path.meters == meters }) and every path in paths { meters <= path.meters }
+  }
+
+  claim compass.is_widest_empty_arc(azimuths(paths), result.largest_gap)
+
+  Quality {
+    station_count: paths.size,
+    nearest: paths.map(path => path.meters).min(),
+    largest_gap: compass.largest_gap(azimuths(paths)),
+  }
+}
+
+// A value that's exactly at a limit meets it.
+pub data Requirements { min_stations: Int, max_nearest_meters: Int, max_gap_degrees: Int }
+
+pub fn Requirements.are_met_by(self, paths: [Path]) -> Bool {
+  claim result
+    == (paths.size >= @min_stations
+      and (any path in paths { path.meters <= @max_nearest_meters })
+      and compass.largest_gap(azimuths(paths)) <= @max_gap_degrees)
+
+  quality = measure(paths)
+  nearest = quality.nearest else return false
+  quality.station_count >= @min_stations
+    and nearest <= @max_nearest_meters
+    and quality.largest_gap <= @max_gap_degrees
+}
+
+pub fn Observation.is_usable(self, requirements: Requirements) -> Bool {
+  requirements.are_met_by(@counted_paths())
+}
+
+// Returns the positions in `observations` of the usable ones, in order.
+pub fn select(observations: [Observation], requirements: Requirements) -> List<Size> {
+  claim every at in result { at < observations.size }
+  claim every at in 0..observations.size {
+    result.has(at) == observations[at].is_usable(requirements)
+  }
+
+  claim every i in 1..result.size { result[i - 1] < result[i] }
+
+  var usable = List<Size>()
+  for at, observation in observations {
+    if observation.is_usable(requirements) { usable.push(at) }
+  }
+
+  usable
+}
+
+pub proof fn tightening_never_adds_an_event(
+  observations: [Observation],
+  loose: Requirements,
+  tight: Requirements,
+) {
+  require tight.min_stations >= loose.min_stations
+  require tight.max_nearest_meters <= loose.max_nearest_meters
+  require tight.max_gap_degrees <= loose.max_gap_degrees
+
+  claim every at in select(observations, tight) { select(observations, loose).has(at) }
+}

@@ -1,0 +1,36 @@
+fn path(meters: Meters, azimuth: compass.Azimuth?) -> Path { Path { meters, azimuth } }
+
+fn requiring(min_stations: Int, max_nearest_meters: Int, max_gap_degrees: Int) -> Requirements {
+  Requirements { min_stations, max_nearest_meters, max_gap_degrees }
+}
+
+test "each limit is met by a value that's exactly at it" {
+  paths = [path(9000, 10), path(5000, 130), path(7000, 240)]
+  expect measure(paths) == Quality { station_count: 3, nearest: 5000, largest_gap: 130 }
+  expect requiring(3, 5000, 130).are_met_by(paths)
+  expect not requiring(4, 5000, 130).are_met_by(paths)
+  expect not requiring(3, 4999, 130).are_met_by(paths)
+  expect not requiring(3, 5000, 129).are_met_by(paths)
+}
+
+test "an event with no station meets no requirements" {
+  expect measure([]) == Quality { station_count: 0, nearest: none, largest_gap: 360 }
+  expect not requiring(0, 30_000_000, 360).are_met_by([])
+}
+
+test "a station on the epicenter counts, and closes no gap" {
+  paths = [path(0, none), path(5000, 90), path(5000, 270), path(5000, 180)]
+  expect measure(paths) == Quality { station_count: 4, nearest: 0, largest_gap: 180 }
+}
+
+test "only the stations that count make an event usable" {
+  standing = each(network.Standing.all)
+  sightings: List<Sighting> = [
+    Sighting { station: "A", path: path(9000, 0), standing: :counted },
+    Sighting { station: "B", path: path(1000, 180), standing },
+  ]
+
+  requirements = each(requiring(2, 9000, 360), requiring(1, 1000, 360), requiring(1, 9000, 180))
+  selected = select([Observation { event_id: 1, sightings }], requirements)
+  expect selected.size == if standing is :counted { 1 } else { 0 }
+}
