@@ -69,6 +69,18 @@ pub fn largest_gap(azimuths: [Azimuth]) -> Int {
   all[widest]
 }
 
+pub proof fn more_azimuths_never_widen_the_gap(fewer: [Azimuth], more: [Azimuth]) {
+  require every azimuth in fewer { more.has(azimuth) }
+  claim largest_gap(more) <= largest_gap(fewer)
+
+  (before, after) = (largest_gap(fewer), largest_gap(more))
+  prove every start in 0..360 {
+    if after > before and is_empty_arc(more, start, after) {
+      is_empty_arc(fewer, start, before + 1)
+    }
+  }
+}
+
 proof fn order_is_ignored(a: [Azimuth], b: [Azimuth], width: Int) {
   require is_permutation(a, b)
   claim is_widest_empty_arc(a, width) == is_widest_empty_arc(b, width)

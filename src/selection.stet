@@ -60,6 +60,18 @@ pub fn Requirements.are_met_by(self, paths: [Path]) -> Bool {
     and quality.largest_gap <= @max_gap_degrees
 }
 
+// Whether they'd be met if one more station counted.
+pub fn Requirements.are_met_with(self, paths: [Path], extra: Path) -> Bool {
+  // One more station never spoils an event, so a repair's rescues are all gain.
+  claim if @are_met_by(paths) { result }
+
+  var with_extra = copy paths
+  with_extra.push(extra)
+  prove every azimuth in azimuths(paths) { azimuths(with_extra).has(azimuth) }
+  proof compass.more_azimuths_never_widen_the_gap(azimuths(paths), azimuths(with_extra))
+  @are_met_by(with_extra)
+}
+
 pub fn Observation.is_usable(self, requirements: Requirements) -> Bool {
   requirements.are_met_by(@counted_paths())
 }

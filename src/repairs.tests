@@ -1,0 +1,53 @@
+import ./compass { Azimuth }
+import ./globe { Path }
+import ./network { Standing }
+
+const requirements = Requirements {
+  min_stations: 3,
+  max_nearest_meters: 9000,
+  max_gap_degrees: 180,
+}
+
+fn event(event_id: Int, stations: [(Str, Azimuth, Standing)]) -> Observation {
+  sightings = stations.map(((station, azimuth, standing)) => {
+    Sighting { station, path: Path { meters: 9000, azimuth }, standing }
+  })
+
+  Observation { event_id, sightings }
+}
+
+fn ranked(observations: [Observation]) -> Text {
+  var tally = Tally {}
+  for observation in observations { tally.add(observation, requirements) }
+  tally.ranking().map(repair => "{repair.station}{repair.rescued_event_ids}").join(" ")
+}
+
+test "a station rescues an event only if it closes the gap" {
+  near_miss = event(1, [
+    ("N", 0, :counted),
+    ("E", 90, :counted),
+    ("NE", 45, :outage),
+    ("SW", 225, :clock_fault),
+  ])
+  expect ranked([near_miss]) == "SW[1] NE[]"
+}
+
+test "a working station that heard nothing has nothing to repair" {
+  expect ranked([event(1, [("N", 0, :counted), ("E", 90, :counted), ("SW", 225, :silent)])]) == ""
+}
+
+test "an event that's usable already, or that needs two repairs, is credited to nobody" {
+  usable =
+    event(1, [("N", 0, :counted), ("E", 90, :counted), ("S", 180, :counted), ("W", 270, :outage)])
+  far_miss = event(2, [("N", 0, :counted), ("E", 90, :outage), ("SW", 225, :outage)])
+  expect ranked([usable, far_miss]) == "E[] SW[] W[]"
+}
+
+test "the most rescues come first, and ties go by code" {
+  either =
+    event(1, [("N", 0, :counted), ("E", 90, :counted), ("W", 270, :outage), ("S", 180, :outage)])
+  only_west =
+    event(2, [("N", 0, :counted), ("E", 90, :counted), ("W", 270, :outage), ("S", 180, :silent)])
+  expect ranked([either]) == "S[1] W[1]"
+  expect ranked([either, only_west]) == "W[1, 2] S[1]"
+}
