@@ -85,4 +85,19 @@ pub Stations is row_ids.Table {
   fn column() -> row_ids.Column { Stations.whole().ids_in("code") }
 }
 
+pub fn stations() -> sql.Rows<Stations> { Stations.rows().read_only() }
+
 pub fn stations_to_change(_: Technician) -> sql.Writable<Stations, sql.Everyone> { Stations.rows() }
+
+pub type Positions {}
+
+Positions is tables.Shared {
+  name = "station_position"
+  fixed = ["station"]
+}
+
+pub fn positions() -> sql.Rows<Positions> { Positions.rows().read_only() }
+
+pub fn positions_to_change(_: Technician) -> sql.Writable<Positions, sql.Everyone> {
+  Positions.rows()
+}

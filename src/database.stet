@@ -1,5 +1,6 @@
 // The tables, and the rules that the database keeps about their rows.
 import server/db
+import server/db_rules
 import server/idempotency_sql
 
 pub type Migrations {}
@@ -22,5 +23,30 @@ pub Migrations is db.Schema {
         """,
     ),
     db.step("create_station", "create table station (code text primary key, name text not null)"),
+    db.step(
+      "create_station_position",
+      """
+        create table station_position (
+          id bigserial primary key,
+          station text not null references station,
+          latitude float8 not null check (latitude between -90 and 90),
+          longitude float8 not null check (longitude between -180 and 180),
+          starts_at timestamptz not null,
+          ends_at timestamptz check (ends_at > starts_at));
+        create index position_by_station on station_position (station, starts_at)
+        """,
+    ),
+    db_rules.always(
+      "one_position_at_a_time",
+      "station_position",
+      """
+        not exists (
+          select 1 from station_position other
+          where other.station = station_position.station and other.id <> station_position.id
+            and tstzrange(other.starts_at, other.ends_at)
+              && tstzrange(station_position.starts_at, station_position.ends_at))
+        """,
+      message: "The station has another position during that time.",
+    ),
   ]
 }

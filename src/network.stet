@@ -6,6 +6,10 @@ import ./globe { Path, Place }
 // It includes its start but not its end. With no end, it's still going on.
 pub data Period { starts_at: Moment, ends_at: Moment? }
 
+pub fn is_period(starts_at: Moment, ends_at: Moment?) -> Bool {
+  if ends_at is some(end) { starts_at < end } else { true }
+}
+
 pub fn Period.covers(self, moment: Moment) -> Bool {
   @starts_at <= moment and (if @ends_at is some(end) { moment < end } else { true })
 }

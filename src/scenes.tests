@@ -32,3 +32,21 @@ pub fn new_user(role: Role) -> TestClient {
 pub fn station_json(code: Str) -> Text {
   json.object().text("code", code).text("name", "Station {code}").finish()
 }
+
+pub fn position_json(
+  latitude: F64,
+  longitude: F64,
+  starts_at: Str = "2020-01-01T00:00:00Z",
+) -> Text {
+  json.object()
+    .put("latitude", latitude)
+    .put("longitude", longitude)
+    .text("starts_at", starts_at)
+    .finish()
+}
+
+// Adds a station that has stood here since 2020, and returns the id of its position.
+pub fn add_station(code: Str, latitude: F64, longitude: F64) -> Int {
+  expect admin().post("/stations", station_json(code)).status() == 201
+  admin().post("/stations/{code}/positions", position_json(latitude, longitude)).int_at("id")
+}

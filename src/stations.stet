@@ -2,13 +2,20 @@
 import error
 import json { Json }
 import sql { Row }
-import server/db { Tx }
-import server/http { Created }
+import server/db { Page, Tx }
+import server/http { Created, SignedIn }
+import server/owned
 import server/row_ids { Id }
 import server/verbs { Verbs }
 import ./access { Stations, Technician }
+import ./positions
 
-pub fn add_routes(edit router: http.Router<Text>) { router.change("POST /stations", add_station) }
+pub fn add_routes(edit router: http.Router<Text>) {
+  router.read("GET /stations", list_stations)
+  router.query("GET /stations/:code", show_station)
+  router.change("POST /stations", add_station)
+  router.change("DELETE /stations/:code", delete_station)
+}
 
 // A code has only one spelling, so that FURI and furi can't be counted as two stations.
 pub type Code = Text
@@ -20,6 +27,23 @@ type Name = Text where 1 <= it.char_count() <= 200
 data NewStation is Json { code: Code, name: Name }
 data Station is Json, Row { code: Id<Stations>, name: Text }
 
+fn find(edit tx: Tx, code: Code) -> Station? {
+  tx.one<Station>("select * from {access.stations()} where code = {code}")
+}
+
+pub fn must_exist(edit tx: Tx, code: Code) { _ = error.found(find(edit tx, code)) }
+
+fn list_stations(_: SignedIn<Text>, paging: owned.Wanted<500>) -> Page<Station> {
+  db.page<Station>(access.stations(), "code", paging.page())
+}
+
+data History is Json { code: Id<Stations>, name: Text, positions: List<positions.Entry> }
+
+fn show_station(_: SignedIn<Text>, edit tx: Tx, code: Code) -> History {
+  station = error.found(find(edit tx, code))
+  History { code: station.code, name: station.name, positions: positions.of_station(edit tx, code) }
+}
+
 fn add_station(caller: Technician, edit tx: Tx, new: NewStation) -> Created<Station> {
   Created(
     tx.execute_one<Station>("""
@@ -28,4 +52,9 @@ fn add_station(caller: Technician, edit tx: Tx, new: NewStation) -> Created<Stat
       """)
       else fail error.conflict("Another station has that code.", code: "code_taken")
   )
+}
+
+// This is for one that was entered by mistake. The foreign keys refuse it once anything is logged.
+fn delete_station(caller: Technician, edit tx: Tx, code: Code) {
+  tx.must_change("delete from {access.stations_to_change(caller)} where code = {code}")
 }

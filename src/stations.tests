@@ -21,3 +21,15 @@ test "when two technicians add a code at once, only one gets it" {
     expect statuses.sorted() == [201, 409]
   })
 }
+
+test "a station can only be deleted while nothing is logged for it" {
+  with_server(() => {
+    position_id = scenes.add_station("FURI", 8.9, 38.7)
+    expect admin().delete("/stations/FURI").status() == 409
+    expect admin().get("/stations").text_at("items.0.name") == "Station FURI"
+
+    expect admin().delete("/positions/{position_id}").status() == 204
+    expect admin().delete("/stations/FURI").status() == 204
+    expect admin().get("/stations/FURI").status() == 404
+  })
+}
