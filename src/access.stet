@@ -101,3 +101,14 @@ pub fn positions() -> sql.Rows<Positions> { Positions.rows().read_only() }
 pub fn positions_to_change(_: Technician) -> sql.Writable<Positions, sql.Everyone> {
   Positions.rows()
 }
+
+pub type Faults {}
+
+Faults is tables.Shared {
+  name = "fault"
+  fixed = ["station"]
+}
+
+pub fn faults() -> sql.Rows<Faults> { Faults.rows().read_only() }
+
+pub fn faults_to_change(_: Technician) -> sql.Writable<Faults, sql.Everyone> { Faults.rows() }

@@ -48,5 +48,17 @@ pub Migrations is db.Schema {
         """,
       message: "The station has another position during that time.",
     ),
+    db.step(
+      "create_fault",
+      """
+        create table fault (
+          id bigserial primary key,
+          station text not null references station,
+          kind text not null check (kind in ('outage', 'clock')),
+          starts_at timestamptz not null,
+          ends_at timestamptz check (ends_at > starts_at));
+        create index fault_by_station on fault (station, starts_at)
+        """,
+    ),
   ]
 }

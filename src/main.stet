@@ -12,6 +12,7 @@ import server/http
 import ./access { Role }
 import ./accounts
 import ./database
+import ./faults
 import ./positions
 import ./stations
 
@@ -19,6 +20,7 @@ fn add_routes(edit router: http.Router<Text>) {
   accounts.add_routes(edit router)
   stations.add_routes(edit router)
   positions.add_routes(edit router)
+  faults.add_routes(edit router)
   router.health("/healthz", () => true)
 }
 

@@ -50,3 +50,9 @@ pub fn add_station(code: Str, latitude: F64, longitude: F64) -> Int {
   expect admin().post("/stations", station_json(code)).status() == 201
   admin().post("/stations/{code}/positions", position_json(latitude, longitude)).int_at("id")
 }
+
+// Logs a fault that hasn't ended, and returns its id.
+pub fn log_fault(code: Str, kind: Str, starts_at: Str) -> Int {
+  body = json.object().text("kind", kind).text("starts_at", starts_at).finish()
+  admin().post("/stations/{code}/faults", body).int_at("id")
+}

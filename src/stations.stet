@@ -8,6 +8,7 @@ import server/owned
 import server/row_ids { Id }
 import server/verbs { Verbs }
 import ./access { Stations, Technician }
+import ./faults
 import ./positions
 
 pub fn add_routes(edit router: http.Router<Text>) {
@@ -37,11 +38,21 @@ fn list_stations(_: SignedIn<Text>, paging: owned.Wanted<500>) -> Page<Station> 
   db.page<Station>(access.stations(), "code", paging.page())
 }
 
-data History is Json { code: Id<Stations>, name: Text, positions: List<positions.Entry> }
+data History is Json {
+  code: Id<Stations>,
+  name: Text,
+  positions: List<positions.Entry>,
+  faults: List<faults.Entry>,
+}
 
 fn show_station(_: SignedIn<Text>, edit tx: Tx, code: Code) -> History {
   station = error.found(find(edit tx, code))
-  History { code: station.code, name: station.name, positions: positions.of_station(edit tx, code) }
+  History {
+    code: station.code,
+    name: station.name,
+    positions: positions.of_station(edit tx, code),
+    faults: faults.of_station(edit tx, code),
+  }
 }
 
 fn add_station(caller: Technician, edit tx: Tx, new: NewStation) -> Created<Station> {
