@@ -57,6 +57,17 @@ pub Technician is verbs.Caller<Text> {
   }
 }
 
+// An analyst or an admin.
+pub check Analyst {}
+
+pub Analyst is verbs.Caller<Text> {
+  checks = ["analyst"]
+  fn admit(take by: SignedIn<Text>, _given: (), edit _tx: NoDatabase) -> Analyst {
+    require_role(by, :analyst)
+    Analyst {}
+  }
+}
+
 // ## Accounts
 
 pub type Accounts {}
@@ -112,3 +123,12 @@ Faults is tables.Shared {
 pub fn faults() -> sql.Rows<Faults> { Faults.rows().read_only() }
 
 pub fn faults_to_change(_: Technician) -> sql.Writable<Faults, sql.Everyone> { Faults.rows() }
+
+// ## The analysts' tables
+
+pub type Events {}
+Events is tables.Shared { name = "event" }
+
+pub fn events() -> sql.Rows<Events> { Events.rows().read_only() }
+
+pub fn events_to_change(_: Analyst) -> sql.Writable<Events, sql.Everyone> { Events.rows() }

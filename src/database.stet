@@ -60,5 +60,18 @@ pub Migrations is db.Schema {
         create index fault_by_station on fault (station, starts_at)
         """,
     ),
+    db.step(
+      "create_event",
+      """
+        create table event (
+          id bigserial primary key,
+          origin_time timestamptz not null,
+          latitude float8 not null check (latitude between -90 and 90),
+          longitude float8 not null check (longitude between -180 and 180),
+          depth_km float8,
+          magnitude float8);
+        create index event_by_time on event (origin_time, id)
+        """,
+    ),
   ]
 }

@@ -12,6 +12,7 @@ import server/http
 import ./access { Role }
 import ./accounts
 import ./database
+import ./events
 import ./faults
 import ./positions
 import ./stations
@@ -21,6 +22,7 @@ fn add_routes(edit router: http.Router<Text>) {
   stations.add_routes(edit router)
   positions.add_routes(edit router)
   faults.add_routes(edit router)
+  events.add_routes(edit router)
   router.health("/healthz", () => true)
 }
 

@@ -56,3 +56,15 @@ pub fn log_fault(code: Str, kind: Str, starts_at: Str) -> Int {
   body = json.object().text("kind", kind).text("starts_at", starts_at).finish()
   admin().post("/stations/{code}/faults", body).int_at("id")
 }
+
+pub fn event_json(origin_time: Str, latitude: F64, longitude: F64) -> Text {
+  json.object()
+    .text("origin_time", origin_time)
+    .put("latitude", latitude)
+    .put("longitude", longitude)
+    .finish()
+}
+
+pub fn enter_event(origin_time: Str, latitude: F64, longitude: F64) -> Int {
+  admin().post("/events", event_json(origin_time, latitude, longitude)).int_at("id")
+}

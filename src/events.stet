@@ -1,0 +1,63 @@
+// The routes for the catalog of earthquakes.
+import error
+import format { Flat }
+import json { Json }
+import sql { Row }
+import server/db { Page, Tx }
+import server/http { Created, SignedIn }
+import server/owned
+import server/row
+import server/verbs { Verbs }
+import ./access { Analyst }
+import ./globe { Latitude, Longitude }
+
+pub fn add_routes(edit router: http.Router<Text>) {
+  router.read("GET /events", list_events)
+  router.query("GET /events/:id", show_event)
+  router.change("POST /events", add_event)
+  router.change("PATCH /events/:id", correct_event)
+  router.change("DELETE /events/:id", delete_event)
+}
+
+// These hold every earthquake on record, and catch a slip such as a depth in meters.
+type DepthKm = F64 where -10.0 <= it <= 1000.0
+type Magnitude = F64 where -10.0 <= it <= 10.0
+
+// The depth and the magnitude are kept for the researcher, and play no part in a selection.
+pub data Details is Json, Row {
+  origin_time: Moment,
+  latitude: Latitude,
+  longitude: Longitude,
+  depth_km: DepthKm?,
+  magnitude: Magnitude?,
+}
+
+pub data Event is Json, Row { id: Int, details: Flat<Details> }
+
+pub fn find(edit tx: Tx, id: Int) -> Event { error.found(tx.find<Event>(access.events(), id)) }
+
+fn list_events(_: SignedIn<Text>, paging: owned.Wanted<500>) -> Page<Event> {
+  db.page<Event>(access.events(), "origin_time, id", paging.page())
+}
+
+fn show_event(_: SignedIn<Text>, edit tx: Tx, id: Int) -> Event { find(edit tx, id) }
+
+fn add_event(caller: Analyst, edit tx: Tx, new: Details) -> Created<Event> {
+  Created(row.required(tx.execute_one<Event>("""
+    insert into {access.events_to_change(caller)}
+      (origin_time, latitude, longitude, depth_km, magnitude)
+    values ({new.origin_time}, {new.latitude}, {new.longitude}, {new.depth_km}, {new.magnitude})
+    returning *
+    """)))
+}
+
+fn correct_event(caller: Analyst, edit tx: Tx, id: Int, patch: http.Patch<Details>) -> Event {
+  before = find(edit tx, id)
+  after = Event { id, details: Flat(patch.applied_to(before.details.value)) }
+  tx.save(access.events_to_change(caller), before, after)
+  after
+}
+
+fn delete_event(caller: Analyst, edit tx: Tx, id: Int) {
+  tx.must_change("delete from {access.events_to_change(caller)} where id = {id}")
+}

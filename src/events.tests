@@ -1,0 +1,45 @@
+import keys
+import server/scenarios
+import ./scenes { admin, enter_event, event_json, with_server }
+
+with scenarios, Keys, keys.KeyChecks = scenes.test_keys()
+
+test "an event is entered, relocated and deleted" {
+  with_server(() => {
+    id = enter_event("2025-01-04T00:52:21Z", 9.3, 40.0)
+    expect admin().patch("/events/{id}", `{"latitude":9.4,"magnitude":-0.5}`).status() == 200
+    for change in [
+      `{"latitude":91}`,
+      `{"magnitude":45}`,
+      `{"depth_km":8000}`,
+      `{"depth_km":1e999}`,
+    ] {
+      expect admin().patch("/events/{id}", change).status() == 400
+    }
+
+    event = admin().get("/events/{id}")
+    expect event.json_at("latitude") == "9.4" and event.json_at("magnitude") == "-0.5"
+    expect admin().delete("/events/{id}").status() == 204
+    expect admin().get("/events/{id}").status() == 404
+  })
+}
+
+test "events are listed by origin time" {
+  with_server(() => {
+    later = enter_event("2025-01-05T00:00:00Z", 9.3, 40.0)
+    earlier = enter_event("2025-01-04T00:00:00Z", 9.3, 40.0)
+    page = admin().get("/events?limit=1")
+    expect page.int_at("items.0.id") == earlier
+    expect admin().get("/events?after={page.text_at("next")}").int_at("items.0.id") == later
+  })
+}
+
+test "a retry doesn't enter an event twice, even if a reply is lost" {
+  with_server(() => {
+    analyst = admin().with_header("idempotency-key", "k")
+    body = event_json("2025-01-04T00:52:21Z", 9.3, 40.0)
+    _ = simulate(only: [:lost_reply], () => analyst.post("/events", body))
+    expect analyst.post("/events", body).status() == 201
+    expect admin().get("/events").int_at("items.size") == 1
+  })
+}
