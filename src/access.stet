@@ -132,3 +132,10 @@ Events is tables.Shared { name = "event" }
 pub fn events() -> sql.Rows<Events> { Events.rows().read_only() }
 
 pub fn events_to_change(_: Analyst) -> sql.Writable<Events, sql.Everyone> { Events.rows() }
+
+pub type Arrivals {}
+Arrivals is tables.Shared { name = "arrival" }
+
+pub fn arrivals() -> sql.Rows<Arrivals> { Arrivals.rows().read_only() }
+
+pub fn arrivals_to_change(_: Analyst) -> sql.Writable<Arrivals, sql.Everyone> { Arrivals.rows() }

@@ -73,5 +73,29 @@ pub Migrations is db.Schema {
         create index event_by_time on event (origin_time, id)
         """,
     ),
+    db.step(
+      "create_arrival",
+      """
+        create table arrival (
+          event_id bigint not null references event on delete cascade,
+          station text not null references station,
+          phase text not null,
+          time timestamptz not null,
+          primary key (event_id, station, phase));
+        create index arrival_by_station on arrival (station)
+        """,
+    ),
+    // A wave crosses the Earth in less than an hour, so any other time is a slip or a bad clock.
+    db_rules.always(
+      "arrivals_follow_origin",
+      "event",
+      """
+        not exists (
+          select 1 from arrival
+          where arrival.event_id = event.id
+            and arrival.time not between event.origin_time and event.origin_time + interval '1 hour')
+        """,
+      message: "Each arrival has to be within an hour after the event's origin time.",
+    ),
   ]
 }

@@ -9,6 +9,7 @@ import server/owned
 import server/row
 import server/verbs { Verbs }
 import ./access { Analyst }
+import ./arrivals
 import ./globe { Latitude, Longitude }
 
 pub fn add_routes(edit router: http.Router<Text>) {
@@ -40,7 +41,11 @@ fn list_events(_: SignedIn<Text>, paging: owned.Wanted<500>) -> Page<Event> {
   db.page<Event>(access.events(), "origin_time, id", paging.page())
 }
 
-fn show_event(_: SignedIn<Text>, edit tx: Tx, id: Int) -> Event { find(edit tx, id) }
+data WithArrivals is Json { event: Flat<Event>, arrivals: List<arrivals.Entry> }
+
+fn show_event(_: SignedIn<Text>, edit tx: Tx, id: Int) -> WithArrivals {
+  WithArrivals { event: Flat(find(edit tx, id)), arrivals: arrivals.of_event(edit tx, id) }
+}
 
 fn add_event(caller: Analyst, edit tx: Tx, new: Details) -> Created<Event> {
   Created(row.required(tx.execute_one<Event>("""
@@ -58,6 +63,7 @@ fn correct_event(caller: Analyst, edit tx: Tx, id: Int, patch: http.Patch<Detail
   after
 }
 
+// Its arrivals go with it.
 fn delete_event(caller: Analyst, edit tx: Tx, id: Int) {
   tx.must_change("delete from {access.events_to_change(caller)} where id = {id}")
 }

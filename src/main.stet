@@ -11,6 +11,7 @@ import server/db { Db, Tx }
 import server/http
 import ./access { Role }
 import ./accounts
+import ./arrivals
 import ./database
 import ./events
 import ./faults
@@ -23,6 +24,7 @@ fn add_routes(edit router: http.Router<Text>) {
   positions.add_routes(edit router)
   faults.add_routes(edit router)
   events.add_routes(edit router)
+  arrivals.add_routes(edit router)
   router.health("/healthz", () => true)
 }
 

@@ -2,7 +2,7 @@
 import json
 import keys { FakeKeys }
 import server/db { Schema }
-import server/scenarios { TestClient, as_user }
+import server/scenarios { Reply, TestClient, as_user }
 import server/test_db
 import ./access { Role }
 import ./database
@@ -67,4 +67,13 @@ pub fn event_json(origin_time: Str, latitude: F64, longitude: F64) -> Text {
 
 pub fn enter_event(origin_time: Str, latitude: F64, longitude: F64) -> Int {
   admin().post("/events", event_json(origin_time, latitude, longitude)).int_at("id")
+}
+
+// Each arrival is a station's code, a phase and a time.
+pub fn enter_arrivals(event_id: Int, arrivals: [(Str, Str, Str)]) -> Reply {
+  items = arrivals.map(((station, phase, time)) => {
+    json.object().text("station", station).text("phase", phase).text("time", time).finish()
+  })
+
+  admin().post("/events/{event_id}/arrivals", `{"arrivals":[` + items.join(",") + "]}")
 }

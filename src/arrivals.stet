@@ -1,0 +1,61 @@
+// The routes for the times at which an event's waves reached the stations.
+import error
+import json { Json }
+import sql { Row }
+import server/db { Tx }
+import server/http
+import server/verbs { Verbs }
+import ./access { Analyst }
+import ./events
+import ./stations { Code }
+
+pub fn add_routes(edit router: http.Router<Text>) {
+  router.change("POST /events/:id/arrivals", add_arrivals)
+  router.change("DELETE /events/:id/arrivals/:station/:phase", delete_arrival)
+}
+
+type Phase = Text
+  where it.size <= 8
+      and (it.starts_with("P") or it.starts_with("S"))
+      and it.bytes.all(byte => byte.is_letter()),
+    "must name a P or an S wave in up to 8 letters, such as P, S or Pn"
+
+pub data Entry is Json, Row { station: Code, phase: Phase, time: Moment }
+
+pub fn of_event(edit tx: Tx, id: Int) -> List<Entry> {
+  tx.all<Entry>(
+    "select * from {access.arrivals()} where event_id = {id} order by time, station, phase"
+  )
+}
+
+data Batch is Json { arrivals: List<Entry> }
+data Stored is Row { event_id: Int, entry: Entry }
+
+// Saves all of the batch or none of it.
+fn add_arrivals(caller: Analyst, edit tx: Tx, id: Int, batch: Batch) {
+  _ = events.find(edit tx, id)
+  codes = batch.arrivals.map(entry => entry.station)
+  known = Set.of(tx.all<Text>("select code from {access.stations()} where code = any({codes})"))
+  if codes.find_where(code => not known.has(code)) is some(at) {
+    fail error.with_field(
+      error.bad_request("No station has that code.", code: "unknown_station"),
+      "arrivals[{at}].station",
+    )
+  }
+
+  rows = batch.arrivals.map(entry => Stored { event_id: id, entry })
+  refused = tx.insert_all_new(access.arrivals_to_change(caller), "event_id, station, phase", rows)
+  if refused.first() is some(at) {
+    fail error.with_field(
+      error.conflict("That station already has an arrival of that phase.", code: "arrival_exists"),
+      "arrivals[{at}]",
+    )
+  }
+}
+
+fn delete_arrival(caller: Analyst, edit tx: Tx, id: Int, station: Code, phase: Phase) {
+  tx.must_change("""
+    delete from {access.arrivals_to_change(caller)}
+    where event_id = {id} and station = {station} and phase = {phase}
+    """)
+}

@@ -1,0 +1,74 @@
+import keys
+import tasks
+import server/scenarios
+import ./scenes { add_station, admin, enter_arrivals, enter_event, with_server }
+
+with scenarios, Keys, keys.KeyChecks = scenes.test_keys()
+
+fn set_up() -> Int {
+  _ = add_station("FURI", 8.9, 38.7)
+  enter_event("2025-01-04T00:00:00Z", 9.3, 40.0)
+}
+
+const p_wave: (Str, Str, Str) = ("FURI", "P", "2025-01-04T00:00:21.250Z")
+const s_wave: (Str, Str, Str) = ("FURI", "S", "2025-01-04T00:00:37Z")
+
+test "arrivals are shown with their event, and go when it does" {
+  with_server(() => {
+    id = set_up()
+    expect enter_arrivals(id, [s_wave, p_wave]).status() == 204
+    expect admin().get("/events/{id}").text_at("arrivals.0.time") == p_wave.2
+
+    expect admin().delete("/events/{id}/arrivals/FURI/P").status() == 204
+    expect admin().get("/events/{id}").text_at("arrivals.0.phase") == "S"
+
+    expect admin().delete("/events/{id}").status() == 204
+    expect enter_arrivals(id, [p_wave]).status() == 404
+  })
+}
+
+test "one bad arrival refuses the whole batch" {
+  with_server(() => {
+    id = set_up()
+    unknown = enter_arrivals(id, [p_wave, ("AAE", "P", p_wave.2)])
+    expect unknown.status() == 400 and unknown.text_at("field") == "arrivals[1].station"
+
+    repeated = enter_arrivals(id, [p_wave, s_wave, p_wave])
+    expect repeated.status() == 409 and repeated.text_at("field") == "arrivals[2]"
+
+    expect enter_arrivals(id, [p_wave, ("FURI", "noise", p_wave.2)]).status() == 400
+    expect admin().get("/events/{id}").int_at("arrivals.size") == 0
+  })
+}
+
+test "a wave arrives within an hour after the origin time, whichever is changed" {
+  with_server(() => {
+    id = set_up()
+    for time in ["2025-01-03T23:59:59.999Z", "2025-01-04T01:00:00.001Z"] {
+      expect enter_arrivals(id, [("FURI", "P", time)]).status() == 409
+    }
+
+    expect enter_arrivals(id, [p_wave]).status() == 204
+    expect admin().patch("/events/{id}", `{"origin_time":"2025-01-04T00:00:22Z"}`).status() == 409
+    expect admin().patch("/events/{id}", `{"origin_time":"2025-01-04T00:00:02Z"}`).status() == 200
+  })
+}
+
+test "when two analysts enter the same arrival at once, only one does" {
+  with_server(() => {
+    id = set_up()
+    expect tasks.map_index(2, _ => enter_arrivals(id, [p_wave]).status()).sorted() == [204, 409]
+  })
+}
+
+test "an origin time can't be moved past an arrival that's entered at the same time" {
+  with_server(() => {
+    id = set_up()
+    statuses = tasks.map_index(2, i => {
+      if i == 0 { return enter_arrivals(id, [p_wave]).status() }
+      admin().patch("/events/{id}", `{"origin_time":"2025-01-04T00:00:22Z"}`).status()
+    })
+
+    expect statuses == [204, 409] or statuses == [409, 200]
+  })
+}
