@@ -16,6 +16,7 @@ import ./database
 import ./events
 import ./faults
 import ./positions
+import ./research
 import ./stations
 
 fn add_routes(edit router: http.Router<Text>) {
@@ -25,6 +26,7 @@ fn add_routes(edit router: http.Router<Text>) {
   faults.add_routes(edit router)
   events.add_routes(edit router)
   arrivals.add_routes(edit router)
+  research.add_routes(edit router)
   router.health("/healthz", () => true)
 }
 

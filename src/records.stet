@@ -1,0 +1,45 @@
+// Reads the logs and the catalog into the values that the rules work on.
+import sql { Row }
+import server/db { Tx }
+import ./access
+import ./events { Event }
+import ./globe { Place }
+import ./network { Arrival, Fault, Network, Position, Quake, Station }
+import ./selection { Observation }
+
+data PositionRow is Row { station: Text, position: Position }
+data FaultRow is Row { station: Text, fault: Fault }
+data ArrivalRow is Row { event_id: Int, arrival: Arrival }
+
+pub fn read_network(edit tx: Tx) -> Network {
+  var stations = Network()
+  for row in tx.all<PositionRow>("select * from {access.positions()} order by station") {
+    stations.get_or_insert(row.station, Station {}).positions.push(row.position)
+  }
+
+  for row in tx.all<FaultRow>("select * from {access.faults()}") {
+    stations.get_or_insert(row.station, Station {}).faults.push(row.fault)
+  }
+
+  stations
+}
+
+// Returns an observation of each event, in the same order.
+pub fn observe(edit tx: Tx, stations: Network, batch: [Event]) -> List<Observation> {
+  ids = batch.map(event => event.id)
+  var arrivals = Map.of(ids, id => (id, List<Arrival>()))
+  for row in tx.all<ArrivalRow>("select * from {access.arrivals()} where event_id = any({ids})") {
+    arrivals[row.event_id].push(row.arrival)
+  }
+
+  batch.map(event => {
+    details = event.details.value
+    quake = Quake {
+      origin_time: details.origin_time,
+      epicenter: Place { latitude: details.latitude, longitude: details.longitude },
+      arrivals: arrivals[event.id],
+    }
+
+    Observation { event_id: event.id, sightings: network.sightings(stations, quake) }
+  })
+}
