@@ -48,6 +48,10 @@ fn Station.place_at(self, moment: Moment) -> Place? {
   @positions.first_where(position => position.period.covers(moment))?.place
 }
 
+pub fn Station.is_broken_at(self, moment: Moment) -> Bool {
+  @faults.any(fault => fault.period.covers(moment))
+}
+
 fn Station.had_fault(self, kind: FaultKind, first: Moment, last: Moment) -> Bool {
   @faults.any(fault => fault.kind == kind and fault.period.touches(first, last))
 }

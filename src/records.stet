@@ -1,6 +1,6 @@
 // Reads the logs and the catalog into the values that the rules work on.
 import sql { Row }
-import server/db { Tx }
+import server/db { Page, Tx }
 import ./access
 import ./events { Event }
 import ./globe { Place }
@@ -22,6 +22,17 @@ pub fn read_network(edit tx: Tx) -> Network {
   }
 
   stations
+}
+
+// A selection holds only this many events' arrivals in memory at once.
+const batch_size = 500
+
+// Returns the next batch of the events whose origin time is at or after `from`, and before `until`.
+pub fn read_events(edit tx: Tx, from: Moment?, until: Moment?, after: Text?) -> Page<Event> {
+  var rows = access.events()
+  if from is some(start) { rows = rows.where("origin_time >= {start}") }
+  if until is some(end) { rows = rows.where("origin_time < {end}") }
+  tx.page<Event>(rows, "origin_time, id", db.PageRequest { after, limit: batch_size })
 }
 
 // Returns an observation of each event, in the same order.

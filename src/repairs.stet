@@ -39,6 +39,8 @@ pub data Repair { station: Text, rescued_event_ids: List<Int> }
 // the events so far.
 pub type Tally { rescued: Map<Text, List<Int>> = Map() }
 
+pub fn Tally.new() -> Tally { Tally {} }
+
 spec fn Tally.credited_to(self, code: Text) -> [Int] {
   if @rescued.get(code) is some(ids) { ids } else { [] }
 }

@@ -17,7 +17,7 @@ fn event(event_id: Int, stations: [(Str, Azimuth, Standing)]) -> Observation {
 }
 
 fn ranked(observations: [Observation]) -> Text {
-  var tally = Tally {}
+  var tally = Tally()
   for observation in observations { tally.add(observation, requirements) }
   tally.ranking().map(repair => "{repair.station}{repair.rescued_event_ids}").join(" ")
 }

@@ -1,5 +1,6 @@
 // The routes that say how well events were recorded. Each answer is worked out afresh from one
 // snapshot, so a fault that's logged late changes the very next one.
+import error
 import format { Flat }
 import json { Json }
 import server/db { Tx }
@@ -7,14 +8,21 @@ import server/http { SignedIn }
 import server/verbs { Verbs }
 import ./arrivals
 import ./compass { Azimuth }
-import ./events
+import ./events { Event }
 import ./globe { Path }
 import ./network { Standing }
 import ./records
-import ./selection
+import ./repairs { Tally }
+import ./selection { Requirements }
 
 pub fn add_routes(edit router: http.Router<Text>) {
   router.query("GET /events/:id/coverage", show_coverage)
+
+  // This may go through the whole catalog. Other requests get a turn after each batch of events.
+  router.with(
+    http.Options { cpu: 60s, time_limit: 2m },
+    group => group.query("GET /selection", select_events),
+  )
 }
 
 // Its units are meters.
@@ -69,4 +77,64 @@ fn show_coverage(_: SignedIn<Text>, edit tx: Tx, id: Int) -> Coverage {
       }),
     unplaced_stations: heard.difference(placed).keys(),
   }
+}
+
+type StationCount = Int where it >= 1
+type NearestLimit = Kilometers where it >= 0
+type GapLimit = Int where 0 <= it <= 360
+
+data Question is http.Query {
+  min_stations: StationCount,
+  max_nearest_km: NearestLimit,
+  max_gap_degrees: GapLimit,
+  from: Moment? = none,
+  until: Moment? = none,
+}
+
+data Selected { event: Flat<Event>, summary: Flat<Summary> }
+
+data RankedRepair {
+  station: Text,
+  is_still_broken: Bool,
+  rescued_count: Int,
+  rescued_event_ids: List<Int>,
+}
+
+data Answer is Json { events_considered: Int, events: List<Selected>, repairs: List<RankedRepair> }
+
+fn select_events(_: SignedIn<Text>, edit tx: Tx, question: Question) -> Answer {
+  if question.from is some(from) and not network.is_period(from, question.until) {
+    fail error.bad_request("until must be after from")
+  }
+
+  requirements = Requirements {
+    min_stations: question.min_stations,
+    max_nearest_meters: question.max_nearest_km.units,
+    max_gap_degrees: question.max_gap_degrees,
+  }
+
+  stations = records.read_network(edit tx)
+  var events_considered = 0, selected = List<Selected>(), tally = Tally(), cursor: Text? = none
+  loop {
+    batch = records.read_events(edit tx, question.from, question.until, cursor)
+    observations = records.observe(edit tx, stations, batch.items)
+    events_considered += observations.size
+    for at in selection.select(observations, requirements) {
+      summary = summarize(observations[at].counted_paths())
+      selected.push(Selected { event: Flat(batch.items[at]), summary: Flat(summary) })
+    }
+
+    for observation in observations { tally.add(observation, requirements) }
+    cursor = batch.next else break
+  }
+
+  now = Clock.now()
+  ranked = tally.ranking().map(repair => RankedRepair {
+    station: repair.station,
+    is_still_broken: stations[repair.station].is_broken_at(now),
+    rescued_count: repair.rescued_event_ids.size,
+    rescued_event_ids: repair.rescued_event_ids,
+  })
+
+  Answer { events_considered, events: selected, repairs: ranked }
 }

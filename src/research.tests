@@ -1,5 +1,6 @@
+import json
 import keys
-import server/scenarios
+import server/scenarios { Reply }
 import ./scenes { add_station, admin, enter_arrivals, enter_event, log_fault, with_server }
 
 with scenarios, Keys, keys.KeyChecks = scenes.test_keys()
@@ -49,5 +50,67 @@ test "coverage names a station that has arrivals but had no position" {
     expect coverage.body
       == `{"station_count":0,"largest_gap_degrees":360,"gaps_degrees":[360],"stations":[],"unplaced_stations":["N"]}`
     expect admin().get("/events/99/coverage").status() == 404
+  })
+}
+
+fn ask(query: Str) -> Reply { admin().get("/selection?{query}") }
+
+const surrounded: Str = "min_stations=3&max_nearest_km=20&max_gap_degrees=180"
+
+test "the selection has the events that qualify, and the repairs that would add most" {
+  with_server(() => {
+    add_ring()
+    west_fault = log_fault("W", "outage", "2025-01-01T00:00:00Z")
+    _ = log_fault("N", "clock", "2025-02-01T00:00:00Z")
+    good = quake_on("2025-01-04", ["N", "E", "S"])
+    lacks_west = quake_on("2025-01-05", ["N", "E"])
+    lacks_north = [quake_on("2025-02-04", ["N", "E", "S"]), quake_on("2025-02-05", ["N", "E", "S"])]
+    _ = quake_on("2025-02-06", ["N", "E"])  // This needs both repairs.
+    _ = admin().patch("/faults/{west_fault}", `{"ends_at":"2025-03-01T00:00:00Z"}`)
+
+    answer = ask(surrounded)
+    expect answer.int_at("events_considered") == 5
+    expect answer.int_at("events.size") == 1 and answer.int_at("events.0.id") == good
+    expect answer.int_at("events.0.station_count") == 3
+    expect answer.int_at("events.0.largest_gap_degrees") == 180
+
+    expect answer.int_at("repairs.size") == 2
+    expect answer.text_at("repairs.0.station") == "N"
+      and answer.int_at("repairs.0.rescued_count") == 2
+    expect answer.json_at("repairs.0.rescued_event_ids") == json.encode(lacks_north)
+    expect answer.json_at("repairs.0.is_still_broken") == "true"
+    expect answer.json_at("repairs.1.rescued_event_ids") == "[{lacks_west}]"
+    expect answer.json_at("repairs.1.is_still_broken") == "false"
+  })
+}
+
+test "the distance is compared to the meter, and the period includes its start but not its end" {
+  with_server(() => {
+    add_ring()
+    _ = quake_on("2025-01-04", ["N", "E", "S"])
+    expect ask("min_stations=3&max_nearest_km=11.119&max_gap_degrees=180").int_at("events.size")
+      == 1
+    expect ask("min_stations=3&max_nearest_km=11.118&max_gap_degrees=180").int_at("events.size")
+      == 0
+    expect ask("{surrounded}&from=2025-01-04T12:00:00Z").int_at("events.size") == 1
+    expect ask("{surrounded}&from=2025-01-04T12:00:01Z").int_at("events.size") == 0
+    expect ask("{surrounded}&until=2025-01-04T12:00:01Z").int_at("events.size") == 1
+    expect ask("{surrounded}&until=2025-01-04T12:00:00Z").body
+      == `{"events_considered":0,"events":[],"repairs":[]}`
+  })
+}
+
+test "a question needs all three requirements, each in its range" {
+  with_server(() => {
+    for query in [
+      "min_stations=3&max_nearest_km=20", "min_stations=0&max_nearest_km=20&max_gap_degrees=180",
+      "min_stations=3&max_nearest_km=-1&max_gap_degrees=180",
+      "min_stations=3&max_nearest_km=20.0001&max_gap_degrees=180",
+      "min_stations=3&max_nearest_km=1e40&max_gap_degrees=180",
+      "min_stations=3&max_nearest_km=20&max_gap_degrees=361",
+      "min_stations=3&max_nearest_km=20&max_gap_degrees=90&from=2025-01-02T00:00:00Z&until=2025-01-01T00:00:00Z",
+    ] {
+      expect ask(query).status() == 400
+    }
   })
 }
