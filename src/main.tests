@@ -1,6 +1,9 @@
-// Who may do what.
-import server/scenarios { anonymous }
-import ./scenes { admin, new_user, station_json, with_server }
+// Who may do what, and what holds across all of the routes.
+import keys
+import server/access_test { Customer }
+import server/request_search
+import server/scenarios { anonymous, kill, start }
+import ./scenes { admin, event_json, new_user, position_json, station_json, with_server }
 
 with scenarios, Keys, KeyChecks = scenes.test_keys()
 
@@ -13,4 +16,115 @@ test "only an admin hands out tokens, and a new token ends the last one" {
     expect technician.post("/stations", station_json("AAE")).status() == 401
     expect anonymous().post("/stations", station_json("AAE")).status() == 401
   })
+}
+
+const fault_json: Str = `{"kind":"clock","starts_at":"2025-01-01T00:00:00Z"}`
+
+const arrivals_json: Str =
+  `{"arrivals":[{"station":"FURI","phase":"P","time":"2025-01-04T00:00:21Z"}]}`
+
+const selection_path: Str = "/selection?min_stations=1&max_nearest_km=500&max_gap_degrees=360"
+
+data Write { role: Role, method: Text, path: Text, body: Text = "" }
+
+// Every route that writes, in an order in which each succeeds, and the role that it's for.
+fn writes() -> List<Write> {
+  [
+    Write { role: :technician, method: "POST", path: "/stations", body: station_json("FURI") },
+    Write {
+      role: :technician,
+      method: "POST",
+      path: "/stations/FURI/positions",
+      body: position_json(8.9, 38.7),
+    },
+    Write { role: :technician, method: "POST", path: "/stations/FURI/faults", body: fault_json },
+    Write {
+      role: :analyst,
+      method: "POST",
+      path: "/events",
+      body: event_json("2025-01-04T00:00:00Z", 9.3, 40.0),
+    },
+    Write { role: :analyst, method: "POST", path: "/events/1/arrivals", body: arrivals_json },
+    Write { role: :technician, method: "PATCH", path: "/positions/1", body: `{"latitude":9}` },
+    Write { role: :technician, method: "PATCH", path: "/faults/1", body: `{"kind":"outage"}` },
+    Write { role: :analyst, method: "PATCH", path: "/events/1", body: `{"latitude":9}` },
+    Write { role: :analyst, method: "DELETE", path: "/events/1/arrivals/FURI/P" },
+    Write { role: :analyst, method: "DELETE", path: "/events/1" },
+    Write { role: :technician, method: "DELETE", path: "/faults/1" },
+    Write { role: :technician, method: "DELETE", path: "/positions/1" },
+    Write { role: :technician, method: "DELETE", path: "/stations/FURI" },
+    Write { role: :admin, method: "POST", path: "/accounts", body: `{"name":"bo","role":"admin"}` },
+    Write { role: :admin, method: "POST", path: "/accounts/2/token" },
+  ]
+}
+
+test "each write is for one role, and the others are refused" {
+  with_server(() => {
+    users = Role.all.map(role => new_user(role))
+    for write in writes() {
+      expect anonymous().call(write.method, write.path, write.body).status() == 401
+      for role in Role.all {
+        if role == write.role or role is :admin { continue }
+        expect users[Int(role)].call(write.method, write.path, write.body).status() == 403
+      }
+
+      expect 200
+        <= users[Int(write.role)].call(write.method, write.path, write.body).status()
+        <= 204
+    }
+  })
+}
+
+// Leaves one row in each table.
+fn add_rows() {
+  for write in writes() {
+    if write.method == "POST" and write.role != :admin {
+      expect 200 <= admin().post(write.path, write.body).status() <= 204
+    }
+  }
+}
+
+test "every role reads the same answers, even after a crash, and a stranger reads nothing" {
+  with_server(() => {
+    add_rows()
+    paths = [
+      "/stations",
+      "/stations/FURI",
+      "/events",
+      "/events/1",
+      "/events/1/coverage",
+      selection_path,
+    ]
+    answers = paths.map(path => admin().get(path).body)
+    kill()
+    start([])
+
+    users = Role.all.map(role => new_user(role))
+    for at, path in paths {
+      expect anonymous().get(path).status() == 401
+      for user in users {
+        reply = user.get(path)
+        expect reply.status() == 200 and reply.body == answers[at]
+      }
+    }
+  })
+}
+
+test "an admin can look up whose account is whose" {
+  with_server(() => {
+    expect new_user(:analyst).get("/accounts").status() == 403
+    expect admin().get("/accounts").json_at("items.1")
+      == `{"id":2,"name":"analyst","role":"analyst"}`
+  })
+}
+
+fn set_up_users(name: Str) -> Customer {
+  if name == access_test.names[0] { add_rows() }
+  _ = admin().get(selection_path)
+  Customer { people: [new_user(:admin), new_user(:technician), new_user(:analyst)] }
+}
+
+test "no sequence of requests gets a 500" (seed: request_search.Seed) {
+  set_time_limit(5m)
+  request_search.run(with_server, seed, set_up_users, requests: 250)
 }
