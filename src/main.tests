@@ -120,6 +120,8 @@ test "an admin can look up whose account is whose" {
 
 fn set_up_users(name: Str) -> Customer {
   if name == access_test.names[0] { add_rows() }
+  _ = admin().post("/stations", station_json("SPARE"))
+  _ = admin().delete("/stations/SPARE")
   _ = admin().get(selection_path)
   Customer { people: [new_user(:admin), new_user(:technician), new_user(:analyst)] }
 }
