@@ -24,8 +24,9 @@ pub fn read_network(edit tx: Tx) -> Network {
   stations
 }
 
-// A selection holds only this many events' arrivals in memory at once.
-const batch_size = 500
+// A selection holds this many events' arrivals in memory at once. With a hundred stations, a batch
+// keeps other requests waiting for about 20 ms.
+const batch_size = 200
 
 // Returns the next batch of the events whose origin time is at or after `from`, and before `until`.
 pub fn read_events(edit tx: Tx, from: Moment?, until: Moment?, after: Text?) -> Page<Event> {
