@@ -24,7 +24,17 @@ pub fn Observation.counted_paths(self) -> List<Path> {
   })
 }
 
-pub fn azimuths(paths: [Path]) -> List<compass.Azimuth> { paths.filter_map(path => path.azimuth) }
+pub fn azimuths(paths: [Path]) -> List<compass.Azimuth> {
+  claim every azimuth in result {
+    any path in paths { path.azimuth == azimuth }
+  }
+
+  claim every path in paths {
+    if path.azimuth is some(azimuth) { result.has(azimuth) }
+  }
+
+  paths.filter_map(path => path.azimuth)
+}
 
 pub data Quality { station_count: Int, nearest: Meters?, largest_gap: Int }
 
@@ -62,6 +72,8 @@ pub fn Requirements.are_met_by(self, paths: [Path]) -> Bool {
 
 // Whether they'd be met if one more station counted.
 pub fn Requirements.are_met_with(self, paths: [Path], extra: Path) -> Bool {
+  claim result == @are_met_by(paths + [extra])
+
   // One more station never spoils an event, so a repair's rescues are all gain.
   claim if @are_met_by(paths) { result }
 
