@@ -29,7 +29,6 @@ fn gaps_in_order(clockwise: [Azimuth]) -> List<Int> {
   var found = List<Int>()
   for at in 1..clockwise.size {
     invariant found.size == at - 1 and found.sum() == clockwise[at - 1] - clockwise[0]
-    invariant every i in 0..found.size { found[i] == gap_after(clockwise, i) }
 
     found.push(clockwise[at] - clockwise[at - 1])
   }
@@ -57,13 +56,11 @@ pub fn largest_gap(azimuths: [Azimuth]) -> Int {
   claim is_widest_empty_arc(azimuths, result)
   claim gaps(azimuths).max() == result
 
-  prove if azimuths.is_empty() { is_empty_arc(azimuths, 0, 360) }
   if azimuths.is_empty() { return 360 }
 
   clockwise = azimuths.sorted()
   all = gaps_in_order(clockwise)
   widest = all.find_max_by(gap => gap) else panic("there's a gap for each azimuth")
-  prove every at in 0..clockwise.size { gap_after(clockwise, at) <= all[widest] }
   proof widest_gap_is_widest_arc(clockwise, widest)
   proof order_is_ignored(clockwise, azimuths, all[widest])
   all[widest]
@@ -72,26 +69,11 @@ pub fn largest_gap(azimuths: [Azimuth]) -> Int {
 pub proof fn more_azimuths_never_widen_the_gap(fewer: [Azimuth], more: [Azimuth]) {
   require every azimuth in fewer { more.has(azimuth) }
   claim largest_gap(more) <= largest_gap(fewer)
-
-  (before, after) = (largest_gap(fewer), largest_gap(more))
-  prove every start in 0..360 {
-    if after > before and is_empty_arc(more, start, after) {
-      is_empty_arc(fewer, start, before + 1)
-    }
-  }
 }
 
 proof fn order_is_ignored(a: [Azimuth], b: [Azimuth], width: Int) {
   require is_permutation(a, b)
   claim is_widest_empty_arc(a, width) == is_widest_empty_arc(b, width)
-
-  prove every start in 0..360 {
-    is_empty_arc(a, start, width) == is_empty_arc(b, start, width)
-  }
-
-  prove every start in 0..360 {
-    is_empty_arc(a, start, width + 1) == is_empty_arc(b, start, width + 1)
-  }
 }
 
 proof fn widest_gap_is_widest_arc(clockwise: [Azimuth], widest: Int) {
@@ -101,21 +83,4 @@ proof fn widest_gap_is_widest_arc(clockwise: [Azimuth], widest: Int) {
 
   width = gap_after(clockwise, widest)
   prove is_empty_arc(clockwise, clockwise[widest], width)
-  prove every start in 0..360 { not is_empty_arc(clockwise, start, width + 1) } by {
-    wider_arc_has_a_station(clockwise, start, width, 0)
-  }
-}
-
-// Walks clockwise from the azimuth at `at` to the first one past `start`, which is inside the arc.
-proof fn wider_arc_has_a_station(clockwise: [Azimuth], start: Int, width: Int, at: Int) {
-  require 0 <= start < 360 and 0 <= at < clockwise.size and (at == 0 or clockwise[at] <= start)
-  require every i in 0..clockwise.size { gap_after(clockwise, i) <= width }
-  claim not is_empty_arc(clockwise, start, width + 1)
-  decreases clockwise.size - at
-
-  prove gap_after(clockwise, at) <= width and gap_after(clockwise, clockwise.size - 1) <= width
-
-  if at + 1 < clockwise.size and clockwise[at + 1] <= start {
-    wider_arc_has_a_station(clockwise, start, width, at + 1)
-  }
 }

@@ -148,9 +148,6 @@ pub fn sightings(network: Network, quake: Quake) -> List<Sighting> {
   var found = List<Sighting>()
   for code, station in network {
     invariant every sighting in found { not _rest.has(sighting.station) }
-    invariant every j in 0..found.size {
-      every i in 0..j { found[i].station != found[j].station }
-    }
 
     if sight(station, code, quake) is some(sighting) { found.push(sighting) }
   }

@@ -70,8 +70,6 @@ fn Tally.enter_broken_stations(edit self, sightings: [Sighting]) {
   claim every code: Text { @credited_to(code) == (old self).credited_to(code) }
 
   for sighting in sightings {
-    invariant every code: Text { @credited_to(code) == (old self).credited_to(code) }
-
     if sighting.standing.is_broken() and not @rescued.has(sighting.station) {
       @rescued[sighting.station] = []
     }

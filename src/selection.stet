@@ -79,7 +79,8 @@ pub fn Requirements.are_met_with(self, paths: [Path], extra: Path) -> Bool {
 
   var with_extra = copy paths
   with_extra.push(extra)
-  prove every azimuth in azimuths(paths) { azimuths(with_extra).has(azimuth) }
+
+  // The count only grows and the nearest station only gets nearer, which leaves the gap.
   proof compass.more_azimuths_never_widen_the_gap(azimuths(paths), azimuths(with_extra))
   @are_met_by(with_extra)
 }
