@@ -27,3 +27,27 @@ SPEC.md doesn't settle these. Each has the answer that the program gives today.
    station with the most comes first.
 7. Only technicians change the stations' logs, and only analysts change events and arrivals. An admin
    may do both.
+
+## Other rules
+- A value that's exactly at a limit meets it. `min_stations` is at least 1, and `max_nearest_km` has
+  at most three decimals.
+- The nearest station and the gaps only take in the stations that count.
+- Distances are from the epicenter, along a sphere of radius 6,371 km, to the nearest meter. Depth
+  and elevation play no part.
+- Each direction is rounded to a whole degree before the gaps are taken. Two stations in the same
+  direction have a gap of 0 between them. With one direction or none, the only gap is 360.
+- A station that's within half a meter of the epicenter counts, and has no direction.
+- A position, a fault and a selection's period each include their start and not their end, and have
+  to end after they start. A station's faults may overlap, but its positions may not.
+- A station is taken to be where it stood at the origin time. If it had no position then, it neither
+  counts nor can rescue the event. If it has an arrival, it's in the coverage's `unplaced_stations`.
+- A station that has both kinds of fault is shown as `outage`, and its repair mends both.
+- The ranking has every station that was broken during an event in the period, even with no rescues.
+  Ties go by code. A station is still broken if a fault covers the moment of the request.
+- A station's code is 1 to 16 capital letters or digits. It can only be deleted while it has no
+  positions, faults or arrivals. Deleting an event deletes its arrivals.
+- A phase is up to 8 letters that begin with P or S. A station has one arrival of each phase for an
+  event, so to correct one, delete it first. A batch of arrivals is saved whole or not at all.
+- An arrival is at the origin time or up to an hour after it. Any other is refused, even from a
+  faulty clock, and so is a change to the origin time that would make it so.
+- A depth is from -10 to 1,000 km, and a magnitude from -10 to 10. A request's body is at most 64 KiB.
