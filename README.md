@@ -71,8 +71,9 @@ These are proved of the functions that decide, for any stations, events and requ
 
 These are only tested:
 - Distances and directions, against known values and a second formula.
-- That a period includes its start and not its end, that a broken station with no rescues is still
-  listed, and the order of ties.
+- Two definitions that the proofs take as given: a period includes its start and not its end, and
+  "broken" means an outage or a clock fault.
+- That a broken station with no rescues is still listed, and the order of ties.
 - Reading the rows, going through them in batches, and writing the reply. The whole server is
   compared with a plain model on small generated worlds, and with another on 2,200 events.
 - Who may use which route, retries, and writers who act at the same time.
