@@ -10,13 +10,20 @@ pub fn is_period(starts_at: Moment, ends_at: Moment?) -> Bool {
   if ends_at is some(end) { starts_at < end } else { true }
 }
 
+// The claims use this in place of `covers`, so that a slip in the code can't change them too.
+pub spec fn is_outside(period: Period, moment: Moment) -> Bool {
+  moment < period.starts_at or (period.ends_at is some(end) and end <= moment)
+}
+
 pub fn Period.covers(self, moment: Moment) -> Bool {
+  claim result == not is_outside(self, moment)
+
   @starts_at <= moment and (if @ends_at is some(end) { moment < end } else { true })
 }
 
 // Whether it covers a moment from `first` to `last`, both included.
 fn Period.touches(self, first: Moment, last: Moment) -> Bool {
-  claim result == any moment: Moment { first <= moment <= last and @covers(moment) }
+  claim result == any moment: Moment { first <= moment <= last and not is_outside(self, moment) }
 
   earliest = max(first, @starts_at)
   earliest <= last and @covers(earliest)
@@ -39,7 +46,11 @@ pub data Quake { origin_time: Moment, epicenter: Place, arrivals: List<Arrival> 
 pub type Standing = counted | silent | outage | clock_fault
 pub Standing is Json
 
-pub fn Standing.is_broken(self) -> Bool { self is :outage | :clock_fault }
+pub fn Standing.is_broken(self) -> Bool {
+  claim result == (self != :counted and self != :silent)
+
+  self is :outage | :clock_fault
+}
 
 // One station, as seen from an epicenter.
 pub data Sighting { station: Text, path: Path, standing: Standing }
@@ -48,7 +59,13 @@ fn Station.place_at(self, moment: Moment) -> Place? {
   @positions.first_where(position => position.period.covers(moment))?.place
 }
 
+pub spec fn is_sound_at(station: Station, moment: Moment) -> Bool {
+  every fault in station.faults { is_outside(fault.period, moment) }
+}
+
 pub fn Station.is_broken_at(self, moment: Moment) -> Bool {
+  claim result == not is_sound_at(self, moment)
+
   @faults.any(fault => fault.period.covers(moment))
 }
 
@@ -68,16 +85,18 @@ fn Quake.first_arrival(self, code: Str) -> Moment? {
   @arrivals.filter_map(arrival => if arrival.station == code { arrival.time } else { none }).min()
 }
 
-spec fn is_sound_at(station: Station, moment: Moment) -> Bool {
-  every fault in station.faults { not fault.period.covers(moment) }
-}
-
 // A station has to be working all the way from the origin time to its first arrival.
 fn Station.standing(self, origin_time: Moment, first_arrival: Moment?) -> Standing {
   claim (result is :counted) == (first_arrival is not none and not result.is_broken())
   claim result.is_broken() == any fault in @faults {
     time = first_arrival else origin_time
     fault.period.touches(min(origin_time, time), max(origin_time, time))
+  }
+
+  // If it has both kinds of fault, it's shown as out.
+  claim (result is :outage) == any fault in @faults {
+    time = first_arrival else origin_time
+    fault.kind is :outage and fault.period.touches(min(origin_time, time), max(origin_time, time))
   }
 
   claim if result is :counted {
@@ -100,7 +119,7 @@ spec fn recorded_soundly(station: Station, code: Str, quake: Quake) -> Bool {
 
 fn sight(station: Station, code: Str, quake: Quake) -> Sighting? {
   claim (result is none)
-    == every position in station.positions { not position.period.covers(quake.origin_time) }
+    == every position in station.positions { is_outside(position.period, quake.origin_time) }
   claim if result is some(sighting) {
     sighting.station == code
       and sighting.standing == station.standing(quake.origin_time, quake.first_arrival(code))
@@ -109,7 +128,7 @@ fn sight(station: Station, code: Str, quake: Quake) -> Sighting? {
 
   claim if result is some(sighting) {
     any position in station.positions {
-      position.period.covers(quake.origin_time)
+      not is_outside(position.period, quake.origin_time)
         and sighting.path == globe.path(quake.epicenter, position.place)
     }
   }
