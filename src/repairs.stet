@@ -8,9 +8,9 @@ spec fn would_rescue(
   observation: Observation,
   requirements: Requirements,
 ) -> Bool {
-  sighting.standing.is_broken()
-    and not observation.is_usable(requirements)
-    and requirements.are_met_with(observation.counted_paths(), sighting.path)
+  sighting.standing is :outage | :clock_fault
+    and not observation.qualifies(requirements)
+    and requirements.hold_for(observation.paths_that_count() + [sighting.path])
 }
 
 // Returns the codes of the stations that could each have rescued the event alone.

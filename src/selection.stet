@@ -6,8 +6,13 @@ import ./network { Sighting }
 // An event, and the stations as they were when it happened.
 pub data Observation { event_id: Int, sightings: List<Sighting> }
 
+pub spec fn Observation.paths_that_count(self) -> [Path] {
+  @sightings.filter(sighting => sighting.standing is :counted).map(sighting => sighting.path)
+}
+
 // Returns one path for each station that counts.
 pub fn Observation.counted_paths(self) -> List<Path> {
+  claim result == @paths_that_count()
   claim result.size == @sightings.count(sighting => sighting.standing is :counted)
   claim every path in result {
     any sighting in @sightings { sighting.standing is :counted and sighting.path == path }
@@ -57,7 +62,24 @@ pub fn measure(paths: [Path]) -> Quality {
 // A value that's exactly at a limit meets it.
 pub data Requirements { min_stations: Int, max_nearest_meters: Int, max_gap_degrees: Int }
 
+// Whether a station lies strictly inside the arc that runs clockwise from `start`.
+spec fn has_station_within(paths: [Path], start: Int, width: Int) -> Bool {
+  any path in paths {
+    path.azimuth is some(azimuth)
+      and (start < azimuth < start + width or start < azimuth + 360 < start + width)
+  }
+}
+
+// The three requirements, as a researcher means them. This calls none of the code.
+pub spec fn Requirements.hold_for(self, paths: [Path]) -> Bool {
+  paths.size >= @min_stations
+    and (any path in paths { path.meters <= @max_nearest_meters })
+    and (@max_gap_degrees >= 360
+      or every start in 0..360 { has_station_within(paths, start, @max_gap_degrees + 1) })
+}
+
 pub fn Requirements.are_met_by(self, paths: [Path]) -> Bool {
+  claim result == @hold_for(paths)
   claim result
     == (paths.size >= @min_stations
       and (any path in paths { path.meters <= @max_nearest_meters })
@@ -72,7 +94,7 @@ pub fn Requirements.are_met_by(self, paths: [Path]) -> Bool {
 
 // Whether they'd be met if one more station counted.
 pub fn Requirements.are_met_with(self, paths: [Path], extra: Path) -> Bool {
-  claim result == @are_met_by(paths + [extra])
+  claim result == @hold_for(paths + [extra])
 
   // One more station never spoils an event, so a repair's rescues are all gain.
   claim if @are_met_by(paths) { result }
@@ -85,7 +107,13 @@ pub fn Requirements.are_met_with(self, paths: [Path], extra: Path) -> Bool {
   @are_met_by(with_extra)
 }
 
+pub spec fn Observation.qualifies(self, requirements: Requirements) -> Bool {
+  requirements.hold_for(@paths_that_count())
+}
+
 pub fn Observation.is_usable(self, requirements: Requirements) -> Bool {
+  claim result == @qualifies(requirements)
+
   requirements.are_met_by(@counted_paths())
 }
 
@@ -93,7 +121,7 @@ pub fn Observation.is_usable(self, requirements: Requirements) -> Bool {
 pub fn select(observations: [Observation], requirements: Requirements) -> List<Size> {
   claim every at in result { at < observations.size }
   claim every at in 0..observations.size {
-    result.has(at) == observations[at].is_usable(requirements)
+    result.has(at) == observations[at].qualifies(requirements)
   }
 
   claim every i in 1..result.size { result[i - 1] < result[i] }
