@@ -1,37 +1,57 @@
-// Compares the server with a plain model, on small generated worlds. The model is written from the
-// spec's words, and calls none of the server's code.
-import json
+// Compares the server with a plain model, on small worlds. The model is written from the spec's
+// words, and calls none of the server's code.
+import format
+import json { Json }
 import keys
+import time
 import server/scenarios
 import ./scenes { admin, enter_arrivals, enter_event, with_server }
 
 with scenarios, Keys, keys.KeyChecks = scenes.test_keys()
 
-// Every event is at 0°N 40°E, so that the directions and distances are known without trigonometry.
-table Site  | code: Str | latitude: F64 | longitude: F64 | azimuth: Int | meters: Int {
-  east      | "E"       | 0.0           | 40.1           | 90           | 11_119
-  far_north | "FN"      | 0.5           | 40.0           | 0            | 55_597
-  north     | "N"       | 0.1           | 40.0           | 0            | 11_119
-  south     | "S"       | -0.5          | 40.0           | 180          | 55_597
-  west      | "W"       | 0.0           | 39.5           | 270          | 55_597
-}
+// ## A world
 
-// With so few times, faults often begin or end exactly at an origin time or an arrival.
-type Second = Int where 0 <= it <= 5
+// Everything is on a grid around 0°N 40°E, which is so small that the model can take it for flat.
+// A step is a hundredth of a degree.
+type Steps = Int where -2 <= it <= 2
+data Spot { east: Steps, north: Steps }
+
+const meters_per_step = 1111.9492664
+
+fn Spot.latitude(self) -> F64 { F64(@north) / 100.0 }
+fn Spot.longitude(self) -> F64 { F64(4000 + @east) / 100.0 }
+
+// Time goes in ticks of ten minutes. With so few, a fault or a position often begins or ends
+// exactly at an origin time, an arrival or the moment of the request.
+type Tick = Int where 0 <= it <= 7
 type Delay = Int where 0 <= it <= 2
 
-data ModelFault { site: Site, is_clock: Bool, start: Second, more_seconds: Delay? }
-data Picks { p: Delay?, s: Delay? }
-data ModelEvent { origin: Second, picks: [Picks; 5] }
-data Limits { stations: Int, km: Int, gap: Int }
-type ModelFaults = List<ModelFault> where it.size <= 5
-type ModelEvents = List<ModelEvent> where it.size <= 4
+// A scene begins during this tick.
+const present = 5
 
-fn ModelFault.end(self) -> Int? { @more_seconds.map(more => @start + 1 + more) }
-
-fn is_down(faults: [ModelFault], site: Site, second: Int) -> Bool {
-  faults.any(fault => fault.site == site and fault.start <= second < (fault.end() else 60))
+fn moment(tick: Int) -> Moment {
+  (time.parse("2027-03-01T09:00:00Z") else panic("it's a time")) + 10m * (tick - present)
 }
+
+// These are the stations' codes, in order.
+type Site = a | b | c | d | e | f
+
+fn Site.code(self) -> Text { @name.upper_ascii() }
+
+data ModelFault { is_clock: Bool, start: Tick, more_ticks: Delay? }
+type ModelFaults = List<ModelFault> where it.size <= 3
+
+fn ModelFault.end(self) -> Int? { @more_ticks.map(more => @start + 1 + more) }
+
+// A station may have no position before it moves, or none after.
+data ModelStation { first: Spot?, moves_at: Tick, second: Spot?, faults: ModelFaults }
+
+data Picks { p: Delay?, s: Delay? }
+data ModelEvent { origin: Tick, epicenter: Spot, picks: [Picks; 6] }
+type ModelEvents = List<ModelEvent> where it.size <= 12
+
+// The events' ids count from 1, and needn't follow their origin times.
+data World { stations: [ModelStation; 6], events: ModelEvents }
 
 fn ModelEvent.waves(self, site: Site) -> List<(Str, Int)> {
   var waves = List<(Str, Int)>()
@@ -40,106 +60,216 @@ fn ModelEvent.waves(self, site: Site) -> List<(Str, Int)> {
   waves
 }
 
-fn counts(faults: [ModelFault], event: ModelEvent, site: Site) -> Bool {
-  event.waves(site).any(((_, arrival)) => {
-    for second in event.origin..=arrival {
-      if is_down(faults, site, second) { return false }
-    }
+// ## What the server should say of it
 
-    true
-  })
+fn ModelStation.faults_at(self, tick: Int) -> List<ModelFault> {
+  @faults.filter(fault => fault.start <= tick < (fault.end() else 99))
 }
 
-fn is_broken(faults: [ModelFault], event: ModelEvent, site: Site) -> Bool {
-  if event.waves(site).is_empty() { return is_down(faults, site, event.origin) }
-  not counts(faults, event, site)
-}
+type Standing = counted | silent | outage | clock_fault
 
-fn qualifies(sites: [Site], limits: Limits) -> Bool {
-  has_neighbor = sites.all(from => {
-    limits.gap == 360 or sites.any(to => 0 < (to.azimuth - from.azimuth + 360) % 360 <= limits.gap)
-  })
-
-  sites.size >= limits.stations
-    and sites.any(site => site.meters <= limits.km * 1000)
-    and has_neighbor
-}
-
-data EventId { id: Int }
-data Rescues { station: Text, rescued_event_ids: List<Int> }
-data Outcome is json.Json { events: List<EventId>, repairs: List<Rescues> }
-
-// The events are in order of time, and their ids count from 1.
-fn model_outcome(faults: [ModelFault], catalog: [ModelEvent], limits: Limits) -> Outcome {
-  var outcome = Outcome { events: [], repairs: [] }
-  for at, event in catalog {
-    if qualifies(Site.all.filter(site => counts(faults, event, site)), limits) {
-      outcome.events.push(EventId { id: at + 1 })
-    }
+fn standing(station: ModelStation, origin: Int, arrivals: [Int]) -> Standing {
+  var spoilers = List<ModelFault>()
+  for tick in origin..=(arrivals.min() else origin) { spoilers.append(station.faults_at(tick)) }
+  if spoilers.is_empty() {
+    return if arrivals.is_empty() { :silent } else { :counted }
   }
 
-  for mended in Site.all {
-    if not catalog.any(event => is_broken(faults, event, mended)) { continue }
-    var rescues = Rescues { station: mended.code, rescued_event_ids: [] }
-    for at, event in catalog {
-      if outcome.events.has(EventId { id: at + 1 }) or not is_broken(faults, event, mended) {
-        continue
-      }
-
-      if qualifies(Site.all.filter(site => site == mended or counts(faults, event, site)), limits) {
-        rescues.rescued_event_ids.push(at + 1)
-      }
-    }
-
-    outcome.repairs.push(rescues)
-  }
-
-  outcome.repairs.sort_by(rescues => -rescues.rescued_event_ids.size)
-  outcome
+  if spoilers.all(fault => fault.is_clock) { :clock_fault } else { :outage }
 }
 
-fn time_at(second: Int) -> Text { "2025-01-04T00:00:{second.zero_pad(2)}Z" }
+type Km = Decimal(3)
+data Seen { station: Text, standing: Standing, distance_km: Km, azimuth_degrees: Int? }
 
-fn enter_world(faults: [ModelFault], catalog: [ModelEvent]) {
+fn World.seen_from(self, event: ModelEvent) -> List<Seen> {
+  var seen = List<Seen>()
   for site in Site.all {
-    _ = scenes.add_station(site.code, site.latitude, site.longitude)
+    station = @stations[Int(site)]
+    spot =
+      (if event.origin < station.moves_at { station.first } else { station.second }) else continue
+    (east, north) = (F64(spot.east - event.epicenter.east), F64(spot.north - event.epicenter.north))
+    degrees = nearest_int(east.atan2(north).to_degrees() + 360.0) % 360
+    seen.push(Seen {
+      station: site.code(),
+      standing: standing(station, event.origin, event.waves(site).map(((_, tick)) => tick)),
+      distance_km: Km.units(nearest_int((east * east + north * north).sqrt() * meters_per_step)),
+      azimuth_degrees: if spot == event.epicenter { none } else { degrees },
+    })
   }
 
-  for event in catalog {
-    id = enter_event(time_at(event.origin), 0.0, 40.0)
-    for site in Site.all {
-      for (phase, second) in event.waves(site) {
-        expect enter_arrivals(id, [(site.code, phase, time_at(second))]).status() == 204
-      }
+  seen
+}
+
+fn nearest_int(x: F64) -> Int { x.round().to_int() else panic("it's finite") }
+
+// Walks once around the compass from the first station, a degree at a time.
+fn walked_gaps(counted: [Seen]) -> List<Int> {
+  azimuths = counted.filter_map(seen => seen.azimuth_degrees)
+  first = azimuths.min() else return [360]
+  var gaps = List<Int>()
+  for degree in first..first + 360 {
+    for _ in 0..azimuths.count(azimuth => azimuth == degree) { gaps.push(0) }
+    gaps[gaps.size - 1] += 1
+  }
+
+  gaps
+}
+
+data Figures { station_count: Int, nearest_km: Km?, largest_gap_degrees: Int }
+
+fn figures(counted: [Seen]) -> Figures {
+  Figures {
+    station_count: counted.size,
+    nearest_km: counted.map(seen => seen.distance_km).min(),
+    largest_gap_degrees: walked_gaps(counted).max() else panic("there's always a gap"),
+  }
+}
+
+data Question { stations: Int, km: Km, gap: Int, from: Tick? = none, until: Tick? = none }
+
+fn Question.accepts(self, figures: Figures) -> Bool {
+  figures.station_count >= @stations
+    and (figures.nearest_km is some(km) and km <= @km)
+    and figures.largest_gap_degrees <= @gap
+}
+
+data Listed {
+  id: Int,
+  origin_time: Moment,
+  latitude: F64,
+  longitude: F64,
+  figures: format.Flat<Figures>,
+}
+
+data Repair {
+  station: Text,
+  is_still_broken: Bool,
+  rescued_count: Int,
+  rescued_event_ids: List<Int>,
+}
+
+data Answer is Json { events_considered: Int, events: List<Listed>, repairs: List<Repair> }
+
+fn World.answer(self, question: Question) -> Answer {
+  ids = List
+    .filled_by(@events.size, at => at + 1)
+    .filter(id => (question.from else 0) <= @events[id - 1].origin < (question.until else 99))
+    .sorted_by(id => @events[id - 1].origin)
+
+  var listed = List<Listed>(), rescues = Map<Text, List<Int>>()
+  for id in ids {
+    event = @events[id - 1]
+    seen = @seen_from(event)
+    counted = seen.filter(each => each.standing is :counted)
+    is_usable = question.accepts(figures(counted))
+    if is_usable {
+      listed.push(Listed {
+        id,
+        origin_time: moment(event.origin),
+        latitude: event.epicenter.latitude(),
+        longitude: event.epicenter.longitude(),
+        figures: format.Flat(figures(counted)),
+      })
+    }
+
+    for broken in seen.filter(each => each.standing is :outage | :clock_fault) {
+      edit rescued = rescues.get_or_insert(broken.station, [])
+      if not is_usable and question.accepts(figures(counted + [broken])) { rescued.push(id) }
     }
   }
 
-  for fault in faults {
-    kind = if fault.is_clock { "clock" } else { "outage" }
-    id = scenes.log_fault(fault.site.code, kind, time_at(fault.start))
-    if fault.end() is some(end) {
-      expect admin()
-          .patch("/faults/{id}", json.object().text("ends_at", time_at(end)).finish())
-          .status()
-        == 200
+  var repairs = List<Repair>()
+  for site in Site.all {
+    rescued = rescues.get(site.code()) else continue
+    repairs.push(Repair {
+      station: site.code(),
+      is_still_broken: not @stations[Int(site)].faults_at(present).is_empty(),
+      rescued_count: rescued.size,
+      rescued_event_ids: rescued,
+    })
+  }
+
+  repairs.sort_by(repair => -repair.rescued_count)
+  Answer { events_considered: ids.size, events: listed, repairs }
+}
+
+// ## Asking the server
+
+fn with_period(take body: json.Writer, start: Int, end: Int?) -> Text {
+  body.put("starts_at", moment(start)).put("ends_at", end.map(tick => moment(tick))).finish()
+}
+
+fn enter_position(site: Site, spot: Spot, start: Int, end: Int?) {
+  place = json.object().put("latitude", spot.latitude()).put("longitude", spot.longitude())
+  body = with_period(place, start, end)
+  expect admin().post("/stations/{site.code()}/positions", body).status() == 201
+}
+
+// The faults are logged last, and each is ended afterward, as a repair is.
+fn World.enter(self) {
+  for site in Site.all.reversed() {
+    station = @stations[Int(site)]
+    expect admin().post("/stations", scenes.station_json(site.code())).status() == 201
+    if station.second is some(spot) { enter_position(site, spot, station.moves_at, none) }
+    if station.first is some(spot) { enter_position(site, spot, -1, station.moves_at) }
+  }
+
+  for event in @events {
+    (latitude, longitude) = (event.epicenter.latitude(), event.epicenter.longitude())
+    id = enter_event("{moment(event.origin)}", latitude, longitude)
+    arrivals = Site.all.flat_map(site => {
+      event.waves(site).map(((phase, tick)) => (site.code(), phase, "{moment(tick)}"))
+    })
+
+    expect enter_arrivals(id, arrivals.map(each => (each.0[..], each.1, each.2[..]))).status()
+      == 204
+  }
+
+  for site in Site.all {
+    for fault in @stations[Int(site)].faults {
+      kind = if fault.is_clock { "clock" } else { "outage" }
+      id = scenes.log_fault(site.code(), kind, "{moment(fault.start)}")
+      if fault.end() is some(end) {
+        body = json.object().put("ends_at", moment(end)).finish()
+        expect admin().patch("/faults/{id}", body).status() == 200
+      }
     }
   }
 }
 
-test "the server agrees with the model" (faults: ModelFaults, generated: ModelEvents) {
-  set_time_limit(2m)
-  catalog = generated.sorted_by(event => event.origin)
+fn Question.path(self) -> Text {
+  var path = "/selection?min_stations={@stations}&max_nearest_km={@km}&max_gap_degrees={@gap}"
+  if @from is some(tick) { path.add("&from={moment(tick)}") }
+  if @until is some(tick) { path.add("&until={moment(tick)}") }
+  path
+}
+
+// The grid has distances and gaps that are exactly at these limits.
+fn questions() -> List<Question> {
+  var all = List<Question>()
+  for stations in [1, 3, 4] {
+    for meters in [1112, 3336] {
+      for gap in [135, 180, 360] { all.push(Question { stations, km: Km.units(meters), gap }) }
+    }
+  }
+
+  usual = Question { stations: 3, km: 3, gap: 270 }
+  all.push(Question { ..usual, from: 3 })
+  all.push(Question { ..usual, until: 3 })
+  all.push(Question { ..usual, from: 2, until: 6 })
+  all
+}
+
+fn World.compare_with_server(self) {
   with_server(() => {
-    enter_world(faults, catalog)
-    for stations in [1, 3, 4] {
-      for km in [12, 56] {
-        for gap in [90, 180, 360] {
-          reply = admin()
-            .get("/selection?min_stations={stations}&max_nearest_km={km}&max_gap_degrees={gap}")
-          expect json.decode<Outcome>(reply.body)
-            == model_outcome(faults, catalog, Limits { stations, km, gap })
-        }
-      }
+    @enter()
+    for question in questions() {
+      expect json.decode_strict<Answer>(admin().get(question.path()).body) == @answer(question)
     }
   })
+}
+
+test "the server agrees with the model" (world: World) {
+  set_time_limit(2m)
+  world.compare_with_server()
 }
