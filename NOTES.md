@@ -41,6 +41,8 @@ SPEC.md doesn't settle these. Each has the answer that the program gives today.
   to end after they start. A station's faults may overlap, but its positions may not.
 - A station is taken to be where it stood at the origin time. If it had no position then, it neither
   counts nor can rescue the event. If it has an arrival, it's in the coverage's `unplaced_stations`.
+- The coverage lists the stations clockwise from north, after any that have no direction, and ties go
+  by code. Its gaps begin with the one that follows the first station that counts.
 - A station that has both kinds of fault is shown as `outage`, and its repair mends both.
 - The ranking has every station that was broken during an event in the period, even with no rescues.
   Ties go by code. A station is still broken if a fault covers the moment of the request.

@@ -193,6 +193,25 @@ fn World.answer(self, question: Question) -> Answer {
   Answer { events_considered: ids.size, events: listed, repairs }
 }
 
+data Coverage is Json {
+  figures: format.Flat<Figures>,
+  gaps_degrees: List<Int>,
+  stations: List<Seen>,
+  unplaced_stations: Set<Text>,
+}
+
+fn World.coverage(self, event: ModelEvent) -> Coverage {
+  seen = @seen_from(event)
+  counted = seen.filter(each => each.standing is :counted)
+  heard = Site.all.filter(site => not event.waves(site).is_empty()).map(site => site.code())
+  Coverage {
+    figures: format.Flat(figures(counted)),
+    gaps_degrees: walked_gaps(counted),
+    stations: seen.sorted_by(each => each.azimuth_degrees else -1),
+    unplaced_stations: Set.of(heard.filter(code => seen.all(each => each.station != code))),
+  }
+}
+
 // ## Asking the server
 
 fn with_period(take body: json.Writer, start: Int, end: Int?) -> Text {
@@ -265,6 +284,11 @@ fn World.compare_with_server(self) {
     @enter()
     for question in questions() {
       expect json.decode_strict<Answer>(admin().get(question.path()).body) == @answer(question)
+    }
+
+    for at, event in @events {
+      reply = admin().get("/events/{at + 1}/coverage")
+      expect json.decode_strict<Coverage>(reply.body) == @coverage(event)
     }
   })
 }
