@@ -1,8 +1,10 @@
 // Compares the server with a plain model, on small worlds. The model is written from the spec's
 // words, and calls none of the server's code.
+import arrays
 import format
 import json { Json }
 import keys
+import random { Rng }
 import time
 import server/scenarios
 import ./scenes { admin, enter_arrivals, enter_event, with_server }
@@ -296,4 +298,71 @@ fn World.compare_with_server(self) {
 test "the server agrees with the model" (world: World) {
   set_time_limit(2m)
   world.compare_with_server()
+}
+
+// ## Crowded worlds
+
+// A plain `stet test` only generates a few worlds, which are nearly empty. These ones are full, and
+// every run tries all of them.
+const crowded_seeds: List<u64> = [1, 2, 3, 4, 5, 6, 7, 8, 9, 10]
+
+fn draw_spot(edit rng: Rng) -> Spot { Spot { east: rng.between(-2, 2), north: rng.between(-2, 2) } }
+
+fn draw_delay(edit rng: Rng, chance: F64) -> Delay? {
+  if rng.chance(chance) { Delay(rng.below(3)) } else { none }
+}
+
+fn draw_station(edit rng: Rng) -> ModelStation {
+  ModelStation {
+    first: if rng.chance(0.85) { draw_spot(edit rng) } else { none },
+    moves_at: rng.below(8),
+    second: if rng.chance(0.85) { draw_spot(edit rng) } else { none },
+    faults: List.filled_by(rng.below(4), _ => ModelFault {
+      is_clock: rng.chance(0.5),
+      start: rng.below(8),
+      more_ticks: draw_delay(edit rng, 0.8),
+    }),
+  }
+}
+
+fn draw_event(edit rng: Rng) -> ModelEvent {
+  ModelEvent {
+    origin: rng.below(8),
+    epicenter: Spot { east: rng.between(-1, 1), north: rng.between(-1, 1) },
+    picks: arrays.map([0; 6], _ => Picks {
+      p: draw_delay(edit rng, 0.7),
+      s: draw_delay(edit rng, 0.5),
+    }),
+  }
+}
+
+fn crowded_world(seed: u64) -> World {
+  var rng = random.new(seed)
+  World {
+    stations: arrays.map([0; 6], _ => draw_station(edit rng)),
+    events: List.filled_by(12, _ => draw_event(edit rng)),
+  }
+}
+
+test "the server agrees with the model in crowded worlds" {
+  set_time_limit(2m)
+  crowded_world(each(crowded_seeds)).compare_with_server()
+}
+
+test "the crowded worlds have the cases that they're for" {
+  worlds = crowded_seeds.map(seed => crowded_world(seed))
+  coverages = worlds.flat_map(world => world.events.map(event => world.coverage(event)))
+  seen = coverages.flat_map(coverage => coverage.stations)
+  expect Standing.all.all(standing => seen.any(each => each.standing == standing))
+  expect seen.any(each => each.standing is :counted and each.azimuth_degrees is none)
+  expect coverages.any(coverage => coverage.gaps_degrees.has(0))
+  expect coverages.any(coverage => not coverage.unplaced_stations.is_empty())
+
+  for question in questions() {
+    answers = worlds.map(world => world.answer(question))
+    repairs = answers.flat_map(answer => answer.repairs)
+    expect answers.any(answer => 0 < answer.events.size < answer.events_considered)
+    expect repairs.any(repair => repair.rescued_count > 0 and repair.is_still_broken)
+    expect repairs.any(repair => repair.rescued_count == 0 and not repair.is_still_broken)
+  }
 }
