@@ -113,6 +113,7 @@ fn select_events(_: SignedIn<Text>, edit tx: Tx, question: Question) -> Answer {
     max_gap_degrees: question.max_gap_degrees,
   }
 
+  now = Clock.now()  // The reading may take minutes.
   stations = records.read_network(edit tx)
   var events_considered = 0, selected = List<Selected>(), tally = Tally(), cursor: Text? = none
   loop {
@@ -128,7 +129,6 @@ fn select_events(_: SignedIn<Text>, edit tx: Tx, question: Question) -> Answer {
     cursor = batch.next else break
   }
 
-  now = Clock.now()
   ranked = tally.ranking().map(repair => RankedRepair {
     station: repair.station,
     is_still_broken: stations[repair.station].is_broken_at(now),

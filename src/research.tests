@@ -1,6 +1,7 @@
 import json
 import keys
-import server/scenarios { Reply }
+import tasks
+import server/scenarios { Reply, move_clock, set_peer, wait }
 import ./scenes { add_station, admin, enter_arrivals, enter_event, log_fault, with_server }
 
 with scenarios, Keys, keys.KeyChecks = scenes.test_keys()
@@ -81,6 +82,59 @@ test "the selection has the events that qualify, and the repairs that would add 
     expect answer.json_at("repairs.0.is_still_broken") == "true"
     expect answer.json_at("repairs.1.rescued_event_ids") == "[{lacks_west}]"
     expect answer.json_at("repairs.1.is_still_broken") == "false"
+  })
+}
+
+fn is_north_still_broken() -> Bool {
+  answer = ask(surrounded)
+  expect answer.text_at("repairs.0.station") == "N"
+  answer.json_at("repairs.0.is_still_broken") == "true"
+}
+
+fn log_north_outage(starts_at: Moment, ends_at: Moment) {
+  body = json.object().text("kind", "outage").put("starts_at", starts_at).put("ends_at", ends_at)
+  expect admin().post("/stations/N/faults", body.finish()).status() == 201
+}
+
+// Enters an event that N missed, in an outage that lasts until `mended_at`.
+fn miss_a_quake(mended_at: Moment) {
+  add_ring()
+  log_north_outage(Moment.epoch(), mended_at)
+  _ = quake_on("2025-01-04", ["E", "S"])
+}
+
+test "a station is still broken only while a fault covers the present" {
+  with_server(() => {
+    today = Clock.now()
+    miss_a_quake(today + 24h)
+    log_north_outage(today + 72h, today + 120h)
+    expect is_north_still_broken()  // Its repair is tomorrow.
+
+    move_clock(48h)
+    expect not is_north_still_broken()  // Its next outage is only planned.
+
+    move_clock(48h)
+    expect is_north_still_broken()
+
+    move_clock(48h)
+    expect not is_north_still_broken()
+  })
+}
+
+test "a station that's mended while a selection is being read was still broken when it was asked" {
+  with_server(() => {
+    miss_a_quake(Clock.now() + 1h)
+    set_peer("sql", :slow(1s))
+    (was_broken, _) = tasks.all(
+      () => is_north_still_broken(),
+      () => {
+        wait(1.5s)
+        move_clock(2h)
+      },
+    )
+
+    expect was_broken
+    expect not is_north_still_broken()
   })
 }
 
