@@ -1,0 +1,82 @@
+// Selections that take several batches to read.
+import json { Json }
+import keys
+import sql
+import server/scenarios
+import server/test_db
+import ./database
+import ./main
+import ./scenes { admin }
+
+with scenarios, Keys, keys.KeyChecks = scenes.test_keys()
+
+// A batch has 200 events.
+const catalog_size = 700
+
+// The events are all at one place. A recorded each of them, and B recorded those whose ids are
+// even. C has been out all along, so it might have rescued the odd ones.
+//
+// Their origin times run against their ids. Seven at a time share one, so a batch ends in the
+// middle of a tie, and the next seven are only a microsecond earlier.
+const catalog: Sql = """
+  insert into station (code, name) values ('A', 'A'), ('B', 'B'), ('C', 'C');
+  insert into station_position (station, latitude, longitude, starts_at)
+    select code, 0.1, 40, '2020-01-01Z' from station;
+  insert into fault (station, kind, starts_at) values ('C', 'outage', '2020-01-01Z');
+  insert into event (id, origin_time, latitude, longitude)
+    select id, timestamptz '2025-01-04 12:00Z' + (700 - id) / 7 * interval '1 microsecond', 0, 40
+    from generate_series(1, 700) id;
+  insert into arrival (event_id, station, phase, time)
+    select id, code, 'P', '2025-01-04 12:30Z' from event, station
+    where code = 'A' or (code = 'B' and id % 2 = 0)
+  """
+
+fn with_catalog(scene: fn()) {
+  test_db.run(main.main, database.Migrations.steps, inserts: [catalog], scene)
+}
+
+// How long after noon the event began.
+fn microsecond_of(id: Int) -> Int { (catalog_size - id) / 7 }
+
+fn time_at(microsecond: Int) -> Text { "2025-01-04T12:00:00.{microsecond.zero_pad(6)}Z" }
+
+fn ids_by_time() -> List<Int> {
+  List.filled_by(catalog_size, at => at + 1).sorted_by(id => microsecond_of(id))
+}
+
+data Listed { id: Int, station_count: Int }
+data Repair { station: Text, rescued_event_ids: List<Int> }
+data Answer is Json { events_considered: Int, events: List<Listed>, repairs: List<Repair> }
+
+fn ask(period: Str = "") -> Answer {
+  reply = admin().get("/selection?min_stations=2&max_nearest_km=20&max_gap_degrees=360&{period}")
+  json.decode<Answer>(reply.body)
+}
+
+fn answer_for(ids: [Int]) -> Answer {
+  Answer {
+    events_considered: ids.size,
+    events: ids.filter(id => id % 2 == 0).map(id => Listed { id, station_count: 2 }),
+    repairs: [Repair { station: "C", rescued_event_ids: ids.filter(id => id % 2 == 1) }],
+  }
+}
+
+test "a period that spans several batches has each of its events once, in order" {
+  with_catalog(() => {
+    ids = ids_by_time()
+    expect ask() == answer_for(ids)
+    expect ask("from={time_at(10)}") == answer_for(ids[70..])
+    expect ask("until={time_at(90)}") == answer_for(ids[..630])
+    expect ask("from={time_at(10)}&until={time_at(90)}") == answer_for(ids[70..630])
+  })
+}
+
+test "a selection may end exactly where a batch does, or just after" {
+  with_catalog(() => {
+    ids = ids_by_time()[..203]
+    for at in 0..4 {  // This leaves 202 events, and then 201, 200 and 199.
+      expect admin().delete("/events/{ids[at]}").status() == 204
+      expect ask("until={time_at(29)}") == answer_for(ids[at + 1..])
+    }
+  })
+}
