@@ -2,7 +2,8 @@
 import json { Json }
 import keys
 import sql
-import server/scenarios
+import tasks
+import server/scenarios { set_peer, wait }
 import server/test_db
 import ./database
 import ./main
@@ -78,5 +79,47 @@ test "a selection may end exactly where a batch does, or just after" {
       expect admin().delete("/events/{ids[at]}").status() == 204
       expect ask("until={time_at(29)}") == answer_for(ids[at + 1..])
     }
+  })
+}
+
+// Events 699 and 700 are in the first batch, and 1 to 4 are in the last.
+fn make_corrections() {
+  (earlier, later) =
+    (`{"origin_time":"2025-01-04T11:59:00Z"}`, `{"origin_time":"2025-01-04T12:01:00Z"}`)
+  expect admin().patch("/events/700", later).status() == 200  // It could be listed twice.
+  expect admin().patch("/events/699", later).status() == 200  // It could be credited twice.
+  expect admin().patch("/events/2", earlier).status() == 200  // It could be missed.
+  expect admin().delete("/events/4/arrivals/B/P").status() == 204
+  expect admin().patch("/faults/1", `{"starts_at":"2025-01-04T12:40:00Z"}`).status() == 200
+}
+
+fn corrected_answer() -> Answer {
+  unmoved = ids_by_time().filter(id => id is not (2 | 4 | 699 | 700))
+  ids = [2] + unmoved + [700]
+  Answer { events_considered: catalog_size, events: answer_for(ids).events, repairs: [] }
+}
+
+test "corrections that are made while a selection is being read only show in the next one" {
+  set_time_limit(2m)
+
+  // It reads the positions, the faults, and four batches with their arrivals. Each run holds up
+  // another of those, and makes the corrections meanwhile.
+  reads_done = each(1..10)
+  with_catalog(() => {
+    expect ask() == answer_for(ids_by_time())
+    set_peer("sql", :slow(2s))
+    ((during, answered_at), corrected_at) = tasks.all(
+      () => (ask(), Clock.monotonic()),
+      () => {
+        wait(2s * reads_done + 500ms)
+        set_peer("sql", :ok)  // This doesn't release the read that's already waiting.
+        make_corrections()
+        Clock.monotonic()
+      },
+    )
+
+    expect corrected_at < answered_at
+    expect during == answer_for(ids_by_time())
+    expect ask() == corrected_answer()
   })
 }
