@@ -1,7 +1,7 @@
 #!/usr/bin/env python3
 """Enters a made-up catalog of the rift through the built server, from several clients at once, and
-compares its selections with ones that are worked out here. It spans several of the server's batches,
-and its events share origin times, so a batch can end in the middle of a tie."""
+compares its selections and coverage with ones that are worked out here. It spans several of the
+server's batches, and its events share origin times, so a batch can end in the middle of a tie."""
 import http.client
 import json
 import math
@@ -11,10 +11,12 @@ import subprocess
 import time
 from concurrent.futures import ThreadPoolExecutor
 from datetime import datetime, timezone
+from urllib.parse import quote
 
 STATIONS, EVENTS = 40, 2200
 TOKEN = "a token for this test alone"
 START, DAY = 1_700_000_000, 86_400
+NOW = int(time.time())
 
 
 def call(method, path, body=None):
@@ -46,12 +48,15 @@ def somewhere(rng):
 
 
 def make_station(rng, number):
-    """Each station is moved once, and has a few faults."""
+    """Each station is moved once, and has a few faults. Some are out today, or will be tomorrow."""
     moved = START + rng.randrange(1, 365) * DAY
     faults = []
     for _ in range(rng.randrange(4)):
         start = START + rng.randrange(365) * DAY + rng.randrange(30)
         faults.append((rng.choice(["outage", "clock"]), start, start + rng.randrange(1, 90) * DAY))
+    if number % 3:
+        start = NOW - DAY if number % 3 == 1 else NOW + DAY
+        faults.append(("outage", start, start + 2 * DAY))
     return {"code": f"R{number}", "moved": moved, "places": [somewhere(rng), somewhere(rng)], "faults": faults}
 
 
@@ -91,33 +96,94 @@ def meters_and_azimuth(a, b):
     return round(2 * 6_371_000 * math.asin(math.sqrt(h))), round(azimuth) % 360
 
 
+def gaps(paths):
+    around = sorted(azimuth for _, azimuth in paths) or [0]
+    return [b - a for a, b in zip(around, around[1:] + [around[0] + 360])]
+
+
+def figures(paths):
+    nearest = {"nearest_km": min(meters for meters, _ in paths) / 1000} if paths else {}
+    return {"station_count": len(paths), **nearest, "largest_gap_degrees": max(gaps(paths))}
+
+
 def qualifies(paths, count, km, gap):
-    if len(paths) < count or min(meters for meters, _ in paths) > km * 1000:
-        return False
-    around = sorted(azimuth for _, azimuth in paths)
-    return all(b - a <= gap for a, b in zip(around, around[1:] + [around[0] + 360]))
+    return len(paths) >= count and min(meters for meters, _ in paths) <= km * 1000 and max(gaps(paths)) <= gap
 
 
-def expected(stations, events, limits):
+def fault_kinds(station, first, last):
+    return {kind for kind, start, end in station["faults"] if start <= last and first < end}
+
+
+def sightings(stations, event):
+    """Gives each station's code, standing and path."""
+    for station in stations:
+        code, origin = station["code"], event["origin"]
+        kinds = fault_kinds(station, origin, event["p"].get(code, origin))
+        if kinds:
+            standing = "outage" if "outage" in kinds else "clock_fault"
+        else:
+            standing = "counted" if code in event["p"] else "silent"
+        yield code, standing, meters_and_azimuth(event["place"], station["places"][origin >= station["moved"]])
+
+
+def counted_paths(event):
+    return [path for _, standing, path in event["seen"] if standing == "counted"]
+
+
+def expected_answer(stations, events, limits):
     selected, rescued = [], {}
     for event in sorted(events, key=lambda e: (e["origin"], e["id"])):
-        counted, broken = [], {}
-        for station in stations:
-            code = station["code"]
-            path = meters_and_azimuth(event["place"], station["places"][event["origin"] >= station["moved"]])
-            heard_at = event["p"].get(code, event["origin"])
-            if any(start <= heard_at and event["origin"] < end for _, start, end in station["faults"]):
-                broken[code] = path
+        counted = counted_paths(event)
+        is_usable = qualifies(counted, *limits)
+        if is_usable:
+            origin_time = stamp(event["origin"]).replace("+00:00", ".000Z")
+            selected.append({"id": event["id"], "origin_time": origin_time, **event["place"], **figures(counted)})
+        for code, standing, path in event["seen"]:
+            if standing in ("outage", "clock_fault"):
                 rescued.setdefault(code, [])
-            elif code in event["p"]:
-                counted.append(path)
-        if qualifies(counted, *limits):
-            selected.append(event["id"])
-            continue
-        for code, path in broken.items():
-            if qualifies(counted + [path], *limits):
-                rescued[code].append(event["id"])
-    return selected, sorted(rescued.items(), key=lambda item: (-len(item[1]), item[0]))
+                if not is_usable and qualifies(counted + [path], *limits):
+                    rescued[code].append(event["id"])
+    broken_now = {station["code"] for station in stations if fault_kinds(station, NOW, NOW)}
+    repairs = [
+        {"station": code, "is_still_broken": code in broken_now, "rescued_count": len(ids), "rescued_event_ids": ids}
+        for code, ids in sorted(rescued.items(), key=lambda item: (-len(item[1]), item[0]))
+    ]
+    return {"events_considered": len(events), "events": selected, "repairs": repairs}
+
+
+def expected_coverage(event):
+    counted = counted_paths(event)
+    stations = [
+        {"station": code, "standing": standing, "distance_km": meters / 1000, "azimuth_degrees": azimuth}
+        for code, standing, (meters, azimuth) in event["seen"]
+    ]
+    stations.sort(key=lambda station: (station["azimuth_degrees"], station["station"]))
+    return {**figures(counted), "gaps_degrees": gaps(counted), "stations": stations, "unplaced_stations": []}
+
+
+def ask(limits, period=""):
+    return call("GET", "/selection?min_stations=%d&max_nearest_km=%d&max_gap_degrees=%d" % limits + period)
+
+
+def check_tightening(stations, events):
+    looser = {event["id"] for event in events}
+    for limits in [(1, 1000, 360), (4, 100, 180), (4, 40, 180), (8, 40, 180), (8, 40, 110)]:
+        answer = ask(limits)
+        assert answer == expected_answer(stations, events, limits), limits
+        selected = {event["id"] for event in answer["events"]}
+        assert set() < selected < looser and answer["repairs"][0]["rescued_event_ids"], limits
+        assert {repair["is_still_broken"] for repair in answer["repairs"]} == {True, False}
+        looser = selected
+
+
+def check_periods(stations, events):
+    """Each period has over a thousand events, and each of its ends is an origin time."""
+    origins = sorted(event["origin"] for event in events)
+    early, late, limits = origins[300], origins[-300], (4, 100, 180)
+    for period in [{"from": early}, {"until": late}, {"from": early, "until": late}]:
+        inside = [e for e in events if period.get("from", 0) <= e["origin"] < period.get("until", math.inf)]
+        query = "".join(f"&{name}={quote(stamp(seconds))}" for name, seconds in period.items())
+        assert ask(limits, query) == expected_answer(stations, inside, limits), period
 
 
 def check():
@@ -128,15 +194,12 @@ def check():
         list(clients.map(enter_station, stations))
         list(clients.map(enter_event, events))
 
-    looser = {event["id"] for event in events}
-    for limits in [(1, 1000, 360), (4, 100, 180), (4, 40, 180), (8, 40, 180), (8, 40, 110)]:
-        answer = call("GET", "/selection?min_stations=%d&max_nearest_km=%d&max_gap_degrees=%d" % limits)
-        selected = [event["id"] for event in answer["events"]]
-        repairs = [(repair["station"], repair["rescued_event_ids"]) for repair in answer["repairs"]]
-        assert answer["events_considered"] == EVENTS
-        assert (selected, repairs) == expected(stations, events, limits), limits
-        assert set() < set(selected) < looser and repairs[0][1], limits
-        looser = set(selected)
+    for event in events:
+        event["seen"] = list(sightings(stations, event))
+    check_tightening(stations, events)
+    check_periods(stations, events)
+    for event in events[::10]:
+        assert call("GET", f"/events/{event['id']}/coverage") == expected_coverage(event), event["id"]
 
 
 server = subprocess.Popen([os.environ["PROGRAM"]], env={**os.environ, "ADMIN_TOKEN": TOKEN})
