@@ -13,12 +13,22 @@ spec fn would_rescue(
     and requirements.hold_for(observation.paths_that_count() + [sighting.path])
 }
 
+pub spec fn is_rescuer(code: Text, observation: Observation, requirements: Requirements) -> Bool {
+  any sighting in observation.sightings {
+    sighting.station == code and would_rescue(sighting, observation, requirements)
+  }
+}
+
+pub spec fn was_broken(code: Text, sightings: [Sighting]) -> Bool {
+  any sighting in sightings {
+    sighting.station == code and sighting.standing is :outage | :clock_fault
+  }
+}
+
 // Returns the codes of the stations that could each have rescued the event alone.
 fn rescuers(observation: Observation, requirements: Requirements) -> Set<Text> {
   claim every code: Text {
-    result.has(code) == any sighting in observation.sightings {
-      sighting.station == code and would_rescue(sighting, observation, requirements)
-    }
+    result.has(code) == is_rescuer(code, observation, requirements)
   }
 
   var codes = Set<Text>()
@@ -41,7 +51,9 @@ pub type Tally { rescued: Map<Text, List<Int>> = Map() }
 
 pub fn Tally.new() -> Tally { Tally {} }
 
-spec fn Tally.credited_to(self, code: Text) -> [Int] {
+pub spec fn Tally.lists(self, code: Text) -> Bool { @rescued.has(code) }
+
+pub spec fn Tally.credited_to(self, code: Text) -> [Int] {
   if @rescued.get(code) is some(ids) { ids } else { [] }
 }
 
@@ -49,7 +61,11 @@ pub fn Tally.add(edit self, observation: Observation, requirements: Requirements
   claim every code: Text {
     @credited_to(code)
       == (old self).credited_to(code)
-        + if rescuers(observation, requirements).has(code) { [observation.event_id] } else { [] }
+        + if is_rescuer(code, observation, requirements) { [observation.event_id] } else { [] }
+  }
+
+  claim every code: Text {
+    @lists(code) == ((old self).lists(code) or was_broken(code, observation.sightings))
   }
 
   @enter_broken_stations(observation.sightings)
@@ -68,6 +84,9 @@ pub fn Tally.add(edit self, observation: Observation, requirements: Requirements
 // A broken station is ranked even if it rescues nothing.
 fn Tally.enter_broken_stations(edit self, sightings: [Sighting]) {
   claim every code: Text { @credited_to(code) == (old self).credited_to(code) }
+  claim every code: Text {
+    @lists(code) == ((old self).lists(code) or was_broken(code, sightings))
+  }
 
   for sighting in sightings {
     if sighting.standing.is_broken() and not @rescued.has(sighting.station) {
@@ -86,6 +105,12 @@ pub fn Tally.ranking(self) -> List<Repair> {
 
   claim every i in 1..result.size {
     result[i - 1].rescued_event_ids.size >= result[i].rescued_event_ids.size
+  }
+
+  claim every i in 1..result.size {
+    if result[i - 1].rescued_event_ids.size == result[i].rescued_event_ids.size {
+      result[i - 1].station < result[i].station
+    }
   }
 
   var repairs = @rescued.map((station, rescued_event_ids) => Repair { station, rescued_event_ids })
