@@ -9,11 +9,11 @@ import server/verbs { Verbs }
 import ./arrivals
 import ./compass { Azimuth }
 import ./events { Event }
-import ./globe { Path }
 import ./network { Standing }
 import ./records
 import ./repairs { Tally }
 import ./selection { Requirements }
+import ./summary { Kilometers, Summary, summarize }
 
 pub fn add_routes(edit router: http.Router<Text>) {
   router.query("GET /events/:id/coverage", show_coverage)
@@ -23,20 +23,6 @@ pub fn add_routes(edit router: http.Router<Text>) {
     http.Options { cpu: 60s, time_limit: 2m },
     group => group.query("GET /selection", select_events),
   )
-}
-
-// Its units are meters.
-type Kilometers = Decimal(3)
-
-data Summary is Json { station_count: Int, nearest_km: Kilometers?, largest_gap_degrees: Int }
-
-fn summarize(counted: [Path]) -> Summary {
-  quality = selection.measure(counted)
-  Summary {
-    station_count: quality.station_count,
-    nearest_km: quality.nearest.map(meters => Kilometers.units(meters)),
-    largest_gap_degrees: quality.largest_gap,
-  }
 }
 
 data StationView {
@@ -121,8 +107,8 @@ fn select_events(_: SignedIn<Text>, edit tx: Tx, question: Question) -> Answer {
     observations = records.observe(edit tx, stations, batch.items)
     events_considered += observations.size
     for at in selection.select(observations, requirements) {
-      summary = summarize(observations[at].counted_paths())
-      selected.push(Selected { event: Flat(batch.items[at]), summary: Flat(summary) })
+      figures = summarize(observations[at].counted_paths())
+      selected.push(Selected { event: Flat(batch.items[at]), summary: Flat(figures) })
     }
 
     for observation in observations { tally.add(observation, requirements) }

@@ -41,6 +41,21 @@ pub fn azimuths(paths: [Path]) -> List<compass.Azimuth> {
   paths.filter_map(path => path.azimuth)
 }
 
+// Whether a station lies strictly inside the arc that runs clockwise from `start`.
+spec fn has_station_within(paths: [Path], start: Int, width: Int) -> Bool {
+  any path in paths {
+    path.azimuth is some(azimuth)
+      and (start < azimuth < start + width or start < azimuth + 360 < start + width)
+  }
+}
+
+// Whether some arc of this width has no station inside it, and every wider one has.
+pub spec fn is_largest_gap(paths: [Path], width: Int) -> Bool {
+  0 <= width <= 360
+    and (any start in 0..360 { not has_station_within(paths, start, width) })
+    and (width == 360 or every start in 0..360 { has_station_within(paths, start, width + 1) })
+}
+
 pub data Quality { station_count: Int, nearest: Meters?, largest_gap: Int }
 
 pub fn measure(paths: [Path]) -> Quality {
@@ -51,6 +66,7 @@ pub fn measure(paths: [Path]) -> Quality {
   }
 
   claim compass.is_widest_empty_arc(azimuths(paths), result.largest_gap)
+  claim is_largest_gap(paths, result.largest_gap)
 
   Quality {
     station_count: paths.size,
@@ -61,14 +77,6 @@ pub fn measure(paths: [Path]) -> Quality {
 
 // A value that's exactly at a limit meets it.
 pub data Requirements { min_stations: Int, max_nearest_meters: Int, max_gap_degrees: Int }
-
-// Whether a station lies strictly inside the arc that runs clockwise from `start`.
-spec fn has_station_within(paths: [Path], start: Int, width: Int) -> Bool {
-  any path in paths {
-    path.azimuth is some(azimuth)
-      and (start < azimuth < start + width or start < azimuth + 360 < start + width)
-  }
-}
 
 // The three requirements, as a researcher means them. This calls none of the code.
 pub spec fn Requirements.hold_for(self, paths: [Path]) -> Bool {
