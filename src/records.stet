@@ -6,6 +6,7 @@ import ./events { Event }
 import ./globe { Place }
 import ./network { Arrival, Fault, Network, Position, Quake, Station }
 import ./selection { Observation }
+import ./survey { Observed }
 
 data PositionRow is Row { station: Text, position: Position }
 data FaultRow is Row { station: Text, fault: Fault }
@@ -37,7 +38,7 @@ pub fn read_events(edit tx: Tx, from: Moment?, until: Moment?, after: Text?) -> 
 }
 
 // Returns an observation of each event, in the same order.
-pub fn observe(edit tx: Tx, stations: Network, batch: [Event]) -> List<Observation> {
+pub fn observe(edit tx: Tx, stations: Network, batch: [Event]) -> List<Observed> {
   ids = batch.map(event => event.id)
   var arrivals = Map.of(ids, id => (id, List<Arrival>()))
   for row in tx.all<ArrivalRow>("select * from {access.arrivals()} where event_id = any({ids})") {
@@ -52,6 +53,7 @@ pub fn observe(edit tx: Tx, stations: Network, batch: [Event]) -> List<Observati
       arrivals: arrivals[event.id],
     }
 
-    Observation { event_id: event.id, sightings: network.sightings(stations, quake) }
+    sightings = network.sightings(stations, quake)
+    Observed { event, observation: Observation { event_id: event.id, sightings } }
   })
 }

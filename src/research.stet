@@ -8,12 +8,12 @@ import server/http { SignedIn }
 import server/verbs { Verbs }
 import ./arrivals
 import ./compass { Azimuth }
-import ./events { Event }
+import ./events
 import ./network { Standing }
 import ./records
-import ./repairs { Tally }
 import ./selection { Requirements }
 import ./summary { Kilometers, Summary, summarize }
+import ./survey { Answer, Survey }
 
 pub fn add_routes(edit router: http.Router<Text>) {
   router.query("GET /events/:id/coverage", show_coverage)
@@ -46,7 +46,7 @@ fn show_coverage(_: SignedIn<Text>, edit tx: Tx, id: Int) -> Coverage {
 
   event = events.find(edit tx, id)
   stations = records.read_network(edit tx)
-  observation = records.observe(edit tx, stations, [event])[0]
+  observation = records.observe(edit tx, stations, [event])[0].observation
   counted = observation.counted_paths()
   heard = Set.of(arrivals.of_event(edit tx, id).map(entry => Text(entry.station)))
   placed = Set.of(observation.sightings.map(sighting => sighting.station))
@@ -77,17 +77,6 @@ data Question is http.Query {
   until: Moment? = none,
 }
 
-data Selected { event: Flat<Event>, summary: Flat<Summary> }
-
-data RankedRepair {
-  station: Text,
-  is_still_broken: Bool,
-  rescued_count: Int,
-  rescued_event_ids: List<Int>,
-}
-
-data Answer is Json { events_considered: Int, events: List<Selected>, repairs: List<RankedRepair> }
-
 fn select_events(_: SignedIn<Text>, edit tx: Tx, question: Question) -> Answer {
   if question.from is some(from) and not network.is_period(from, question.until) {
     fail error.bad_request("until must be after from")
@@ -101,26 +90,12 @@ fn select_events(_: SignedIn<Text>, edit tx: Tx, question: Question) -> Answer {
 
   now = Clock.now()  // The reading may take minutes.
   stations = records.read_network(edit tx)
-  var events_considered = 0, selected = List<Selected>(), tally = Tally(), cursor: Text? = none
+  var found = Survey(requirements), cursor: Text? = none
   loop {
     batch = records.read_events(edit tx, question.from, question.until, cursor)
-    observations = records.observe(edit tx, stations, batch.items)
-    events_considered += observations.size
-    for at in selection.select(observations, requirements) {
-      figures = summarize(observations[at].counted_paths())
-      selected.push(Selected { event: Flat(batch.items[at]), summary: Flat(figures) })
-    }
-
-    for observation in observations { tally.add(observation, requirements) }
+    for observed in records.observe(edit tx, stations, batch.items) { found.add(observed) }
     cursor = batch.next else break
   }
 
-  ranked = tally.ranking().map(repair => RankedRepair {
-    station: repair.station,
-    is_still_broken: stations[repair.station].is_broken_at(now),
-    rescued_count: repair.rescued_event_ids.size,
-    rescued_event_ids: repair.rescued_event_ids,
-  })
-
-  Answer { events_considered, events: selected, repairs: ranked }
+  found.finish(stations, now)
 }

@@ -124,32 +124,3 @@ pub fn Observation.is_usable(self, requirements: Requirements) -> Bool {
 
   requirements.are_met_by(@counted_paths())
 }
-
-// Returns the positions in `observations` of the usable ones, in order.
-pub fn select(observations: [Observation], requirements: Requirements) -> List<Size> {
-  claim every at in result { at < observations.size }
-  claim every at in 0..observations.size {
-    result.has(at) == observations[at].qualifies(requirements)
-  }
-
-  claim every i in 1..result.size { result[i - 1] < result[i] }
-
-  var usable = List<Size>()
-  for at, observation in observations {
-    if observation.is_usable(requirements) { usable.push(at) }
-  }
-
-  usable
-}
-
-pub proof fn tightening_never_adds_an_event(
-  observations: [Observation],
-  loose: Requirements,
-  tight: Requirements,
-) {
-  require tight.min_stations >= loose.min_stations
-  require tight.max_nearest_meters <= loose.max_nearest_meters
-  require tight.max_gap_degrees <= loose.max_gap_degrees
-
-  claim every at in select(observations, tight) { select(observations, loose).has(at) }
-}

@@ -31,6 +31,5 @@ test "only the stations that count make an event usable" {
   ]
 
   requirements = each(requiring(2, 9000, 360), requiring(1, 1000, 360), requiring(1, 9000, 180))
-  selected = select([Observation { event_id: 1, sightings }], requirements)
-  expect selected.size == if standing is :counted { 1 } else { 0 }
+  expect Observation { event_id: 1, sightings }.is_usable(requirements) == (standing is :counted)
 }

@@ -1,0 +1,155 @@
+// Builds the answer to a researcher's question, an event at a time.
+import format { Flat }
+import json { Json }
+import ./events { Event }
+import ./network { Network }
+import ./repairs { Tally }
+import ./selection { Observation, Requirements }
+import ./summary { Summary, summarize }
+
+pub data Observed { event: Event, observation: Observation }
+
+pub data Selected { event: Flat<Event>, summary: Flat<Summary> }
+
+pub data RankedRepair {
+  station: Text,
+  is_still_broken: Bool,
+  rescued_count: Int,
+  rescued_event_ids: List<Int>,
+}
+
+pub data Answer is Json {
+  events_considered: Int,
+  events: List<Selected>,
+  repairs: List<RankedRepair>,
+}
+
+// ## What the answer has to be
+
+spec fn qualifying(catalog: [Observed], requirements: Requirements) -> [Observed] {
+  catalog.filter(each => each.observation.qualifies(requirements))
+}
+
+// Whether these are just the events that qualify, in order, each with its own figures.
+spec fn is_selection(
+  selected: [Selected],
+  catalog: [Observed],
+  requirements: Requirements,
+) -> Bool {
+  wanted = qualifying(catalog, requirements)
+  selected.size == wanted.size and every at in 0..selected.size {
+    identical(selected[at].event.value, wanted[at].event)
+      and selected[at].summary.value.describes(wanted[at].observation.paths_that_count())
+  }
+}
+
+spec fn rescued_by(code: Text, catalog: [Observed], requirements: Requirements) -> [Int] {
+  catalog
+    .filter(each => repairs.is_rescuer(code, each.observation, requirements))
+    .map(each => each.observation.event_id)
+}
+
+spec fn was_ever_broken(code: Text, catalog: [Observed]) -> Bool {
+  any each in catalog { repairs.was_broken(code, each.observation.sightings) }
+}
+
+spec fn RankedRepair.comes_before(self, other: RankedRepair) -> Bool {
+  @rescued_count > other.rescued_count
+    or (@rescued_count == other.rescued_count and @station < other.station)
+}
+
+// Whether these are just the stations that were broken, in order, each with its own rescues.
+spec fn is_ranking(
+  ranked: [RankedRepair],
+  catalog: [Observed],
+  requirements: Requirements,
+) -> Bool {
+  (every code: Text {
+    was_ever_broken(code, catalog) == any repair in ranked { repair.station == code }
+  })
+    and (every i in 1..ranked.size { ranked[i - 1].comes_before(ranked[i]) })
+    and every repair in ranked {
+      repair.rescued_event_ids == rescued_by(repair.station, catalog, requirements)
+        and repair.rescued_count == repair.rescued_event_ids.size
+    }
+}
+
+pub spec fn Answer.is_right_for(self, catalog: [Observed], requirements: Requirements) -> Bool {
+  @events_considered == catalog.size
+    and is_selection(@events, catalog, requirements)
+    and is_ranking(@repairs, catalog, requirements)
+}
+
+pub spec fn Answer.tells_what_is_broken(self, stations: Network, now: Moment) -> Bool {
+  every repair in @repairs {
+    stations.get(repair.station) is some(station)
+      and repair.is_still_broken == not network.is_sound_at(station, now)
+  }
+}
+
+pub proof fn tightening_never_adds_an_event(
+  catalog: [Observed],
+  loose: Requirements,
+  loose_answer: Answer,
+  tight: Requirements,
+  tight_answer: Answer,
+) {
+  require tight.min_stations >= loose.min_stations
+  require tight.max_nearest_meters <= loose.max_nearest_meters
+  require tight.max_gap_degrees <= loose.max_gap_degrees
+  require loose_answer.is_right_for(catalog, loose) and tight_answer.is_right_for(catalog, tight)
+
+  claim every kept in tight_answer.events {
+    any selected in loose_answer.events { identical(selected.event.value, kept.event.value) }
+  }
+}
+
+// ## Working it out
+
+// `catalog` is every event that has been added. Only the proofs keep it, so it takes no memory.
+pub type Survey {
+  pub readonly requirements: Requirements,
+  pub readonly catalog: ProofOnly<List<Observed>> = proof_only([]),
+  events_considered: Int = 0,
+  selected: List<Selected> = [],
+  tally: Tally = Tally(),
+}
+  claim @events_considered == @catalog.size
+  claim is_selection(@selected, @catalog, @requirements)
+  claim every code: Text {
+    @tally.credited_to(code) == rescued_by(code, @catalog, @requirements)
+  }
+  claim every code: Text { @tally.lists(code) == was_ever_broken(code, @catalog) }
+
+pub fn Survey.new(requirements: Requirements) -> Survey {
+  claim result.catalog.is_empty() and result.requirements == requirements
+
+  Survey { requirements }
+}
+
+pub fn Survey.add(edit self, observed: Observed) {
+  claim identical(@catalog, old @catalog + [observed]) and @requirements == old @requirements
+
+  observation = observed.observation
+  @catalog = proof_only(@catalog + [observed])
+  @events_considered += 1
+  @tally.add(observation, @requirements)
+  if observation.is_usable(@requirements) {
+    figures = summarize(observation.counted_paths())
+    @selected.push(Selected { event: Flat(observed.event), summary: Flat(figures) })
+  }
+}
+
+pub fn Survey.finish(take self, stations: Network, now: Moment) -> Answer {
+  claim result.is_right_for(@catalog, @requirements)
+  claim result.tells_what_is_broken(stations, now)
+
+  ranked = @tally.ranking().map(repair => RankedRepair {
+    station: repair.station,
+    is_still_broken: stations[repair.station].is_broken_at(now),
+    rescued_count: repair.rescued_event_ids.size,
+    rescued_event_ids: repair.rescued_event_ids,
+  })
+
+  Answer { events_considered: @events_considered, events: take @selected, repairs: ranked }
+}
