@@ -30,11 +30,18 @@ pub fn read_network(edit tx: Tx) -> Network {
 const batch_size = 200
 
 // Returns the next batch of the events whose origin time is at or after `from`, and before `until`.
-pub fn read_events(edit tx: Tx, from: Moment?, until: Moment?, after: Text?) -> Page<Event> {
+pub fn read_batch(
+  edit tx: Tx,
+  stations: Network,
+  from: Moment?,
+  until: Moment?,
+  after: Text?,
+) -> Page<Observed> {
   var rows = access.events()
   if from is some(start) { rows = rows.where("origin_time >= {start}") }
   if until is some(end) { rows = rows.where("origin_time < {end}") }
-  tx.page<Event>(rows, "origin_time, id", db.PageRequest { after, limit: batch_size })
+  page = tx.page<Event>(rows, "origin_time, id", db.PageRequest { after, limit: batch_size })
+  Page { items: observe(edit tx, stations, page.items), next: page.next }
 }
 
 // Returns an observation of each event, in the same order.

@@ -13,7 +13,7 @@ import ./network { Standing }
 import ./records
 import ./selection { Requirements }
 import ./summary { Kilometers, Summary, summarize }
-import ./survey { Answer, Survey }
+import ./survey { Answer, Observed, Survey }
 
 pub fn add_routes(edit router: http.Router<Text>) {
   router.query("GET /events/:id/coverage", show_coverage)
@@ -77,7 +77,51 @@ data Question is http.Query {
   until: Moment? = none,
 }
 
+spec fn Question.asks_for(self, requirements: Requirements) -> Bool {
+  requirements.min_stations == @min_stations
+    and requirements.max_nearest_meters == @max_nearest_km.units
+    and requirements.max_gap_degrees == @max_gap_degrees
+}
+
+// The events of all the batches that have been read so far.
+spec fn events_read() -> [Observed] {
+  records.read_batch.calls.flat_map(call => if call.result is some(batch) {
+    batch.items
+  } else {
+    []
+  })
+}
+
 fn select_events(_: SignedIn<Text>, edit tx: Tx, question: Question) -> Answer {
+  claim every requirements: Requirements {
+    if succeeds and question.asks_for(requirements) {
+      result.is_right_for(events_read(), requirements)
+    }
+  }
+
+  claim if succeeds {
+    any records.read_network returned stations {
+      any Clock.now returned now { result.tells_what_is_broken(stations, now) }
+    }
+  }
+
+  // Each batch is of the period that was asked for, and begins where the last one ended.
+  claim before records.read_batch(_, stations, from, until, after) {
+    from == question.from
+      and until == question.until
+      and (last records.read_network returned read and identical(read, stations))
+      and if records.read_batch called {
+        after is not none and last records.read_batch returned batch and batch.next == after
+      } else {
+        after is none
+      }
+  }
+
+  // It doesn't stop early.
+  claim if succeeds {
+    last records.read_batch returned batch and batch.next is none
+  }
+
   if question.from is some(from) and not network.is_period(from, question.until) {
     fail error.bad_request("until must be after from")
   }
@@ -92,8 +136,16 @@ fn select_events(_: SignedIn<Text>, edit tx: Tx, question: Question) -> Answer {
   stations = records.read_network(edit tx)
   var found = Survey(requirements), cursor: Text? = none
   loop {
-    batch = records.read_events(edit tx, question.from, question.until, cursor)
-    for observed in records.observe(edit tx, stations, batch.items) { found.add(observed) }
+    invariant identical(found.catalog, events_read()) and found.requirements == requirements
+
+    batch = records.read_batch(edit tx, stations, question.from, question.until, cursor)
+    spec earlier = found.catalog
+    for at, observed in batch.items {
+      invariant identical(found.catalog, earlier + batch.items[..at])
+
+      found.add(observed)
+    }
+
     cursor = batch.next else break
   }
 
