@@ -13,12 +13,38 @@ data FaultRow is Row { station: Text, fault: Fault }
 data ArrivalRow is Row { event_id: Int, arrival: Arrival }
 
 pub fn read_network(edit tx: Tx) -> Network {
+  positions = tx.all<PositionRow>("select * from {access.positions()} order by station")
+  faults = tx.all<FaultRow>("select * from {access.faults()}")
+  network_of(positions, faults)
+}
+
+spec fn positions_in(stations: Network, code: Text) -> [Position] {
+  if stations.get(code) is some(station) { station.positions } else { [] }
+}
+
+spec fn faults_in(stations: Network, code: Text) -> [Fault] {
+  if stations.get(code) is some(station) { station.faults } else { [] }
+}
+
+fn network_of(positions: [PositionRow], faults: [FaultRow]) -> Network {
+  // Each station has all of its own rows, and no other's.
+  claim every code: Text {
+    identical(
+      positions_in(result, code),
+      positions.filter(row => row.station == code).map(row => row.position),
+    )
+  }
+
+  claim every code: Text {
+    faults_in(result, code) == faults.filter(row => row.station == code).map(row => row.fault)
+  }
+
   var stations = Network()
-  for row in tx.all<PositionRow>("select * from {access.positions()} order by station") {
+  for row in positions {
     stations.get_or_insert(row.station, Station {}).positions.push(row.position)
   }
 
-  for row in tx.all<FaultRow>("select * from {access.faults()}") {
+  for row in faults {
     stations.get_or_insert(row.station, Station {}).faults.push(row.fault)
   }
 
@@ -47,20 +73,49 @@ pub fn read_batch(
 // Returns an observation of each event, in the same order.
 pub fn observe(edit tx: Tx, stations: Network, batch: [Event]) -> List<Observed> {
   ids = batch.map(event => event.id)
-  var arrivals = Map.of(ids, id => (id, List<Arrival>()))
-  for row in tx.all<ArrivalRow>("select * from {access.arrivals()} where event_id = any({ids})") {
+  rows = tx.all<ArrivalRow>("select * from {access.arrivals()} where event_id = any({ids})")
+  observations_of(stations, batch, rows)
+}
+
+spec fn own_arrivals(event: Event, rows: [ArrivalRow]) -> [Arrival] {
+  rows.filter(row => row.event_id == event.id).map(row => row.arrival)
+}
+
+fn observations_of(stations: Network, batch: [Event], rows: [ArrivalRow]) -> List<Observed> {
+  // Each event has all of its own arrivals, and no other's.
+  claim result.size == batch.size
+  claim every at in 0..batch.size {
+    identical(result[at], observation_of(stations, batch[at], own_arrivals(batch[at], rows)))
+  }
+
+  var arrivals = Map.of(batch, event => (event.id, List<Arrival>()))
+  for at, row in rows {
+    invariant every event in batch { arrivals.get(event.id) == own_arrivals(event, rows[..at]) }
+
     arrivals[row.event_id].push(row.arrival)
   }
 
-  batch.map(event => {
-    details = event.details.value
-    quake = Quake {
-      origin_time: details.origin_time,
-      epicenter: Place { latitude: details.latitude, longitude: details.longitude },
-      arrivals: arrivals[event.id],
-    }
+  batch.map(event => observation_of(stations, event, arrivals[event.id]))
+}
 
-    sightings = network.sightings(stations, quake)
-    Observed { event, observation: Observation { event_id: event.id, sightings } }
-  })
+fn observation_of(stations: Network, event: Event, arrivals: [Arrival]) -> Observed {
+  claim identical(result.event, event) and result.observation.event_id == event.id
+  claim any quake: Quake {
+    details = event.details.value
+    quake.origin_time == details.origin_time
+      and identical(quake.epicenter.latitude, details.latitude)
+      and identical(quake.epicenter.longitude, details.longitude)
+      and quake.arrivals == arrivals
+      and result.observation.sightings == network.sightings(stations, quake)
+  }
+
+  details = event.details.value
+  quake = Quake {
+    origin_time: details.origin_time,
+    epicenter: Place { latitude: details.latitude, longitude: details.longitude },
+    arrivals,
+  }
+
+  sightings = network.sightings(stations, quake)
+  Observed { event, observation: Observation { event_id: event.id, sightings } }
 }
