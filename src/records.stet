@@ -13,6 +13,12 @@ data FaultRow is Row { station: Text, fault: Fault }
 data ArrivalRow is Row { event_id: Int, arrival: Arrival }
 
 pub fn read_network(edit tx: Tx) -> Network {
+  claim if succeeds {
+    any Tx.all<PositionRow> returned positions {
+      any Tx.all<FaultRow> returned faults { identical(result, network_of(positions, faults)) }
+    }
+  }
+
   positions = tx.all<PositionRow>("select * from {access.positions()} order by station")
   faults = tx.all<FaultRow>("select * from {access.faults()}")
   network_of(positions, faults)
@@ -63,6 +69,15 @@ pub fn read_batch(
   until: Moment?,
   after: Text?,
 ) -> Page<Observed> {
+  claim if succeeds {
+    any Tx.page<Event> returned read {
+      result.next == read.next
+        and any Tx.all<ArrivalRow> returned arrivals {
+          identical(result.items, observations_of(stations, read.items, arrivals))
+        }
+    }
+  }
+
   var rows = access.events()
   if from is some(start) { rows = rows.where("origin_time >= {start}") }
   if until is some(end) { rows = rows.where("origin_time < {end}") }
@@ -72,6 +87,12 @@ pub fn read_batch(
 
 // Returns an observation of each event, in the same order.
 pub fn observe(edit tx: Tx, stations: Network, batch: [Event]) -> List<Observed> {
+  claim if succeeds {
+    any Tx.all<ArrivalRow> returned rows {
+      identical(result, observations_of(stations, batch, rows))
+    }
+  }
+
   ids = batch.map(event => event.id)
   rows = tx.all<ArrivalRow>("select * from {access.arrivals()} where event_id = any({ids})")
   observations_of(stations, batch, rows)
