@@ -9,9 +9,9 @@ import server/verbs { Verbs }
 import ./arrivals
 import ./compass { Azimuth }
 import ./events
-import ./network { Standing }
+import ./network { Sighting, Standing }
 import ./records
-import ./selection { Requirements }
+import ./selection { Observation, Requirements }
 import ./summary { Kilometers, Summary, summarize }
 import ./survey { Answer, Observed, Survey }
 
@@ -32,6 +32,32 @@ data StationView {
   azimuth_degrees: Azimuth?,
 }
 
+spec fn StationView.shows(self, sighting: Sighting) -> Bool {
+  @station == sighting.station
+    and @standing == sighting.standing
+    and @distance_km.units == sighting.path.meters
+    and @azimuth_degrees == sighting.path.azimuth
+}
+
+fn clockwise_views(sightings: [Sighting]) -> List<StationView> {
+  claim result.size == sightings.size
+  claim every sighting in sightings {
+    any view in result { view.shows(sighting) }
+  }
+
+  clockwise = sightings.sorted_by(sighting => sighting.path.azimuth else -1)
+  prove every sighting in sightings { clockwise.has(sighting) }
+  views = clockwise.map(sighting => StationView {
+    station: sighting.station,
+    standing: sighting.standing,
+    distance_km: Kilometers.units(sighting.path.meters),
+    azimuth_degrees: sighting.path.azimuth,
+  })
+
+  prove every at in 0..clockwise.size { views[at].shows(clockwise[at]) }
+  views
+}
+
 data Coverage is Json {
   summary: Flat<Summary>,
   gaps_degrees: List<Int>,
@@ -41,8 +67,32 @@ data Coverage is Json {
   unplaced_stations: List<Text>,
 }
 
+spec fn Coverage.shows(self, observation: Observation) -> Bool {
+  @summary.value.describes(observation.paths_that_count())
+    and @stations.size == observation.sightings.size
+    and every sighting in observation.sightings {
+      any view in @stations { view.shows(sighting) }
+    }
+}
+
 fn show_coverage(_: SignedIn<Text>, edit tx: Tx, id: Int) -> Coverage {
   claim if succeeds { result.gaps_degrees.sum() == 360 }
+  claim if succeeds {
+    result.gaps_degrees.max() == result.summary.value.largest_gap_degrees
+  }
+
+  claim if succeeds {
+    any records.observe returned observed {
+      observed.size == 1 and result.shows(observed[0].observation)
+    }
+  }
+
+  claim before records.observe(_, stations, batch) {
+    (last records.read_network returned read and identical(read, stations))
+      and last events.find(_, wanted) returned found
+      and wanted == id
+      and identical(batch, [found])
+  }
 
   event = events.find(edit tx, id)
   stations = records.read_network(edit tx)
@@ -53,14 +103,7 @@ fn show_coverage(_: SignedIn<Text>, edit tx: Tx, id: Int) -> Coverage {
   Coverage {
     summary: Flat(summarize(counted)),
     gaps_degrees: compass.gaps(selection.azimuths(counted)),
-    stations: observation.sightings
-      .sorted_by(sighting => sighting.path.azimuth else -1)
-      .map(sighting => StationView {
-        station: sighting.station,
-        standing: sighting.standing,
-        distance_km: Kilometers.units(sighting.path.meters),
-        azimuth_degrees: sighting.path.azimuth,
-      }),
+    stations: clockwise_views(observation.sightings),
     unplaced_stations: heard.difference(placed).keys(),
   }
 }
