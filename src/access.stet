@@ -52,6 +52,8 @@ pub check Technician {}
 pub Technician is verbs.Caller<Text> {
   checks = ["technician"]
   fn admit(take by: SignedIn<Text>, _given: (), edit _tx: NoDatabase) -> Technician {
+    claim succeeds == (by.role == Int(Role.technician) or by.role == Int(Role.admin))
+
     require_role(by, :technician)
     Technician {}
   }
@@ -63,6 +65,8 @@ pub check Analyst {}
 pub Analyst is verbs.Caller<Text> {
   checks = ["analyst"]
   fn admit(take by: SignedIn<Text>, _given: (), edit _tx: NoDatabase) -> Analyst {
+    claim succeeds == (by.role == Int(Role.analyst) or by.role == Int(Role.admin))
+
     require_role(by, :analyst)
     Analyst {}
   }

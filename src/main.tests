@@ -3,6 +3,7 @@ import keys
 import server/access_test { Customer }
 import server/request_search
 import server/scenarios { anonymous, kill, start }
+import server/test_db
 import ./scenes { admin, event_json, new_user, position_json, station_json, with_server }
 
 with scenarios, Keys, KeyChecks = scenes.test_keys()
@@ -124,6 +125,39 @@ fn set_up_users(name: Str) -> Customer {
   _ = admin().delete("/stations/SPARE")
   _ = admin().get(selection_path)
   Customer { people: [new_user(:admin), new_user(:technician), new_user(:analyst)] }
+}
+
+fn set_up_roles(name: Str) -> Customer {
+  code = name.upper_ascii()
+  _ = scenes.add_station(code, 8.9, 38.7)
+  _ = scenes.log_fault(code, "clock", "2025-01-01T00:00:00Z")
+  id = scenes.enter_event("2025-01-04T00:00:00Z", 9.3, 40.0)
+  expect scenes.enter_arrivals(id, [(code, "P", "2025-01-04T00:00:21Z")]).status() == 204
+  _ = admin().post("/stations", station_json("SPARE"))
+  _ = admin().get("/stations?after={admin().get("/stations?limit=1").text_at("next")}")
+  _ = admin().delete("/stations/SPARE")
+  _ = admin().get(selection_path)
+  (technician, analyst, researcher) =
+    (new_user(:technician), new_user(:analyst), new_user(:researcher))
+  Customer {
+    people: [technician, analyst, researcher],
+    staff: [admin()],
+    staff_only: ["/accounts/*"],
+    never_changes: [
+      ([analyst, researcher], "select * from station"),
+      ([analyst, researcher], "select * from station_position"),
+      ([analyst, researcher], "select * from fault"),
+      ([technician, researcher], "select * from event"),
+      ([technician, researcher], "select * from arrival"),
+      ([technician, analyst, researcher], "select id, name, role, token_hash::text from account"),
+    ],
+  }
+}
+
+// This finds the routes by itself, so it covers those that `writes` doesn't list.
+test "no route lets a role change another's tables" {
+  set_time_limit(5m)
+  access_test.run(with_server, set_up_roles, [:shared("/*")], read_rows: test_db.rows)
 }
 
 test "no sequence of requests gets a 500" (seed: request_search.Seed) {
