@@ -1,0 +1,51 @@
+// Tokens are secret, and only an admin may know who has an account.
+import json
+import keys
+import server/scenarios { anonymous, as_user, checkpoint, count_writes_containing }
+import server/two_worlds
+import ./scenes { admin, admin_token, new_user, with_server }
+
+with scenarios, Keys, keys.KeyChecks = scenes.test_keys()
+
+fn account_json(name: Str) -> Text {
+  json.object().text("name", name).text("role", "analyst").finish()
+}
+
+test "a token is never stored, logged or shown again" {
+  with_server(() => {
+    since = checkpoint()
+    id = admin().post("/accounts", account_json("Hirut Bekele")).int_at("id")
+    retrier = admin().with_header("idempotency-key", "k")
+    token = retrier.post("/accounts/{id}/token", "").text_at("token")
+    hirut = as_user("hirut").with_header("authorization", "Bearer {token}")
+    expect hirut.get("/events").status() == 200
+    expect not admin().get("/accounts").contains(token)
+
+    expect not retrier.post("/accounts/{id}/token", "").contains(token)
+    expect hirut.get("/events").status() == 401
+
+    expect count_writes_containing("Hirut Bekele") > 0  // So it would find a token too.
+    for secret in [token[..], admin_token] {
+      expect count_writes_containing(secret) == 0 and since.places_reached(secret).is_empty()
+    }
+  })
+}
+
+test "nobody but an admin can tell that an account was added" {
+  set_time_limit(2m)
+  two_worlds.run(with_server, worlds => {
+    outsiders = [new_user(:researcher), new_user(:technician), new_user(:analyst), anonymous()]
+    _ = worlds.secretly(
+      owner: admin(),
+      outsiders,
+      () => admin().post("/accounts", account_json("Hirut Bekele")),
+    )
+
+    // The search can't make up this request by itself.
+    _ = scenes.add_station("FURI", 8.9, 38.7)
+    id = scenes.enter_event("2025-01-04T00:00:00Z", 9.3, 40.0)
+    body = `{"arrivals":[{"station":"FURI","phase":"P","time":"2025-01-04T00:00:21Z"}]}`
+    statuses = outsiders.map(outsider => outsider.post("/events/{id}/arrivals", body).status())
+    expect statuses == [403, 403, 204, 401]
+  })
+}
