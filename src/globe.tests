@@ -23,6 +23,10 @@ test "a direction that rounds to 360 is north" {
 test "a station on the epicenter has no direction" {
   expect path(at(8.5, 39.0), at(8.5, 39.0)) == Path { meters: 0, azimuth: none }
   expect path(at(8.5, 180.0), at(8.5, -180.0)) == Path { meters: 0, azimuth: none }
+
+  // These are 44 cm and 56 cm away.
+  expect path(at(8.5, 39.0), at(8.500004, 39.0)) == Path { meters: 0, azimuth: none }
+  expect path(at(8.5, 39.0), at(8.500005, 39.0)) == Path { meters: 1, azimuth: 0 }
 }
 
 test "a path may cross the date line, or reach the far side" {
@@ -33,4 +37,28 @@ test "a path may cross the date line, or reach the far side" {
 
 test "a path is as long in both directions" (a: Place, b: Place) {
   expect (path(a, b).meters - path(b, a).meters).abs() <= 1  // Rounding may fall either way.
+}
+
+// Returns the point that's this far from `start`, on a sphere of radius 1. It goes the other way
+// from `path`, from a direction to a place.
+fn travel(start: Place, degrees: F64, meters: Int) -> [F64; 3] {
+  (latitude, longitude) = (start.latitude.to_radians(), start.longitude.to_radians())
+  (heading, angle) = (degrees.to_radians(), F64(meters) / 6_371_000.0)
+  (north, east) = (angle.sin() * heading.cos(), angle.sin() * heading.sin())
+  outward = angle.cos() * latitude.cos() - north * latitude.sin()
+  [
+    outward * longitude.cos() - east * longitude.sin(),
+    outward * longitude.sin() + east * longitude.cos(),
+    angle.cos() * latitude.sin() + north * latitude.cos(),
+  ]
+}
+
+test "following a path leads to its end, give or take the rounding" (a: Place, b: Place) {
+  found = path(a, b)
+  (reached, end) = (travel(a, F64(found.azimuth else 0), found.meters), travel(b, 0.0, 0))
+  miss = [0, 1, 2].sum(axis => (reached[axis] - end[axis]).powi(2)).sqrt()
+
+  // This is half a degree to the side, and half a meter along with a millimeter to spare.
+  sideways = 0.5.to_radians() * (F64(found.meters) / 6_371_000.0).sin().abs()
+  expect miss <= sideways + 0.501 / 6_371_000.0
 }
