@@ -54,6 +54,39 @@ test "a wave arrives within an hour after the origin time, whichever is changed"
   })
 }
 
+test "a wave may arrive at the origin time, or exactly an hour later" {
+  with_server(() => {
+    arrivals = [("FURI", "P", "2025-01-04T00:00:00Z"), ("FURI", "S", "2025-01-04T01:00:00Z")]
+    expect enter_arrivals(set_up(), arrivals).status() == 204
+  })
+}
+
+test "a phase is up to 8 letters that begin with P or S" {
+  with_server(() => {
+    id = set_up()
+    for phase in ["", "p", "Lg", "P1", "PKIKPPKIK"] {
+      expect enter_arrivals(id, [("FURI", phase, p_wave.2)]).status() == 400
+    }
+
+    for phase in ["Pn", "SKSSKSac"] {
+      expect enter_arrivals(id, [("FURI", phase, p_wave.2)]).status() == 204
+    }
+  })
+}
+
+test "deleting an arrival leaves those of other phases, stations and events" {
+  with_server(() => {
+    ids = [set_up(), enter_event("2025-01-04T00:00:01Z", 9.3, 40.0)]
+    _ = add_station("AAE", 9.0, 38.8)
+    for id in ids {
+      expect enter_arrivals(id, [p_wave, s_wave, ("AAE", "P", p_wave.2)]).status() == 204
+    }
+
+    expect admin().delete("/events/{ids[0]}/arrivals/FURI/P").status() == 204
+    expect ids.map(id => admin().get("/events/{id}").int_at("arrivals.size")) == [2, 3]
+  })
+}
+
 test "when two analysts enter the same arrival at once, only one does" {
   with_server(() => {
     id = set_up()

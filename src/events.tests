@@ -1,3 +1,4 @@
+import json
 import keys
 import server/scenarios
 import ./scenes { admin, enter_event, event_json, with_server }
@@ -21,6 +22,29 @@ test "an event is entered, relocated and deleted" {
     expect event.json_at("latitude") == "9.4" and event.json_at("magnitude") == "-0.5"
     expect admin().delete("/events/{id}").status() == 204
     expect admin().get("/events/{id}").status() == 404
+  })
+}
+
+test "a depth and a magnitude may be at their limits, and not past them" {
+  with_server(() => {
+    id = enter_event("2025-01-04T00:52:21Z", 9.3, 40.0)
+    for (field, limit, past) in [
+      ("depth_km", -10.0, -10.1),
+      ("depth_km", 1000.0, 1000.1),
+      ("magnitude", -10.0, -10.1),
+      ("magnitude", 10.0, 10.1),
+    ] {
+      expect admin().patch("/events/{id}", json.object().put(field, limit).finish()).status() == 200
+      expect admin().patch("/events/{id}", json.object().put(field, past).finish()).status() == 400
+    }
+  })
+}
+
+test "a body may have 64 KiB" {
+  with_server(() => {
+    body = event_json("2025-01-04T00:52:21Z", 9.3, 40.0)
+    expect admin().post("/events", body.pad_end(65_536)).status() == 201
+    expect admin().post("/events", body.pad_end(65_537)).status() == 413
   })
 }
 

@@ -154,6 +154,27 @@ test "the distance is compared to the meter, and the period includes its start b
   })
 }
 
+test "withdrawing a fault or a position changes only its own station" {
+  with_server(() => {
+    add_ring()
+    id = quake_on("2025-01-04", ["N", "E", "S"])
+    (mistaken, _) = (
+      log_fault("N", "clock", "2025-01-01T00:00:00Z"),
+      log_fault("E", "clock", "2025-01-01T00:00:00Z"),
+    )
+    expect admin().delete("/faults/{mistaken}").status() == 204
+    expect admin()
+        .delete("/positions/{admin().get("/stations/W").int_at("positions.0.id")}")
+        .status()
+      == 204
+
+    coverage = admin().get("/events/{id}/coverage")
+    expect coverage.int_at("stations.size") == 3
+    expect [0, 1, 2].map(at => coverage.text_at("stations.{at}.standing"))
+      == ["counted", "clock_fault", "counted"]
+  })
+}
+
 test "a question needs all three requirements, each in its range" {
   with_server(() => {
     for query in [
@@ -163,6 +184,8 @@ test "a question needs all three requirements, each in its range" {
       "min_stations=3&max_nearest_km=1e40&max_gap_degrees=180",
       "min_stations=3&max_nearest_km=20&max_gap_degrees=361",
       "min_stations=3&max_nearest_km=20&max_gap_degrees=90&from=2025-01-02T00:00:00Z&until=2025-01-01T00:00:00Z",
+      "min_stations=3&max_nearest_km=20&max_gap_degrees=90&from=2025-01-02T00:00:00Z&until=2025-01-02T00:00:00Z",
+      "min_stations=3&max_nearest_km=20&max_gap_degrees=-1",
     ] {
       expect ask(query).status() == 400
     }

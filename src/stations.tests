@@ -33,3 +33,20 @@ test "a station can only be deleted while nothing is logged for it" {
     expect admin().get("/stations/FURI").status() == 404
   })
 }
+
+test "a fault or an arrival keeps a station from being deleted too" {
+  with_server(() => {
+    for code in ["AAE", "FURI"] {
+      expect admin().post("/stations", station_json(code)).status() == 201
+    }
+
+    fault_id = scenes.log_fault("AAE", "clock", "2025-01-01T00:00:00Z")
+    event_id = scenes.enter_event("2025-01-04T00:00:00Z", 9.3, 40.0)
+    expect scenes.enter_arrivals(event_id, [("FURI", "P", "2025-01-04T00:00:21Z")]).status() == 204
+    for code in ["AAE", "FURI"] { expect admin().delete("/stations/{code}").status() == 409 }
+
+    expect admin().delete("/faults/{fault_id}").status() == 204
+    expect admin().delete("/events/{event_id}").status() == 204
+    for code in ["AAE", "FURI"] { expect admin().delete("/stations/{code}").status() == 204 }
+  })
+}
