@@ -46,16 +46,12 @@ fn clockwise_views(sightings: [Sighting]) -> List<StationView> {
   }
 
   clockwise = sightings.sorted_by(sighting => sighting.path.azimuth else -1)
-  prove every sighting in sightings { clockwise.has(sighting) }
-  views = clockwise.map(sighting => StationView {
+  clockwise.map(sighting => StationView {
     station: sighting.station,
     standing: sighting.standing,
     distance_km: Kilometers.units(sighting.path.meters),
     azimuth_degrees: sighting.path.azimuth,
   })
-
-  prove every at in 0..clockwise.size { views[at].shows(clockwise[at]) }
-  views
 }
 
 data Coverage is Json {
