@@ -59,27 +59,48 @@ as `after`. A write that's sent again with the same `idempotency-key` header isn
 from making a token. NOTES.md has the finer rules, and the questions that the spec leaves open.
 
 ## What's proved, and what's tested
-These are proved of the functions that decide, for any stations, events and requirements:
-- A station counts at most once for an event, and only if no clock fault or outage covers the origin
-  time or the arrival that it counts by.
-- The compass gaps total exactly 360, and the largest is the widest arc with no station inside it.
-- An event is selected exactly when it meets all three requirements, and tightening any of them
-  never adds an event.
-- A station is credited with an event exactly when the event fails, the station was broken, and
-  counting it too would make the event pass. Counting one more station never spoils an event.
-- The ranking puts the stations with more rescues first.
+These are proved, for any rows that the database returns and any requirements:
+- Each position and fault is given to its own station, and each arrival to its own event.
+- A station counts at most once for an event. It counts exactly when it had a position and an
+  arrival, and no clock fault or outage covers a moment from the origin time to its first arrival.
+  A fault or a position includes its start and not its end.
+- An event's coverage has each station that had a position, with its standing, distance and
+  direction. Its gaps total exactly 360, and the largest is the widest arc with no counted station
+  inside it.
+- A selection asks for each batch of its period in turn, until the database says that there are no
+  more. Of all the events that it read, it lists just those that meet the three requirements, in the
+  order read, and each with its own station count, nearest station and largest gap.
+- Of the same events, tightening any requirement never adds one to the list.
+- The ranking has just the stations that were broken during one of those events. Each is credited
+  with just the events that fail, and would pass if it had counted too. The most rescues come first,
+  and ties go by code. Counting one more station never spoils an event.
+- A ranked station is still broken exactly when a fault covers the time that was read from the clock.
+- Given the caller's role, a technician's routes let in just technicians and admins, and an
+  analyst's just analysts and admins.
 
-These are only tested:
-- Distances and directions, against known values and a second formula.
-- Two definitions that the proofs take as given: a period includes its start and not its end, and
-  "broken" means an outage or a clock fault.
-- That a broken station with no rescues is still listed, and the order of ties.
-- Reading the rows, going through them in batches, and writing the reply. The whole server is
-  compared with a plain model on small generated worlds, and with another on 2,200 events.
-- Who may use which route, retries, and writers who act at the same time.
+The proofs begin with the rows that a statement returned, and end with the record that's sent as
+JSON. They say nothing of a request that fails or panics. So these are only tested:
+- Distances and directions, which the proofs take as given. They're compared with known values and
+  other formulas, and generated paths all over the globe are followed to their ends.
+- That the SQL returns the right rows: each event from `from` to `until` once, oldest first, with all
+  of its arrivals. The tests' periods span several batches, which end in the middle of ties.
+- That a selection reads one snapshot. A test corrects events and a fault between each of its reads
+  and the next.
+- That a valid request is answered, how its query is read and its JSON written, and that the clock is
+  read when it arrives.
+- The coverage's `unplaced_stations`, the order of its stations, and its gaps other than the largest.
+- That a write saves what was sent, its limits, retries, and writers who act at the same time.
+- Signing in, and which role each route asks for. A search tries every route as each role, and finds
+  no way to change another role's tables.
+- That a token is never stored or logged, and that only an admin can tell that an account was added.
 
-The database checks on every write that a station has one position at a time, and that an arrival
-follows its origin time.
+The selection and the coverage are compared, field by field, with two plain models. The one in
+src/records.tests has generated worlds and ten crowded ones, whose stations move, lose their
+positions and break in the future. The one in test/large_catalog.py has 2,200 events.
+
+These are checked at run time, and not proved. On every write, the database checks that a station has
+one position at a time, that a position or a fault ends after it starts, and that an arrival is
+within an hour after its origin time.
 
 A selection reads every event in its period. With 100 stations, 5,000 faults, 100,000 events and
 2 million arrivals, that took about 12 s, and the server used under 100 MB. One that takes over a minute of
