@@ -1,6 +1,5 @@
 // Compares the server with a plain model, on small worlds. The model is written from the spec's
 // words, and calls none of the server's code.
-import arrays
 import format
 import json { Json }
 import keys
@@ -326,22 +325,23 @@ fn draw_station(edit rng: Rng) -> ModelStation {
 }
 
 fn draw_event(edit rng: Rng) -> ModelEvent {
-  ModelEvent {
+  var event = ModelEvent {
     origin: rng.below(8),
     epicenter: Spot { east: rng.between(-1, 1), north: rng.between(-1, 1) },
-    picks: arrays.map([0; 6], _ => Picks {
-      p: draw_delay(edit rng, 0.7),
-      s: draw_delay(edit rng, 0.5),
-    }),
+    picks: [Picks { p: none, s: none }; 6],
   }
+
+  for edit picks in event.picks {
+    picks = Picks { p: draw_delay(edit rng, 0.7), s: draw_delay(edit rng, 0.5) }
+  }
+
+  event
 }
 
 fn crowded_world(seed: u64) -> World {
   var rng = random.new(seed)
-  World {
-    stations: arrays.map([0; 6], _ => draw_station(edit rng)),
-    events: List.filled_by(12, _ => draw_event(edit rng)),
-  }
+  [a, b, c, d, e, f] = List.filled_by(6, _ => draw_station(edit rng)) else panic("there are six")
+  World { stations: [a, b, c, d, e, f], events: List.filled_by(12, _ => draw_event(edit rng)) }
 }
 
 test "the server agrees with the model in crowded worlds" {
