@@ -99,19 +99,31 @@ fn corrected_answer() -> Answer {
   Answer { events_considered: catalog_size, events: answer_for(ids).events, repairs: [] }
 }
 
+// A selection of the whole catalog waits for the database this many times.
+const round_trips = 14
+
+test "the next test holds up a selection all the way to its end" {
+  with_catalog(() => {
+    _ = ask()  // This opens a connection.
+    set_peer("sql", :slow(2s))
+    asked_at = Clock.monotonic()
+    _ = ask()
+    expect Clock.monotonic() - asked_at < 2s * (round_trips + 1)
+  })
+}
+
 test "corrections that are made while a selection is being read only show in the next one" {
   set_time_limit(2m)
 
-  // It reads the positions, the faults, and four batches with their arrivals. Each run holds up
-  // another of those, and makes the corrections meanwhile.
-  reads_done = each(1..10)
+  // Each run holds up another of the round trips, and makes the corrections meanwhile.
+  trips_done = each(1..round_trips)
   with_catalog(() => {
     expect ask() == answer_for(ids_by_time())
     set_peer("sql", :slow(2s))
     ((during, answered_at), corrected_at) = tasks.all(
       () => (ask(), Clock.monotonic()),
       () => {
-        wait(2s * reads_done + 500ms)
+        wait(2s * trips_done + 500ms)
         set_peer("sql", :ok)  // This doesn't release the read that's already waiting.
         make_corrections()
         Clock.monotonic()
