@@ -49,3 +49,11 @@ test "nobody but an admin can tell that an account was added" {
     expect statuses == [403, 403, 204, 401]
   })
 }
+
+test "ADMIN_TOKEN can't be ended by a request, so one to replace it is refused" {
+  with_server(() => {
+    refusal = admin().post("/accounts/1/token", "")
+    expect refusal.status() == 409 and refusal.contains("ADMIN_TOKEN")
+    expect admin().get("/accounts").status() == 200
+  })
+}
