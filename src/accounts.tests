@@ -1,9 +1,9 @@
 // Tokens are secret, and only an admin may know who has an account.
 import json
 import keys
-import server/scenarios { anonymous, as_user, checkpoint, count_writes_containing }
+import server/scenarios { anonymous, as_user, checkpoint, count_writes_containing, start }
 import server/two_worlds
-import ./scenes { admin, admin_token, new_user, with_server }
+import ./scenes { admin, admin_token, new_user, with_server, with_token }
 
 with scenarios, Keys, keys.KeyChecks = scenes.test_keys()
 
@@ -55,5 +55,41 @@ test "ADMIN_TOKEN can't be ended by a request, so one to replace it is refused" 
     refusal = admin().post("/accounts/1/token", "")
     expect refusal.status() == 409 and refusal.contains("ADMIN_TOKEN")
     expect admin().get("/accounts").status() == 200
+  })
+}
+
+// Account 1 is the first admin, and the others have one role each.
+type AccountId = Int where 1 <= it <= 5
+type Renewal = by_request(AccountId) | by_setting
+type Renewals = List<Renewal> where it.size <= 6
+
+test "an account signs in with its newest token, and with no other" (renewals: Renewals) {
+  with_server(() => {
+    var holders = Map.of_pairs([(1, List.filled(1, admin()))])
+    for at, role in Role.all { holders[at + 2] = [new_user(role)] }
+
+    // Every run ends by renewing each token in each way.
+    endings = List.filled_by(5, at => Renewal.by_request(at + 1)) + [Renewal.by_setting]
+    var setting = Text(admin_token)
+    for at, renewal in renewals + endings {
+      match renewal {
+        :by_request(id) => {
+          reply = with_token("admin", setting).post("/accounts/{id}/token", "")
+          is_refused = id == 1 and reply.status() == 409
+          if not is_refused { holders[id].push(with_token("new", reply.text_at("token"))) }
+        }
+        :by_setting => {
+          setting = "{admin_token}, number {at}"
+          Keys.put("ADMIN_TOKEN", setting)
+          start([])
+          holders[1].push(with_token("admin", setting))
+        }
+      }
+
+      for _, clients in holders {
+        statuses = clients.map(client => client.get("/events").status())
+        expect statuses == List.filled(clients.size - 1, 401) + [200]
+      }
+    }
   })
 }
