@@ -27,6 +27,7 @@ SPEC.md doesn't settle these. Each has the answer that the program gives today.
    station with the most comes first.
 7. Only technicians change the stations' logs, and only analysts change events and arrivals. An admin
    may do both.
+8. Only an account's newest token signs in.
 
 ## Other rules
 - A value that's exactly at a limit meets it. `min_stations` is at least 1, and `max_nearest_km` has

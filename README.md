@@ -52,7 +52,7 @@ Every request but `GET /healthz` needs a bearer token. An account's role is `res
 | Analyst | `POST /events`, `PATCH` or `DELETE /events/:id` | `origin_time`, `latitude`, `longitude`, and optionally `depth_km` and `magnitude` |
 | | `POST /events/:id/arrivals`, `DELETE /events/:id/arrivals/:station/:phase` | `arrivals`, each with `station`, `phase` and `time` |
 | Admin | `GET` or `POST /accounts` | `name`, `role` |
-| | `POST /accounts/:id/token` | Gives a new token, and ends the account's last one |
+| | `POST /accounts/:id/token` | Gives a new token, and ends the account's last one. It's refused for account 1, whose token is ADMIN_TOKEN: change that and restart every copy of the server |
 
 Times are RFC 3339. The lists of stations, events and accounts come in pages: pass a reply's `next`
 as `after`. A write that's sent again with the same `idempotency-key` header isn't done twice, apart

@@ -1,8 +1,12 @@
 // Tokens are secret, and only an admin may know who has an account.
 import json
 import keys
+import server/db { Schema }
 import server/scenarios { anonymous, as_user, checkpoint, count_writes_containing, start }
+import server/test_db
 import server/two_worlds
+import ./database { Migrations }
+import ./main
 import ./scenes { admin, admin_token, new_user, with_server, with_token }
 
 with scenarios, Keys, keys.KeyChecks = scenes.test_keys()
@@ -91,5 +95,14 @@ test "an account signs in with its newest token, and with no other" (renewals: R
         expect statuses == List.filled(clients.size - 1, 401) + [200]
       }
     }
+  })
+}
+
+const stored_admin_token: Sql = "update account set token_hash = 'a hash' where id = 1"
+
+test "an upgrade ends a token that was stored for the first admin" {
+  test_db.run(main.main, Migrations.steps[..10], inserts: [stored_admin_token], () => {
+    expect test_db.rows("select id from account where token_hash is null").size == 1
+    expect admin().get("/accounts").status() == 200
   })
 }

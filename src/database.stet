@@ -97,5 +97,14 @@ pub Migrations is db.Schema {
         """,
       message: "Each arrival has to be within an hour after the event's origin time.",
     ),
+    // A stored token for the first admin would outlast a change of ADMIN_TOKEN.
+    db.step(
+      "first_admin_has_no_stored_token",
+      """
+        update account set token_hash = null where id = 1;
+        alter table account add constraint first_admin_has_no_stored_token
+          check (id <> 1 or token_hash is null)
+        """,
+    ),
   ]
 }
