@@ -32,7 +32,7 @@ const catalog: Sql = """
     where code = 'A' or (code = 'B' and id % 2 = 0)
   """
 
-fn with_catalog(scene: fn()) {
+pub fn with_catalog(scene: fn()) {
   test_db.run(main.main, database.Migrations.steps, inserts: [catalog], scene)
 }
 
