@@ -39,3 +39,21 @@ test "a technician logs a fault while a researcher tries twenty selections" {
     })
   })
 }
+
+test "however a crowd's selections are shared among accounts, other work goes on" {
+  (accounts, selections) = each((1, 30), (2, 16), (5, 30), (20, 20))
+  with_catalog(() => {
+    researchers = List.filled_by(accounts, _ => new_user(:researcher))
+    (technician, analyst) = (new_user(:technician), new_user(:analyst))
+    amid_selections(List.filled_by(selections, at => researchers[at % accounts]), () => {
+      expect technician.post("/stations/A/faults", fault_json).status() == 201
+      expect analyst.patch("/events/1", `{"magnitude":2}`).status() == 200
+      for path in ["/stations", "/stations/A", "/events", "/events/1", "/events/1/coverage"] {
+        expect researchers[0].get(path).status() == 200
+      }
+
+      // No account can use up the turns by itself.
+      if accounts == 1 { expect analyst.get(selection_path).status() == 200 }
+    })
+  })
+}

@@ -9,6 +9,7 @@ import system
 import server/config
 import server/db { Db, Tx }
 import server/http
+import server/slots
 import ./access { Role }
 import ./accounts
 import ./arrivals
@@ -16,8 +17,12 @@ import ./database
 import ./events
 import ./faults
 import ./positions
+import ./records
 import ./research
 import ./stations
+
+// Whatever goes through the catalog waits for a turn, since it keeps a connection for so long.
+claim before records.read_batch inside slots.run_when_free { true }
 
 fn add_routes(edit router: http.Router<Text>) {
   accounts.add_routes(edit router)
