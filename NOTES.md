@@ -28,6 +28,7 @@ SPEC.md doesn't settle these. Each has the answer that the program gives today.
 7. Only technicians change the stations' logs, and only analysts change events and arrivals. An admin
    may do both.
 8. Only an account's newest token signs in.
+9. However many selections are asked for, other requests don't have to wait for them to end.
 
 ## Other rules
 - A value that's exactly at a limit meets it. `min_stations` is at least 1, and `max_nearest_km` has

@@ -103,5 +103,9 @@ one position at a time, that a position or a fault ends after it starts, and tha
 within an hour after its origin time.
 
 A selection reads every event in its period. With 100 stations, 5,000 faults, 100,000 events and
-2 million arrivals, that took about 12 s, and the server used under 100 MB. One that takes over a minute of
-CPU time, or two minutes in all, fails, so split a much larger catalog with `from` and `until`.
+2 million arrivals, that took about 12 s, and the server used under 100 MB. One that takes over two
+minutes fails with 504, so split a much larger catalog with `from` and `until`.
+
+Each copy of the server runs 8 selections at once, and 4 for one account. The rest wait, which counts
+toward their two minutes. That leaves connections to the database for other requests, as long as
+SQL_POOL is 12 or more. It's 16 unless you set it.

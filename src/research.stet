@@ -5,6 +5,7 @@ import format { Flat }
 import json { Json }
 import server/db { Tx }
 import server/http { SignedIn }
+import server/slots
 import server/verbs { Verbs }
 import ./arrivals
 import ./compass { Azimuth }
@@ -15,13 +16,15 @@ import ./selection { Observation, Requirements }
 import ./summary { Kilometers, Summary, summarize }
 import ./survey { Answer, Observed, Survey }
 
+const selection_time_limit = 2m
+
 pub fn add_routes(edit router: http.Router<Text>) {
   router.query("GET /events/:id/coverage", show_coverage)
 
   // This may go through the whole catalog. Other requests get a turn after each batch of events.
   router.with(
-    http.Options { cpu: 60s, time_limit: 2m },
-    group => group.query("GET /selection", select_events),
+    http.Options { cpu: 60s, time_limit: selection_time_limit },
+    group => group.read("GET /selection", select_in_turn),
   )
 }
 
@@ -122,6 +125,31 @@ spec fn Question.asks_for(self, requirements: Requirements) -> Bool {
     and requirements.max_gap_degrees == @max_gap_degrees
 }
 
+// A selection keeps one of the database's 16 connections until it's done, so only this many run at
+// once. One account can keep all four cores busy, and still leaves turns for the others.
+const max_selections = 8
+const max_selections_per_account = 4
+
+fn select_in_turn(_: SignedIn<Text>, question: Question) -> Answer {
+  claim before select_events(_, asked, at) { asked == question and Clock.now returned at }
+  claim if succeeds {
+    any select_events returned answer { identical(result, answer) }
+  }
+
+  if question.from is some(from) and not network.is_period(from, question.until) {
+    fail error.bad_request("until must be after from")
+  }
+
+  now = Clock.now()  // The wait and the reading may take minutes.
+  slots.run_when_free(
+    "selections",
+    () => max_selections,
+    selection_time_limit,
+    max_per_tenant: max_selections_per_account,
+    () => db.snapshot(tx => select_events(edit tx, question, now)),
+  ) else fail error.unavailable("too many selections are waiting", code: "busy")
+}
+
 // The events of all the batches that have been read so far.
 spec fn events_read() -> [Observed] {
   records.read_batch.calls.flat_map(call => if call.result is some(batch) {
@@ -131,7 +159,7 @@ spec fn events_read() -> [Observed] {
   })
 }
 
-fn select_events(_: SignedIn<Text>, edit tx: Tx, question: Question) -> Answer {
+fn select_events(edit tx: Tx, question: Question, now: Moment) -> Answer {
   claim every requirements: Requirements {
     if succeeds and question.asks_for(requirements) {
       result.is_right_for(events_read(), requirements)
@@ -139,9 +167,7 @@ fn select_events(_: SignedIn<Text>, edit tx: Tx, question: Question) -> Answer {
   }
 
   claim if succeeds {
-    any records.read_network returned stations {
-      any Clock.now returned now { result.tells_what_is_broken(stations, now) }
-    }
+    any records.read_network returned stations { result.tells_what_is_broken(stations, now) }
   }
 
   // Each batch is of the period that was asked for, and begins where the last one ended.
@@ -161,17 +187,12 @@ fn select_events(_: SignedIn<Text>, edit tx: Tx, question: Question) -> Answer {
     last records.read_batch returned batch and batch.next is none
   }
 
-  if question.from is some(from) and not network.is_period(from, question.until) {
-    fail error.bad_request("until must be after from")
-  }
-
   requirements = Requirements {
     min_stations: question.min_stations,
     max_nearest_meters: question.max_nearest_km.units,
     max_gap_degrees: question.max_gap_degrees,
   }
 
-  now = Clock.now()  // The reading may take minutes.
   stations = records.read_network(edit tx)
   var found = Survey(requirements), cursor: Text? = none
   loop {
