@@ -1,0 +1,91 @@
+#!/usr/bin/env python3
+"""Times the built server's selections on a network whose stations lose power every night. The rows
+go in by psql, since there are too many to enter one at a time."""
+import json
+import os
+import subprocess
+import time
+from urllib.error import URLError
+from urllib.request import ProxyHandler, Request, build_opener
+
+STATIONS, EVENTS_A_DAY, DAYS = 10, 8, 8000
+TOKEN = "a token for this test alone"
+START = "timestamptz '2000-01-01Z'"
+
+
+def get(path):
+    request = Request(f"http://127.0.0.1:{os.environ['PORT']}{path}", headers={"authorization": f"Bearer {TOKEN}"})
+    with build_opener(ProxyHandler({})).open(request, timeout=130) as reply:
+        return reply.read()
+
+
+def wait_for_server():
+    for _ in range(600):
+        try:
+            return get("/stations")
+        except URLError:
+            time.sleep(0.1)
+    raise SystemExit("the server didn't start")
+
+
+def run_sql(statements):
+    command = ["psql", "-Xq", "-v", "ON_ERROR_STOP=1", os.environ["DATABASE_URL"]]
+    subprocess.run(command, input=statements, text=True, check=True)
+
+
+def add_stations():
+    run_sql(f"""
+        insert into station select 'R' || n, 'A station' from generate_series(1, {STATIONS}) n;
+        insert into station_position (station, latitude, longitude, starts_at)
+          select code, 9.1, 40, {START} from station""")
+
+
+def add_events(days):
+    """The first of each day's is at midnight. R1 records them all."""
+    run_sql(f"""
+        with added as (
+          insert into event (origin_time, latitude, longitude)
+          select {START} + n * interval '24 hours' / {EVENTS_A_DAY}, 9, 40
+          from generate_series({days.start * EVENTS_A_DAY}, {days.stop * EVENTS_A_DAY - 1}) n
+          returning *)
+        insert into arrival select id, 'R1', 'P', origin_time + interval '2 seconds' from added;
+        analyze event, arrival""")
+
+
+def add_outages(days):
+    """Each station is out for an hour from midnight."""
+    run_sql(f"""
+        insert into fault (station, kind, starts_at, ends_at)
+        select code, 'outage', {START} + hours * interval '1 hour', {START} + (hours + 1) * interval '1 hour'
+        from station, generate_series({days.start * 24}, {days.stop * 24 - 1}, 24) hours""")
+
+
+def time_selection(events, rescues):
+    """Gives the best of three, since other work may share the machine."""
+    seconds = []
+    for _ in range(3):
+        began = time.monotonic()
+        reply = get("/selection?min_stations=1&max_nearest_km=20&max_gap_degrees=360")
+        seconds.append(time.monotonic() - began)
+        answer = json.loads(reply)
+        assert len(answer["events"]) == events
+        assert [repair["rescued_count"] for repair in answer["repairs"]] == rescues
+    return min(seconds)
+
+
+def check():
+    add_stations()
+    add_events(range(DAYS))
+    no_faults = time_selection(DAYS * EVENTS_A_DAY, [])
+    add_outages(range(DAYS))
+    whole = time_selection(DAYS * (EVENTS_A_DAY - 1), [DAYS] * STATIONS)
+    assert whole < 8 * no_faults, f"it took {no_faults:.2f} s with no faults, and {whole:.2f} s with them"
+
+
+server = subprocess.Popen([os.environ["PROGRAM"]], env={**os.environ, "ADMIN_TOKEN": TOKEN})
+try:
+    wait_for_server()
+    check()
+finally:
+    server.terminate()
+    server.wait()
