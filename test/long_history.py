@@ -9,6 +9,7 @@ from urllib.error import URLError
 from urllib.request import ProxyHandler, Request, build_opener
 
 STATIONS, EVENTS_A_DAY, DAYS = 10, 8, 8000
+GROWTH = 16
 TOKEN = "a token for this test alone"
 START = "timestamptz '2000-01-01Z'"
 
@@ -75,10 +76,20 @@ def time_selection(events, rescues):
 
 def check():
     add_stations()
-    add_events(range(DAYS))
+    early = range(DAYS // GROWTH)
+    add_events(early)
+    add_outages(early)
+    part = time_selection(len(early) * (EVENTS_A_DAY - 1), [len(early)] * STATIONS)
+
+    run_sql("delete from fault")
+    add_events(range(early.stop, DAYS))
     no_faults = time_selection(DAYS * EVENTS_A_DAY, [])
     add_outages(range(DAYS))
     whole = time_selection(DAYS * (EVENTS_A_DAY - 1), [DAYS] * STATIONS)
+
+    # The time grows about as the history does. If any two of its tables were compared row by row,
+    # it would grow by the square of that.
+    assert whole < 4 * GROWTH * part, f"{GROWTH} times the history took {whole / part:.0f} times as long"
     assert whole < 8 * no_faults, f"it took {no_faults:.2f} s with no faults, and {whole:.2f} s with them"
 
 
