@@ -102,8 +102,8 @@ These are checked at run time, and not proved. On every write, the database chec
 one position at a time, that a position or a fault ends after it starts, and that an arrival is
 within an hour after its origin time.
 
-A selection reads every event in its period. With 100 stations, 5,000 faults, 100,000 events and
-2 million arrivals, that took about 12 s, and the server used under 100 MB. One that takes over two
+A selection reads every event in its period. With 100 stations, 370,000 faults, 100,000 events and
+2 million arrivals, that took about 3 s, and the server used about 100 MB. One that takes over two
 minutes fails with 504, so split a much larger catalog with `from` and `until`.
 
 Each copy of the server runs 8 selections at once, and 4 for one account. The rest wait, which counts

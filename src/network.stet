@@ -164,6 +164,9 @@ pub fn sightings(network: Network, quake: Quake) -> List<Sighting> {
     if sight(station, code, quake) is some(sighting) { result.has(sighting) }
   }
 
+  // They're in the network's order.
+  claim result == network.entry_list().filter_map(entry => sight(entry.value, entry.key, quake))
+
   var found = List<Sighting>()
   for code, station in network {
     invariant every sighting in found { not _rest.has(sighting.station) }
@@ -172,4 +175,81 @@ pub fn sightings(network: Network, quake: Quake) -> List<Sighting> {
   }
 
   found
+}
+
+// ## Leaving out the faults that can't matter
+
+spec fn Station.is_part_of(self, whole: Station, first: Moment, last: Moment) -> Bool {
+  identical(@positions, whole.positions)
+    and @faults == whole.faults.filter(fault => fault.period.touches(first, last))
+}
+
+pub spec fn is_part_of(part: Network, whole: Network, first: Moment, last: Moment) -> Bool {
+  part.size == whole.size and every at in 0..whole.size {
+    part.key_at(at) == whole.key_at(at)
+      and part.value_at(at).is_part_of(whole.value_at(at), first, last)
+  }
+}
+
+// Returns the stations with only the faults that cover a moment from `first` to `last`.
+pub fn during(network: Network, first: Moment, last: Moment) -> Network {
+  claim is_part_of(result, network, first, last)
+
+  var part = Network()
+  for code, station in network {
+    faults = station.faults.filter(fault => fault.period.touches(first, last))
+    part[code] = Station { positions: station.positions, faults }
+  }
+
+  part
+}
+
+pub spec fn Quake.is_within(self, first: Moment, last: Moment) -> Bool {
+  first <= @origin_time <= last and every arrival in @arrivals { first <= arrival.time <= last }
+}
+
+pub proof fn other_faults_change_nothing(
+  part: Network,
+  whole: Network,
+  quake: Quake,
+  first: Moment,
+  last: Moment,
+) {
+  require is_part_of(part, whole, first, last) and quake.is_within(first, last)
+  claim if sightings(part, quake) returns by_part and sightings(whole, quake) returns by_whole {
+    by_part == by_whole
+  }
+
+  (a, b) = (part.entry_list(), whole.entry_list())
+  prove every at in 0..b.size {
+    sight(a[at].value, a[at].key, quake) == sight(b[at].value, b[at].key, quake)
+  } by {
+    other_faults_change_no_sight(a[at].value, b[at].value, b[at].key, quake, first, last)
+  }
+
+  same_sights(a, b, quake)
+}
+
+proof fn other_faults_change_no_sight(
+  part: Station,
+  whole: Station,
+  code: Str,
+  quake: Quake,
+  first: Moment,
+  last: Moment,
+) {
+  require part.is_part_of(whole, first, last) and quake.is_within(first, last)
+  claim sight(part, code, quake) == sight(whole, code, quake)
+}
+
+proof fn same_sights(a: [MapEntry<Text, Station>], b: [MapEntry<Text, Station>], quake: Quake) {
+  require a.size == b.size
+  require every at in 0..a.size {
+    sight(a[at].value, a[at].key, quake) == sight(b[at].value, b[at].key, quake)
+  }
+
+  claim a.filter_map(entry => sight(entry.value, entry.key, quake))
+    == b.filter_map(entry => sight(entry.value, entry.key, quake))
+
+  if a.size > 0 { same_sights(a[..a.size - 1], b[..b.size - 1], quake) }
 }

@@ -106,7 +106,9 @@ fn observations_of(stations: Network, batch: [Event], rows: [ArrivalRow]) -> Lis
   // Each event has all of its own arrivals, and no other's.
   claim result.size == batch.size
   claim every at in 0..batch.size {
-    identical(result[at], observation_of(stations, batch[at], own_arrivals(batch[at], rows)))
+    if observation_of(stations, batch[at], own_arrivals(batch[at], rows)) returns own {
+      identical(result[at], own)
+    }
   }
 
   var arrivals = Map.of(batch, event => (event.id, List<Arrival>()))
@@ -116,7 +118,37 @@ fn observations_of(stations: Network, batch: [Event], rows: [ArrivalRow]) -> Lis
     arrivals[row.event_id].push(row.arrival)
   }
 
-  batch.map(event => observation_of(stations, event, arrivals[event.id]))
+  // Each event goes through the faults, so keep only those from the batch's own stretch of time.
+  times = batch.map(event => event.details.value.origin_time) + rows.map(row => row.arrival.time)
+  (some(first), some(last)) = (times.min(), times.max()) else return []
+  relevant = network.during(stations, first, last)
+  prove every event in batch { quake_of(event, arrivals[event.id]).is_within(first, last) }
+  prove every event in batch {
+    quake = quake_of(event, arrivals[event.id])
+    if network.sightings(relevant, quake) returns by_part
+        and network.sightings(stations, quake) returns by_whole {
+      by_part == by_whole
+    }
+  } by {
+    network.other_faults_change_nothing(
+      relevant,
+      stations,
+      quake_of(event, arrivals[event.id]),
+      first,
+      last,
+    )
+  }
+
+  batch.map(event => observation_of(relevant, event, arrivals[event.id]))
+}
+
+fn quake_of(event: Event, arrivals: [Arrival]) -> Quake {
+  details = event.details.value
+  Quake {
+    origin_time: details.origin_time,
+    epicenter: Place { latitude: details.latitude, longitude: details.longitude },
+    arrivals,
+  }
 }
 
 fn observation_of(stations: Network, event: Event, arrivals: [Arrival]) -> Observed {
@@ -130,13 +162,6 @@ fn observation_of(stations: Network, event: Event, arrivals: [Arrival]) -> Obser
       and result.observation.sightings == network.sightings(stations, quake)
   }
 
-  details = event.details.value
-  quake = Quake {
-    origin_time: details.origin_time,
-    epicenter: Place { latitude: details.latitude, longitude: details.longitude },
-    arrivals,
-  }
-
-  sightings = network.sightings(stations, quake)
+  sightings = network.sightings(stations, quake_of(event, arrivals))
   Observed { event, observation: Observation { event_id: event.id, sightings } }
 }
