@@ -54,4 +54,5 @@ SPEC.md doesn't settle these. Each has the answer that the program gives today.
   event, so to correct one, delete it first. A batch of arrivals is saved whole or not at all.
 - An arrival is at the origin time or up to an hour after it. Any other is refused, even from a
   faulty clock, and so is a change to the origin time that would make it so.
+- A time is kept to the microsecond. One that falls outside the years 0000 to 9999 in UTC is refused.
 - A depth is from -10 to 1,000 km, and a magnitude from -10 to 10. A request's body is at most 64 KiB.

@@ -106,5 +106,35 @@ pub Migrations is db.Schema {
           check (id <> 1 or token_hash is null)
         """,
     ),
+    // Replies are in UTC, and RFC 3339 only has the years 0000 (which is 1 BC) to 9999. These leave
+    // a row that's already stored as it is, until someone corrects it.
+    db.step(
+      "position_years",
+      """
+        alter table station_position add constraint position_years
+          check (starts_at >= '0001-01-01Z BC' and coalesce(ends_at, starts_at) < '10000-01-01Z') not valid
+        """,
+    ),
+    db.step(
+      "fault_years",
+      """
+        alter table fault add constraint fault_years
+          check (starts_at >= '0001-01-01Z BC' and coalesce(ends_at, starts_at) < '10000-01-01Z') not valid
+        """,
+    ),
+    db.step(
+      "event_years",
+      """
+        alter table event add constraint event_years
+          check (origin_time >= '0001-01-01Z BC' and origin_time < '10000-01-01Z') not valid
+        """,
+    ),
+    db.step(
+      "arrival_years",
+      """
+        alter table arrival add constraint arrival_years
+          check (time >= '0001-01-01Z BC' and time < '10000-01-01Z') not valid
+        """,
+    ),
   ]
 }
