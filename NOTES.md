@@ -5,17 +5,28 @@ SPEC.md doesn't settle these. Each has the answer that the program gives today.
 
 1. **Would a broken station have recorded the earthquake?** Nobody can know, so the ranking supposes
    that it would have, however small or far away the event was. A station's number is therefore the
-   most that it might have rescued.
+   most that it might have rescued. One that's 4,000 km away can come first, for an event of
+   magnitude 0.5. The alternative is a greatest distance for a rescue.
 2. **What is a near miss?** An event that fails the requirements, and would meet all three if one
    station that was broken at the time had counted. An event that needs two repairs is credited to
    neither station. One that either of two repairs would rescue is credited to both.
 3. **When does a fault spoil a record?** When it covers any moment from the event's origin time to
    the station's first arrival, both included. A fault that begins after the P wave and before the S
-   wave leaves the station counted. If the station has no arrival, only the origin time is looked at.
+   wave leaves the station counted. If the station has no arrival, only the origin time is looked at,
+   so one that goes out a second later is `silent`, and isn't credited with the event.
 4. **What if a station has an arrival during an outage?** The two logs disagree, and the technician's
    is believed: the station doesn't count.
 5. **Is a station that has since been mended still ranked?** Yes, since the ranking is of past events.
    `is_still_broken` tells the two kinds apart.
+6. **Are two codes at one site two stations?** Yes, so a vault with two sensors counts twice toward
+   `min_stations` if each has a code. The alternative is to count stations that are close as one.
+7. **Is a broken station ranked if it had no position?** No, and a selection gives no warning of it,
+   or of arrivals from such a station. The alternative is to list those stations in the reply.
+8. **Should a pick that can't be used spoil its batch?** It does. One `Lg` phase, or one time from a
+   faulty clock that's before the origin, has the whole batch refused until the analyst takes it out.
+   The alternative is to store it and not count it.
+9. **Should a query with an unknown name be refused?** The name is ignored, so `to=` in place of
+   `until=` selects from the whole catalog. Only `events_considered` shows that.
 
 ## Rules that must always hold
 1. A station counts once for an event, however many waves it recorded.
@@ -46,8 +57,9 @@ SPEC.md doesn't settle these. Each has the answer that the program gives today.
 - The coverage lists the stations clockwise from north, after any that have no direction, and ties go
   by code. Its gaps begin with the one that follows the first station that counts.
 - A station that has both kinds of fault is shown as `outage`, and its repair mends both.
-- The ranking has every station that was broken during an event in the period, even with no rescues.
-  Ties go by code. A station is still broken if a fault covers the moment of the request.
+- The ranking has every station that had a position and was broken during an event in the period,
+  even with no rescues. Ties go by code. A station is still broken if a fault covers the moment of
+  the request.
 - A station's code is 1 to 16 capital letters or digits. It can only be deleted while it has no
   positions, faults or arrivals. Deleting an event deletes its arrivals.
 - A phase is up to 8 letters that begin with P or S. A station has one arrival of each phase for an
@@ -56,3 +68,4 @@ SPEC.md doesn't settle these. Each has the answer that the program gives today.
   faulty clock, and so is a change to the origin time that would make it so.
 - A time is kept to the microsecond. One that falls outside the years 0000 to 9999 in UTC is refused.
 - A depth is from -10 to 1,000 km, and a magnitude from -10 to 10. A request's body is at most 64 KiB.
+- `GET /healthz` says that the server is up, even while the database is down.

@@ -55,8 +55,9 @@ Every request but `GET /healthz` needs a bearer token. An account's role is `res
 | | `POST /accounts/:id/token` | Gives a new token, and ends the account's last one. It's refused for account 1, whose token is ADMIN_TOKEN: change that and restart every copy of the server |
 
 Times are RFC 3339. The lists of stations, events and accounts come in pages: pass a reply's `next`
-as `after`. A write that's sent again with the same `idempotency-key` header isn't done twice, apart
-from making a token. NOTES.md has the finer rules, and the questions that the spec leaves open.
+as `after`. A write that's sent again within a day, with the same `idempotency-key` header, isn't
+done twice, apart from making a token. NOTES.md has the finer rules, and the questions that the spec
+leaves open.
 
 ## What's proved, and what's tested
 These are proved, for any rows that the database returns and any requirements:
@@ -71,9 +72,11 @@ These are proved, for any rows that the database returns and any requirements:
   more. Of all the events that it read, it lists just those that meet the three requirements, in the
   order read, and each with its own station count, nearest station and largest gap.
 - Of the same events, tightening any requirement never adds one to the list.
-- The ranking has just the stations that were broken during one of those events. Each is credited
-  with just the events that fail, and would pass if it had counted too. The most rescues come first,
-  and ties go by code. Counting one more station never spoils an event.
+- The ranking has just the stations that had a position and were broken during one of those events.
+  Of the events during which that was so, each is credited with just those that fail, and would pass
+  if it had counted too. The most rescues come first, and ties go by code. Counting one more station
+  never spoils an event.
+- A selection only goes through the catalog once it has been given a turn.
 - A ranked station is still broken exactly when a fault covers the time that was read from the clock.
 - Given the caller's role, a technician's routes let in just technicians and admins, and an
   analyst's just analysts and admins.
@@ -93,18 +96,22 @@ JSON. They say nothing of a request that fails or panics. So these are only test
 - Signing in, and which role each route asks for. A search tries every route as each role, and finds
   no way to change another role's tables.
 - That a token is never stored or logged, and that only an admin can tell that an account was added.
+- That only an account's newest token signs in.
+- That the selections' turns leave room for other requests, with up to 30 selections at once.
+- That a selection's time grows about as the history does. test/long_history.py needs `psql`.
 
 The selection and the coverage are compared, field by field, with two plain models. The one in
 src/records.tests has generated worlds and ten crowded ones, whose stations move, lose their
 positions and break in the future. The one in test/large_catalog.py has 2,200 events.
 
 These are checked at run time, and not proved. On every write, the database checks that a station has
-one position at a time, that a position or a fault ends after it starts, and that an arrival is
-within an hour after its origin time.
+one position at a time, that a position or a fault ends after it starts, that an arrival is within an
+hour after its origin time, and that each time is in the years 0000 to 9999.
 
 A selection reads every event in its period. With 100 stations, 370,000 faults, 100,000 events and
 2 million arrivals, that took about 3 s, and the server used about 100 MB. One that takes over two
-minutes fails with 504, so split a much larger catalog with `from` and `until`.
+minutes fails with 504. One that needs over 256 MiB, as a list of a million events does, fails with
+507. So split a much larger catalog with `from` and `until`.
 
 Each copy of the server runs 8 selections at once, and 4 for one account. The rest wait, which counts
 toward their two minutes. That leaves connections to the database for other requests, as long as
