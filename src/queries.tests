@@ -1,6 +1,6 @@
 // A selection or a list is never answered with a name in its query ignored.
 import keys
-import server/scenarios { anonymous }
+import server/scenarios { Reply, anonymous }
 import ./scenes { admin, enter_event, with_server }
 
 with scenarios, Keys, keys.KeyChecks = scenes.test_keys()
@@ -19,6 +19,84 @@ test "a mistyped name is refused, and doesn't select the wrong events" {
       refusal = admin().get(path)
       expect refusal.status() == 400 and refusal.text_at("field") == name
       expect anonymous().get(path).status() == 401
+    }
+  })
+}
+
+// ## Any name, on any route that reads a query
+
+// The names that each route takes, as README.md gives them.
+table Route | path: Str    | names: Str {
+  selection | "/selection" | "min_stations max_nearest_km max_gap_degrees from until"
+  stations  | "/stations"  | "after limit"
+  events    | "/events"    | "after limit"
+  accounts  | "/accounts"  | "after limit"
+}
+
+table Name        | good_value: Str {
+  min_stations    | "3"
+  max_nearest_km  | "50"
+  max_gap_degrees | "180"
+  from            | "2025-01-01T00:00:00Z"
+  until           | ""
+  after           | ""
+  limit           | "1"
+}
+
+fn Route.takes(self, name: Str) -> Bool { @names.words().has(name) }
+
+// A query that has each of the route's names, apart from `left_out`.
+fn Route.good_pairs(self, left_out: Str = "") -> List<Text> {
+  Name.all
+    .filter(each => @takes(each.name) and each.name != left_out)
+    .map(each => "{each.name}={each.good_value}")
+}
+
+fn Route.ask(self, pairs: [Text]) -> Reply { admin().get("{@path}?{pairs.join("&")}") }
+
+// Wherever the name stands, and whatever follows it, the reply is a refusal that names it.
+fn Route.expect_refusal(self, name: Str, beside: [Text]) {
+  for value in ["", "=", "=1"] {
+    pair = List.filled(1, "{name.percent_encode()}{value}")
+    for pairs in [pair + beside, beside + pair] {
+      refusal = @ask(pairs)
+      expect refusal.status() == 400 and refusal.text_at("field") == name
+    }
+  }
+}
+
+type AnyName = Text where 1 <= it.size <= 200
+
+test "a route refuses every name that it doesn't take" (name: AnyName) {
+  with_server(() => {
+    for route in Route.all {
+      if not route.takes(name) { route.expect_refusal(name, beside: route.good_pairs()) }
+    }
+  })
+}
+
+test "a slip in a name is what's reported, even if that leaves out one that's needed" {
+  route = each(Route.all)
+  with_server(() => {
+    for meant in Name.all {
+      name = meant.name
+      slips = [name.upper_ascii(), "{name}s", "{name} ", "{name}[]", Text(name[1..])]
+      for slip in slips {
+        route.expect_refusal(slip, beside: route.good_pairs(left_out: name))
+      }
+
+      if not route.takes(name) { route.expect_refusal(name, beside: route.good_pairs()) }
+    }
+  })
+}
+
+test "a route takes each of its own names, even with a letter escaped or a spare &" {
+  with_server(() => {
+    for route in Route.all {
+      pairs = route.good_pairs()
+      reply = route.ask(pairs)
+      expect reply.status() == 200
+      expect route.ask(pairs.map(pair => "&%{Int(pair[0]).hex(2)}{pair[1..]}&")).body == reply.body
     }
   })
 }
