@@ -25,8 +25,6 @@ SPEC.md doesn't settle these. Each has the answer that the program gives today.
 8. **Should a pick that can't be used spoil its batch?** It does. One `Lg` phase, or one time from a
    faulty clock that's before the origin, has the whole batch refused until the analyst takes it out.
    The alternative is to store it and not count it.
-9. **Should a query with an unknown name be refused?** The name is ignored, so `to=` in place of
-   `until=` selects from the whole catalog. Only `events_considered` shows that.
 
 ## Rules that must always hold
 1. A station counts once for an event, however many waves it recorded.
@@ -40,8 +38,12 @@ SPEC.md doesn't settle these. Each has the answer that the program gives today.
    may do both.
 8. Only an account's newest token signs in.
 9. However many selections are asked for, other requests don't have to wait for them to end.
+10. A selection or a list is never answered with a name in my query ignored.
 
 ## Other rules
+- A name that a selection or a list doesn't take is refused even with no value, and capitals matter.
+  It's reported ahead of any other fault in the query, but after a 401 or a 403. A value with no
+  name, as in `&=3`, is refused with no `field`. An empty `from` or `until` means no limit.
 - A value that's exactly at a limit meets it. `min_stations` is at least 1, and `max_nearest_km` has
   at most three decimals.
 - The nearest station and the gaps only take in the stations that count.

@@ -55,9 +55,10 @@ Every request but `GET /healthz` needs a bearer token. An account's role is `res
 | | `POST /accounts/:id/token` | Gives a new token, and ends the account's last one. It's refused for account 1, whose token is ADMIN_TOKEN: change that and restart every copy of the server |
 
 Times are RFC 3339. The lists of stations, events and accounts come in pages: pass a reply's `next`
-as `after`. A write that's sent again within a day, with the same `idempotency-key` header, isn't
-done twice, apart from making a token. NOTES.md has the finer rules, and the questions that the spec
-leaves open.
+as `after`, and set a page's size with `limit`. A selection or a list whose query has any other name
+gets 400, with that name in `field`. A write that's sent again within a day, with the same
+`idempotency-key` header, isn't done twice, apart from making a token. NOTES.md has the finer rules,
+and the questions that the spec leaves open.
 
 ## What's proved, and what's tested
 These are proved, for any rows that the database returns and any requirements:
@@ -77,6 +78,8 @@ These are proved, for any rows that the database returns and any requirements:
   if it had counted too. The most rescues come first, and ties go by code. Counting one more station
   never spoils an event.
 - A selection only goes through the catalog once it has been given a turn.
+- A selection or a list is only read once its query has passed the check for unknown names. What that
+  check refuses is only tested, with generated names on each of those routes.
 - A ranked station is still broken exactly when a fault covers the time that was read from the clock.
 - Given the caller's role, a technician's routes let in just technicians and admins, and an
   analyst's just analysts and admins.

@@ -9,6 +9,7 @@ import server/owned
 import server/row
 import server/verbs { Verbs }
 import ./access { Role }
+import ./queries
 
 pub fn add_routes(edit router: http.Router<Text>) {
   router.read("GET /accounts", list_accounts)
@@ -25,7 +26,12 @@ data Added is Json, Row { id: Int }
 
 data Account is Json, Row { id: Int, name: Text, role: Role }
 
-fn list_accounts(staff: Staff<Text>, paging: owned.Wanted<500>) -> Page<Account> {
+fn list_accounts(
+  staff: Staff<Text>,
+  request: http.Request,
+  query: http.Later<owned.Wanted<500>>,
+) -> Page<Account> {
+  paging = queries.read_strictly(request, query)
   db.page<Account>(access.accounts_for_staff(staff), "id", paging.page())
 }
 

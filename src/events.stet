@@ -11,6 +11,7 @@ import server/verbs { Verbs }
 import ./access { Analyst }
 import ./arrivals
 import ./globe { Latitude, Longitude }
+import ./queries
 
 pub fn add_routes(edit router: http.Router<Text>) {
   router.read("GET /events", list_events)
@@ -37,7 +38,12 @@ pub data Event is Json, Row { id: Int, details: Flat<Details> }
 
 pub fn find(edit tx: Tx, id: Int) -> Event { error.found(tx.find<Event>(access.events(), id)) }
 
-fn list_events(_: SignedIn<Text>, paging: owned.Wanted<500>) -> Page<Event> {
+fn list_events(
+  _: SignedIn<Text>,
+  request: http.Request,
+  query: http.Later<owned.Wanted<500>>,
+) -> Page<Event> {
+  paging = queries.read_strictly(request, query)
   db.page<Event>(access.events(), "origin_time, id", paging.page())
 }
 

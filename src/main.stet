@@ -9,6 +9,7 @@ import system
 import server/config
 import server/db { Db, Tx }
 import server/http
+import server/owned
 import server/slots
 import ./access { Role }
 import ./accounts
@@ -17,12 +18,16 @@ import ./database
 import ./events
 import ./faults
 import ./positions
+import ./queries
 import ./records
 import ./research
 import ./stations
 
 // Whatever goes through the catalog waits for a turn, since it keeps a connection for so long.
 claim before records.read_batch inside slots.run_when_free { true }
+
+// No list is paged until its request's query has been checked for unknown names.
+claim before owned.Wanted.page inside http.run_route { queries.read_strictly returned _ }
 
 fn add_routes(edit router: http.Router<Text>) {
   accounts.add_routes(edit router)

@@ -90,6 +90,14 @@ test "a slip in a name is what's reported, even if that leaves out one that's ne
   })
 }
 
+test "a value with no name is refused too" {
+  with_server(() => {
+    for route in Route.all {
+      expect route.ask(route.good_pairs() + ["=3"]).status() == 400
+    }
+  })
+}
+
 test "a route takes each of its own names, even with a letter escaped or a spare &" {
   with_server(() => {
     for route in Route.all {

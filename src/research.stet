@@ -11,6 +11,7 @@ import ./arrivals
 import ./compass { Azimuth }
 import ./events
 import ./network { Sighting, Standing }
+import ./queries
 import ./records
 import ./selection { Observation, Requirements }
 import ./summary { Kilometers, Summary, summarize }
@@ -130,12 +131,16 @@ spec fn Question.asks_for(self, requirements: Requirements) -> Bool {
 const max_selections = 8
 const max_selections_per_account = 4
 
-fn select_in_turn(_: SignedIn<Text>, question: Question) -> Answer {
-  claim before select_events(_, asked, at) { asked == question and Clock.now returned at }
+fn select_in_turn(_: SignedIn<Text>, request: http.Request, query: http.Later<Question>) -> Answer {
+  claim before select_events(_, asked, at) {
+    queries.read_strictly<Question> returned asked and Clock.now returned at
+  }
+
   claim if succeeds {
     any select_events returned answer { identical(result, answer) }
   }
 
+  question = queries.read_strictly(request, query)
   if question.from is some(from) and not network.is_period(from, question.until) {
     fail error.bad_request("until must be after from")
   }

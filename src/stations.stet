@@ -10,6 +10,7 @@ import server/verbs { Verbs }
 import ./access { Stations, Technician }
 import ./faults
 import ./positions
+import ./queries
 
 pub fn add_routes(edit router: http.Router<Text>) {
   router.read("GET /stations", list_stations)
@@ -34,7 +35,12 @@ fn find(edit tx: Tx, code: Code) -> Station? {
 
 pub fn must_exist(edit tx: Tx, code: Code) { _ = error.found(find(edit tx, code)) }
 
-fn list_stations(_: SignedIn<Text>, paging: owned.Wanted<500>) -> Page<Station> {
+fn list_stations(
+  _: SignedIn<Text>,
+  request: http.Request,
+  query: http.Later<owned.Wanted<500>>,
+) -> Page<Station> {
+  paging = queries.read_strictly(request, query)
   db.page<Station>(access.stations(), "code", paging.page())
 }
 

@@ -1,0 +1,20 @@
+// The library ignores a query's unknown names, so a slip in one would change an answer unnoticed. A
+// handler takes its query as an `http.Later`, and reads it here.
+import error
+import format
+import url
+import server/http
+
+// Refuses a name that isn't one of T's. That comes before any other fault in the query, so that a
+// slip in a name that's needed is reported as it was typed.
+pub fn read_strictly<T: http.Query + http.Input>(request: http.Request, query: http.Later<T>) -> T {
+  known = format.names_of<T, http.InQuery>() catch _ { panic("a query is a record") }
+  (_, sent) = request.target().cut('?')
+  for param in url.parse_query(sent else "") {
+    if not known.has(param.name) {
+      fail error.with_field(error.bad_request("This route doesn't take that name."), param.name)
+    }
+  }
+
+  query.read()
+}
