@@ -1,30 +1,12 @@
 # Notes
 
 ## Open questions
-SPEC.md doesn't settle these. Each has the answer that the program gives today.
+SPEC.md doesn't settle this. It has the answer that the program gives today.
 
 1. **Would a broken station have recorded the earthquake?** Nobody can know, so the ranking supposes
    that it would have, however small or far away the event was. A station's number is therefore the
    most that it might have rescued. One that's 4,000 km away can come first, for an event of
    magnitude 0.5. The alternative is a greatest distance for a rescue.
-2. **What is a near miss?** An event that fails the requirements, and would meet all three if one
-   station that was broken at the time had counted. An event that needs two repairs is credited to
-   neither station. One that either of two repairs would rescue is credited to both.
-3. **When does a fault spoil a record?** When it covers any moment from the event's origin time to
-   the station's first arrival, both included. A fault that begins after the P wave and before the S
-   wave leaves the station counted. If the station has no arrival, only the origin time is looked at,
-   so one that goes out a second later is `silent`, and isn't credited with the event.
-4. **What if a station has an arrival during an outage?** The two logs disagree, and the technician's
-   is believed: the station doesn't count.
-5. **Is a station that has since been mended still ranked?** Yes, since the ranking is of past events.
-   `is_still_broken` tells the two kinds apart.
-6. **Are two codes at one site two stations?** Yes, so a vault with two sensors counts twice toward
-   `min_stations` if each has a code. The alternative is to count stations that are close as one.
-7. **Is a broken station ranked if it had no position?** No, and a selection gives no warning of it,
-   or of arrivals from such a station. The alternative is to list those stations in the reply.
-8. **Should a pick that can't be used spoil its batch?** It does. One `Lg` phase, or one time from a
-   faulty clock that's before the origin, has the whole batch refused until the analyst takes it out.
-   The alternative is to store it and not count it.
 
 ## Rules that must always hold
 1. A station counts once for an event, however many waves it recorded.
@@ -39,6 +21,9 @@ SPEC.md doesn't settle these. Each has the answer that the program gives today.
 8. Only an account's newest token signs in.
 9. However many selections are asked for, other requests don't have to wait for them to end.
 10. A selection or a list is never answered with a name in my query ignored.
+11. A selection's `unplaced_stations` says just what the coverages of its period's events say, taken
+    together.
+12. A refused batch, or a refused change to an origin time, saves nothing.
 
 ## Other rules
 - A name that a selection or a list doesn't take is refused even with no value, and capitals matter.
@@ -46,6 +31,12 @@ SPEC.md doesn't settle these. Each has the answer that the program gives today.
   name, as in `&=3`, is refused with no `field`. An empty `from` or `until` means no limit.
 - A value that's exactly at a limit meets it. `min_stations` is at least 1, and `max_nearest_km` has
   at most three decimals.
+- Two codes at one site are two stations, so a vault with two sensors counts twice if each has a code.
+- A fault spoils a record if it covers any moment from the event's origin time to the station's first
+  arrival, both included. One that begins after the P wave and before the S wave leaves the station
+  counted. If the station has no arrival, only the origin time is looked at, so one that goes out a
+  second later is `silent`, and isn't credited with the event.
+- A station that has an arrival during an outage doesn't count: the technician's log is believed.
 - The nearest station and the gaps only take in the stations that count.
 - Distances are from the epicenter, along a sphere of radius 6,371 km, to the nearest meter. Depth
   and elevation play no part.
@@ -56,18 +47,32 @@ SPEC.md doesn't settle these. Each has the answer that the program gives today.
   to end after they start. A station's faults may overlap, but its positions may not.
 - A station is taken to be where it stood at the origin time. If it had no position then, it neither
   counts nor can rescue the event. If it has an arrival, it's in the coverage's `unplaced_stations`.
+- A selection's `unplaced_stations` is always there. It lists, by code, each station that has an
+  arrival for an event in the period and had no position at its origin time. `event_count` counts
+  those events, however many phases each has, and `first_event_id` is the first by origin time and
+  then by id. Neither faults nor the three requirements affect the list. A station with no position
+  and no arrival is taken as not installed, so it's neither listed nor ranked.
 - The coverage lists the stations clockwise from north, after any that have no direction, and ties go
   by code. Its gaps begin with the one that follows the first station that counts.
 - A station that has both kinds of fault is shown as `outage`, and its repair mends both.
+- A near miss is an event that fails the requirements, and would meet all three if one station that
+  was broken at the time had counted. An event that needs two repairs is credited to neither station.
+  One that either of two repairs would rescue is credited to both.
 - The ranking has every station that had a position and was broken during an event in the period,
-  even with no rescues. Ties go by code. A station is still broken if a fault covers the moment of
-  the request.
+  even if it has no rescues or has since been mended. Ties go by code. A station is still broken if a
+  fault covers the moment of the request.
 - A station's code is 1 to 16 capital letters or digits. It can only be deleted while it has no
   positions, faults or arrivals. Deleting an event deletes its arrivals.
 - A phase is up to 8 letters that begin with P or S. A station has one arrival of each phase for an
-  event, so to correct one, delete it first. A batch of arrivals is saved whole or not at all.
+  event, so to correct one, delete it first. A batch of arrivals is saved whole or not at all, so one
+  pick that can't be used refuses it, and so does an `Lg`.
 - An arrival is at the origin time or up to an hour after it. Any other is refused, even from a
-  faulty clock, and so is a change to the origin time that would make it so.
+  faulty clock, and so is a change to the origin time that would make it so. Both get 409, with the
+  `code` `arrival_out_of_time`, and an `error` that gives a station and a phase.
+  - For a batch, that's its first such pick, and `field` is `arrivals[N].time`, counting from 0.
+  - For an origin time, it's the earliest arrival that would no longer fit, and `field` is
+    `origin_time`. Ties go by station code, and then by phase, with capitals before small letters.
+  - A request that's also wrong in another way may be refused for either.
 - A time is kept to the microsecond. One that falls outside the years 0000 to 9999 in UTC is refused.
 - A depth is from -10 to 1,000 km, and a magnitude from -10 to 10. A request's body is at most 64 KiB.
 - `GET /healthz` says that the server is up, even while the database is down.
