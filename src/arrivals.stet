@@ -28,12 +28,26 @@ pub fn of_event(edit tx: Tx, id: Int) -> List<Entry> {
   )
 }
 
+// The database keeps this rule too, as arrivals_follow_origin, but can't say which arrival broke
+// it.
+fn Entry.is_out_of_time(self, origin_time: Moment) -> Bool {
+  not (origin_time <= @time <= origin_time + 1h)
+}
+
+fn out_of_time(entry: Entry, field: Str) -> error.Error {
+  error.with_sentence(
+    error.with_field(error.conflict(code: "arrival_out_of_time"), field),
+    `The {phase} arrival at {station} has to be within an hour after the event's origin time.`,
+    [("phase", entry.phase), ("station", entry.station)],
+  )
+}
+
 data Batch is Json { arrivals: List<Entry> }
 data Stored is Row { event_id: Int, entry: Entry }
 
 // Saves all of the batch or none of it.
 fn add_arrivals(caller: Analyst, edit tx: Tx, id: Int, batch: Batch) {
-  _ = events.find(edit tx, id)
+  origin_time = events.find(edit tx, id).details.value.origin_time
   codes = batch.arrivals.map(entry => entry.station)
   known = Set.of(tx.all<Text>("select code from {access.stations()} where code = any({codes})"))
   if codes.find_where(code => not known.has(code)) is some(at) {
@@ -41,6 +55,10 @@ fn add_arrivals(caller: Analyst, edit tx: Tx, id: Int, batch: Batch) {
       error.bad_request("No station has that code.", code: "unknown_station"),
       "arrivals[{at}].station",
     )
+  }
+
+  if batch.arrivals.find_where(entry => entry.is_out_of_time(origin_time)) is some(at) {
+    fail out_of_time(batch.arrivals[at], "arrivals[{at}].time")
   }
 
   rows = batch.arrivals.map(entry => Stored { event_id: id, entry })

@@ -1,6 +1,7 @@
 import keys
 import tasks
-import server/scenarios
+import time
+import server/scenarios { Reply }
 import ./scenes { add_station, admin, enter_arrivals, enter_event, with_server }
 
 with scenarios, Keys, keys.KeyChecks = scenes.test_keys()
@@ -103,5 +104,70 @@ test "an origin time can't be moved past an arrival that's entered at the same t
     })
 
     expect statuses == [204, 409] or statuses == [409, 200]
+  })
+}
+
+// ## Naming the arrival that's out of time
+
+fn expect_out_of_time(reply: Reply, field: Str, station: Str, phase: Str) {
+  expect reply.status() == 409 and reply.text_at("code") == "arrival_out_of_time"
+  expect reply.text_at("field") == field
+  expect reply.text_at("error")
+    == "{field}: The {phase} arrival at {station} has to be within an hour after the event's origin time."
+}
+
+test "a refused batch names its first pick that's out of time" {
+  with_server(() => {
+    scenes.enter_example()
+    good = ("ANKE", "S", "2025-01-04T00:52:39Z")
+    early = ("ADAM", "P", "2025-01-04T00:52:10Z")
+    late = ("ADAM", "S", "2025-01-04T01:52:22Z")
+    expect_out_of_time(enter_arrivals(1, [good, early, late]), "arrivals[1].time", "ADAM", "P")
+    expect_out_of_time(enter_arrivals(1, [good, late, early]), "arrivals[1].time", "ADAM", "S")
+    expect_out_of_time(enter_arrivals(1, [good, late]), "arrivals[1].time", "ADAM", "S")
+    expect admin().get("/events/1").int_at("arrivals.size") == 3
+  })
+}
+
+// Each is this long after the origin time. The database would refuse just those that don't fit.
+table Delay   | micros: Int     | fits: Bool {
+  long_before | -86_400_000_000 | false
+  just_before | -1              | false
+  at_once     | 0               | true
+  usual       | 21_000_000      | true
+  an_hour     | 3_600_000_000   | true
+  just_after  | 3_600_000_001   | false
+}
+
+fn after_midnight(micros: Int) -> Text {
+  "{(time.parse("2025-01-04T00:00:00Z") else panic("it's a time")) + 1us * micros}"
+}
+
+const phases: List<Text> = ["Sn", "P", "S", "Pg", "PKP"]
+type Delays = List<Delay> where it.size <= 5
+
+test "any batch is saved whole, or else names its first misfit and saves nothing" (delays: Delays) {
+  with_server(() => {
+    id = set_up()
+    times = delays.map(delay => after_midnight(delay.micros))
+    reply =
+      enter_arrivals(id, List.filled_by(times.size, at => ("FURI", phases[at][..], times[at][..])))
+    saved = admin().get("/events/{id}").int_at("arrivals.size")
+    if delays.find_where(delay => not delay.fits) is some(at) {
+      expect_out_of_time(reply, "arrivals[{at}].time", "FURI", phases[at])
+      expect saved == 0
+    } else {
+      expect reply.status() == 204 and saved == delays.size
+    }
+  })
+}
+
+test "a pick is named even if it's only a microsecond out of time" {
+  with_server(() => {
+    id = set_up()
+    for delay in Delay.all.filter(each => not each.fits) {
+      reply = enter_arrivals(id, [("FURI", "Pn", after_midnight(delay.micros)[..])])
+      expect_out_of_time(reply, "arrivals[0].time", "FURI", "Pn")
+    }
   })
 }

@@ -15,6 +15,7 @@ import ./access { Role }
 import ./accounts
 import ./arrivals
 import ./database
+import ./errors
 import ./events
 import ./faults
 import ./positions
@@ -70,7 +71,7 @@ pub fn main() {
           port,
           http_config,
           request => access.sign_in(request, admin_token),
-          http.json_errors,
+          errors.respond,
           add_routes,
         )
       }

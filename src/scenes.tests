@@ -77,3 +77,22 @@ pub fn enter_arrivals(event_id: Int, arrivals: [(Str, Str, Str)]) -> Reply {
 
   admin().post("/events/{event_id}/arrivals", `{"arrivals":[` + items.join(",") + "]}")
 }
+
+// Enters README.md's example, whose event has the id 1.
+pub fn enter_example() {
+  for (code, latitude, longitude) in [
+    ("AWSH", 8.99, 40.17),
+    ("ANKE", 9.59, 39.73),
+    ("ADAM", 8.54, 39.27),
+  ] {
+    _ = add_station(code, latitude, longitude)
+  }
+
+  _ = log_fault("ADAM", "outage", "2024-12-20T00:00:00Z")
+  arrivals = [
+    ("AWSH", "P", "2025-01-04T00:52:26.2Z"),
+    ("AWSH", "S", "2025-01-04T00:52:30.0Z"),
+    ("ANKE", "P", "2025-01-04T00:52:31.6Z"),
+  ]
+  expect enter_arrivals(enter_event("2025-01-04T00:52:21Z", 9.05, 39.9), arrivals).status() == 204
+}
