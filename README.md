@@ -49,7 +49,7 @@ Every request but `GET /healthz` needs a bearer token. An account's role is `res
 | Technician | `POST /stations`, `DELETE /stations/:code` | `code`, `name` |
 | | `POST /stations/:code/positions`, `PATCH` or `DELETE /positions/:id` | `latitude`, `longitude`, `starts_at`, and optionally `ends_at`. To move a station, end its position and add another |
 | | `POST /stations/:code/faults`, `PATCH` or `DELETE /faults/:id` | `kind` (`outage` or `clock`), `starts_at`, and optionally `ends_at`. To log a repair, set `ends_at` |
-| Analyst | `POST /events`, `PATCH` or `DELETE /events/:id` | `origin_time`, `latitude`, `longitude`, and optionally `depth_km` and `magnitude` |
+| Analyst | `POST /events`, `PATCH` or `DELETE /events/:id` | `origin_time`, `latitude`, `longitude`, and optionally `depth_km` and `magnitude`. An origin time that an arrival wouldn't fit is refused, and `error` says which |
 | | `POST /events/:id/arrivals`, `DELETE /events/:id/arrivals/:station/:phase` | `arrivals`, each with `station`, `phase` and `time`. One bad pick refuses the batch, and `field` says which |
 | Admin | `GET` or `POST /accounts` | `name`, `role` |
 | | `POST /accounts/:id/token` | Gives a new token, and ends the account's last one. It's refused for account 1, whose token is ADMIN_TOKEN: change that and restart every copy of the server |

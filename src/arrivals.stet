@@ -42,6 +42,16 @@ fn out_of_time(entry: Entry, field: Str) -> error.Error {
   )
 }
 
+// Refuses a new origin time unless all of the event's arrivals would fit it.
+pub fn must_fit(edit tx: Tx, id: Int, origin_time: Moment) {
+  misfits = of_event(edit tx, id).filter(entry => entry.is_out_of_time(origin_time))
+
+  // The database's order of phases depends on its locale, so ties are settled here.
+  if misfits.min_by(entry => (entry.time, entry.station[..], entry.phase[..])) is some(earliest) {
+    fail out_of_time(earliest, "origin_time")
+  }
+}
+
 data Batch is Json { arrivals: List<Entry> }
 data Stored is Row { event_id: Int, entry: Entry }
 

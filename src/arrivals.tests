@@ -1,7 +1,7 @@
 import keys
 import tasks
 import time
-import server/scenarios { Reply }
+import server/scenarios { Reply, set_peer, wait }
 import ./scenes { add_station, admin, enter_arrivals, enter_event, with_server }
 
 with scenarios, Keys, keys.KeyChecks = scenes.test_keys()
@@ -98,12 +98,18 @@ test "when two analysts enter the same arrival at once, only one does" {
 test "an origin time can't be moved past an arrival that's entered at the same time" {
   with_server(() => {
     id = set_up()
-    statuses = tasks.map_index(2, i => {
-      if i == 0 { return enter_arrivals(id, [p_wave]).status() }
-      admin().patch("/events/{id}", `{"origin_time":"2025-01-04T00:00:22Z"}`).status()
+    replies = tasks.map_index(2, i => {
+      if i == 0 { return enter_arrivals(id, [p_wave]) }
+      admin().patch("/events/{id}", `{"origin_time":"2025-01-04T00:00:22Z"}`)
     })
 
+    statuses = replies.map(reply => reply.status())
     expect statuses == [204, 409] or statuses == [409, 200]
+    if statuses[0] == 409 {
+      expect_out_of_time(replies[0], "arrivals[0].time", "FURI", "P")
+    } else {
+      expect_out_of_time(replies[1], "origin_time", "FURI", "P")
+    }
   })
 }
 
@@ -168,6 +174,73 @@ test "a pick is named even if it's only a microsecond out of time" {
     for delay in Delay.all.filter(each => not each.fits) {
       reply = enter_arrivals(id, [("FURI", "Pn", after_midnight(delay.micros)[..])])
       expect_out_of_time(reply, "arrivals[0].time", "FURI", "Pn")
+    }
+  })
+}
+
+// This also changes the magnitude, which a refusal has to leave as it was.
+fn move_origin(id: Int, origin_time: Str) -> Reply {
+  admin().patch(
+    "/events/{id}",
+    json.object().text("origin_time", origin_time).put("magnitude", 3).finish(),
+  )
+}
+
+test "a refused origin time names the earliest arrival that would no longer fit" {
+  with_server(() => {
+    scenes.enter_example()
+    before = admin().get("/events/1").body
+    expect_out_of_time(move_origin(1, "2025-01-04T00:52:31Z"), "origin_time", "AWSH", "P")
+
+    // The earliest arrivals would still be within the hour.
+    expect_out_of_time(move_origin(1, "2025-01-03T23:52:29.999999Z"), "origin_time", "AWSH", "S")
+    expect_out_of_time(move_origin(1, "2025-01-03T23:52:30Z"), "origin_time", "ANKE", "P")
+    expect admin().get("/events/1").body == before
+
+    for edge in ["2025-01-03T23:52:31.6Z", "2025-01-04T00:52:26.2Z"] {
+      expect move_origin(1, edge).status() == 200
+    }
+  })
+}
+
+test "of arrivals at one moment, a refused origin time names the first by code and then by phase" {
+  with_server(() => {
+    id = set_up()
+    for code in ["A9", "A10"] { _ = add_station(code, 9.0, 38.8) }
+    in_order = [("A10", "S"), ("A9", "PKP"), ("A9", "Pg"), ("A9", "S"), ("FURI", "P")]
+    tied = in_order.reversed().map(((station, phase)) => (station[..], phase[..], p_wave.2))
+    expect enter_arrivals(id, tied).status() == 204
+
+    for (station, phase) in in_order {
+      expect_out_of_time(move_origin(id, s_wave.2), "origin_time", station, phase)
+      expect admin().delete("/events/{id}/arrivals/{station}/{phase}").status() == 204
+    }
+
+    expect move_origin(id, s_wave.2).status() == 200
+  })
+}
+
+test "whichever of two clashing writes is held up, the one that's refused is told which arrival" {
+  (is_batch_first, trips_done) = (each(true, false), each(1..6))
+  with_server(() => {
+    id = set_up()
+    set_peer("sql", :slow(2s))
+    replies = tasks.map_index(2, i => {
+      if (i == 0) != is_batch_first {
+        wait(2s * trips_done + 500ms)
+        set_peer("sql", :ok)  // This doesn't release the other's round trip.
+      }
+
+      if i == 0 { enter_arrivals(id, [p_wave]) } else { move_origin(id, s_wave.2) }
+    })
+
+    event = admin().get("/events/{id}")
+    if replies[0].status() == 204 {
+      expect_out_of_time(replies[1], "origin_time", "FURI", "P")
+      expect event.int_at("arrivals.size") == 1 and not event.contains("magnitude")
+    } else {
+      expect_out_of_time(replies[0], "arrivals[0].time", "FURI", "P")
+      expect replies[1].status() == 200 and event.int_at("arrivals.size") == 0
     }
   })
 }

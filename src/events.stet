@@ -65,6 +65,9 @@ fn add_event(caller: Analyst, edit tx: Tx, new: Details) -> Created<Event> {
 fn correct_event(caller: Analyst, edit tx: Tx, id: Int, patch: http.Patch<Details>) -> Event {
   before = find(edit tx, id)
   after = Event { id, details: Flat(patch.applied_to(before.details.value)) }
+  origin_time = after.details.value.origin_time
+  if origin_time != before.details.value.origin_time { arrivals.must_fit(edit tx, id, origin_time) }
+
   tx.save(access.events_to_change(caller), before, after)
   after
 }
