@@ -53,7 +53,8 @@ SPEC.md doesn't settle this. It has the answer that the program gives today.
   then by id. Neither faults nor the three requirements affect the list. A station with no position
   and no arrival is taken as not installed, so it's neither listed nor ranked.
 - The coverage lists the stations clockwise from north, after any that have no direction, and ties go
-  by code. Its gaps begin with the one that follows the first station that counts.
+  by code. Its gaps begin with the one that follows the first station that counts. Its
+  `unplaced_stations` go by their first arrivals, and then by code.
 - A station that has both kinds of fault is shown as `outage`, and its repair mends both.
 - A near miss is an event that fails the requirements, and would meet all three if one station that
   was broken at the time had counted. An event that needs two repairs is credited to neither station.

@@ -177,6 +177,27 @@ pub fn sightings(network: Network, quake: Quake) -> List<Sighting> {
   found
 }
 
+// Whether the station has an arrival, and had no position at the origin time.
+pub spec fn is_unplaced(code: Text, network: Network, quake: Quake) -> Bool {
+  (any arrival in quake.arrivals { arrival.station == code })
+    and if network.get(code) is some(station) {
+      every position in station.positions { is_outside(position.period, quake.origin_time) }
+    }
+}
+
+// Returns the stations whose arrivals can't be used for want of a position, earliest arrival first.
+pub fn unplaced(network: Network, quake: Quake) -> Set<Text> {
+  claim every code: Text { result.has(code) == is_unplaced(code, network, quake) }
+
+  var unused = quake.arrivals.filter(arrival => {
+    station = network.get(arrival.station) else return true
+    station.place_at(quake.origin_time) is none
+  })
+
+  unused.sort_by(arrival => (arrival.time, arrival.station[..]))
+  Set.of(unused.map(arrival => arrival.station))
+}
+
 // ## Leaving out the faults that can't matter
 
 spec fn Station.is_part_of(self, whole: Station, first: Moment, last: Moment) -> Bool {

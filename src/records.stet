@@ -160,8 +160,15 @@ fn observation_of(stations: Network, event: Event, arrivals: [Arrival]) -> Obser
       and identical(quake.epicenter.longitude, details.longitude)
       and quake.arrivals == arrivals
       and result.observation.sightings == network.sightings(stations, quake)
+      and result.observation.unplaced == network.unplaced(stations, quake)
   }
 
-  sightings = network.sightings(stations, quake_of(event, arrivals))
-  Observed { event, observation: Observation { event_id: event.id, sightings } }
+  quake = quake_of(event, arrivals)
+  observation = Observation {
+    event_id: event.id,
+    sightings: network.sightings(stations, quake),
+    unplaced: network.unplaced(stations, quake),
+  }
+
+  Observed { event, observation }
 }

@@ -13,7 +13,7 @@ fn event(event_id: Int, stations: [(Str, Azimuth, Standing)]) -> Observation {
     Sighting { station, path: Path { meters: 9000, azimuth }, standing }
   })
 
-  Observation { event_id, sightings }
+  Observation { event_id, sightings, unplaced: Set() }
 }
 
 fn ranked(observations: [Observation]) -> Text {

@@ -7,7 +7,6 @@ import server/db { Tx }
 import server/http { SignedIn }
 import server/slots
 import server/verbs { Verbs }
-import ./arrivals
 import ./compass { Azimuth }
 import ./events
 import ./network { Sighting, Standing }
@@ -69,6 +68,7 @@ data Coverage is Json {
 
 spec fn Coverage.shows(self, observation: Observation) -> Bool {
   @summary.value.describes(observation.paths_that_count())
+    and @unplaced_stations == observation.unplaced.keys()
     and @stations.size == observation.sightings.size
     and every sighting in observation.sightings {
       any view in @stations { view.shows(sighting) }
@@ -98,13 +98,11 @@ fn show_coverage(_: SignedIn<Text>, edit tx: Tx, id: Int) -> Coverage {
   stations = records.read_network(edit tx)
   observation = records.observe(edit tx, stations, [event])[0].observation
   counted = observation.counted_paths()
-  heard = Set.of(arrivals.of_event(edit tx, id).map(entry => Text(entry.station)))
-  placed = Set.of(observation.sightings.map(sighting => sighting.station))
   Coverage {
     summary: Flat(summarize(counted)),
     gaps_degrees: compass.gaps(selection.azimuths(counted)),
     stations: clockwise_views(observation.sightings),
-    unplaced_stations: heard.difference(placed).keys(),
+    unplaced_stations: observation.unplaced.keys(),
   }
 }
 

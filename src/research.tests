@@ -54,6 +54,23 @@ test "coverage names a station that has arrivals but had no position" {
   })
 }
 
+test "coverage lists unplaced stations by their first arrivals, and ties go by code" {
+  with_server(() => {
+    add_ring()
+    id = enter_event("2019-01-04T12:00:00Z", 0.0, 40.0)
+    (early, late) = ("2019-01-04T12:00:09Z", "2019-01-04T12:00:16Z")
+    arrivals = [
+      ("S", "S", late),
+      ("N", "P", late),
+      ("E", "P", late),
+      ("W", "P", early),
+      ("S", "P", early),
+    ]
+    expect enter_arrivals(id, arrivals).status() == 204
+    expect admin().get("/events/{id}/coverage").json_at("unplaced_stations") == `["S","W","E","N"]`
+  })
+}
+
 fn ask(query: Str) -> Reply { admin().get("/selection?{query}") }
 
 const surrounded: Str = "min_stations=3&max_nearest_km=20&max_gap_degrees=180"

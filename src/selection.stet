@@ -4,7 +4,11 @@ import ./globe { Meters, Path }
 import ./network { Sighting }
 
 // An event, and the stations as they were when it happened.
-pub data Observation { event_id: Int, sightings: List<Sighting> }
+pub data Observation {
+  event_id: Int,
+  sightings: List<Sighting>,
+  unplaced: Set<Text>,  // These have an arrival, and had no position.
+}
 
 pub spec fn Observation.paths_that_count(self) -> [Path] {
   @sightings.filter(sighting => sighting.standing is :counted).map(sighting => sighting.path)

@@ -31,5 +31,6 @@ test "only the stations that count make an event usable" {
   ]
 
   requirements = each(requiring(2, 9000, 360), requiring(1, 1000, 360), requiring(1, 9000, 180))
-  expect Observation { event_id: 1, sightings }.is_usable(requirements) == (standing is :counted)
+  observation = Observation { event_id: 1, sightings, unplaced: Set() }
+  expect observation.is_usable(requirements) == (standing is :counted)
 }
