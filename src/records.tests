@@ -149,7 +149,22 @@ data Repair {
   rescued_event_ids: List<Int>,
 }
 
-data Answer is Json { events_considered: Int, events: List<Listed>, repairs: List<Repair> }
+data Unplaced { station: Text, event_count: Int, first_event_id: Int }
+
+data Answer is Json {
+  events_considered: Int,
+  events: List<Listed>,
+  repairs: List<Repair>,
+  unplaced_stations: List<Unplaced>,
+}
+
+// What the coverages of these events say, taken together.
+fn World.unplaced(self, ids: [Int]) -> List<Unplaced> {
+  Site.all.filter_map(site => {
+    own = ids.filter(id => @coverage(@events[id - 1]).unplaced_stations.has(site.code()))
+    Unplaced { station: site.code(), event_count: own.size, first_event_id: try own.first() }
+  })
+}
 
 fn World.answer(self, question: Question) -> Answer {
   ids = List
@@ -191,7 +206,7 @@ fn World.answer(self, question: Question) -> Answer {
   }
 
   repairs.sort_by(repair => -repair.rescued_count)
-  Answer { events_considered: ids.size, events: listed, repairs }
+  Answer { events_considered: ids.size, events: listed, repairs, unplaced_stations: @unplaced(ids) }
 }
 
 data Coverage is Json {
@@ -364,5 +379,6 @@ test "the crowded worlds have the cases that they're for" {
     expect answers.any(answer => 0 < answer.events.size < answer.events_considered)
     expect repairs.any(repair => repair.rescued_count > 0 and repair.is_still_broken)
     expect repairs.any(repair => repair.rescued_count == 0 and not repair.is_still_broken)
+    expect answers.any(answer => answer.unplaced_stations.count(each => each.event_count > 1) > 1)
   }
 }

@@ -6,6 +6,7 @@ import ./network { Network }
 import ./repairs { Tally }
 import ./selection { Observation, Requirements }
 import ./summary { Summary, summarize }
+import ./unplaced
 
 pub data Observed { event: Event, observation: Observation }
 
@@ -22,6 +23,7 @@ pub data Answer is Json {
   events_considered: Int,
   events: List<Selected>,
   repairs: List<RankedRepair>,
+  unplaced_stations: List<unplaced.Entry>,
 }
 
 // ## What the answer has to be
@@ -74,10 +76,25 @@ spec fn is_ranking(
     }
 }
 
+// The events whose coverage has the station among its `unplaced_stations`.
+spec fn unplaced_for(code: Text, catalog: [Observed]) -> [Int] {
+  catalog.filter(each => each.observation.unplaced.has(code)).map(each => each.observation.event_id)
+}
+
+// Whether these are just the stations that were unplaced, by code, each with its own events.
+spec fn is_unplaced_list(listed: [unplaced.Entry], catalog: [Observed]) -> Bool {
+  (every code: Text {
+    unplaced_for(code, catalog).is_empty() or any entry in listed { entry.station == code }
+  })
+    and (every i in 1..listed.size { listed[i - 1].station < listed[i].station })
+    and every entry in listed { entry.sums_up(unplaced_for(entry.station, catalog)) }
+}
+
 pub spec fn Answer.is_right_for(self, catalog: [Observed], requirements: Requirements) -> Bool {
   @events_considered == catalog.size
     and is_selection(@events, catalog, requirements)
     and is_ranking(@repairs, catalog, requirements)
+    and is_unplaced_list(@unplaced_stations, catalog)
 }
 
 pub spec fn Answer.tells_what_is_broken(self, stations: Network, now: Moment) -> Bool {
@@ -113,6 +130,7 @@ pub type Survey {
   events_considered: Int = 0,
   selected: List<Selected> = [],
   tally: Tally = Tally(),
+  unplaced_tally: unplaced.Tally = unplaced.Tally(),
 }
   claim @events_considered == @catalog.size
   claim is_selection(@selected, @catalog, @requirements)
@@ -120,6 +138,9 @@ pub type Survey {
     @tally.credited_to(code) == rescued_by(code, @catalog, @requirements)
   }
   claim every code: Text { @tally.lists(code) == was_ever_broken(code, @catalog) }
+  claim every code: Text {
+    @unplaced_tally.has_counted(code, unplaced_for(code, @catalog))
+  }
 
 pub fn Survey.new(requirements: Requirements) -> Survey {
   claim result.catalog.is_empty() and result.requirements == requirements
@@ -134,6 +155,7 @@ pub fn Survey.add(edit self, observed: Observed) {
   @catalog = proof_only(@catalog + [observed])
   @events_considered += 1
   @tally.add(observation, @requirements)
+  @unplaced_tally.add(observation)
   if observation.is_usable(@requirements) {
     figures = summarize(observation.counted_paths())
     @selected.push(Selected { event: Flat(observed.event), summary: Flat(figures) })
@@ -151,5 +173,10 @@ pub fn Survey.finish(take self, stations: Network, now: Moment) -> Answer {
     rescued_event_ids: repair.rescued_event_ids,
   })
 
-  Answer { events_considered: @events_considered, events: take @selected, repairs: ranked }
+  Answer {
+    events_considered: @events_considered,
+    events: take @selected,
+    repairs: ranked,
+    unplaced_stations: @unplaced_tally.by_code(),
+  }
 }

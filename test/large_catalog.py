@@ -48,7 +48,8 @@ def somewhere(rng):
 
 
 def make_station(rng, number):
-    """Each station is moved once, and has a few faults. Some are out today, or will be tomorrow."""
+    """Each station is moved once, and has a few faults. Some are out today, or will be tomorrow.
+    Nobody logged where every eighth one stood before its move."""
     moved = START + rng.randrange(1, 365) * DAY
     faults = []
     for _ in range(rng.randrange(4)):
@@ -57,7 +58,8 @@ def make_station(rng, number):
     if number % 3:
         start = NOW - DAY if number % 3 == 1 else NOW + DAY
         faults.append(("outage", start, start + 2 * DAY))
-    return {"code": f"R{number}", "moved": moved, "places": [somewhere(rng), somewhere(rng)], "faults": faults}
+    first, second = somewhere(rng), somewhere(rng)
+    return {"code": f"R{number}", "moved": moved, "places": [first if number % 8 else None, second], "faults": faults}
 
 
 def make_event(rng, stations):
@@ -70,7 +72,8 @@ def enter_station(station):
     path = f"/stations/{station['code']}"
     call("POST", "/stations", {"code": station["code"], "name": "Somewhere in the rift"})
     first, second = station["places"]
-    call("POST", f"{path}/positions", {**first, "starts_at": stamp(START), "ends_at": stamp(station["moved"])})
+    if first:
+        call("POST", f"{path}/positions", {**first, "starts_at": stamp(START), "ends_at": stamp(station["moved"])})
     call("POST", f"{path}/positions", {**second, "starts_at": stamp(station["moved"])})
     for kind, start, end in station["faults"]:
         call("POST", f"{path}/faults", {"kind": kind, "starts_at": stamp(start), "ends_at": stamp(end)})
@@ -114,16 +117,27 @@ def fault_kinds(station, first, last):
     return {kind for kind, start, end in station["faults"] if start <= last and first < end}
 
 
+def place_of(station, event):
+    return station["places"][event["origin"] >= station["moved"]]
+
+
+def unplaced(stations, event):
+    codes = [station["code"] for station in stations if station["code"] in event["p"] and not place_of(station, event)]
+    return sorted(codes, key=lambda code: (event["p"][code], code))
+
+
 def sightings(stations, event):
-    """Gives each station's code, standing and path."""
+    """Gives the code, standing and path of each station that had a position."""
     for station in stations:
+        if not place_of(station, event):
+            continue
         code, origin = station["code"], event["origin"]
         kinds = fault_kinds(station, origin, event["p"].get(code, origin))
         if kinds:
             standing = "outage" if "outage" in kinds else "clock_fault"
         else:
             standing = "counted" if code in event["p"] else "silent"
-        yield code, standing, meters_and_azimuth(event["place"], station["places"][origin >= station["moved"]])
+        yield code, standing, meters_and_azimuth(event["place"], place_of(station, event))
 
 
 def counted_paths(event):
@@ -131,13 +145,15 @@ def counted_paths(event):
 
 
 def expected_answer(stations, events, limits):
-    selected, rescued = [], {}
+    selected, rescued, unused = [], {}, {}
     for event in sorted(events, key=lambda e: (e["origin"], e["id"])):
         counted = counted_paths(event)
         is_usable = qualifies(counted, *limits)
         if is_usable:
             origin_time = stamp(event["origin"]).replace("+00:00", ".000Z")
             selected.append({"id": event["id"], "origin_time": origin_time, **event["place"], **figures(counted)})
+        for code in event["unplaced"]:
+            unused.setdefault(code, []).append(event["id"])
         for code, standing, path in event["seen"]:
             if standing in ("outage", "clock_fault"):
                 rescued.setdefault(code, [])
@@ -148,7 +164,8 @@ def expected_answer(stations, events, limits):
         {"station": code, "is_still_broken": code in broken_now, "rescued_count": len(ids), "rescued_event_ids": ids}
         for code, ids in sorted(rescued.items(), key=lambda item: (-len(item[1]), item[0]))
     ]
-    return {"events_considered": len(events), "events": selected, "repairs": repairs}
+    listed = [{"station": code, "event_count": len(ids), "first_event_id": ids[0]} for code, ids in sorted(unused.items())]
+    return {"events_considered": len(events), "events": selected, "repairs": repairs, "unplaced_stations": listed}
 
 
 def expected_coverage(event):
@@ -158,7 +175,7 @@ def expected_coverage(event):
         for code, standing, (meters, azimuth) in event["seen"]
     ]
     stations.sort(key=lambda station: (station["azimuth_degrees"], station["station"]))
-    return {**figures(counted), "gaps_degrees": gaps(counted), "stations": stations, "unplaced_stations": []}
+    return {**figures(counted), "gaps_degrees": gaps(counted), "stations": stations, "unplaced_stations": event["unplaced"]}
 
 
 def ask(limits, period=""):
@@ -173,6 +190,7 @@ def check_tightening(stations, events):
         selected = {event["id"] for event in answer["events"]}
         assert set() < selected < looser and answer["repairs"][0]["rescued_event_ids"], limits
         assert {repair["is_still_broken"] for repair in answer["repairs"]} == {True, False}
+        assert len(answer["unplaced_stations"]) > 1
         looser = selected
 
 
@@ -196,6 +214,7 @@ def check():
 
     for event in events:
         event["seen"] = list(sightings(stations, event))
+        event["unplaced"] = unplaced(stations, event)
     check_tightening(stations, events)
     check_periods(stations, events)
     for event in events[::10]:
