@@ -77,6 +77,9 @@ These are proved, for any rows that the database returns and any requirements:
   Of the events during which that was so, each is credited with just those that fail, and would pass
   if it had counted too. The most rescues come first, and ties go by code. Counting one more station
   never spoils an event.
+- A coverage's `unplaced_stations` has just the stations that have an arrival and had no position at
+  the origin time. A selection's has just those that are so for an event that it read, in order of
+  code, each with the number of those events and the first that was read.
 - A selection only goes through the catalog once it has been given a turn.
 - A selection or a list is only read once its query has passed the check for unknown names. What that
   check refuses is only tested, with generated names on each of those routes.
@@ -94,8 +97,9 @@ JSON. They say nothing of a request that fails or panics. So these are only test
   and the next.
 - That a valid request is answered, how its query is read and its JSON written, and that the clock is
   read when it arrives.
-- The coverage's `unplaced_stations`, the order of its stations, and its gaps other than the largest.
+- The order of the coverage's `stations` and `unplaced_stations`, and its gaps other than the largest.
 - That a write saves what was sent, its limits, retries, and writers who act at the same time.
+- Which arrival is named when a batch or an origin time is refused, and that the refusal saves nothing.
 - Signing in, and which role each route asks for. A search tries every route as each role, and finds
   no way to change another role's tables.
 - That a token is never stored or logged, and that only an admin can tell that an account was added.
@@ -105,7 +109,8 @@ JSON. They say nothing of a request that fails or panics. So these are only test
 
 The selection and the coverage are compared, field by field, with two plain models. The one in
 src/records.tests has generated worlds and ten crowded ones, whose stations move, lose their
-positions and break in the future. The one in test/large_catalog.py has 2,200 events.
+positions and break in the future. The one in test/large_catalog.py has 2,200 events, and
+stations whose first position was never logged.
 
 These are checked at run time, and not proved. On every write, the database checks that a station has
 one position at a time, that a position or a fault ends after it starts, that an arrival is within an

@@ -177,6 +177,10 @@ pub fn sightings(network: Network, quake: Quake) -> List<Sighting> {
   found
 }
 
+fn is_placed(network: Network, code: Str, moment: Moment) -> Bool {
+  network.get(code) is some(station) and station.place_at(moment) is not none
+}
+
 // Whether the station has an arrival, and had no position at the origin time.
 pub spec fn is_unplaced(code: Text, network: Network, quake: Quake) -> Bool {
   (any arrival in quake.arrivals { arrival.station == code })
@@ -189,11 +193,8 @@ pub spec fn is_unplaced(code: Text, network: Network, quake: Quake) -> Bool {
 pub fn unplaced(network: Network, quake: Quake) -> Set<Text> {
   claim every code: Text { result.has(code) == is_unplaced(code, network, quake) }
 
-  var unused = quake.arrivals.filter(arrival => {
-    station = network.get(arrival.station) else return true
-    station.place_at(quake.origin_time) is none
-  })
-
+  var unused =
+    quake.arrivals.filter(arrival => not is_placed(network, arrival.station, quake.origin_time))
   unused.sort_by(arrival => (arrival.time, arrival.station[..]))
   Set.of(unused.map(arrival => arrival.station))
 }
@@ -249,6 +250,23 @@ pub proof fn other_faults_change_nothing(
   }
 
   same_sights(a, b, quake)
+}
+
+pub proof fn faults_unplace_nothing(
+  part: Network,
+  whole: Network,
+  quake: Quake,
+  first: Moment,
+  last: Moment,
+) {
+  require is_part_of(part, whole, first, last)
+  claim identical(unplaced(part, quake), unplaced(whole, quake))
+
+  maps_go_by_entries()
+  prove every code: Text { part.has(code) == whole.has(code) }
+  prove every code: Text {
+    is_placed(part, code, quake.origin_time) == is_placed(whole, code, quake.origin_time)
+  }
 }
 
 proof fn other_faults_change_no_sight(

@@ -139,6 +139,22 @@ fn observations_of(stations: Network, batch: [Event], rows: [ArrivalRow]) -> Lis
     )
   }
 
+  prove every event in batch {
+    quake = quake_of(event, arrivals[event.id])
+    if network.unplaced(relevant, quake) returns by_part
+        and network.unplaced(stations, quake) returns by_whole {
+      identical(by_part, by_whole)
+    }
+  } by {
+    network.faults_unplace_nothing(
+      relevant,
+      stations,
+      quake_of(event, arrivals[event.id]),
+      first,
+      last,
+    )
+  }
+
   batch.map(event => observation_of(relevant, event, arrivals[event.id]))
 }
 
@@ -160,7 +176,7 @@ fn observation_of(stations: Network, event: Event, arrivals: [Arrival]) -> Obser
       and identical(quake.epicenter.longitude, details.longitude)
       and quake.arrivals == arrivals
       and result.observation.sightings == network.sightings(stations, quake)
-      and result.observation.unplaced == network.unplaced(stations, quake)
+      and identical(result.observation.unplaced, network.unplaced(stations, quake))
   }
 
   quake = quake_of(event, arrivals)

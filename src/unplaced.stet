@@ -14,15 +14,37 @@ pub type Tally { entries: Map<Text, Entry> = Map() }
 
 pub fn Tally.new() -> Tally { Tally {} }
 
-pub spec fn Tally.entry_for(self, code: Text) -> Entry? { @entries.get(code) }
-
 // Whether it has just these events for the station.
 pub spec fn Tally.has_counted(self, code: Text, event_ids: [Int]) -> Bool {
-  if @entry_for(code) is some(entry) { entry.sums_up(event_ids) } else { event_ids.is_empty() }
+  if @entries.get(code) is some(entry) { entry.sums_up(event_ids) } else { event_ids.is_empty() }
+}
+
+// Whether the station's entry is as it was before, with this event added or else unchanged.
+pub spec fn Tally.goes_on_from(
+  self,
+  before: Tally,
+  code: Text,
+  is_added: Bool,
+  event_id: Int,
+) -> Bool {
+  if not is_added { return @entries.get(code) == before.entries.get(code) }
+  earlier = before.entries.get(code)
+  @entries.get(code) is some(entry)
+    and entry.event_count == (earlier?.event_count else 0) + 1
+    and entry.first_event_id == (earlier?.first_event_id else event_id)
 }
 
 pub fn Tally.add(edit self, observation: Observation) {
+  claim every code: Text {
+    @goes_on_from(old self, code, observation.unplaced.has(code), observation.event_id)
+  }
+
   for station in observation.unplaced {
+    invariant every code: Text {
+      is_done = observation.unplaced.has(code) and not _rest.has(code)
+      @goes_on_from(old self, code, is_done, observation.event_id)
+    }
+
     first = Entry { station, event_count: 0, first_event_id: observation.event_id }
     @entries.get_or_insert(station, first).event_count += 1
   }
