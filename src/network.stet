@@ -262,7 +262,6 @@ pub proof fn faults_unplace_nothing(
   require is_part_of(part, whole, first, last)
   claim identical(unplaced(part, quake), unplaced(whole, quake))
 
-  maps_go_by_entries()
   prove every code: Text { part.has(code) == whole.has(code) }
   prove every code: Text {
     is_placed(part, code, quake.origin_time) == is_placed(whole, code, quake.origin_time)
