@@ -81,8 +81,9 @@ These are proved, for any rows that the database returns and any requirements:
   the origin time. A selection's has just those that are so for an event that it read, in order of
   code, each with the number of those events and the first that was read.
 - A selection only goes through the catalog once it has been given a turn.
-- A selection or a list is only read once its query has passed the check for unknown names. What that
-  check refuses is only tested, with generated names on each of those routes.
+- A selection's question, and the page that a list is asked for, are only used once the query has
+  passed the check for unknown names. What that check refuses is only tested, with generated names on
+  each of those routes.
 - A ranked station is still broken exactly when a fault covers the time that was read from the clock.
 - Given the caller's role, a technician's routes let in just technicians and admins, and an
   analyst's just analysts and admins.
