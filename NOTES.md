@@ -1,12 +1,7 @@
 # Notes
 
 ## Open questions
-SPEC.md doesn't settle this. It has the answer that the program gives today.
-
-1. **Would a broken station have recorded the earthquake?** Nobody can know, so the ranking supposes
-   that it would have, however small or far away the event was. A station's number is therefore the
-   most that it might have rescued. One that's 4,000 km away can come first, for an event of
-   magnitude 0.5. The alternative is a greatest distance for a rescue.
+None.
 
 ## Rules that must always hold
 1. A station counts once for an event, however many waves it recorded.
@@ -14,21 +9,28 @@ SPEC.md doesn't settle this. It has the answer that the program gives today.
 3. The compass gaps around an event, in whole degrees, total exactly 360.
 4. I get every event that meets my three requirements, and no other.
 5. Tightening a requirement never adds an event to my selection.
-6. A station is credited with just the events that its repair alone would have made usable, and the
-   station with the most comes first.
+6. A station is credited with just the events that its repair alone would have made usable, apart
+   from those that rule 13 takes from it, and the station with the most comes first.
 7. Only technicians change the stations' logs, and only analysts change events and arrivals. An admin
    may do both.
 8. Only an account's newest token signs in.
 9. However many selections are asked for, other requests don't have to wait for them to end.
-10. A selection or a list is never answered with a name in my query ignored.
+10. A selection, a coverage or a list is never answered with a name in my query ignored.
 11. A selection's `unplaced_stations` says just what the coverages of its period's events say, taken
     together.
 12. A refused batch, or a refused change to an origin time, saves nothing.
+13. A station is never credited with an event that's out of its reach and that it didn't record. Its
+    `rescued_count` and `out_of_reach_count` add up to what it would be credited with if there were
+    no reaches.
+14. A reach never changes which stations count, or which events I get.
+15. `silent_stations` says just what the coverages of the period's events say, taken together, given
+    the same default.
 
 ## Other rules
-- A name that a selection or a list doesn't take is refused even with no value, and capitals matter.
-  It's reported ahead of any other fault in the query, but after a 401 or a 403. A value with no
-  name, as in `&=3`, is refused with no `field`. An empty `from` or `until` means no limit.
+- A name that a selection, a coverage or a list doesn't take is refused even with no value, and
+  capitals matter. It's reported ahead of any other fault in the query, but after a 401 or a 403. A
+  value with no name, as in `&=3`, is refused with no `field`. An empty `from` or `until` means no
+  limit. A coverage's query is checked before its event is looked for.
 - A value that's exactly at a limit meets it. `min_stations` is at least 1, and `max_nearest_km` has
   at most three decimals.
 - Two codes at one site are two stations, so a vault with two sensors counts twice if each has a code.
@@ -58,7 +60,28 @@ SPEC.md doesn't settle this. It has the answer that the program gives today.
 - A station that has both kinds of fault is shown as `outage`, and its repair mends both.
 - A near miss is an event that fails the requirements, and would meet all three if one station that
   was broken at the time had counted. An event that needs two repairs is credited to neither station.
-  One that either of two repairs would rescue is credited to both.
+  One that either of two repairs would rescue is credited to both, if each could have heard it.
+- A reach has 1 to 30 steps. Their magnitudes are from -10 to 10, and rise. Their distances are from
+  0 to 20,100 km, have at most three decimals, and never fall. Any other gets 400, with a `field`
+  that begins with `reach`, and saves nothing.
+- A correction that gives `reach` replaces it whole, `null` removes it, and any other keeps it. It
+  applies to the position's whole period, past events included. A position with none is shown
+  without `reach`.
+- `default_reach` has the same limits, and stands in for that request wherever a position has no
+  reach. It never fills in below a position's own first step. An empty one means none. A bad one,
+  such as one with a space or a spare comma, gets 400 with `field` `default_reach`.
+- A station's `hearing` goes by its position at the origin time, and not by faults or arrivals. It's
+  `unknown` if the event has no magnitude, or there's no reach to go by. It's `in_reach` if
+  `distance_km` is at most the `max_km` of the last step whose magnitude is at most the event's, with
+  nothing interpolated. Otherwise it's `out_of_reach`, as when the event is below the first step.
+- A near miss that's `out_of_reach` goes to the station's `out_of_reach_count` and not its rescues,
+  unless it has an arrival for it, whichever fault it had. `assumed_count` is the number of its
+  rescues for which its hearing is `unknown` and it has no arrival.
+- A selection's `silent_stations` is always there. It lists each station that was both `silent` and
+  `in_reach` for an event in the period, even one whose arrivals haven't been entered yet.
+  `missed_count` counts those events. The most come first, and ties go by code. `first_event_id` and
+  `last_event_id` go by origin time and then by id. `in_reach_count` counts the period's events for
+  which it was `in_reach`, and `counted` or `silent`. The three requirements don't affect the list.
 - The ranking has every station that had a position and was broken during an event in the period,
   even if it has no rescues or has since been mended. Ties go by code. A station is still broken if a
   fault covers the moment of the request.
