@@ -47,7 +47,7 @@ Every request but `GET /healthz` needs a bearer token. An account's role is `res
 | | `GET /stations`, `GET /stations/:code` | The list, or one with its positions and faults |
 | | `GET /events`, `GET /events/:id` | The list, or one with its arrivals |
 | Technician | `POST /stations`, `DELETE /stations/:code` | `code`, `name` |
-| | `POST /stations/:code/positions`, `PATCH` or `DELETE /positions/:id` | `latitude`, `longitude`, `starts_at`, and optionally `ends_at`. To move a station, end its position and add another |
+| | `POST /stations/:code/positions`, `PATCH` or `DELETE /positions/:id` | `latitude`, `longitude`, `starts_at`, and optionally `ends_at` and `reach`. To move a station, end its position and add another |
 | | `POST /stations/:code/faults`, `PATCH` or `DELETE /faults/:id` | `kind` (`outage` or `clock`), `starts_at`, and optionally `ends_at`. To log a repair, set `ends_at` |
 | Analyst | `POST /events`, `PATCH` or `DELETE /events/:id` | `origin_time`, `latitude`, `longitude`, and optionally `depth_km` and `magnitude`. An origin time that an arrival wouldn't fit is refused, and `error` says which |
 | | `POST /events/:id/arrivals`, `DELETE /events/:id/arrivals/:station/:phase` | `arrivals`, each with `station`, `phase` and `time`. One bad pick refuses the batch, and `field` says which |

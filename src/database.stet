@@ -136,5 +136,6 @@ pub Migrations is db.Schema {
           check (time >= '0001-01-01Z BC' and time < '10000-01-01Z') not valid
         """,
     ),
+    db.step("position_reach", "alter table station_position add column reach jsonb"),
   ]
 }

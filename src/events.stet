@@ -12,6 +12,7 @@ import ./access { Analyst }
 import ./arrivals
 import ./globe { Latitude, Longitude }
 import ./queries
+import ./reach { Magnitude }
 
 pub fn add_routes(edit router: http.Router<Text>) {
   router.read("GET /events", list_events)
@@ -21,9 +22,8 @@ pub fn add_routes(edit router: http.Router<Text>) {
   router.change("DELETE /events/:id", delete_event)
 }
 
-// These hold every earthquake on record, and catch a slip such as a depth in meters.
+// This holds every earthquake on record, and catches a slip such as a depth in meters.
 type DepthKm = F64 where -10.0 <= it <= 1000.0
-type Magnitude = F64 where -10.0 <= it <= 10.0
 
 // The depth and the magnitude are kept for the researcher, and play no part in a selection.
 pub data Details is Json, Row {

@@ -10,6 +10,9 @@ pub type Longitude = F64 where -180.0 <= it <= 180.0
 // No two places are further apart than half of the way around.
 pub type Meters = Int where 0 <= it <= 20_015_087
 
+// Its units are meters.
+pub type Kilometers = Decimal(3)
+
 pub data Place { latitude: Latitude, longitude: Longitude }
 
 // How to get from one place to another along a great circle. A path of no length has no direction.

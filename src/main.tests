@@ -127,9 +127,25 @@ fn set_up_users(name: Str) -> Customer {
   Customer { people: [new_user(:admin), new_user(:technician), new_user(:analyst)] }
 }
 
+// The search can't make up a reach that rises, and it tries whichever fields the set-up sent.
+fn send_optional_fields(code: Str) {
+  earlier = scenes.with_reach(
+    `{"latitude":9,"longitude":38,"starts_at":"2019-01-01T00:00:00Z","ends_at":"2020-01-01T00:00:00Z"}`,
+    scenes.reach_json("1:50,2:110"),
+  )
+  position_id = admin().post("/stations/{code}/positions", earlier).int_at("id")
+  expect admin().patch("/positions/{position_id}", earlier).status() == 200
+
+  event =
+    `{"origin_time":"2025-01-04T00:00:00Z","latitude":9,"longitude":40,"depth_km":5,"magnitude":2}`
+  event_id = admin().post("/events", event).int_at("id")
+  expect admin().patch("/events/{event_id}", event).status() == 200
+}
+
 fn set_up_roles(name: Str) -> Customer {
   code = name.upper_ascii()
   _ = scenes.add_station(code, 8.9, 38.7)
+  send_optional_fields(code)
   _ = scenes.log_fault(code, "clock", "2025-01-01T00:00:00Z")
   id = scenes.enter_event("2025-01-04T00:00:00Z", 9.3, 40.0)
   expect scenes.enter_arrivals(id, [(code, "P", "2025-01-04T00:00:21Z")]).status() == 204

@@ -1,5 +1,5 @@
-// The routes for where a station stood, and when. To move a station, end its position and add
-// another.
+// The routes for where a station stood, when, and how far it could hear from there. To move a
+// station, end its position and add another.
 import error
 import format { Flat }
 import json { Json }
@@ -11,6 +11,7 @@ import server/verbs { Verbs }
 import ./access { Technician }
 import ./globe { Latitude, Longitude }
 import ./network
+import ./reach { Reach }
 import ./stations { Code }
 
 pub fn add_routes(edit router: http.Router<Text>) {
@@ -24,6 +25,7 @@ pub data Details is Json, Row {
   longitude: Longitude,
   starts_at: Moment,
   ends_at: Moment?,
+  reach: json.AsText<Reach>?,
 } where network.is_period(starts_at, ends_at), "ends_at must be after starts_at"
 
 pub data Entry is Json, Row { id: Int, details: Flat<Details> }
@@ -35,8 +37,9 @@ pub fn of_station(edit tx: Tx, code: Code) -> List<Entry> {
 fn add_position(caller: Technician, edit tx: Tx, code: Code, new: Details) -> Created<Entry> {
   stations.must_exist(edit tx, code)
   Created(row.required(tx.execute_one<Entry>("""
-    insert into {access.positions_to_change(caller)} (station, latitude, longitude, starts_at, ends_at)
-    values ({code}, {new.latitude}, {new.longitude}, {new.starts_at}, {new.ends_at})
+    insert into {access.positions_to_change(caller)}
+      (station, latitude, longitude, starts_at, ends_at, reach)
+    values ({code}, {new.latitude}, {new.longitude}, {new.starts_at}, {new.ends_at}, {new.reach})
     returning *
     """)))
 }

@@ -9,11 +9,12 @@ import server/slots
 import server/verbs { Verbs }
 import ./compass { Azimuth }
 import ./events
+import ./globe { Kilometers }
 import ./network { Sighting, Standing }
 import ./queries
 import ./records
 import ./selection { Observation, Requirements }
-import ./summary { Kilometers, Summary, summarize }
+import ./summary { Summary, summarize }
 import ./survey { Answer, Observed, Survey }
 
 const selection_time_limit = 2m

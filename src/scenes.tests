@@ -45,6 +45,23 @@ pub fn position_json(
     .finish()
 }
 
+// Turns a reach's short form, such as 1:50,2:110, into JSON. It keeps any slip that's in it.
+pub fn reach_json(short: Str) -> Text {
+  steps = short.split(',')
+    .filter(step => not step.is_empty())
+    .map(step => { `{"magnitude":` + step.replace(":", `,"max_km":`) + "}" })
+
+  "[{steps.join(",")}]"
+}
+
+pub fn set_reach(position_id: Int, reach: Str, by: TestClient = admin()) -> Reply {
+  by.patch("/positions/{position_id}", `{"reach":` + reach + "}")
+}
+
+pub fn with_reach(position: Str, reach: Str) -> Text {
+  position.trim_suffix("}") + `,"reach":` + reach + "}"
+}
+
 // Adds a station that has stood here since 2020, and returns the id of its position.
 pub fn add_station(code: Str, latitude: F64, longitude: F64) -> Int {
   expect admin().post("/stations", station_json(code)).status() == 201

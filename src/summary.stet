@@ -1,10 +1,7 @@
 // The three figures that a reply gives for an event.
 import json { Json }
-import ./globe { Path }
+import ./globe { Kilometers, Path }
 import ./selection
-
-// Its units are meters.
-pub type Kilometers = Decimal(3)
 
 pub data Summary is Json { station_count: Int, nearest_km: Kilometers?, largest_gap_degrees: Int }
 

@@ -1,0 +1,43 @@
+// How far away a station can hear an earthquake of each size. It's a technician's estimate.
+import json { Json }
+import server/row_ids
+import ./globe { Kilometers }
+
+// This holds every earthquake on record.
+pub type Magnitude = F64 where -10.0 <= it <= 10.0
+
+type MaxKm = Kilometers where 0 <= it <= 20_100
+
+// An event of at least this magnitude is heard this far away.
+pub data Step { magnitude: Magnitude, max_km: MaxKm }
+
+fn read_km(text: Str) -> MaxKm? { MaxKm.of(try Kilometers.read(text)) }
+
+// The library would also take a Decimal in quotes, which no other number in a body may be.
+pub data StepAsJson is Json { magnitude: Magnitude, max_km: json.Number }
+
+// A step is part of its position's row, so a reply needs no id for its digits.
+pub StepAsJson is row_ids.Searchable { skip max_km }
+
+pub Step is StandIn {
+  rejection = "must have a max_km from 0 to 20100, with at most three decimals"
+
+  fn stand_in(self) -> StepAsJson {
+    max_km = json.Number.of("{@max_km}") else panic("a Decimal prints as a number")
+    StepAsJson { magnitude: @magnitude, max_km }
+  }
+
+  fn from_stand_in(take written: StepAsJson) -> Step? {
+    Step { magnitude: written.magnitude, max_km: try read_km(written.max_km.source) }
+  }
+}
+
+fn is_rising(steps: [Step]) -> Bool {
+  every i in 1..steps.size {
+    steps[i - 1].magnitude < steps[i].magnitude and steps[i - 1].max_km <= steps[i].max_km
+  }
+}
+
+pub type Reach = List<Step>
+  where 1 <= it.size <= 30 and is_rising(it),
+    "must have 1 to 30 steps, whose magnitudes rise and whose distances never fall"
