@@ -43,7 +43,7 @@ Every request but `GET /healthz` needs a bearer token. An account's role is `res
 | Who | Route | What it takes or gives |
 |-|-|-|
 | Any role | `GET /selection` | Takes `min_stations`, `max_nearest_km` and `max_gap_degrees`, and optionally `from` and `until`. Gives all of the qualifying `events`, oldest first, the ranked `repairs`, and the `unplaced_stations`, whose arrivals couldn't be used for want of a position. Each of those has its `station`, `event_count` and `first_event_id` |
-| | `GET /events/:id/coverage` | The compass gaps, and each station's distance, direction and `standing`: `counted`, `silent`, `outage` or `clock_fault` |
+| | `GET /events/:id/coverage` | The compass gaps, and each station's distance, direction, `standing` (`counted`, `silent`, `outage` or `clock_fault`) and `hearing` (`in_reach`, `out_of_reach` or `unknown`) |
 | | `GET /stations`, `GET /stations/:code` | The list, or one with its positions and faults |
 | | `GET /events`, `GET /events/:id` | The list, or one with its arrivals |
 | Technician | `POST /stations`, `DELETE /stations/:code` | `code`, `name` |

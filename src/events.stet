@@ -25,7 +25,7 @@ pub fn add_routes(edit router: http.Router<Text>) {
 // This holds every earthquake on record, and catches a slip such as a depth in meters.
 type DepthKm = F64 where -10.0 <= it <= 1000.0
 
-// The depth and the magnitude are kept for the researcher, and play no part in a selection.
+// The depth is kept for the researcher, and plays no part in a selection.
 pub data Details is Json, Row {
   origin_time: Moment,
   latitude: Latitude,

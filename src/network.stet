@@ -2,6 +2,7 @@
 import json { Json }
 import sql { Row }
 import ./globe { Path, Place }
+import ./reach { Hearing, Magnitude, Reach }
 
 // It includes its start but not its end. With no end, it's still going on.
 pub data Period { starts_at: Moment, ends_at: Moment? }
@@ -32,7 +33,7 @@ fn Period.touches(self, first: Moment, last: Moment) -> Bool {
 pub type FaultKind = outage | clock
 pub FaultKind is Json, Row
 
-pub data Position { period: Period, place: Place }
+pub data Position { period: Period, place: Place, reach: Reach? }
 pub data Fault { period: Period, kind: FaultKind }
 pub data Station { positions: List<Position> = [], faults: List<Fault> = [] }
 
@@ -40,7 +41,13 @@ pub data Station { positions: List<Position> = [], faults: List<Fault> = [] }
 pub type Network = Map<Text, Station>
 
 pub data Arrival { station: Text, time: Moment }
-pub data Quake { origin_time: Moment, epicenter: Place, arrivals: List<Arrival> }
+
+pub data Quake {
+  origin_time: Moment,
+  epicenter: Place,
+  magnitude: Magnitude?,
+  arrivals: List<Arrival>,
+}
 
 // A silent station was working, but has no arrival for the event.
 pub type Standing = counted | silent | outage | clock_fault
@@ -53,10 +60,10 @@ pub fn Standing.is_broken(self) -> Bool {
 }
 
 // One station, as seen from an epicenter.
-pub data Sighting { station: Text, path: Path, standing: Standing }
+pub data Sighting { station: Text, path: Path, standing: Standing, hearing: Hearing }
 
-fn Station.place_at(self, moment: Moment) -> Place? {
-  @positions.first_where(position => position.period.covers(moment))?.place
+fn Station.position_at(self, moment: Moment) -> read Position? {
+  @positions.first_where(position => position.period.covers(moment))
 }
 
 pub spec fn is_sound_at(station: Station, moment: Moment) -> Bool {
@@ -130,14 +137,17 @@ fn sight(station: Station, code: Str, quake: Quake) -> Sighting? {
     any position in station.positions {
       not is_outside(position.period, quake.origin_time)
         and sighting.path == globe.path(quake.epicenter, position.place)
+        and sighting.hearing == reach.hearing(position.reach, quake.magnitude, sighting.path.meters)
     }
   }
 
-  place = try station.place_at(quake.origin_time)
+  position = try station.position_at(quake.origin_time)
+  path = globe.path(quake.epicenter, position.place)
   Sighting {
     station: code,
-    path: globe.path(quake.epicenter, place),
+    path,
     standing: station.standing(quake.origin_time, quake.first_arrival(code)),
+    hearing: reach.hearing(position.reach, quake.magnitude, path.meters),
   }
 }
 
@@ -178,7 +188,7 @@ pub fn sightings(network: Network, quake: Quake) -> List<Sighting> {
 }
 
 fn is_placed(network: Network, code: Str, moment: Moment) -> Bool {
-  network.get(code) is some(station) and station.place_at(moment) is not none
+  network.get(code) is some(station) and station.position_at(moment) is not none
 }
 
 // Whether the station has an arrival, and had no position at the origin time.

@@ -14,12 +14,13 @@ fn seen(station: Station, arrival_seconds: [Int]) -> List<Sighting> {
   sightings(Map.of_pairs([("FURI", station)]), Quake {
     origin_time: second(100),
     epicenter,
+    magnitude: 2.0,
     arrivals,
   })
 }
 
 fn standing_with(faults: List<Fault>, arrival_seconds: [Int]) -> Standing {
-  positions: List<Position> = [Position { period: period(0, none), place: to_north }]
+  positions: List<Position> = [Position { period: period(0, none), place: to_north, reach: none }]
   found = seen(Station { positions, faults }, arrival_seconds)
   expect found.size == 1
   found[0].standing
@@ -57,13 +58,27 @@ test "an outage outweighs an arrival, and is named ahead of a clock fault" {
 test "a station is seen where it was at the origin time" {
   moved_at = each(100, 101)
   positions: List<Position> = [
-    Position { period: period(moved_at, none), place: to_south },
-    Position { period: period(0, moved_at), place: to_north },
+    Position { period: period(moved_at, none), place: to_south, reach: none },
+    Position { period: period(0, moved_at), place: to_north, reach: none },
   ]
   expect seen(Station { positions }, [110])[0].path.azimuth == if moved_at == 100 { 180 } else { 0 }
 }
 
 test "a station that had no position isn't seen, even if it has an arrival" {
-  positions: List<Position> = [Position { period: period(101, none), place: to_north }]
+  positions: List<Position> = [Position { period: period(101, none), place: to_north, reach: none }]
   expect seen(Station { positions }, [110]).is_empty()
+}
+
+test "hearing goes by the position at the origin time, whatever the faults and the arrivals" {
+  (moved_at, fault_ends_at) = (each(100, 101), each(1, 200))
+  arrival_seconds = List.filled(each(0, 1), 110)
+  near: Reach = [reach.Step { magnitude: 2.0, max_km: 111 }]
+  far: Reach = [reach.Step { magnitude: 2.0, max_km: 112 }]
+  positions: List<Position> = [
+    Position { period: period(moved_at, none), place: to_north, reach: far },
+    Position { period: period(0, moved_at), place: to_north, reach: near },
+  ]
+
+  found = seen(Station { positions, faults: [outage(0, fault_ends_at)] }, arrival_seconds)
+  expect found[0].hearing == if moved_at == 100 { :in_reach } else { :out_of_reach }
 }

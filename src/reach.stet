@@ -1,7 +1,7 @@
 // How far away a station can hear an earthquake of each size. It's a technician's estimate.
 import json { Json }
 import server/row_ids
-import ./globe { Kilometers }
+import ./globe { Kilometers, Meters }
 
 // This holds every earthquake on record.
 pub type Magnitude = F64 where -10.0 <= it <= 10.0
@@ -41,3 +41,13 @@ fn is_rising(steps: [Step]) -> Bool {
 pub type Reach = List<Step>
   where 1 <= it.size <= 30 and is_rising(it),
     "must have 1 to 30 steps, whose magnitudes rise and whose distances never fall"
+
+pub type Hearing = unknown | in_reach | out_of_reach
+pub Hearing is Json
+
+pub fn hearing(reach: Reach?, magnitude: Magnitude?, distance: Meters) -> Hearing {
+  steps = reach else return :unknown
+  size = magnitude else return :unknown
+  step = steps.last_where(each => each.magnitude <= size) else return :out_of_reach
+  if distance <= step.max_km.units { :in_reach } else { :out_of_reach }
+}

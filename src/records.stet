@@ -1,14 +1,16 @@
 // Reads the logs and the catalog into the values that the rules work on.
+import json
 import sql { Row }
 import server/db { Page, Tx }
 import ./access
 import ./events { Event }
 import ./globe { Place }
-import ./network { Arrival, Fault, Network, Position, Quake, Station }
+import ./network { Arrival, Fault, Network, Period, Position, Quake, Station }
+import ./reach { Reach }
 import ./selection { Observation }
 import ./survey { Observed }
 
-data PositionRow is Row { station: Text, position: Position }
+data PositionRow is Row { station: Text, period: Period, place: Place, reach: json.AsText<Reach>? }
 data FaultRow is Row { station: Text, fault: Fault }
 data ArrivalRow is Row { event_id: Int, arrival: Arrival }
 
@@ -24,6 +26,10 @@ pub fn read_network(edit tx: Tx) -> Network {
   network_of(positions, faults)
 }
 
+fn PositionRow.position(self) -> Position {
+  Position { period: @period, place: @place, reach: @reach?.value }
+}
+
 spec fn positions_in(stations: Network, code: Text) -> [Position] {
   if stations.get(code) is some(station) { station.positions } else { [] }
 }
@@ -37,7 +43,7 @@ fn network_of(positions: [PositionRow], faults: [FaultRow]) -> Network {
   claim every code: Text {
     identical(
       positions_in(result, code),
-      positions.filter(row => row.station == code).map(row => row.position),
+      positions.filter(row => row.station == code).map(row => row.position()),
     )
   }
 
@@ -47,7 +53,7 @@ fn network_of(positions: [PositionRow], faults: [FaultRow]) -> Network {
 
   var stations = Network()
   for row in positions {
-    stations.get_or_insert(row.station, Station {}).positions.push(row.position)
+    stations.get_or_insert(row.station, Station {}).positions.push(row.position())
   }
 
   for row in faults {
@@ -163,6 +169,7 @@ fn quake_of(event: Event, arrivals: [Arrival]) -> Quake {
   Quake {
     origin_time: details.origin_time,
     epicenter: Place { latitude: details.latitude, longitude: details.longitude },
+    magnitude: details.magnitude,
     arrivals,
   }
 }
@@ -174,6 +181,7 @@ fn observation_of(stations: Network, event: Event, arrivals: [Arrival]) -> Obser
     quake.origin_time == details.origin_time
       and identical(quake.epicenter.latitude, details.latitude)
       and identical(quake.epicenter.longitude, details.longitude)
+      and identical(quake.magnitude, details.magnitude)
       and quake.arrivals == arrivals
       and result.observation.sightings == network.sightings(stations, quake)
       and identical(result.observation.unplaced, network.unplaced(stations, quake))

@@ -44,15 +44,41 @@ type ModelFaults = List<ModelFault> where it.size <= 3
 
 fn ModelFault.end(self) -> Int? { @more_ticks.map(more => @start + 1 + more) }
 
+// For the magnitudes 1, 2 and 3, how many steps of the grid further a station hears, if its reach
+// names that magnitude. One that names none of them is no reach at all.
+type Further = Int where 0 <= it <= 2
+data ModelReach { further: [Further?; 3] }
+
+// Each is a magnitude and a distance. The grid has distances that are exactly at these.
+fn ModelReach.steps(self) -> List<(F64, Km)> {
+  var steps = List<(F64, Km)>(), meters = 0
+  for at, further in @further {
+    meters += 1112 * (further else continue)
+    steps.push((F64(at + 1), Km.units(meters)))
+  }
+
+  steps
+}
+
+data ModelPosition { spot: Spot, reach: ModelReach }
+
 // A station may have no position before it moves, or none after.
-data ModelStation { first: Spot?, moves_at: Tick, second: Spot?, faults: ModelFaults }
+data ModelStation {
+  first: ModelPosition?,
+  moves_at: Tick,
+  second: ModelPosition?,
+  faults: ModelFaults,
+}
 
 data Picks { p: Delay?, s: Delay? }
-data ModelEvent { origin: Tick, epicenter: Spot, picks: [Picks; 6] }
+type Halves = Int where 1 <= it <= 7
+data ModelEvent { origin: Tick, epicenter: Spot, size: Halves?, picks: [Picks; 6] }
 type ModelEvents = List<ModelEvent> where it.size <= 12
 
 // The events' ids count from 1, and needn't follow their origin times.
 data World { stations: [ModelStation; 6], events: ModelEvents }
+
+fn ModelEvent.magnitude(self) -> F64? { @size.map(halves => F64(halves) / 2.0) }
 
 fn ModelEvent.waves(self, site: Site) -> List<(Str, Int)> {
   var waves = List<(Str, Int)>()
@@ -80,21 +106,45 @@ fn standing(station: ModelStation, origin: Int, arrivals: [Int]) -> Standing {
 }
 
 type Km = Decimal(3)
-data Seen { station: Text, standing: Standing, distance_km: Km, azimuth_degrees: Int? }
+type Hearing = unknown | in_reach | out_of_reach
+
+fn hearing(steps: [(F64, Km)], magnitude: F64?, distance: Km) -> Hearing {
+  if steps.is_empty() { return :unknown }
+  size = magnitude else return :unknown
+  var verdict = Hearing.out_of_reach
+  for (least, max_km) in steps {
+    if least <= size {
+      verdict = if distance <= max_km { :in_reach } else { :out_of_reach }
+    }
+  }
+
+  verdict
+}
+
+data Seen {
+  station: Text,
+  standing: Standing,
+  distance_km: Km,
+  azimuth_degrees: Int?,
+  hearing: Hearing,
+}
 
 fn World.seen_from(self, event: ModelEvent) -> List<Seen> {
   var seen = List<Seen>()
   for site in Site.all {
     station = @stations[Int(site)]
-    spot =
+    position =
       (if event.origin < station.moves_at { station.first } else { station.second }) else continue
+    spot = position.spot
     (east, north) = (F64(spot.east - event.epicenter.east), F64(spot.north - event.epicenter.north))
     degrees = nearest_int(east.atan2(north).to_degrees() + 360.0) % 360
+    distance_km = Km.units(nearest_int((east * east + north * north).sqrt() * meters_per_step))
     seen.push(Seen {
       station: site.code(),
       standing: standing(station, event.origin, event.waves(site).map(((_, tick)) => tick)),
-      distance_km: Km.units(nearest_int((east * east + north * north).sqrt() * meters_per_step)),
+      distance_km,
       azimuth_degrees: if spot == event.epicenter { none } else { degrees },
+      hearing: hearing(position.reach.steps(), event.magnitude(), distance_km),
     })
   }
 
@@ -139,6 +189,7 @@ data Listed {
   origin_time: Moment,
   latitude: F64,
   longitude: F64,
+  magnitude: F64?,
   figures: format.Flat<Figures>,
 }
 
@@ -184,6 +235,7 @@ fn World.answer(self, question: Question) -> Answer {
         origin_time: moment(event.origin),
         latitude: event.epicenter.latitude(),
         longitude: event.epicenter.longitude(),
+        magnitude: event.magnitude(),
         figures: format.Flat(figures(counted)),
       })
     }
@@ -234,9 +286,15 @@ fn with_period(take body: json.Writer, start: Int, end: Int?) -> Text {
   body.put("starts_at", moment(start)).put("ends_at", end.map(tick => moment(tick))).finish()
 }
 
-fn enter_position(site: Site, spot: Spot, start: Int, end: Int?) {
+fn ModelReach.short_form(self) -> Text {
+  @steps().map(((magnitude, max_km)) => "{magnitude}:{max_km}").join(",")
+}
+
+fn enter_position(site: Site, position: ModelPosition, start: Int, end: Int?) {
+  (spot, short) = (position.spot, position.reach.short_form())
   place = json.object().put("latitude", spot.latitude()).put("longitude", spot.longitude())
-  body = with_period(place, start, end)
+  var body = with_period(place, start, end)
+  if not short.is_empty() { body = scenes.with_reach(body, scenes.reach_json(short)) }
   expect admin().post("/stations/{site.code()}/positions", body).status() == 201
 }
 
@@ -245,13 +303,13 @@ fn World.enter(self) {
   for site in Site.all.reversed() {
     station = @stations[Int(site)]
     expect admin().post("/stations", scenes.station_json(site.code())).status() == 201
-    if station.second is some(spot) { enter_position(site, spot, station.moves_at, none) }
-    if station.first is some(spot) { enter_position(site, spot, -1, station.moves_at) }
+    if station.second is some(second) { enter_position(site, second, station.moves_at, none) }
+    if station.first is some(first) { enter_position(site, first, -1, station.moves_at) }
   }
 
   for event in @events {
     (latitude, longitude) = (event.epicenter.latitude(), event.epicenter.longitude())
-    id = enter_event("{moment(event.origin)}", latitude, longitude)
+    id = enter_event("{moment(event.origin)}", latitude, longitude, event.magnitude())
     arrivals = Site.all.flat_map(site => {
       event.waves(site).map(((phase, tick)) => (site.code(), phase, "{moment(tick)}"))
     })
@@ -326,11 +384,15 @@ fn draw_delay(edit rng: Rng, chance: F64) -> Delay? {
   if rng.chance(chance) { Delay(rng.below(3)) } else { none }
 }
 
+fn draw_position(edit rng: Rng) -> ModelPosition {
+  ModelPosition { spot: draw_spot(edit rng), reach: ModelReach { further: [none; 3] } }
+}
+
 fn draw_station(edit rng: Rng) -> ModelStation {
   ModelStation {
-    first: if rng.chance(0.85) { draw_spot(edit rng) } else { none },
+    first: if rng.chance(0.85) { draw_position(edit rng) } else { none },
     moves_at: rng.below(8),
-    second: if rng.chance(0.85) { draw_spot(edit rng) } else { none },
+    second: if rng.chance(0.85) { draw_position(edit rng) } else { none },
     faults: List.filled_by(rng.below(4), _ => ModelFault {
       is_clock: rng.chance(0.5),
       start: rng.below(8),
@@ -343,6 +405,7 @@ fn draw_event(edit rng: Rng) -> ModelEvent {
   var event = ModelEvent {
     origin: rng.below(8),
     epicenter: Spot { east: rng.between(-1, 1), north: rng.between(-1, 1) },
+    size: none,
     picks: [Picks { p: none, s: none }; 6],
   }
 
@@ -353,10 +416,34 @@ fn draw_event(edit rng: Rng) -> ModelEvent {
   event
 }
 
+fn draw_reach(edit rng: Rng) -> ModelReach {
+  var drawn = ModelReach { further: [none; 3] }
+  if rng.chance(0.3) { return drawn }
+  for edit further in drawn.further {
+    if rng.chance(0.8) { further = Further(rng.below(3)) }
+  }
+
+  drawn
+}
+
 fn crowded_world(seed: u64) -> World {
   var rng = random.new(seed)
   [a, b, c, d, e, f] = List.filled_by(6, _ => draw_station(edit rng)) else panic("there are six")
-  World { stations: [a, b, c, d, e, f], events: List.filled_by(12, _ => draw_event(edit rng)) }
+  var world = World {
+    stations: [a, b, c, d, e, f],
+    events: List.filled_by(12, _ => draw_event(edit rng)),
+  }
+
+  for edit station in world.stations {
+    if edit station.first is some(position) { position.reach = draw_reach(edit rng) }
+    if edit station.second is some(position) { position.reach = draw_reach(edit rng) }
+  }
+
+  for edit event in world.events {
+    if rng.chance(0.85) { event.size = Halves(rng.between(1, 7)) }
+  }
+
+  world
 }
 
 test "the server agrees with the model in crowded worlds" {
@@ -368,7 +455,12 @@ test "the crowded worlds have the cases that they're for" {
   worlds = crowded_seeds.map(seed => crowded_world(seed))
   coverages = worlds.flat_map(world => world.events.map(event => world.coverage(event)))
   seen = coverages.flat_map(coverage => coverage.stations)
-  expect Standing.all.all(standing => seen.any(each => each.standing == standing))
+  for standing in Standing.all {
+    for hearing in Hearing.all {
+      expect seen.any(each => each.standing == standing and each.hearing == hearing)
+    }
+  }
+
   expect seen.any(each => each.standing is :counted and each.azimuth_degrees is none)
   expect coverages.any(coverage => coverage.gaps_degrees.has(0))
   expect coverages.any(coverage => not coverage.unplaced_stations.is_empty())

@@ -10,7 +10,7 @@ const requirements = Requirements {
 
 fn event(event_id: Int, stations: [(Str, Azimuth, Standing)]) -> Observation {
   sightings = stations.map(((station, azimuth, standing)) => {
-    Sighting { station, path: Path { meters: 9000, azimuth }, standing }
+    Sighting { station, path: Path { meters: 9000, azimuth }, standing, hearing: :unknown }
   })
 
   Observation { event_id, sightings, unplaced: Set() }

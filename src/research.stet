@@ -12,6 +12,7 @@ import ./events
 import ./globe { Kilometers }
 import ./network { Sighting, Standing }
 import ./queries
+import ./reach { Hearing }
 import ./records
 import ./selection { Observation, Requirements }
 import ./summary { Summary, summarize }
@@ -34,6 +35,7 @@ data StationView {
   standing: Standing,
   distance_km: Kilometers,
   azimuth_degrees: Azimuth?,
+  hearing: Hearing,
 }
 
 spec fn StationView.shows(self, sighting: Sighting) -> Bool {
@@ -41,6 +43,7 @@ spec fn StationView.shows(self, sighting: Sighting) -> Bool {
     and @standing == sighting.standing
     and @distance_km.units == sighting.path.meters
     and @azimuth_degrees == sighting.path.azimuth
+    and @hearing == sighting.hearing
 }
 
 fn clockwise_views(sightings: [Sighting]) -> List<StationView> {
@@ -55,6 +58,7 @@ fn clockwise_views(sightings: [Sighting]) -> List<StationView> {
     standing: sighting.standing,
     distance_km: Kilometers.units(sighting.path.meters),
     azimuth_degrees: sighting.path.azimuth,
+    hearing: sighting.hearing,
   })
 }
 

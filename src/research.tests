@@ -33,7 +33,7 @@ test "coverage counts each station once, and drops one whose fault is logged aft
     expect before.int_at("station_count") == 3 and before.json_at("nearest_km") == "11.119"
     expect before.json_at("gaps_degrees") == "[90,90,180]"
     expect before.json_at("stations.3")
-      == `{"station":"W","standing":"silent","distance_km":55.597,"azimuth_degrees":270}`
+      == `{"station":"W","standing":"silent","distance_km":55.597,"azimuth_degrees":270,"hearing":"unknown"}`
 
     _ = log_fault("N", "clock", "2025-01-01T00:00:00Z")
     after = admin().get("/events/{id}/coverage")

@@ -74,16 +74,17 @@ pub fn log_fault(code: Str, kind: Str, starts_at: Str) -> Int {
   admin().post("/stations/{code}/faults", body).int_at("id")
 }
 
-pub fn event_json(origin_time: Str, latitude: F64, longitude: F64) -> Text {
+pub fn event_json(origin_time: Str, latitude: F64, longitude: F64, magnitude: F64? = none) -> Text {
   json.object()
     .text("origin_time", origin_time)
     .put("latitude", latitude)
     .put("longitude", longitude)
+    .put("magnitude", magnitude)
     .finish()
 }
 
-pub fn enter_event(origin_time: Str, latitude: F64, longitude: F64) -> Int {
-  admin().post("/events", event_json(origin_time, latitude, longitude)).int_at("id")
+pub fn enter_event(origin_time: Str, latitude: F64, longitude: F64, magnitude: F64? = none) -> Int {
+  admin().post("/events", event_json(origin_time, latitude, longitude, magnitude)).int_at("id")
 }
 
 // Each arrival is a station's code, a phase and a time.
@@ -111,5 +112,6 @@ pub fn enter_example() {
     ("AWSH", "S", "2025-01-04T00:52:30.0Z"),
     ("ANKE", "P", "2025-01-04T00:52:31.6Z"),
   ]
-  expect enter_arrivals(enter_event("2025-01-04T00:52:21Z", 9.05, 39.9), arrivals).status() == 204
+  expect enter_arrivals(enter_event("2025-01-04T00:52:21Z", 9.05, 39.9, 2.1), arrivals).status()
+    == 204
 }

@@ -26,8 +26,8 @@ test "a station on the epicenter counts, and closes no gap" {
 test "only the stations that count make an event usable" {
   standing = each(network.Standing.all)
   sightings: List<Sighting> = [
-    Sighting { station: "A", path: path(9000, 0), standing: :counted },
-    Sighting { station: "B", path: path(1000, 180), standing },
+    Sighting { station: "A", path: path(9000, 0), standing: :counted, hearing: :unknown },
+    Sighting { station: "B", path: path(1000, 180), standing, hearing: :unknown },
   ]
 
   requirements = each(requiring(2, 9000, 360), requiring(1, 1000, 360), requiring(1, 9000, 180))

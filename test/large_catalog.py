@@ -68,6 +68,18 @@ def make_event(rng, stations):
     return {"origin": origin, "place": somewhere(rng), "p": {s["code"]: origin + rng.randrange(30) for s in heard}}
 
 
+def add_sizes(rng, stations, events):
+    """Most positions get a reach, and most events a magnitude, which is often exactly a step's."""
+    for place in [place for station in stations for place in station["places"] if place]:
+        if rng.random() < 0.7:
+            magnitudes = sorted(rng.sample(range(-10, 40), rng.randint(1, 30)))
+            distances = sorted(rng.randrange(300_000) for _ in magnitudes)
+            place["reach"] = [{"magnitude": m / 10, "max_km": d / 1000} for m, d in zip(magnitudes, distances)]
+    for event in events:
+        if rng.random() < 0.9:
+            event["place"]["magnitude"] = rng.randrange(-10, 40) / 10
+
+
 def enter_station(station):
     path = f"/stations/{station['code']}"
     call("POST", "/stations", {"code": station["code"], "name": "Somewhere in the rift"})
@@ -140,6 +152,14 @@ def sightings(stations, event):
         yield code, standing, meters_and_azimuth(event["place"], place_of(station, event))
 
 
+def hearing(event, code, meters):
+    reach, magnitude = event["reaches"][code], event["place"].get("magnitude")
+    if reach is None or magnitude is None:
+        return "unknown"
+    limits = [step["max_km"] for step in reach if step["magnitude"] <= magnitude]
+    return "in_reach" if limits and meters / 1000 <= limits[-1] else "out_of_reach"
+
+
 def counted_paths(event):
     return [path for _, standing, path in event["seen"] if standing == "counted"]
 
@@ -171,7 +191,13 @@ def expected_answer(stations, events, limits):
 def expected_coverage(event):
     counted = counted_paths(event)
     stations = [
-        {"station": code, "standing": standing, "distance_km": meters / 1000, "azimuth_degrees": azimuth}
+        {
+            "station": code,
+            "standing": standing,
+            "distance_km": meters / 1000,
+            "azimuth_degrees": azimuth,
+            "hearing": hearing(event, code, meters),
+        }
         for code, standing, (meters, azimuth) in event["seen"]
     ]
     stations.sort(key=lambda station: (station["azimuth_degrees"], station["station"]))
@@ -208,6 +234,7 @@ def check():
     rng = random.Random(1)
     stations = [make_station(rng, number) for number in range(STATIONS)]
     events = [make_event(rng, stations) for _ in range(EVENTS)]
+    add_sizes(rng, stations, events)
     with ThreadPoolExecutor(4) as clients:
         list(clients.map(enter_station, stations))
         list(clients.map(enter_event, events))
@@ -215,6 +242,7 @@ def check():
     for event in events:
         event["seen"] = list(sightings(stations, event))
         event["unplaced"] = unplaced(stations, event)
+        event["reaches"] = {s["code"]: place_of(s, event).get("reach") for s in stations if place_of(s, event)}
     check_tightening(stations, events)
     check_periods(stations, events)
     for event in events[::10]:
