@@ -69,7 +69,7 @@ None.
   without `reach`.
 - `default_reach` has the same limits, and stands in for that request wherever a position has no
   reach. It never fills in below a position's own first step. An empty one means none. A bad one,
-  such as one with a space or a spare comma, gets 400 with `field` `default_reach`.
+  such as one with a space or a spare comma, or a second one, gets 400 with `field` `default_reach`.
 - A station's `hearing` goes by its position at the origin time, and not by faults or arrivals. It's
   `unknown` if the event has no magnitude, or there's no reach to go by. It's `in_reach` if
   `distance_km` is at most the `max_km` of the last step whose magnitude is at most the event's, with

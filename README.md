@@ -42,8 +42,8 @@ Every request but `GET /healthz` needs a bearer token. An account's role is `res
 
 | Who | Route | What it takes or gives |
 |-|-|-|
-| Any role | `GET /selection` | Takes `min_stations`, `max_nearest_km` and `max_gap_degrees`, and optionally `from` and `until`. Gives all of the qualifying `events`, oldest first, the ranked `repairs`, and the `unplaced_stations`, whose arrivals couldn't be used for want of a position. Each of those has its `station`, `event_count` and `first_event_id` |
-| | `GET /events/:id/coverage` | The compass gaps, and each station's distance, direction, `standing` (`counted`, `silent`, `outage` or `clock_fault`) and `hearing` (`in_reach`, `out_of_reach` or `unknown`) |
+| Any role | `GET /selection` | Takes `min_stations`, `max_nearest_km` and `max_gap_degrees`, and optionally `from`, `until` and `default_reach`. Gives all of the qualifying `events`, oldest first, the ranked `repairs`, and the `unplaced_stations`, whose arrivals couldn't be used for want of a position. Each of those has its `station`, `event_count` and `first_event_id` |
+| | `GET /events/:id/coverage` | Optionally takes `default_reach`. Gives the compass gaps, and each station's distance, direction, `standing` (`counted`, `silent`, `outage` or `clock_fault`) and `hearing` (`in_reach`, `out_of_reach` or `unknown`) |
 | | `GET /stations`, `GET /stations/:code` | The list, or one with its positions and faults |
 | | `GET /events`, `GET /events/:id` | The list, or one with its arrivals |
 | Technician | `POST /stations`, `DELETE /stations/:code` | `code`, `name` |
@@ -55,10 +55,9 @@ Every request but `GET /healthz` needs a bearer token. An account's role is `res
 | | `POST /accounts/:id/token` | Gives a new token, and ends the account's last one. It's refused for account 1, whose token is ADMIN_TOKEN: change that and restart every copy of the server |
 
 Times are RFC 3339. The lists of stations, events and accounts come in pages: pass a reply's `next`
-as `after`, and set a page's size with `limit`. A selection or a list whose query has any other name
-gets 400, with that name in `field`. A write that's sent again within a day, with the same
-`idempotency-key` header, isn't done twice, apart from making a token. NOTES.md has the finer rules,
-and the questions that the spec leaves open.
+as `after`, and set a page's size with `limit`. A selection, a coverage or a list whose query has any
+other name gets 400, with that name in `field`. A write that's sent again within a day, with the same
+`idempotency-key` header, isn't done twice, apart from making a token. NOTES.md has the finer rules.
 
 ## What's proved, and what's tested
 These are proved, for any rows that the database returns and any requirements:

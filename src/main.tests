@@ -140,6 +140,8 @@ fn send_optional_fields(code: Str) {
     `{"origin_time":"2025-01-04T00:00:00Z","latitude":9,"longitude":40,"depth_km":5,"magnitude":2}`
   event_id = admin().post("/events", event).int_at("id")
   expect admin().patch("/events/{event_id}", event).status() == 200
+  expect admin().get("/events/{event_id}/coverage?default_reach=1:50").status() == 200
+  expect admin().get("{selection_path}&default_reach=1:50").status() == 200
 }
 
 fn set_up_roles(name: Str) -> Customer {

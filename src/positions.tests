@@ -67,11 +67,6 @@ fn add_with_reach(code: Str, reach: Str, by: TestClient = admin()) -> Reply {
 
 fn shown_reach() -> Text { admin().get("/stations/FURI").json_at("positions.0.reach") }
 
-// A reach of this many steps, in the short form.
-fn many_steps(count: Int) -> Text {
-  List.filled_by(count, at => "{F64(at) / 4.0}:{at}.000").join(",")
-}
-
 test "a reach is shown wherever its position is, exactly as it was given" {
   with_server(() => {
     _ = admin().post("/stations", scenes.station_json("FURI"))
@@ -79,7 +74,7 @@ test "a reach is shown wherever its position is, exactly as it was given" {
       Text("1:50.000,2:110.000"),
       "-10:0.000,10:20100.000",
       "0.1:0.001,0.10000000000000002:0.001",
-      many_steps(30),
+      scenes.many_steps(30),
     ] {
       reach = reach_json(short)
       added = add_with_reach("FURI", reach)
@@ -128,7 +123,7 @@ test "any other reach is refused, and nothing is saved" {
     "null:50",
     `"1":50`,
     `1:"50"`,
-    many_steps(31),
+    scenes.many_steps(31),
   ]
   bad_shapes: List<Text> = [
     `"1:50"`,

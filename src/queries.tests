@@ -1,4 +1,4 @@
-// A selection or a list is never answered with a name in its query ignored.
+// A selection, a coverage or a list is never answered with a name in its query ignored.
 import keys
 import server/scenarios { Reply, anonymous }
 import ./scenes { admin, enter_event, with_server }
@@ -14,6 +14,8 @@ test "a mistyped name is refused, and doesn't select the wrong events" {
       ("{selection_path}&to=2025-01-02T00:00:00Z", "to"),
       ("{selection_path}&min_magnitude=3", "min_magnitude"),
       ("{selection_path}&Until=", "Until"),
+      ("/events/1/coverage?reach=1:50", "reach"),
+      ("/events/99/coverage?reach=1:50", "reach"),
       ("/events?from=2025-01-01T00:00:00Z", "from"),
     ] {
       refusal = admin().get(path)
@@ -26,11 +28,12 @@ test "a mistyped name is refused, and doesn't select the wrong events" {
 // ## Any name, on any route that reads a query
 
 // The names that each route takes, as README.md gives them.
-table Route | path: Str    | names: Str {
-  selection | "/selection" | "min_stations max_nearest_km max_gap_degrees from until"
-  stations  | "/stations"  | "after limit"
-  events    | "/events"    | "after limit"
-  accounts  | "/accounts"  | "after limit"
+table Route | path: Str            | names: Str {
+  selection | "/selection"         | "min_stations max_nearest_km max_gap_degrees from until default_reach"
+  coverage  | "/events/1/coverage" | "default_reach"
+  stations  | "/stations"          | "after limit"
+  events    | "/events"            | "after limit"
+  accounts  | "/accounts"          | "after limit"
 }
 
 table Name        | good_value: Str {
@@ -39,6 +42,7 @@ table Name        | good_value: Str {
   max_gap_degrees | "180"
   from            | "2025-01-01T00:00:00Z"
   until           | ""
+  default_reach   | "1:50,2:110"
   after           | ""
   limit           | "1"
 }
@@ -100,11 +104,76 @@ test "a value with no name is refused too" {
 
 test "a route takes each of its own names, even with a letter escaped or a spare &" {
   with_server(() => {
+    _ = enter_event("2025-01-04T00:52:21Z", 9.05, 39.9)
     for route in Route.all {
       pairs = route.good_pairs()
       reply = route.ask(pairs)
       expect reply.status() == 200
       expect route.ask(pairs.map(pair => "&%{Int(pair[0]).hex(2)}{pair[1..]}&")).body == reply.body
+    }
+  })
+}
+
+// ## A default reach
+
+fn ask_with_default(short: Str) -> List<Reply> {
+  [Route.selection, Route.coverage].map(route => {
+    route.ask(route.good_pairs(left_out: "default_reach") + ["default_reach={short}"])
+  })
+}
+
+test "a default reach may be empty, or at any of a reach's limits" {
+  with_server(() => {
+    scenes.enter_example()
+    for short in [
+      Text(""),
+      "-10:0,10:20100",
+      "1:0.001,1.01:0.001",
+      "1%3A50%2C2%3A110",
+      scenes.many_steps(30),
+    ] {
+      expect ask_with_default(short).all(reply => reply.status() == 200)
+    }
+  })
+}
+
+test "any other default reach is refused" {
+  bad: List<Text> = [
+    "2:100,1:50",
+    "1:50,1:60",
+    "1:60,2:50",
+    "2",
+    "2:",
+    ":50",
+    "1:50,",
+    ",1:50",
+    ",",
+    "1:50,,2:60",
+    "1:50:60",
+    "1:50;2:60",
+    "1:50,%202:60",
+    "%20",
+    "1:50.0001",
+    "1:-0.001",
+    "1:20100.001",
+    "1:1e40",
+    "-10.001:50",
+    "10.001:50",
+    "nan:50",
+    "inf:50",
+    "1:nan",
+    "null",
+    "%FF:50",
+    "1:50&default_reach=2:60",
+    scenes.many_steps(31),
+  ]
+
+  with_server(() => {
+    scenes.enter_example()
+    for short in bad {
+      for refusal in ask_with_default(short) {
+        expect refusal.status() == 400 and refusal.text_at("field") == "default_reach"
+      }
     }
   })
 }

@@ -42,6 +42,30 @@ pub type Reach = List<Step>
   where 1 <= it.size <= 30 and is_rising(it),
     "must have 1 to 30 steps, whose magnitudes rise and whose distances never fall"
 
+// A reach as a query gives it, such as 1:50,2:110.
+pub data ShortForm { reach: Reach }
+
+pub ShortForm is Shown {
+  fn text(self) -> Text {
+    @reach.map(step => "{step.magnitude}:{step.max_km}").join(",")
+  }
+}
+
+pub ShortForm is FromText {
+  misfit = "must be 1 to 30 steps such as 1:50,2:110, whose magnitudes rise from -10 to 10, and whose distances have at most three decimals, are from 0 to 20100 and never fall"
+
+  fn read(text: Str) -> ShortForm? {
+    var steps = List<Step>()
+    for step in text.split(',') { steps.push(try read_step(step)) }
+    ShortForm { reach: try Reach.of(steps) }
+  }
+}
+
+fn read_step(text: Str) -> Step? {
+  (magnitude, max_km) = text.cut(':')
+  Step { magnitude: try Magnitude.of(try magnitude.to_float()), max_km: try read_km(try max_km) }
+}
+
 pub type Hearing = unknown | in_reach | out_of_reach
 pub Hearing is Json
 

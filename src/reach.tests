@@ -17,3 +17,8 @@ test "nothing is interpolated between the steps, or supposed beyond them" {
   expect hearing(steps, 10.0, 89_492) == :out_of_reach
   expect hearing(steps, 0.999, 0) == :out_of_reach
 }
+
+test "the short form reads back" {
+  expect ShortForm.read("1:50,2.1:89.491") == ShortForm { reach: steps }
+  expect ShortForm.read("{ShortForm { reach: steps }}") == ShortForm { reach: steps }
+}

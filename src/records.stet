@@ -14,20 +14,30 @@ data PositionRow is Row { station: Text, period: Period, place: Place, reach: js
 data FaultRow is Row { station: Text, fault: Fault }
 data ArrivalRow is Row { event_id: Int, arrival: Arrival }
 
-pub fn read_network(edit tx: Tx) -> Network {
+// `default_reach` stands in wherever a position has no reach.
+pub fn read_network(edit tx: Tx, default_reach: Reach?) -> Network {
   claim if succeeds {
     any Tx.all<PositionRow> returned positions {
-      any Tx.all<FaultRow> returned faults { identical(result, network_of(positions, faults)) }
+      any Tx.all<FaultRow> returned faults {
+        identical(result, network_of(positions, faults, default_reach))
+      }
     }
   }
 
   positions = tx.all<PositionRow>("select * from {access.positions()} order by station")
   faults = tx.all<FaultRow>("select * from {access.faults()}")
-  network_of(positions, faults)
+  network_of(positions, faults, default_reach)
 }
 
-fn PositionRow.position(self) -> Position {
-  Position { period: @period, place: @place, reach: @reach?.value }
+fn PositionRow.position(self, default_reach: Reach?) -> Position {
+  claim result.period == @period and identical(result.place, @place)
+  claim if @reach is some(own) {
+    result.reach is some(used) and identical(used, own.value)
+  } else {
+    identical(result.reach, default_reach)
+  }
+
+  Position { period: @period, place: @place, reach: @reach?.value else default_reach }
 }
 
 spec fn positions_in(stations: Network, code: Text) -> [Position] {
@@ -38,12 +48,12 @@ spec fn faults_in(stations: Network, code: Text) -> [Fault] {
   if stations.get(code) is some(station) { station.faults } else { [] }
 }
 
-fn network_of(positions: [PositionRow], faults: [FaultRow]) -> Network {
+fn network_of(positions: [PositionRow], faults: [FaultRow], default_reach: Reach?) -> Network {
   // Each station has all of its own rows, and no other's.
   claim every code: Text {
     identical(
       positions_in(result, code),
-      positions.filter(row => row.station == code).map(row => row.position()),
+      positions.filter(row => row.station == code).map(row => row.position(default_reach)),
     )
   }
 
@@ -53,7 +63,7 @@ fn network_of(positions: [PositionRow], faults: [FaultRow]) -> Network {
 
   var stations = Network()
   for row in positions {
-    stations.get_or_insert(row.station, Station {}).positions.push(row.position())
+    stations.get_or_insert(row.station, Station {}).positions.push(row.position(default_reach))
   }
 
   for row in faults {

@@ -60,6 +60,9 @@ fn ModelReach.steps(self) -> List<(F64, Km)> {
   steps
 }
 
+const no_reach = ModelReach { further: [none; 3] }
+const usual_reach = ModelReach { further: [1, none, 2] }
+
 data ModelPosition { spot: Spot, reach: ModelReach }
 
 // A station may have no position before it moves, or none after.
@@ -129,13 +132,14 @@ data Seen {
   hearing: Hearing,
 }
 
-fn World.seen_from(self, event: ModelEvent) -> List<Seen> {
+fn World.seen_from(self, event: ModelEvent, default_reach: ModelReach) -> List<Seen> {
   var seen = List<Seen>()
   for site in Site.all {
     station = @stations[Int(site)]
     position =
       (if event.origin < station.moves_at { station.first } else { station.second }) else continue
     spot = position.spot
+    reach = if position.reach == no_reach { default_reach } else { position.reach }
     (east, north) = (F64(spot.east - event.epicenter.east), F64(spot.north - event.epicenter.north))
     degrees = nearest_int(east.atan2(north).to_degrees() + 360.0) % 360
     distance_km = Km.units(nearest_int((east * east + north * north).sqrt() * meters_per_step))
@@ -144,7 +148,7 @@ fn World.seen_from(self, event: ModelEvent) -> List<Seen> {
       standing: standing(station, event.origin, event.waves(site).map(((_, tick)) => tick)),
       distance_km,
       azimuth_degrees: if spot == event.epicenter { none } else { degrees },
-      hearing: hearing(position.reach.steps(), event.magnitude(), distance_km),
+      hearing: hearing(reach.steps(), event.magnitude(), distance_km),
     })
   }
 
@@ -176,7 +180,14 @@ fn figures(counted: [Seen]) -> Figures {
   }
 }
 
-data Question { stations: Int, km: Km, gap: Int, from: Tick? = none, until: Tick? = none }
+data Question {
+  stations: Int,
+  km: Km,
+  gap: Int,
+  from: Tick? = none,
+  until: Tick? = none,
+  default_reach: ModelReach = no_reach,
+}
 
 fn Question.accepts(self, figures: Figures) -> Bool {
   figures.station_count >= @stations
@@ -226,7 +237,7 @@ fn World.answer(self, question: Question) -> Answer {
   var listed = List<Listed>(), rescues = Map<Text, List<Int>>()
   for id in ids {
     event = @events[id - 1]
-    seen = @seen_from(event)
+    seen = @seen_from(event, question.default_reach)
     counted = seen.filter(each => each.standing is :counted)
     is_usable = question.accepts(figures(counted))
     if is_usable {
@@ -268,8 +279,8 @@ data Coverage is Json {
   unplaced_stations: Set<Text>,
 }
 
-fn World.coverage(self, event: ModelEvent) -> Coverage {
-  seen = @seen_from(event)
+fn World.coverage(self, event: ModelEvent, default_reach: ModelReach = no_reach) -> Coverage {
+  seen = @seen_from(event, default_reach)
   counted = seen.filter(each => each.standing is :counted)
   heard = Site.all.filter(site => not event.waves(site).is_empty()).map(site => site.code())
   Coverage {
@@ -334,6 +345,7 @@ fn Question.path(self) -> Text {
   var path = "/selection?min_stations={@stations}&max_nearest_km={@km}&max_gap_degrees={@gap}"
   if @from is some(tick) { path.add("&from={moment(tick)}") }
   if @until is some(tick) { path.add("&until={moment(tick)}") }
+  if @default_reach != no_reach { path.add("&default_reach={@default_reach.short_form()}") }
   path
 }
 
@@ -350,6 +362,8 @@ fn questions() -> List<Question> {
   all.push(Question { ..usual, from: 3 })
   all.push(Question { ..usual, until: 3 })
   all.push(Question { ..usual, from: 2, until: 6 })
+  all.push(Question { ..usual, default_reach: usual_reach })
+  all.push(Question { ..usual, from: 2, until: 6, default_reach: usual_reach })
   all
 }
 
@@ -363,6 +377,10 @@ fn World.compare_with_server(self) {
     for at, event in @events {
       reply = admin().get("/events/{at + 1}/coverage")
       expect json.decode_strict<Coverage>(reply.body) == @coverage(event)
+
+      with_default =
+        admin().get("/events/{at + 1}/coverage?default_reach={usual_reach.short_form()}")
+      expect json.decode_strict<Coverage>(with_default.body) == @coverage(event, usual_reach)
     }
   })
 }
@@ -385,7 +403,7 @@ fn draw_delay(edit rng: Rng, chance: F64) -> Delay? {
 }
 
 fn draw_position(edit rng: Rng) -> ModelPosition {
-  ModelPosition { spot: draw_spot(edit rng), reach: ModelReach { further: [none; 3] } }
+  ModelPosition { spot: draw_spot(edit rng), reach: no_reach }
 }
 
 fn draw_station(edit rng: Rng) -> ModelStation {
@@ -417,7 +435,7 @@ fn draw_event(edit rng: Rng) -> ModelEvent {
 }
 
 fn draw_reach(edit rng: Rng) -> ModelReach {
-  var drawn = ModelReach { further: [none; 3] }
+  var drawn = no_reach
   if rng.chance(0.3) { return drawn }
   for edit further in drawn.further {
     if rng.chance(0.8) { further = Further(rng.below(3)) }

@@ -80,7 +80,15 @@ spec fn Coverage.shows(self, observation: Observation) -> Bool {
     }
 }
 
-fn show_coverage(_: SignedIn<Text>, edit tx: Tx, id: Int) -> Coverage {
+data CoverageQuery is http.Query { default_reach: reach.ShortForm? = none }
+
+fn show_coverage(
+  _: SignedIn<Text>,
+  edit tx: Tx,
+  id: Int,
+  request: http.Request,
+  query: http.Later<CoverageQuery>,
+) -> Coverage {
   claim if succeeds { result.gaps_degrees.sum() == 360 }
   claim if succeeds {
     result.gaps_degrees.max() == result.summary.value.largest_gap_degrees
@@ -99,8 +107,15 @@ fn show_coverage(_: SignedIn<Text>, edit tx: Tx, id: Int) -> Coverage {
       and identical(batch, [found])
   }
 
+  claim before records.read_network(_, default_reach) {
+    any queries.read_strictly<CoverageQuery> returned asked {
+      identical(default_reach, asked.default_reach?.reach)
+    }
+  }
+
+  given = queries.read_strictly(request, query).default_reach
   event = events.find(edit tx, id)
-  stations = records.read_network(edit tx)
+  stations = records.read_network(edit tx, given?.reach)
   observation = records.observe(edit tx, stations, [event])[0].observation
   counted = observation.counted_paths()
   Coverage {
@@ -121,6 +136,7 @@ data Question is http.Query {
   max_gap_degrees: GapLimit,
   from: Moment? = none,
   until: Moment? = none,
+  default_reach: reach.ShortForm? = none,
 }
 
 spec fn Question.asks_for(self, requirements: Requirements) -> Bool {
@@ -178,6 +194,10 @@ fn select_events(edit tx: Tx, question: Question, now: Moment) -> Answer {
     any records.read_network returned stations { result.tells_what_is_broken(stations, now) }
   }
 
+  claim before records.read_network(_, default_reach) {
+    identical(default_reach, question.default_reach?.reach)
+  }
+
   // Each batch is of the period that was asked for, and begins where the last one ended.
   claim before records.read_batch(_, stations, from, until, after) {
     from == question.from
@@ -201,7 +221,7 @@ fn select_events(edit tx: Tx, question: Question, now: Moment) -> Answer {
     max_gap_degrees: question.max_gap_degrees,
   }
 
-  stations = records.read_network(edit tx)
+  stations = records.read_network(edit tx, question.default_reach?.reach)
   var found = Survey(requirements), cursor: Text? = none
   loop {
     invariant identical(found.catalog, events_read()) and found.requirements == requirements

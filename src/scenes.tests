@@ -54,6 +54,11 @@ pub fn reach_json(short: Str) -> Text {
   "[{steps.join(",")}]"
 }
 
+// A reach of this many steps, in the short form.
+pub fn many_steps(count: Int) -> Text {
+  List.filled_by(count, at => "{F64(at) / 4.0}:{at}.000").join(",")
+}
+
 pub fn set_reach(position_id: Int, reach: Str, by: TestClient = admin()) -> Reply {
   by.patch("/positions/{position_id}", `{"reach":` + reach + "}")
 }

@@ -17,6 +17,7 @@ STATIONS, EVENTS = 40, 2200
 TOKEN = "a token for this test alone"
 START, DAY = 1_700_000_000, 86_400
 NOW = int(time.time())
+DEFAULT_REACH = [{"magnitude": 0.5, "max_km": 60}, {"magnitude": 2, "max_km": 140.5}]
 
 
 def call(method, path, body=None):
@@ -152,8 +153,8 @@ def sightings(stations, event):
         yield code, standing, meters_and_azimuth(event["place"], place_of(station, event))
 
 
-def hearing(event, code, meters):
-    reach, magnitude = event["reaches"][code], event["place"].get("magnitude")
+def hearing(event, code, meters, default):
+    reach, magnitude = event["reaches"][code] or default, event["place"].get("magnitude")
     if reach is None or magnitude is None:
         return "unknown"
     limits = [step["max_km"] for step in reach if step["magnitude"] <= magnitude]
@@ -188,7 +189,7 @@ def expected_answer(stations, events, limits):
     return {"events_considered": len(events), "events": selected, "repairs": repairs, "unplaced_stations": listed}
 
 
-def expected_coverage(event):
+def expected_coverage(event, default):
     counted = counted_paths(event)
     stations = [
         {
@@ -196,12 +197,16 @@ def expected_coverage(event):
             "standing": standing,
             "distance_km": meters / 1000,
             "azimuth_degrees": azimuth,
-            "hearing": hearing(event, code, meters),
+            "hearing": hearing(event, code, meters, default),
         }
         for code, standing, (meters, azimuth) in event["seen"]
     ]
     stations.sort(key=lambda station: (station["azimuth_degrees"], station["station"]))
     return {**figures(counted), "gaps_degrees": gaps(counted), "stations": stations, "unplaced_stations": event["unplaced"]}
+
+
+def short_form(reach):
+    return ",".join(f"{step['magnitude']}:{step['max_km']}" for step in reach or [])
 
 
 def ask(limits, period=""):
@@ -246,7 +251,9 @@ def check():
     check_tightening(stations, events)
     check_periods(stations, events)
     for event in events[::10]:
-        assert call("GET", f"/events/{event['id']}/coverage") == expected_coverage(event), event["id"]
+        path = f"/events/{event['id']}/coverage"
+        assert call("GET", path) == expected_coverage(event, None), path
+        assert call("GET", f"{path}?default_reach={short_form(DEFAULT_REACH)}") == expected_coverage(event, DEFAULT_REACH), path
 
 
 server = subprocess.Popen([os.environ["PROGRAM"]], env={**os.environ, "ADMIN_TOKEN": TOKEN})
