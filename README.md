@@ -34,7 +34,7 @@ api '/selection?min_stations=3&max_nearest_km=50&max_gap_degrees=180'
 
 The event misses, and the last reply says that Adama might have rescued it:
 
-    {"events_considered":1,"events":[],"repairs":[{"station":"ADAM","is_still_broken":true,"rescued_count":1,"rescued_event_ids":[1]}],"unplaced_stations":[]}
+    {"events_considered":1,"events":[],"repairs":[{"station":"ADAM","is_still_broken":true,"rescued_count":1,"rescued_event_ids":[1],"out_of_reach_count":0,"assumed_count":1}],"unplaced_stations":[]}
 
 ## Routes
 Every request but `GET /healthz` needs a bearer token. An account's role is `researcher`,

@@ -60,7 +60,13 @@ pub fn Standing.is_broken(self) -> Bool {
 }
 
 // One station, as seen from an epicenter.
-pub data Sighting { station: Text, path: Path, standing: Standing, hearing: Hearing }
+pub data Sighting {
+  station: Text,
+  path: Path,
+  standing: Standing,
+  hearing: Hearing,
+  has_arrival: Bool,
+}
 
 fn Station.position_at(self, moment: Moment) -> read Position? {
   @positions.first_where(position => position.period.covers(moment))
@@ -130,6 +136,7 @@ fn sight(station: Station, code: Str, quake: Quake) -> Sighting? {
   claim if result is some(sighting) {
     sighting.station == code
       and sighting.standing == station.standing(quake.origin_time, quake.first_arrival(code))
+      and sighting.has_arrival == (any arrival in quake.arrivals { arrival.station == code })
       and if sighting.standing is :counted { recorded_soundly(station, code, quake) }
   }
 
@@ -143,20 +150,26 @@ fn sight(station: Station, code: Str, quake: Quake) -> Sighting? {
 
   position = try station.position_at(quake.origin_time)
   path = globe.path(quake.epicenter, position.place)
+  first_arrival = quake.first_arrival(code)
   Sighting {
     station: code,
     path,
-    standing: station.standing(quake.origin_time, quake.first_arrival(code)),
+    standing: station.standing(quake.origin_time, first_arrival),
     hearing: reach.hearing(position.reach, quake.magnitude, path.meters),
+    has_arrival: first_arrival is not none,
+  }
+}
+
+pub spec fn has_no_repeats(seen: [Sighting]) -> Bool {
+  every j in 0..seen.size {
+    every i in 0..j { seen[i].station != seen[j].station }
   }
 }
 
 // Returns the stations that had a position at the origin time.
 pub fn sightings(network: Network, quake: Quake) -> List<Sighting> {
   // No station appears twice, however many arrivals or positions it has.
-  claim every j in 0..result.size {
-    every i in 0..j { result[i].station != result[j].station }
-  }
+  claim has_no_repeats(result)
 
   // None counts on the word of a faulty clock, or while it's logged as out.
   claim every sighting in result {

@@ -198,11 +198,7 @@ fn observation_of(stations: Network, event: Event, arrivals: [Arrival]) -> Obser
   }
 
   quake = quake_of(event, arrivals)
-  observation = Observation {
-    event_id: event.id,
-    sightings: network.sightings(stations, quake),
-    unplaced: network.unplaced(stations, quake),
-  }
-
+  observation =
+    Observation(event.id, network.sightings(stations, quake), network.unplaced(stations, quake))
   Observed { event, observation }
 }

@@ -90,6 +90,10 @@ fn ModelEvent.waves(self, site: Site) -> List<(Str, Int)> {
   waves
 }
 
+fn ModelEvent.heard_by(self) -> List<Text> {
+  Site.all.filter(site => not @waves(site).is_empty()).map(site => site.code())
+}
+
 // ## What the server should say of it
 
 fn ModelStation.faults_at(self, tick: Int) -> List<ModelFault> {
@@ -209,6 +213,8 @@ data Repair {
   is_still_broken: Bool,
   rescued_count: Int,
   rescued_event_ids: List<Int>,
+  out_of_reach_count: Int,
+  assumed_count: Int,
 }
 
 data Unplaced { station: Text, event_count: Int, first_event_id: Int }
@@ -228,13 +234,16 @@ fn World.unplaced(self, ids: [Int]) -> List<Unplaced> {
   })
 }
 
+// An event that a station would be credited with if there were no reaches.
+data NearMiss { id: Int, hearing: Hearing, is_recorded: Bool }
+
 fn World.answer(self, question: Question) -> Answer {
   ids = List
     .filled_by(@events.size, at => at + 1)
     .filter(id => (question.from else 0) <= @events[id - 1].origin < (question.until else 99))
     .sorted_by(id => @events[id - 1].origin)
 
-  var listed = List<Listed>(), rescues = Map<Text, List<Int>>()
+  var listed = List<Listed>(), near_misses = Map<Text, List<NearMiss>>()
   for id in ids {
     event = @events[id - 1]
     seen = @seen_from(event, question.default_reach)
@@ -252,19 +261,28 @@ fn World.answer(self, question: Question) -> Answer {
     }
 
     for broken in seen.filter(each => each.standing is :outage | :clock_fault) {
-      edit rescued = rescues.get_or_insert(broken.station, [])
-      if not is_usable and question.accepts(figures(counted + [broken])) { rescued.push(id) }
+      edit own = near_misses.get_or_insert(broken.station, [])
+      if not is_usable and question.accepts(figures(counted + [broken])) {
+        own.push(NearMiss {
+          id,
+          hearing: broken.hearing,
+          is_recorded: event.heard_by().has(broken.station),
+        })
+      }
     }
   }
 
   var repairs = List<Repair>()
   for site in Site.all {
-    rescued = rescues.get(site.code()) else continue
+    own = near_misses.get(site.code()) else continue
+    rescued = own.filter(each => each.hearing != :out_of_reach or each.is_recorded)
     repairs.push(Repair {
       station: site.code(),
       is_still_broken: not @stations[Int(site)].faults_at(present).is_empty(),
       rescued_count: rescued.size,
-      rescued_event_ids: rescued,
+      rescued_event_ids: rescued.map(each => each.id),
+      out_of_reach_count: own.size - rescued.size,
+      assumed_count: rescued.count(each => each.hearing is :unknown and not each.is_recorded),
     })
   }
 
@@ -282,7 +300,7 @@ data Coverage is Json {
 fn World.coverage(self, event: ModelEvent, default_reach: ModelReach = no_reach) -> Coverage {
   seen = @seen_from(event, default_reach)
   counted = seen.filter(each => each.standing is :counted)
-  heard = Site.all.filter(site => not event.waves(site).is_empty()).map(site => site.code())
+  heard = event.heard_by()
   Coverage {
     figures: format.Flat(figures(counted)),
     gaps_degrees: walked_gaps(counted),
@@ -491,4 +509,9 @@ test "the crowded worlds have the cases that they're for" {
     expect repairs.any(repair => repair.rescued_count == 0 and not repair.is_still_broken)
     expect answers.any(answer => answer.unplaced_stations.count(each => each.event_count > 1) > 1)
   }
+
+  all_repairs =
+    worlds.flat_map(world => questions().flat_map(question => world.answer(question).repairs))
+  expect all_repairs.any(repair => repair.rescued_count > 0 and repair.out_of_reach_count > 0)
+  expect all_repairs.any(repair => 0 < repair.assumed_count < repair.rescued_count)
 }

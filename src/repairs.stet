@@ -1,5 +1,6 @@
 // Which broken stations might have made more events usable.
 import ./network { Sighting }
+import ./reach { Hearing }
 import ./selection { Observation, Requirements }
 
 // Whether the event is unusable, and wouldn't be if this broken station had counted too.
@@ -13,9 +14,17 @@ spec fn would_rescue(
     and requirements.hold_for(observation.paths_that_count() + [sighting.path])
 }
 
+// Whether the station would be credited with the event if there were no reaches.
 pub spec fn is_rescuer(code: Text, observation: Observation, requirements: Requirements) -> Bool {
   any sighting in observation.sightings {
     sighting.station == code and would_rescue(sighting, observation, requirements)
+  }
+}
+
+// Whether the station has no arrival for the event, so that this hearing is all there is to go by.
+pub spec fn goes_by(hearing: Hearing, code: Text, sightings: [Sighting]) -> Bool {
+  any sighting in sightings {
+    sighting.station == code and sighting.hearing == hearing and not sighting.has_arrival
   }
 }
 
@@ -25,95 +34,106 @@ pub spec fn was_broken(code: Text, sightings: [Sighting]) -> Bool {
   }
 }
 
-// Returns the codes of the stations that could each have rescued the event alone.
-fn rescuers(observation: Observation, requirements: Requirements) -> Set<Text> {
-  claim every code: Text {
-    result.has(code) == is_rescuer(code, observation, requirements)
-  }
-
-  var codes = Set<Text>()
-  counted = observation.counted_paths()
-  if requirements.are_met_by(counted) { return codes }
-  for sighting in observation.sightings {
-    if sighting.standing.is_broken() and requirements.are_met_with(counted, sighting.path) {
-      codes.add(sighting.station)
-    }
-  }
-
-  codes
+// What became of the near misses that a station would have rescued by counting.
+pub data Credit {
+  rescued_event_ids: List<Int> = [],
+  out_of_reach_count: Int = 0,
+  assumed_count: Int = 0,
 }
 
-pub data Repair { station: Text, rescued_event_ids: List<Int> }
+fn Credit.add(edit self, event_id: Int, sighting: Sighting) {
+  // An arrival shows that the station heard the event, whatever its reach says.
+  if sighting.has_arrival { return @rescued_event_ids.push(event_id) }
+  match sighting.hearing {
+    :in_reach => @rescued_event_ids.push(event_id)
+    :out_of_reach => @out_of_reach_count += 1
+    :unknown => {
+      @rescued_event_ids.push(event_id)
+      @assumed_count += 1
+    }
+  }
+}
 
-// The events that each station might have rescued, for every station that was broken during one of
-// the events so far.
-pub type Tally { rescued: Map<Text, List<Int>> = Map() }
+pub data Repair { station: Text, credit: Credit }
+
+// A credit for every station that was broken during one of the events so far.
+pub type Tally { credits: Map<Text, Credit> = Map() }
 
 pub fn Tally.new() -> Tally { Tally {} }
 
-pub spec fn Tally.lists(self, code: Text) -> Bool { @rescued.has(code) }
+pub spec fn Tally.lists(self, code: Text) -> Bool { @credits.has(code) }
 
 pub spec fn Tally.credited_to(self, code: Text) -> [Int] {
-  if @rescued.get(code) is some(ids) { ids } else { [] }
+  if @credits.get(code) is some(credit) { credit.rescued_event_ids } else { [] }
+}
+
+pub spec fn Tally.out_of_reach_count(self, code: Text) -> Int {
+  @credits.get(code)?.out_of_reach_count else 0
+}
+
+pub spec fn Tally.assumed_count(self, code: Text) -> Int {
+  @credits.get(code)?.assumed_count else 0
+}
+
+// Whether the station's credit is as it was before, with this event added if it's a rescuer.
+pub spec fn Tally.goes_on_from(
+  self,
+  before: Tally,
+  code: Text,
+  is_added: Bool,
+  observation: Observation,
+) -> Bool {
+  is_taken = is_added and goes_by(:out_of_reach, code, observation.sightings)
+  is_assumed = is_added and goes_by(:unknown, code, observation.sightings)
+  @credited_to(code)
+      == before.credited_to(code)
+        + (if is_added and not is_taken { [observation.event_id] } else { [] })
+    and @out_of_reach_count(code)
+      == before.out_of_reach_count(code) + (if is_taken { 1 } else { 0 })
+    and @assumed_count(code) == before.assumed_count(code) + (if is_assumed { 1 } else { 0 })
 }
 
 pub fn Tally.add(edit self, observation: Observation, requirements: Requirements) {
   claim every code: Text {
-    @credited_to(code)
-      == (old self).credited_to(code)
-        + if is_rescuer(code, observation, requirements) { [observation.event_id] } else { [] }
+    @goes_on_from(old self, code, is_rescuer(code, observation, requirements), observation)
   }
 
   claim every code: Text {
     @lists(code) == ((old self).lists(code) or was_broken(code, observation.sightings))
   }
 
-  @enter_broken_stations(observation.sightings)
-  codes = rescuers(observation, requirements)
-  for rescuer in codes {
-    invariant every code: Text {
-      @credited_to(code)
-        == (old self).credited_to(code)
-          + if codes.has(code) and not _rest.has(code) { [observation.event_id] } else { [] }
-    }
+  counted = observation.counted_paths()
+  is_usable = requirements.are_met_by(counted)
+  for sighting in observation.sightings {
+    if not sighting.standing.is_broken() { continue }
 
-    @rescued.get_or_insert(rescuer, []).push(observation.event_id)
-  }
-}
-
-// A broken station is ranked even if it rescues nothing.
-fn Tally.enter_broken_stations(edit self, sightings: [Sighting]) {
-  claim every code: Text { @credited_to(code) == (old self).credited_to(code) }
-  claim every code: Text {
-    @lists(code) == ((old self).lists(code) or was_broken(code, sightings))
-  }
-
-  for sighting in sightings {
-    if sighting.standing.is_broken() and not @rescued.has(sighting.station) {
-      @rescued[sighting.station] = []
+    // A broken station is ranked even if it rescues nothing.
+    edit credit = @credits.get_or_insert(sighting.station, Credit {})
+    if not is_usable and requirements.are_met_with(counted, sighting.path) {
+      credit.add(observation.event_id, sighting)
     }
   }
 }
 
 // The station with the most rescues comes first. Ties go by code.
 pub fn Tally.ranking(self) -> List<Repair> {
-  claim result.size == @rescued.size
-  claim every repair in result { @rescued.get(repair.station) == repair.rescued_event_ids }
-  claim every code, _ in @rescued {
+  claim result.size == @credits.size
+  claim every repair in result { @credits.get(repair.station) == repair.credit }
+  claim every code, _ in @credits {
     any repair in result { repair.station == code }
   }
 
   claim every i in 1..result.size {
-    result[i - 1].rescued_event_ids.size >= result[i].rescued_event_ids.size
+    result[i - 1].credit.rescued_event_ids.size >= result[i].credit.rescued_event_ids.size
   }
 
   claim every i in 1..result.size {
-    if result[i - 1].rescued_event_ids.size == result[i].rescued_event_ids.size {
+    if result[i - 1].credit.rescued_event_ids.size == result[i].credit.rescued_event_ids.size {
       result[i - 1].station < result[i].station
     }
   }
 
-  var repairs = @rescued.map((station, rescued_event_ids) => Repair { station, rescued_event_ids })
-  repairs.sort_by(repair => (-repair.rescued_event_ids.size, repair.station[..]))
+  var repairs = @credits.map((station, credit) => Repair { station, credit })
+  repairs.sort_by(repair => (-repair.credit.rescued_event_ids.size, repair.station[..]))
   repairs
 }

@@ -4,10 +4,21 @@ import ./globe { Meters, Path }
 import ./network { Sighting }
 
 // An event, and the stations as they were when it happened.
-pub data Observation {
+pub type Observation {
+  pub readonly event_id: Int,
+  pub readonly sightings: List<Sighting>,
+  pub readonly unplaced: Set<Text>,  // These have an arrival, and had no position.
+}
+  claim network.has_no_repeats(@sightings)
+
+pub fn Observation.new(
   event_id: Int,
-  sightings: List<Sighting>,
-  unplaced: Set<Text>,  // These have an arrival, and had no position.
+  take sightings: List<Sighting>,
+  take unplaced: Set<Text>,
+) -> Observation {
+  proved require network.has_no_repeats(sightings)
+
+  Observation { event_id, sightings, unplaced }
 }
 
 pub spec fn Observation.paths_that_count(self) -> [Path] {

@@ -1,3 +1,5 @@
+import ./reach
+
 fn path(meters: Meters, azimuth: compass.Azimuth?) -> Path { Path { meters, azimuth } }
 
 fn requiring(min_stations: Int, max_nearest_meters: Int, max_gap_degrees: Int) -> Requirements {
@@ -23,11 +25,17 @@ test "a station on the epicenter counts, and closes no gap" {
   expect measure(paths) == Quality { station_count: 4, nearest: 0, largest_gap: 180 }
 }
 
-test "only the stations that count make an event usable" {
-  standing = each(network.Standing.all)
+test "only the stations that count make an event usable, whatever their hearing" {
+  (standing, hearing) = (each(network.Standing.all), each(reach.Hearing.all))
   sightings: List<Sighting> = [
-    Sighting { station: "A", path: path(9000, 0), standing: :counted, hearing: :unknown },
-    Sighting { station: "B", path: path(1000, 180), standing, hearing: :unknown },
+    Sighting { station: "A", path: path(9000, 0), standing: :counted, hearing, has_arrival: true },
+    Sighting {
+      station: "B",
+      path: path(1000, 180),
+      standing,
+      hearing,
+      has_arrival: standing != :silent,
+    },
   ]
 
   requirements = each(requiring(2, 9000, 360), requiring(1, 1000, 360), requiring(1, 9000, 180))

@@ -3,6 +3,7 @@ import format { Flat }
 import json { Json }
 import ./events { Event }
 import ./network { Network }
+import ./reach { Hearing }
 import ./repairs { Tally }
 import ./selection { Observation, Requirements }
 import ./summary { Summary, summarize }
@@ -17,6 +18,8 @@ pub data RankedRepair {
   is_still_broken: Bool,
   rescued_count: Int,
   rescued_event_ids: List<Int>,
+  out_of_reach_count: Int,
+  assumed_count: Int,
 }
 
 pub data Answer is Json {
@@ -47,8 +50,24 @@ spec fn is_selection(
 
 spec fn rescued_by(code: Text, catalog: [Observed], requirements: Requirements) -> [Int] {
   catalog
-    .filter(each => repairs.is_rescuer(code, each.observation, requirements))
+    .filter(each => {
+      repairs.is_rescuer(code, each.observation, requirements)
+        and not repairs.goes_by(:out_of_reach, code, each.observation.sightings)
+    })
     .map(each => each.observation.event_id)
+}
+
+// The number of the station's near misses for which it has this hearing, and no arrival.
+spec fn count_going_by(
+  hearing: Hearing,
+  code: Text,
+  catalog: [Observed],
+  requirements: Requirements,
+) -> Int {
+  catalog.count(each => {
+    repairs.is_rescuer(code, each.observation, requirements)
+      and repairs.goes_by(hearing, code, each.observation.sightings)
+  })
 }
 
 spec fn was_ever_broken(code: Text, catalog: [Observed]) -> Bool {
@@ -73,6 +92,9 @@ spec fn is_ranking(
     and every repair in ranked {
       repair.rescued_event_ids == rescued_by(repair.station, catalog, requirements)
         and repair.rescued_count == repair.rescued_event_ids.size
+        and repair.out_of_reach_count
+          == count_going_by(:out_of_reach, repair.station, catalog, requirements)
+        and repair.assumed_count == count_going_by(:unknown, repair.station, catalog, requirements)
     }
 }
 
@@ -137,6 +159,12 @@ pub type Survey {
   claim every code: Text {
     @tally.credited_to(code) == rescued_by(code, @catalog, @requirements)
   }
+  claim every code: Text {
+    @tally.out_of_reach_count(code) == count_going_by(:out_of_reach, code, @catalog, @requirements)
+  }
+  claim every code: Text {
+    @tally.assumed_count(code) == count_going_by(:unknown, code, @catalog, @requirements)
+  }
   claim every code: Text { @tally.lists(code) == was_ever_broken(code, @catalog) }
   claim every code: Text {
     @unplaced_tally.has_counted(code, unplaced_for(code, @catalog))
@@ -169,8 +197,10 @@ pub fn Survey.finish(take self, stations: Network, now: Moment) -> Answer {
   ranked = @tally.ranking().map(repair => RankedRepair {
     station: repair.station,
     is_still_broken: stations[repair.station].is_broken_at(now),
-    rescued_count: repair.rescued_event_ids.size,
-    rescued_event_ids: repair.rescued_event_ids,
+    rescued_count: repair.credit.rescued_event_ids.size,
+    rescued_event_ids: repair.credit.rescued_event_ids,
+    out_of_reach_count: repair.credit.out_of_reach_count,
+    assumed_count: repair.credit.assumed_count,
   })
 
   Answer {

@@ -23,8 +23,7 @@ fn expect_unplaced(answer: Reply, entries: [(Str, Int, Int)]) {
   expect answer.json_at("unplaced_stations") == "[{items.join(",")}]"
 }
 
-const adama_alone: Str =
-  `[{"station":"ADAM","is_still_broken":true,"rescued_count":1,"rescued_event_ids":[1]}]`
+const adama_alone: Str = `[{"station":"ADAM","is_still_broken":true,"rescued_count":1,"rescued_event_ids":[1],"out_of_reach_count":0,"assumed_count":1}]`
 
 test "the list of unplaced stations is there even when it's empty" {
   with_server(() => {

@@ -9,6 +9,7 @@ import os
 import random
 import subprocess
 import time
+from collections import Counter
 from concurrent.futures import ThreadPoolExecutor
 from datetime import datetime, timezone
 from urllib.parse import quote
@@ -165,8 +166,9 @@ def counted_paths(event):
     return [path for _, standing, path in event["seen"] if standing == "counted"]
 
 
-def expected_answer(stations, events, limits):
+def expected_answer(stations, events, limits, default=None):
     selected, rescued, unused = [], {}, {}
+    out_of_reach, assumed = Counter(), Counter()
     for event in sorted(events, key=lambda e: (e["origin"], e["id"])):
         counted = counted_paths(event)
         is_usable = qualifies(counted, *limits)
@@ -179,10 +181,21 @@ def expected_answer(stations, events, limits):
             if standing in ("outage", "clock_fault"):
                 rescued.setdefault(code, [])
                 if not is_usable and qualifies(counted + [path], *limits):
-                    rescued[code].append(event["id"])
+                    heard = "recorded" if code in event["p"] else hearing(event, code, path[0], default)
+                    out_of_reach[code] += heard == "out_of_reach"
+                    assumed[code] += heard == "unknown"
+                    if heard != "out_of_reach":
+                        rescued[code].append(event["id"])
     broken_now = {station["code"] for station in stations if fault_kinds(station, NOW, NOW)}
     repairs = [
-        {"station": code, "is_still_broken": code in broken_now, "rescued_count": len(ids), "rescued_event_ids": ids}
+        {
+            "station": code,
+            "is_still_broken": code in broken_now,
+            "rescued_count": len(ids),
+            "rescued_event_ids": ids,
+            "out_of_reach_count": out_of_reach[code],
+            "assumed_count": assumed[code],
+        }
         for code, ids in sorted(rescued.items(), key=lambda item: (-len(item[1]), item[0]))
     ]
     listed = [{"station": code, "event_count": len(ids), "first_event_id": ids[0]} for code, ids in sorted(unused.items())]
@@ -235,6 +248,16 @@ def check_periods(stations, events):
         assert ask(limits, query) == expected_answer(stations, inside, limits), period
 
 
+def check_default(stations, events):
+    """A default moves credit out of reach, and changes neither its total nor the events."""
+    limits = (4, 100, 180)
+    plain, answer = ask(limits), ask(limits, f"&default_reach={short_form(DEFAULT_REACH)}")
+    assert answer == expected_answer(stations, events, limits, DEFAULT_REACH)
+    assert answer["events"] == plain["events"] and answer["repairs"] != plain["repairs"]
+    totals = [{r["station"]: r["rescued_count"] + r["out_of_reach_count"] for r in a["repairs"]} for a in (plain, answer)]
+    assert totals[0] == totals[1]
+
+
 def check():
     rng = random.Random(1)
     stations = [make_station(rng, number) for number in range(STATIONS)]
@@ -250,6 +273,7 @@ def check():
         event["reaches"] = {s["code"]: place_of(s, event).get("reach") for s in stations if place_of(s, event)}
     check_tightening(stations, events)
     check_periods(stations, events)
+    check_default(stations, events)
     for event in events[::10]:
         path = f"/events/{event['id']}/coverage"
         assert call("GET", path) == expected_coverage(event, None), path
