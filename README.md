@@ -34,7 +34,7 @@ api '/selection?min_stations=3&max_nearest_km=50&max_gap_degrees=180'
 
 The event misses, and the last reply says that Adama might have rescued it:
 
-    {"events_considered":1,"events":[],"repairs":[{"station":"ADAM","is_still_broken":true,"rescued_count":1,"rescued_event_ids":[1],"out_of_reach_count":0,"assumed_count":1}],"unplaced_stations":[]}
+    {"events_considered":1,"events":[],"repairs":[{"station":"ADAM","is_still_broken":true,"rescued_count":1,"rescued_event_ids":[1],"out_of_reach_count":0,"assumed_count":1}],"unplaced_stations":[],"silent_stations":[]}
 
 ## Routes
 Every request but `GET /healthz` needs a bearer token. An account's role is `researcher`,
@@ -42,7 +42,7 @@ Every request but `GET /healthz` needs a bearer token. An account's role is `res
 
 | Who | Route | What it takes or gives |
 |-|-|-|
-| Any role | `GET /selection` | Takes `min_stations`, `max_nearest_km` and `max_gap_degrees`, and optionally `from`, `until` and `default_reach`. Gives all of the qualifying `events`, oldest first, the ranked `repairs`, and the `unplaced_stations`, whose arrivals couldn't be used for want of a position. Each of those has its `station`, `event_count` and `first_event_id` |
+| Any role | `GET /selection` | Takes `min_stations`, `max_nearest_km` and `max_gap_degrees`, and optionally `from`, `until` and `default_reach`. Gives all of the qualifying `events`, oldest first, the ranked `repairs`, the `silent_stations` that should have heard an event, and the `unplaced_stations`, whose arrivals couldn't be used for want of a position. Each of those has its `station`, `event_count` and `first_event_id` |
 | | `GET /events/:id/coverage` | Optionally takes `default_reach`. Gives the compass gaps, and each station's distance, direction, `standing` (`counted`, `silent`, `outage` or `clock_fault`) and `hearing` (`in_reach`, `out_of_reach` or `unknown`) |
 | | `GET /stations`, `GET /stations/:code` | The list, or one with its positions and faults |
 | | `GET /events`, `GET /events/:id` | The list, or one with its arrivals |

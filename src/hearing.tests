@@ -54,6 +54,7 @@ test "with no reach and no default, a broken station is assumed to have heard" {
     scenes.enter_example()
     for query in ["", "default_reach="] {
       expect ranking(query) == [credited("ADAM", [1], assumed: 1)]
+      expect ask(query).json_at("silent_stations") == "[]"
       expect hearings(query) == "ADAM unknown, ANKE unknown, AWSH unknown"
     }
   })
@@ -154,6 +155,27 @@ fn add_missed_events() {
   add_second_event()
   _ = enter_event("2025-03-02T00:00:00Z", 9.05, 39.9, 2.1)
   send_p(enter_event("2025-03-01T00:00:00Z", 9.05, 39.9, 2.1), "AWSH", "2025-03-01T00:00:05Z")
+}
+
+test "a selection lists the working stations that should have heard an event, and didn't" {
+  ankober =
+    `{"station":"ANKE","missed_count":2,"first_event_id":4,"last_event_id":3,"in_reach_count":4}`
+  awash =
+    `{"station":"AWSH","missed_count":1,"first_event_id":3,"last_event_id":3,"in_reach_count":4}`
+  with_server(() => {
+    add_missed_events()
+    expect ask().json_at("silent_stations") == "[]"
+    expect ask("default_reach=2:70").json_at("silent_stations") == "[{ankober},{awash}]"
+    expect ask("default_reach=2:60").json_at("silent_stations") == "[{awash}]"
+
+    loose = admin()
+      .get("/selection?min_stations=1&max_nearest_km=500&max_gap_degrees=360&default_reach=2:70")
+    expect loose.json_at("silent_stations") == "[{ankober},{awash}]"
+
+    // Once the outage is logged, it explains the silence.
+    _ = scenes.log_fault("ANKE", "outage", "2025-03-01T00:00:00Z")
+    expect ask("default_reach=2:70").json_at("silent_stations") == "[{awash}]"
+  })
 }
 
 test "stations that are out of reach still count" {

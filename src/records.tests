@@ -219,11 +219,20 @@ data Repair {
 
 data Unplaced { station: Text, event_count: Int, first_event_id: Int }
 
+data Silent {
+  station: Text,
+  missed_count: Int,
+  first_event_id: Int,
+  last_event_id: Int,
+  in_reach_count: Int,
+}
+
 data Answer is Json {
   events_considered: Int,
   events: List<Listed>,
   repairs: List<Repair>,
   unplaced_stations: List<Unplaced>,
+  silent_stations: List<Silent>,
 }
 
 // What the coverages of these events say, taken together.
@@ -232,6 +241,28 @@ fn World.unplaced(self, ids: [Int]) -> List<Unplaced> {
     own = ids.filter(id => @coverage(@events[id - 1]).unplaced_stations.has(site.code()))
     Unplaced { station: site.code(), event_count: own.size, first_event_id: try own.first() }
   })
+}
+
+// This too goes by the coverages.
+fn World.silent(self, ids: [Int], default_reach: ModelReach) -> List<Silent> {
+  in_reach = ids.flat_map(id => {
+    stations = @coverage(@events[id - 1], default_reach).stations
+    stations.filter(each => each.hearing is :in_reach).map(each => (id, each))
+  })
+
+  listed = Site.all.filter_map(site => {
+    own = in_reach.filter(((_, seen)) => seen.station == site.code())
+    missed = own.filter(((_, seen)) => seen.standing is :silent).map(((id, _)) => id)
+    Silent {
+      station: site.code(),
+      missed_count: missed.size,
+      first_event_id: try missed.first(),
+      last_event_id: try missed.last(),
+      in_reach_count: own.count(((_, seen)) => seen.standing is :counted | :silent),
+    }
+  })
+
+  listed.sorted_by(each => -each.missed_count)
 }
 
 // An event that a station would be credited with if there were no reaches.
@@ -287,7 +318,13 @@ fn World.answer(self, question: Question) -> Answer {
   }
 
   repairs.sort_by(repair => -repair.rescued_count)
-  Answer { events_considered: ids.size, events: listed, repairs, unplaced_stations: @unplaced(ids) }
+  Answer {
+    events_considered: ids.size,
+    events: listed,
+    repairs,
+    unplaced_stations: @unplaced(ids),
+    silent_stations: @silent(ids, question.default_reach),
+  }
 }
 
 data Coverage is Json {
@@ -514,4 +551,10 @@ test "the crowded worlds have the cases that they're for" {
     worlds.flat_map(world => questions().flat_map(question => world.answer(question).repairs))
   expect all_repairs.any(repair => repair.rescued_count > 0 and repair.out_of_reach_count > 0)
   expect all_repairs.any(repair => 0 < repair.assumed_count < repair.rescued_count)
+
+  lists =
+    worlds.flat_map(world => questions().map(question => world.answer(question).silent_stations))
+  expect lists.any(list => list.any(each => 1 < each.missed_count < each.in_reach_count))
+  expect lists.any(list => list.count(each => each.missed_count == 1) > 1)
+  expect lists.any(list => not list.map(each => each.station).is_sorted())
 }

@@ -167,7 +167,7 @@ test "the distance is compared to the meter, and the period includes its start b
     expect ask("{surrounded}&from=2025-01-04T12:00:01Z").int_at("events.size") == 0
     expect ask("{surrounded}&until=2025-01-04T12:00:01Z").int_at("events.size") == 1
     expect ask("{surrounded}&until=2025-01-04T12:00:00Z").body
-      == `{"events_considered":0,"events":[],"repairs":[],"unplaced_stations":[]}`
+      == `{"events_considered":0,"events":[],"repairs":[],"unplaced_stations":[],"silent_stations":[]}`
   })
 }
 

@@ -6,6 +6,7 @@ import ./network { Network }
 import ./reach { Hearing }
 import ./repairs { Tally }
 import ./selection { Observation, Requirements }
+import ./silent
 import ./summary { Summary, summarize }
 import ./unplaced
 
@@ -27,6 +28,7 @@ pub data Answer is Json {
   events: List<Selected>,
   repairs: List<RankedRepair>,
   unplaced_stations: List<unplaced.Entry>,
+  silent_stations: List<silent.Entry>,
 }
 
 // ## What the answer has to be
@@ -112,11 +114,35 @@ spec fn is_unplaced_list(listed: [unplaced.Entry], catalog: [Observed]) -> Bool 
     and every entry in listed { entry.sums_up(unplaced_for(entry.station, catalog)) }
 }
 
+// The events whose coverage has the station as `silent` and `in_reach`.
+spec fn missed_by(code: Text, catalog: [Observed]) -> [Int] {
+  catalog
+    .filter(each => silent.was_in_reach_and(:silent, code, each.observation.sightings))
+    .map(each => each.observation.event_id)
+}
+
+spec fn count_in_reach(code: Text, catalog: [Observed]) -> Int {
+  catalog.count(each => silent.should_have_heard(code, each.observation.sightings))
+}
+
+// Whether these are just the stations that missed an event, in order, each with its own figures.
+spec fn is_silent_list(listed: [silent.Entry], catalog: [Observed]) -> Bool {
+  (every code: Text {
+    missed_by(code, catalog).is_empty() or any entry in listed { entry.station == code }
+  })
+    and (every i in 1..listed.size { listed[i - 1].comes_before(listed[i]) })
+    and every entry in listed {
+      entry.sums_up(missed_by(entry.station, catalog))
+        and entry.in_reach_count == count_in_reach(entry.station, catalog)
+    }
+}
+
 pub spec fn Answer.is_right_for(self, catalog: [Observed], requirements: Requirements) -> Bool {
   @events_considered == catalog.size
     and is_selection(@events, catalog, requirements)
     and is_ranking(@repairs, catalog, requirements)
     and is_unplaced_list(@unplaced_stations, catalog)
+    and is_silent_list(@silent_stations, catalog)
 }
 
 pub spec fn Answer.tells_what_is_broken(self, stations: Network, now: Moment) -> Bool {
@@ -153,6 +179,7 @@ pub type Survey {
   selected: List<Selected> = [],
   tally: Tally = Tally(),
   unplaced_tally: unplaced.Tally = unplaced.Tally(),
+  silent_tally: silent.Tally = silent.Tally(),
 }
   claim @events_considered == @catalog.size
   claim is_selection(@selected, @catalog, @requirements)
@@ -184,6 +211,7 @@ pub fn Survey.add(edit self, observed: Observed) {
   @events_considered += 1
   @tally.add(observation, @requirements)
   @unplaced_tally.add(observation)
+  @silent_tally.add(observation)
   if observation.is_usable(@requirements) {
     figures = summarize(observation.counted_paths())
     @selected.push(Selected { event: Flat(observed.event), summary: Flat(figures) })
@@ -208,5 +236,6 @@ pub fn Survey.finish(take self, stations: Network, now: Moment) -> Answer {
     events: take @selected,
     repairs: ranked,
     unplaced_stations: @unplaced_tally.by_code(),
+    silent_stations: @silent_tally.most_missed_first(),
   }
 }

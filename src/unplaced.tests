@@ -29,9 +29,11 @@ test "the list of unplaced stations is there even when it's empty" {
   with_server(() => {
     enter_example()
     expect ask("until=2025-01-02T00:00:00Z").body
-      == `{"events_considered":0,"events":[],"repairs":[],"unplaced_stations":[]}`
+      == `{"events_considered":0,"events":[],"repairs":[],"unplaced_stations":[],"silent_stations":[]}`
     expect ask("until=").body
-      == `{"events_considered":1,"events":[],"repairs":` + adama_alone + `,"unplaced_stations":[]}`
+      == `{"events_considered":1,"events":[],"repairs":`
+        + adama_alone
+        + `,"unplaced_stations":[],"silent_stations":[]}`
   })
 }
 

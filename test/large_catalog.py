@@ -199,7 +199,34 @@ def expected_answer(stations, events, limits, default=None):
         for code, ids in sorted(rescued.items(), key=lambda item: (-len(item[1]), item[0]))
     ]
     listed = [{"station": code, "event_count": len(ids), "first_event_id": ids[0]} for code, ids in sorted(unused.items())]
-    return {"events_considered": len(events), "events": selected, "repairs": repairs, "unplaced_stations": listed}
+    return {
+        "events_considered": len(events),
+        "events": selected,
+        "repairs": repairs,
+        "unplaced_stations": listed,
+        "silent_stations": expected_silent(events, default),
+    }
+
+
+def expected_silent(events, default):
+    """What the events' coverages say, taken together."""
+    missed, in_reach = {}, Counter()
+    for event in sorted(events, key=lambda e: (e["origin"], e["id"])):
+        for seen in expected_coverage(event, default)["stations"]:
+            if seen["hearing"] == "in_reach" and seen["standing"] in ("counted", "silent"):
+                in_reach[seen["station"]] += 1
+                if seen["standing"] == "silent":
+                    missed.setdefault(seen["station"], []).append(event["id"])
+    return [
+        {
+            "station": code,
+            "missed_count": len(ids),
+            "first_event_id": ids[0],
+            "last_event_id": ids[-1],
+            "in_reach_count": in_reach[code],
+        }
+        for code, ids in sorted(missed.items(), key=lambda item: (-len(item[1]), item[0]))
+    ]
 
 
 def expected_coverage(event, default):
@@ -234,7 +261,7 @@ def check_tightening(stations, events):
         selected = {event["id"] for event in answer["events"]}
         assert set() < selected < looser and answer["repairs"][0]["rescued_event_ids"], limits
         assert {repair["is_still_broken"] for repair in answer["repairs"]} == {True, False}
-        assert len(answer["unplaced_stations"]) > 1
+        assert len(answer["unplaced_stations"]) > 1 and len(answer["silent_stations"]) > 1
         looser = selected
 
 
