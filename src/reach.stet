@@ -70,6 +70,17 @@ pub type Hearing = unknown | in_reach | out_of_reach
 pub Hearing is Json
 
 pub fn hearing(reach: Reach?, magnitude: Magnitude?, distance: Meters) -> Hearing {
+  claim (result is :unknown) == (reach is none or magnitude is none)
+
+  // It goes by the last step whose magnitude is at most the event's.
+  claim if reach is some(steps) and magnitude is some(size) {
+    (result is :in_reach) == any at in 0..steps.size {
+      steps[at].magnitude <= size
+        and (every later in at + 1..steps.size { steps[later].magnitude > size })
+        and distance <= steps[at].max_km.units
+    }
+  }
+
   steps = reach else return :unknown
   size = magnitude else return :unknown
   step = steps.last_where(each => each.magnitude <= size) else return :out_of_reach

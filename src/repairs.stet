@@ -104,7 +104,19 @@ pub fn Tally.add(edit self, observation: Observation, requirements: Requirements
 
   counted = observation.counted_paths()
   is_usable = requirements.are_met_by(counted)
-  for sighting in observation.sightings {
+  for at, sighting in observation.sightings {
+    invariant every code: Text {
+      is_done = any seen in observation.sightings[..at] {
+        seen.station == code and would_rescue(seen, observation, requirements)
+      }
+
+      @goes_on_from(old self, code, is_done, observation)
+    }
+
+    invariant every code: Text {
+      @lists(code) == ((old self).lists(code) or was_broken(code, observation.sightings[..at]))
+    }
+
     if not sighting.standing.is_broken() { continue }
 
     // A broken station is ranked even if it rescues nothing.

@@ -196,6 +196,10 @@ pub type Survey {
   claim every code: Text {
     @unplaced_tally.has_counted(code, unplaced_for(code, @catalog))
   }
+  claim every code: Text { @silent_tally.has_counted(code, missed_by(code, @catalog)) }
+  claim every code: Text {
+    @silent_tally.in_reach_count(code) == count_in_reach(code, @catalog)
+  }
 
 pub fn Survey.new(requirements: Requirements) -> Survey {
   claim result.catalog.is_empty() and result.requirements == requirements
