@@ -86,3 +86,25 @@ pub fn hearing(reach: Reach?, magnitude: Magnitude?, distance: Meters) -> Hearin
   step = steps.last_where(each => each.magnitude <= size) else return :out_of_reach
   if distance <= step.max_km.units { :in_reach } else { :out_of_reach }
 }
+
+pub proof fn a_larger_or_nearer_event_is_heard_too(
+  reach: Reach,
+  small: Magnitude,
+  far: Meters,
+  large: Magnitude,
+  near: Meters,
+) {
+  require small <= large and near <= far and hearing(reach, small, far) is :in_reach
+  claim hearing(reach, large, near) is :in_reach
+
+  distances_never_fall(reach)
+}
+
+proof fn distances_never_fall(steps: [Step]) {
+  require every i in 1..steps.size { steps[i - 1].max_km <= steps[i].max_km }
+  claim every j in 0..steps.size {
+    every i in 0..j { steps[i].max_km <= steps[j].max_km }
+  }
+
+  if steps.size > 0 { distances_never_fall(steps[..steps.size - 1]) }
+}

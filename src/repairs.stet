@@ -21,6 +21,13 @@ pub spec fn is_rescuer(code: Text, observation: Observation, requirements: Requi
   }
 }
 
+pub proof fn same_rescuers(code: Text, a: Observation, b: Observation, requirements: Requirements) {
+  require network.differ_only_in_hearing(a.sightings, b.sightings)
+  claim is_rescuer(code, a, requirements) == is_rescuer(code, b, requirements)
+
+  selection.same_paths_count(a.sightings, b.sightings)
+}
+
 // Whether the station has no arrival for the event, so that this hearing is all there is to go by.
 pub spec fn goes_by(hearing: Hearing, code: Text, sightings: [Sighting]) -> Bool {
   any sighting in sightings {

@@ -25,6 +25,14 @@ pub spec fn Observation.paths_that_count(self) -> [Path] {
   @sightings.filter(sighting => sighting.standing is :counted).map(sighting => sighting.path)
 }
 
+pub proof fn same_paths_count(a: [Sighting], b: [Sighting]) {
+  require network.differ_only_in_hearing(a, b)
+  claim a.filter(sighting => sighting.standing is :counted).map(sighting => sighting.path)
+    == b.filter(sighting => sighting.standing is :counted).map(sighting => sighting.path)
+
+  if a.size > 0 { same_paths_count(a[..a.size - 1], b[..b.size - 1]) }
+}
+
 // Returns one path for each station that counts.
 pub fn Observation.counted_paths(self) -> List<Path> {
   claim result == @paths_that_count()
