@@ -73,6 +73,7 @@ test "a reach is shown wherever its position is, exactly as it was given" {
     for short in [
       Text("1:50.000,2:110.000"),
       "-10:0.000,10:20100.000",
+      "-5e-324:1.000,0:2.000,5e-324:3.000",
       "0.1:0.001,0.10000000000000002:0.001",
       scenes.many_steps(30),
     ] {
@@ -112,6 +113,7 @@ test "any other reach is refused, and nothing is saved" {
     "1:60,2:50",
     "1:50,2:60,3:59.999",
     "1:50.0001",
+    "1:50.0000000000000000001",
     "1:-0.001",
     "1:20100.001",
     "1:1e40",
