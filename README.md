@@ -36,6 +36,28 @@ The event misses, and the last reply says that Adama might have rescued it:
 
     {"events_considered":1,"events":[],"repairs":[{"station":"ADAM","is_still_broken":true,"rescued_count":1,"rescued_event_ids":[1],"out_of_reach_count":0,"assumed_count":1}],"unplaced_stations":[],"silent_stations":[]}
 
+### Reaches
+Its `assumed_count` shows that this only supposes that Adama would have heard the event. A position's
+`reach` says how far it hears events of each size. **A reach is a technician's estimate. The service
+doesn't work it out,** and never uses it to decide which stations count or which events qualify.
+This says that Adama hears magnitude 1 up to 30 km, 2 up to 60 km and 3 up to 200 km. It then asks
+again, with a default for the positions that have no reach:
+
+```sh
+api /positions/3 -X PATCH --json '{"reach": [
+  {"magnitude": 1, "max_km": 30}, {"magnitude": 2, "max_km": 60}, {"magnitude": 3, "max_km": 200}]}'
+api '/selection?min_stations=3&max_nearest_km=50&max_gap_degrees=180&default_reach=1:50,2:110'
+```
+
+The event had magnitude 2.1 and was 89 km away, so Adama is no longer credited with it:
+
+    {"events_considered":1,"events":[],"repairs":[{"station":"ADAM","is_still_broken":true,"rescued_count":0,"rescued_event_ids":[],"out_of_reach_count":1,"assumed_count":0}],"unplaced_stations":[],"silent_stations":[]}
+
+An arrival would have earned it the credit anyway. To find a reach that's too hopeful, or an outage
+that nobody logged, look at `silent_stations`. It lists the stations that were working and in reach
+of an event, and have no arrival for it. Each has its `station`, `missed_count`, `first_event_id` and
+`last_event_id`, and the `in_reach_count` of events that it should have heard.
+
 ## Routes
 Every request but `GET /healthz` needs a bearer token. An account's role is `researcher`,
 `technician`, `analyst` or `admin`, and an admin may do everything.
@@ -65,24 +87,37 @@ These are proved, for any rows that the database returns and any requirements:
 - A station counts at most once for an event. It counts exactly when it had a position and an
   arrival, and no clock fault or outage covers a moment from the origin time to its first arrival.
   A fault or a position includes its start and not its end.
-- An event's coverage has each station that had a position, with its standing, distance and
-  direction. Its gaps total exactly 360, and the largest is the widest arc with no counted station
-  inside it.
+- An event's coverage has each station that had a position, with its standing, distance,
+  direction and hearing. Its gaps total exactly 360, and the largest is the widest arc with no counted
+  station inside it.
+- A station's hearing goes by its position at the origin time: by that position's own reach, or else
+  by the request's default. It's `unknown` exactly when there's no reach or no magnitude, and
+  `in_reach` exactly when the distance is within the last step whose magnitude is at most the event's.
+  A reach that takes in an event also takes in a larger or a nearer one.
 - A selection asks for each batch of its period in turn, until the database says that there are no
   more. Of all the events that it read, it lists just those that meet the three requirements, in the
   order read, and each with its own station count, nearest station and largest gap.
 - Of the same events, tightening any requirement never adds one to the list.
 - The ranking has just the stations that had a position and were broken during one of those events.
   Of the events during which that was so, each is credited with just those that fail, and would pass
-  if it had counted too. The most rescues come first, and ties go by code. Counting one more station
-  never spoils an event.
+  if it had counted too, apart from any that are out of its reach and that it has no arrival for.
+  `out_of_reach_count` counts those, and `assumed_count` the rescues with unknown hearing and no
+  arrival. The most rescues come first, and ties go by code. Counting one more station never spoils
+  an event.
+- Other reaches would change nothing of how a station saw an event but its hearing. Other hearings
+  would leave the same events selected, and a station's `rescued_count` and `out_of_reach_count` add
+  up to its rescues with every hearing unknown.
+- A selection's `silent_stations` has just the stations that were silent and in reach for an event
+  that it read. Each has the number of those events, the first and the last that were read, and the
+  number for which it was in reach and counted or silent. The most missed come first, and ties go by
+  code. A coverage gets its standings and hearings from the same function.
 - A coverage's `unplaced_stations` has just the stations that have an arrival and had no position at
   the origin time. A selection's has just those that are so for an event that it read, in order of
   code, each with the number of those events and the first that was read.
 - A selection only goes through the catalog once it has been given a turn.
-- A selection's question, and the page that a list is asked for, are only used once the query has
-  passed the check for unknown names. What that check refuses is only tested, with generated names on
-  each of those routes.
+- A selection's question, a coverage's default reach, and the page that a list is asked for, are only
+  used once the query has passed the check for unknown names. What that check refuses is only tested,
+  with generated names on each of those routes.
 - A ranked station is still broken exactly when a fault covers the time that was read from the clock.
 - Given the caller's role, a technician's routes let in just technicians and admins, and an
   analyst's just analysts and admins.
@@ -99,6 +134,7 @@ JSON. They say nothing of a request that fails or panics. So these are only test
   read when it arrives.
 - The order of the coverage's `stations` and `unplaced_stations`, and its gaps other than the largest.
 - That a write saves what was sent, its limits, retries, and writers who act at the same time.
+- Which reaches and defaults are refused, and that a correction replaces, removes or keeps a reach.
 - Which arrival is named when a batch or an origin time is refused, and that the refusal saves nothing.
 - Signing in, and which role each route asks for. A search tries every route as each role, and finds
   no way to change another role's tables.
@@ -110,16 +146,17 @@ JSON. They say nothing of a request that fails or panics. So these are only test
 The selection and the coverage are compared, field by field, with two plain models. The one in
 src/records.tests has generated worlds and ten crowded ones, whose stations move, lose their
 positions and break in the future. The one in test/large_catalog.py has 2,200 events, and
-stations whose first position was never logged.
+stations whose first position was never logged. Both have reaches, and ask with and without a default.
 
 These are checked at run time, and not proved. On every write, the database checks that a station has
 one position at a time, that a position or a fault ends after it starts, that an arrival is within an
 hour after its origin time, and that each time is in the years 0000 to 9999.
 
 A selection reads every event in its period. With 100 stations, 370,000 faults, 100,000 events and
-2 million arrivals, that took about 3 s, and the server used about 100 MB. One that takes over two
-minutes fails with 504. One that needs over 256 MiB, as a list of a million events does, fails with
-507. So split a much larger catalog with `from` and `until`.
+2 million arrivals, that took about 3 s, and the server used about 100 MB. A reach of 30 steps on
+every position added up to a fifth to both. One that takes over two minutes fails with 504. One that
+needs over 256 MiB, as a list of a million events does, fails with 507. So split a much larger
+catalog with `from` and `until`.
 
 Each copy of the server runs 8 selections at once, and 4 for one account. The rest wait, which counts
 toward their two minutes. That leaves connections to the database for other requests, as long as
