@@ -1,13 +1,17 @@
 # Notes
 
 ## Open questions
-None.
+- Should an S wave count if a fault began after the station's first arrival, and covers the S wave?
+  The station still counts, so the ticket could be read as yes. But SPEC.md and rule 2 say never while
+  its clock was faulty, so today that S wave is left out of `s_station_count`, and the station is
+  credited with an event that lacks only that (rule 6).
 
 ## Rules that must always hold
 1. A station counts once for an event, however many waves it recorded.
 2. A station never counts while its clock was faulty or it was out, even if that's logged afterward.
+   So an S wave that it timed during a fault never adds to `s_station_count`.
 3. The compass gaps around an event, in whole degrees, total exactly 360.
-4. I get every event that meets my three requirements, and no other.
+4. I get every event that meets my four requirements, and no other.
 5. Tightening a requirement never adds an event to my selection.
 6. A station is credited with just the events that its repair alone would have made usable, apart
    from those that rule 13 takes from it, and the station with the most comes first.
@@ -25,6 +29,10 @@ None.
 14. A reach never changes which stations count, or which events I get.
 15. `silent_stations` says just what the coverages of the period's events say, taken together, given
     the same default.
+16. With `min_s_stations` left out or 0, S waves are like any other: only `s_station_count` tells them
+    apart.
+17. An event's `s_station_count` is the same in a selection as in its coverage, and is never more than
+    its `station_count`.
 
 ## Other rules
 - A name that a selection, a coverage or a list doesn't take is refused even with no value, and
@@ -33,13 +41,19 @@ None.
   limit. A coverage's query is checked before its event is looked for.
 - A value that's exactly at a limit meets it. `min_stations` is at least 1, and `max_nearest_km` has
   at most three decimals.
+- `min_s_stations` is a whole number from 0 up, and may be larger than `min_stations`. An empty one
+  means 0. Any other value, one that doesn't fit in 64 bits, or a second one gets 400 with `field`
+  `min_s_stations`. A coverage doesn't take it.
 - Two codes at one site are two stations, so a vault with two sensors counts twice if each has a code.
 - A fault spoils a record if it covers any moment from the event's origin time to the station's first
   arrival, both included. One that begins after the P wave and before the S wave leaves the station
   counted. If the station has no arrival, only the origin time is looked at, so one that goes out a
   second later is `silent`, and isn't credited with the event.
 - A station that has an arrival during an outage doesn't count: the technician's log is believed.
-- The nearest station and the gaps only take in the stations that count.
+- An S wave is an arrival whose phase begins with S, so `Sg` is one and `PmS` isn't. `s_station_count`
+  is always there. It's the number of stations that count and have an S wave at a moment that none of
+  their faults covers, with or without a P wave.
+- The nearest station and the gaps only take in the stations that count, by any wave.
 - Distances are from the epicenter, along a sphere of radius 6,371 km, to the nearest meter. Depth
   and elevation play no part.
 - Each direction is rounded to a whole degree before the gaps are taken. Two stations in the same
@@ -52,15 +66,19 @@ None.
 - A selection's `unplaced_stations` is always there. It lists, by code, each station that has an
   arrival for an event in the period and had no position at its origin time. `event_count` counts
   those events, however many phases each has, and `first_event_id` is the first by origin time and
-  then by id. Neither faults nor the three requirements affect the list. A station with no position
+  then by id. Neither faults nor the four requirements affect the list. A station with no position
   and no arrival is taken as not installed, so it's neither listed nor ranked.
 - The coverage lists the stations clockwise from north, after any that have no direction, and ties go
   by code. Its gaps begin with the one that follows the first station that counts. Its
   `unplaced_stations` go by their first arrivals, and then by code.
 - A station that has both kinds of fault is shown as `outage`, and its repair mends both.
-- A near miss is an event that fails the requirements, and would meet all three if one station that
+- A near miss is an event that fails the requirements, and would meet all four if one station that
   was broken at the time had counted. An event that needs two repairs is credited to neither station.
   One that either of two repairs would rescue is credited to both, if each could have heard it.
+- A broken station with no arrival for an event is supposed to have given an S wave. One that has
+  arrivals is supposed to have given just those.
+- A station that counts, but timed all of its S waves during faults, is credited with an event that
+  lacks only one more S station. Its `standing` stays `counted`.
 - A reach has 1 to 30 steps. Their magnitudes are from -10 to 10, and rise. Their distances are from
   0 to 20,100 km, have at most three decimals, and never fall. Any other gets 400, with a `field`
   that begins with `reach`, and saves nothing.
@@ -81,10 +99,11 @@ None.
   `in_reach` for an event in the period, even one whose arrivals haven't been entered yet.
   `missed_count` counts those events. The most come first, and ties go by code. `first_event_id` and
   `last_event_id` go by origin time and then by id. `in_reach_count` counts the period's events for
-  which it was `in_reach`, and `counted` or `silent`. The three requirements don't affect the list.
+  which it was `in_reach`, and `counted` or `silent`. The four requirements don't affect the list.
 - The ranking has every station that had a position and was broken during an event in the period,
-  even if it has no rescues or has since been mended. Ties go by code. A station is still broken if a
-  fault covers the moment of the request.
+  even if it has no rescues or has since been mended. One whose faults only spoiled S waves is there
+  only if it has a rescue. Ties go by code. A station is still broken if a fault covers the moment of
+  the request.
 - A station's code is 1 to 16 capital letters or digits. It can only be deleted while it has no
   positions, faults or arrivals. Deleting an event deletes its arrivals.
 - A phase is up to 8 letters that begin with P or S. A station has one arrival of each phase for an
