@@ -40,7 +40,9 @@ pub data Station { positions: List<Position> = [], faults: List<Fault> = [] }
 // The stations, by their codes.
 pub type Network = Map<Text, Station>
 
-pub data Arrival { station: Text, time: Moment }
+pub data Arrival { station: Text, phase: Text, time: Moment }
+
+fn Arrival.is_s_wave(self) -> Bool { @phase.starts_with("S") }
 
 pub data Quake {
   origin_time: Moment,
@@ -59,6 +61,10 @@ pub fn Standing.is_broken(self) -> Bool {
   self is :outage | :clock_fault
 }
 
+// What a station has of an event's S waves. They're spoiled if it timed each one during a fault,
+// which can happen even if it counts, since a fault may begin after its first arrival.
+pub type SWaves = absent | spoiled | sound
+
 // One station, as seen from an epicenter.
 pub data Sighting {
   station: Text,
@@ -66,6 +72,7 @@ pub data Sighting {
   standing: Standing,
   hearing: Hearing,
   has_arrival: Bool,
+  s_waves: SWaves,
 }
 
 fn Station.position_at(self, moment: Moment) -> read Position? {
@@ -123,6 +130,17 @@ fn Station.standing(self, origin_time: Moment, first_arrival: Moment?) -> Standi
   if first_arrival is none { :silent } else { :counted }
 }
 
+fn Station.s_waves(self, code: Str, quake: Quake) -> SWaves {
+  var found = SWaves.absent
+  for arrival in quake.arrivals {
+    if arrival.station != code or not arrival.is_s_wave() { continue }
+    if not @is_broken_at(arrival.time) { return :sound }
+    found = :spoiled
+  }
+
+  found
+}
+
 // Whether the station was working when the earthquake began, and when it timed one of its waves.
 spec fn recorded_soundly(station: Station, code: Str, quake: Quake) -> Bool {
   is_sound_at(station, quake.origin_time) and any arrival in quake.arrivals {
@@ -157,6 +175,7 @@ fn sight(station: Station, code: Str, quake: Quake) -> Sighting? {
     standing: station.standing(quake.origin_time, first_arrival),
     hearing: reach.hearing(position.reach, quake.magnitude, path.meters),
     has_arrival: first_arrival is not none,
+    s_waves: if first_arrival is none { :absent } else { station.s_waves(code, quake) },
   }
 }
 
@@ -331,6 +350,7 @@ spec fn Sighting.differs_only_in_hearing(self, other: Sighting) -> Bool {
     and @path == other.path
     and @standing == other.standing
     and @has_arrival == other.has_arrival
+    and @s_waves == other.s_waves
 }
 
 pub spec fn differ_only_in_hearing(a: [Sighting], b: [Sighting]) -> Bool {

@@ -10,7 +10,7 @@ const to_south = Place { latitude: 7.0, longitude: 39.0 }
 
 // The earthquake is at second 100.
 fn seen(station: Station, arrival_seconds: [Int]) -> List<Sighting> {
-  arrivals = arrival_seconds.map(n => Arrival { station: "FURI", time: second(n) })
+  arrivals = arrival_seconds.map(n => Arrival { station: "FURI", phase: "P", time: second(n) })
   sightings(Map.of_pairs([("FURI", station)]), Quake {
     origin_time: second(100),
     epicenter,
@@ -81,4 +81,31 @@ test "hearing goes by the position at the origin time, whatever the faults and t
 
   found = seen(Station { positions, faults: [outage(0, fault_ends_at)] }, arrival_seconds)
   expect found[0].hearing == if moved_at == 100 { :in_reach } else { :out_of_reach }
+}
+
+// Each arrival is a station's code, a phase and a second.
+fn s_waves_with(faults: List<Fault>, picks: [(Str, Str, Int)]) -> SWaves {
+  arrivals = picks.map(((station, phase, n)) => Arrival { station, phase, time: second(n) })
+  quake = Quake { origin_time: second(100), epicenter, magnitude: none, arrivals }
+  Station { faults }.s_waves("FURI", quake)
+}
+
+test "an S wave is an arrival of the station's own whose phase begins with S" {
+  expect s_waves_with([], [("FURI", each("S", "Sg", "Sn", "ScP"), 120)]) == :sound
+  expect s_waves_with([], [("FURI", each("P", "PmS", "PS"), 120), ("AAE", "S", 120)]) == :absent
+}
+
+test "S waves are spoiled only if a fault covers each of them" {
+  kind = each(FaultKind.all)
+  picks = [("FURI", "P", 110), ("FURI", "Sn", 120), ("FURI", "Sg", 125)]
+  for (start, end, expected) in [
+    (120, 126, SWaves.spoiled),
+    (111, 120, SWaves.sound),
+    (120, 125, SWaves.sound),
+    (121, 126, SWaves.sound),
+  ] {
+    faults: List<Fault> = [Fault { period: period(start, end), kind }]
+    expect s_waves_with(faults, picks) == expected
+    expect s_waves_with(faults, picks.reversed()) == expected
+  }
 }

@@ -174,11 +174,22 @@ fn walked_gaps(counted: [Seen]) -> List<Int> {
   gaps
 }
 
-data Figures { station_count: Int, nearest_km: Km?, largest_gap_degrees: Int }
+// The stations that have an S wave, which they timed while they were working.
+fn World.sound_s_stations(self, event: ModelEvent) -> List<Text> {
+  Site.all
+    .filter(site => {
+      event.picks[Int(site)].s is some(delay)
+        and @stations[Int(site)].faults_at(event.origin + delay).is_empty()
+    })
+    .map(site => site.code())
+}
 
-fn figures(counted: [Seen]) -> Figures {
+data Figures { station_count: Int, s_station_count: Int, nearest_km: Km?, largest_gap_degrees: Int }
+
+fn figures(counted: [Seen], with_s: [Text]) -> Figures {
   Figures {
     station_count: counted.size,
+    s_station_count: counted.count(seen => with_s.has(seen.station)),
     nearest_km: counted.map(seen => seen.distance_km).min(),
     largest_gap_degrees: walked_gaps(counted).max() else panic("there's always a gap"),
   }
@@ -279,7 +290,8 @@ fn World.answer(self, question: Question) -> Answer {
     event = @events[id - 1]
     seen = @seen_from(event, question.default_reach)
     counted = seen.filter(each => each.standing is :counted)
-    is_usable = question.accepts(figures(counted))
+    with_s = @sound_s_stations(event)
+    is_usable = question.accepts(figures(counted, with_s))
     if is_usable {
       listed.push(Listed {
         id,
@@ -287,13 +299,13 @@ fn World.answer(self, question: Question) -> Answer {
         latitude: event.epicenter.latitude(),
         longitude: event.epicenter.longitude(),
         magnitude: event.magnitude(),
-        figures: format.Flat(figures(counted)),
+        figures: format.Flat(figures(counted, with_s)),
       })
     }
 
     for broken in seen.filter(each => each.standing is :outage | :clock_fault) {
       edit own = near_misses.get_or_insert(broken.station, [])
-      if not is_usable and question.accepts(figures(counted + [broken])) {
+      if not is_usable and question.accepts(figures(counted + [broken], with_s)) {
         own.push(NearMiss {
           id,
           hearing: broken.hearing,
@@ -339,7 +351,7 @@ fn World.coverage(self, event: ModelEvent, default_reach: ModelReach = no_reach)
   counted = seen.filter(each => each.standing is :counted)
   heard = event.heard_by()
   Coverage {
-    figures: format.Flat(figures(counted)),
+    figures: format.Flat(figures(counted, @sound_s_stations(event))),
     gaps_degrees: walked_gaps(counted),
     stations: seen.sorted_by(each => each.azimuth_degrees else -1),
     unplaced_stations: Set.of(heard.filter(code => seen.all(each => each.station != code))),

@@ -16,7 +16,14 @@ fn event(
 ) -> Observation {
   sightings = stations.map(((station, azimuth, standing)) => {
     path = Path { meters: 9000, azimuth }
-    Sighting { station, path, standing, hearing, has_arrival: standing is :counted or has_arrival }
+    Sighting {
+      station,
+      path,
+      standing,
+      hearing,
+      has_arrival: standing is :counted or has_arrival,
+      s_waves: :absent,
+    }
   })
 
   Observation(event_id, sightings, Set())

@@ -72,7 +72,7 @@ data Coverage is Json {
 }
 
 spec fn Coverage.shows(self, observation: Observation) -> Bool {
-  @summary.value.describes(observation.paths_that_count())
+  @summary.value.describes(observation)
     and @unplaced_stations == observation.unplaced.keys()
     and @stations.size == observation.sightings.size
     and every sighting in observation.sightings {
@@ -117,10 +117,9 @@ fn show_coverage(
   event = events.find(edit tx, id)
   stations = records.read_network(edit tx, given?.reach)
   observation = records.observe(edit tx, stations, [event])[0].observation
-  counted = observation.counted_paths()
   Coverage {
-    summary: Flat(summarize(counted)),
-    gaps_degrees: compass.gaps(selection.azimuths(counted)),
+    summary: Flat(summarize(observation)),
+    gaps_degrees: compass.gaps(selection.azimuths(observation.counted_paths())),
     stations: clockwise_views(observation.sightings),
     unplaced_stations: observation.unplaced.keys(),
   }

@@ -49,7 +49,7 @@ test "coverage names a station that has arrivals but had no position" {
     add_ring()
     coverage = admin().get("/events/{quake_on("2019-01-04", ["N"])}/coverage")
     expect coverage.body
-      == `{"station_count":0,"largest_gap_degrees":360,"gaps_degrees":[360],"stations":[],"unplaced_stations":["N"]}`
+      == `{"station_count":0,"s_station_count":0,"largest_gap_degrees":360,"gaps_degrees":[360],"stations":[],"unplaced_stations":["N"]}`
     expect admin().get("/events/99/coverage").status() == 404
   })
 }

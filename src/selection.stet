@@ -25,6 +25,10 @@ pub spec fn Observation.paths_that_count(self) -> [Path] {
   @sightings.filter(sighting => sighting.standing is :counted).map(sighting => sighting.path)
 }
 
+pub spec fn count_with_s_wave(sightings: [Sighting]) -> Int {
+  sightings.count(sighting => sighting.standing is :counted and sighting.s_waves is :sound)
+}
+
 pub proof fn same_paths_count(a: [Sighting], b: [Sighting]) {
   require network.differ_only_in_hearing(a, b)
   claim a.filter(sighting => sighting.standing is :counted).map(sighting => sighting.path)
@@ -50,6 +54,12 @@ pub fn Observation.counted_paths(self) -> List<Path> {
   } else {
     none
   })
+}
+
+pub fn Observation.s_station_count(self) -> Int {
+  claim result == count_with_s_wave(@sightings)
+
+  @sightings.count(sighting => sighting.standing is :counted and sighting.s_waves is :sound)
 }
 
 pub fn azimuths(paths: [Path]) -> List<compass.Azimuth> {

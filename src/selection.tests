@@ -28,13 +28,21 @@ test "a station on the epicenter counts, and closes no gap" {
 test "only the stations that count make an event usable, whatever their hearing" {
   (standing, hearing) = (each(network.Standing.all), each(reach.Hearing.all))
   sightings: List<Sighting> = [
-    Sighting { station: "A", path: path(9000, 0), standing: :counted, hearing, has_arrival: true },
+    Sighting {
+      station: "A",
+      path: path(9000, 0),
+      standing: :counted,
+      hearing,
+      has_arrival: true,
+      s_waves: :absent,
+    },
     Sighting {
       station: "B",
       path: path(1000, 180),
       standing,
       hearing,
       has_arrival: standing != :silent,
+      s_waves: :absent,
     },
   ]
 

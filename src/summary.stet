@@ -1,11 +1,17 @@
-// The three figures that a reply gives for an event.
+// The four figures that a reply gives for an event.
 import json { Json }
-import ./globe { Kilometers, Path }
-import ./selection
+import ./globe { Kilometers }
+import ./selection { Observation }
 
-pub data Summary is Json { station_count: Int, nearest_km: Kilometers?, largest_gap_degrees: Int }
+pub data Summary is Json {
+  station_count: Int,
+  s_station_count: Int,
+  nearest_km: Kilometers?,
+  largest_gap_degrees: Int,
+}
 
-pub spec fn Summary.describes(self, counted: [Path]) -> Bool {
+pub spec fn Summary.describes(self, observation: Observation) -> Bool {
+  counted = observation.paths_that_count()
   is_nearest = if @nearest_km is some(km) {
     (any path in counted { path.meters == km.units })
       and every path in counted { km.units <= path.meters }
@@ -14,16 +20,18 @@ pub spec fn Summary.describes(self, counted: [Path]) -> Bool {
   }
 
   @station_count == counted.size
+    and @s_station_count == selection.count_with_s_wave(observation.sightings)
     and is_nearest
     and selection.is_largest_gap(counted, @largest_gap_degrees)
 }
 
-pub fn summarize(counted: [Path]) -> Summary {
-  claim result.describes(counted)
+pub fn summarize(observation: Observation) -> Summary {
+  claim result.describes(observation)
 
-  quality = selection.measure(counted)
+  quality = selection.measure(observation.counted_paths())
   Summary {
     station_count: quality.station_count,
+    s_station_count: observation.s_station_count(),
     nearest_km: quality.nearest.map(meters => Kilometers.units(meters)),
     largest_gap_degrees: quality.largest_gap,
   }

@@ -46,7 +46,7 @@ spec fn is_selection(
   wanted = qualifying(catalog, requirements)
   selected.size == wanted.size and every at in 0..selected.size {
     identical(selected[at].event.value, wanted[at].event)
-      and selected[at].summary.value.describes(wanted[at].observation.paths_that_count())
+      and selected[at].summary.value.describes(wanted[at].observation)
   }
 }
 
@@ -323,7 +323,7 @@ pub fn Survey.add(edit self, observed: Observed) {
   @unplaced_tally.add(observation)
   @silent_tally.add(observation)
   if observation.is_usable(@requirements) {
-    figures = summarize(observation.counted_paths())
+    figures = summarize(observation)
     @selected.push(Selected { event: Flat(observed.event), summary: Flat(figures) })
   }
 }

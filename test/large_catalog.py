@@ -82,6 +82,16 @@ def add_sizes(rng, stations, events):
             event["place"]["magnitude"] = rng.randrange(-10, 40) / 10
 
 
+def add_later_waves(rng, events):
+    """Most stations that have a P wave get a later one or two, which needn't be S waves."""
+    for event in events:
+        event["later"] = [
+            (code, phase, p_time + rng.randrange(1, 20))
+            for code, p_time in event["p"].items()
+            for phase in rng.sample(["S", "Sg", "Sn", "PmS"], rng.randrange(3))
+        ]
+
+
 def enter_station(station):
     path = f"/stations/{station['code']}"
     call("POST", "/stations", {"code": station["code"], "name": "Somewhere in the rift"})
@@ -95,11 +105,8 @@ def enter_station(station):
 
 def enter_event(event):
     event["id"] = call("POST", "/events", {**event["place"], "origin_time": stamp(event["origin"])})["id"]
-    arrivals = [
-        {"station": code, "phase": phase, "time": stamp(p_time + delay)}
-        for code, p_time in event["p"].items()
-        for phase, delay in [("P", 0), ("S", 9)]
-    ]
+    waves = [(code, "P", p_time) for code, p_time in event["p"].items()] + event["later"]
+    arrivals = [{"station": code, "phase": phase, "time": stamp(seconds)} for code, phase, seconds in waves]
     call("POST", f"/events/{event['id']}/arrivals", {"arrivals": arrivals})
 
 
@@ -118,9 +125,10 @@ def gaps(paths):
     return [b - a for a, b in zip(around, around[1:] + [around[0] + 360])]
 
 
-def figures(paths):
+def figures(event):
+    paths = counted_paths(event)
     nearest = {"nearest_km": min(meters for meters, _ in paths) / 1000} if paths else {}
-    return {"station_count": len(paths), **nearest, "largest_gap_degrees": max(gaps(paths))}
+    return {"station_count": len(paths), "s_station_count": len(event["s"]), **nearest, "largest_gap_degrees": max(gaps(paths))}
 
 
 def qualifies(paths, count, km, gap):
@@ -154,6 +162,17 @@ def sightings(stations, event):
         yield code, standing, meters_and_azimuth(event["place"], place_of(station, event))
 
 
+def s_stations(stations, event):
+    """The stations that count, and that timed an S wave while they were working."""
+    counted = {code for code, standing, _ in event["seen"] if standing == "counted"}
+    return {
+        station["code"]
+        for station in stations
+        for code, phase, seconds in event["later"]
+        if code == station["code"] and code in counted and phase[0] == "S" and not fault_kinds(station, seconds, seconds)
+    }
+
+
 def hearing(event, code, meters, default):
     reach, magnitude = event["reaches"][code] or default, event["place"].get("magnitude")
     if reach is None or magnitude is None:
@@ -174,7 +193,7 @@ def expected_answer(stations, events, limits, default=None):
         is_usable = qualifies(counted, *limits)
         if is_usable:
             origin_time = stamp(event["origin"]).replace("+00:00", ".000Z")
-            selected.append({"id": event["id"], "origin_time": origin_time, **event["place"], **figures(counted)})
+            selected.append({"id": event["id"], "origin_time": origin_time, **event["place"], **figures(event)})
         for code in event["unplaced"]:
             unused.setdefault(code, []).append(event["id"])
         for code, standing, path in event["seen"]:
@@ -242,7 +261,7 @@ def expected_coverage(event, default):
         for code, standing, (meters, azimuth) in event["seen"]
     ]
     stations.sort(key=lambda station: (station["azimuth_degrees"], station["station"]))
-    return {**figures(counted), "gaps_degrees": gaps(counted), "stations": stations, "unplaced_stations": event["unplaced"]}
+    return {**figures(event), "gaps_degrees": gaps(counted), "stations": stations, "unplaced_stations": event["unplaced"]}
 
 
 def short_form(reach):
@@ -290,12 +309,14 @@ def check():
     stations = [make_station(rng, number) for number in range(STATIONS)]
     events = [make_event(rng, stations) for _ in range(EVENTS)]
     add_sizes(rng, stations, events)
+    add_later_waves(rng, events)
     with ThreadPoolExecutor(4) as clients:
         list(clients.map(enter_station, stations))
         list(clients.map(enter_event, events))
 
     for event in events:
         event["seen"] = list(sightings(stations, event))
+        event["s"] = s_stations(stations, event)
         event["unplaced"] = unplaced(stations, event)
         event["reaches"] = {s["code"]: place_of(s, event).get("reach") for s in stations if place_of(s, event)}
     check_tightening(stations, events)
