@@ -15,7 +15,7 @@ fn ask(more: Str = "") -> Reply {
   admin().get("/selection?min_stations=3&max_nearest_km=50&max_gap_degrees=180&{more}")
 }
 
-data Repair is Json {
+pub data Repair is Json {
   station: Text,
   rescued_count: Int,
   rescued_event_ids: List<Int>,
@@ -23,7 +23,7 @@ data Repair is Json {
   assumed_count: Int,
 }
 
-fn credited(station: Str, ids: [Int], out_of_reach: Int = 0, assumed: Int = 0) -> Repair {
+pub fn credited(station: Str, ids: [Int], out_of_reach: Int = 0, assumed: Int = 0) -> Repair {
   Repair {
     station,
     rescued_count: ids.size,

@@ -141,7 +141,7 @@ fn send_optional_fields(code: Str) {
   event_id = admin().post("/events", event).int_at("id")
   expect admin().patch("/events/{event_id}", event).status() == 200
   expect admin().get("/events/{event_id}/coverage?default_reach=1:50").status() == 200
-  expect admin().get("{selection_path}&default_reach=1:50").status() == 200
+  expect admin().get("{selection_path}&min_s_stations=1&default_reach=1:50").status() == 200
 }
 
 fn set_up_roles(name: Str) -> Customer {

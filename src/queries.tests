@@ -29,7 +29,7 @@ test "a mistyped name is refused, and doesn't select the wrong events" {
 
 // The names that each route takes, as README.md gives them.
 table Route | path: Str            | names: Str {
-  selection | "/selection"         | "min_stations max_nearest_km max_gap_degrees from until default_reach"
+  selection | "/selection"         | "min_stations max_nearest_km max_gap_degrees min_s_stations from until default_reach"
   coverage  | "/events/1/coverage" | "default_reach"
   stations  | "/stations"          | "after limit"
   events    | "/events"            | "after limit"
@@ -40,6 +40,7 @@ table Name        | good_value: Str {
   min_stations    | "3"
   max_nearest_km  | "50"
   max_gap_degrees | "180"
+  min_s_stations  | "2"
   from            | "2025-01-01T00:00:00Z"
   until           | ""
   default_reach   | "1:50,2:110"

@@ -184,6 +184,13 @@ fn World.sound_s_stations(self, event: ModelEvent) -> List<Text> {
     .map(site => site.code())
 }
 
+// The stations that are supposed to give an S wave once they're mended.
+fn ModelEvent.supposed_s_stations(self) -> List<Text> {
+  Site.all
+    .filter(site => @waves(site).is_empty() or @picks[Int(site)].s is not none)
+    .map(site => site.code())
+}
+
 data Figures { station_count: Int, s_station_count: Int, nearest_km: Km?, largest_gap_degrees: Int }
 
 fn figures(counted: [Seen], with_s: [Text]) -> Figures {
@@ -199,6 +206,7 @@ data Question {
   stations: Int,
   km: Km,
   gap: Int,
+  s_stations: Int? = none,
   from: Tick? = none,
   until: Tick? = none,
   default_reach: ModelReach = no_reach,
@@ -206,6 +214,7 @@ data Question {
 
 fn Question.accepts(self, figures: Figures) -> Bool {
   figures.station_count >= @stations
+    and figures.s_station_count >= (@s_stations else 0)
     and (figures.nearest_km is some(km) and km <= @km)
     and figures.largest_gap_degrees <= @gap
 }
@@ -305,7 +314,8 @@ fn World.answer(self, question: Question) -> Answer {
 
     for broken in seen.filter(each => each.standing is :outage | :clock_fault) {
       edit own = near_misses.get_or_insert(broken.station, [])
-      if not is_usable and question.accepts(figures(counted + [broken], with_s)) {
+      mended = with_s + event.supposed_s_stations().filter(code => code == broken.station)
+      if not is_usable and question.accepts(figures(counted + [broken], mended)) {
         own.push(NearMiss {
           id,
           hearing: broken.hearing,
@@ -410,6 +420,7 @@ fn World.enter(self) {
 
 fn Question.path(self) -> Text {
   var path = "/selection?min_stations={@stations}&max_nearest_km={@km}&max_gap_degrees={@gap}"
+  if @s_stations is some(count) { path.add("&min_s_stations={count}") }
   if @from is some(tick) { path.add("&from={moment(tick)}") }
   if @until is some(tick) { path.add("&until={moment(tick)}") }
   if @default_reach != no_reach { path.add("&default_reach={@default_reach.short_form()}") }
@@ -431,6 +442,9 @@ fn questions() -> List<Question> {
   all.push(Question { ..usual, from: 2, until: 6 })
   all.push(Question { ..usual, default_reach: usual_reach })
   all.push(Question { ..usual, from: 2, until: 6, default_reach: usual_reach })
+  all.push(Question { ..usual, s_stations: 0 })
+  all.push(Question { ..usual, s_stations: 2 })
+  all.push(Question { stations: 1, km: 4, gap: 360, s_stations: 2, default_reach: usual_reach })
   all
 }
 

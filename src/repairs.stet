@@ -9,9 +9,11 @@ spec fn would_rescue(
   observation: Observation,
   requirements: Requirements,
 ) -> Bool {
+  s_stations = selection.count_with_s_wave(observation.sightings)
+  gained = if sighting.has_arrival and sighting.s_waves is :absent { 0 } else { 1 }
   sighting.standing is :outage | :clock_fault
     and not observation.qualifies(requirements)
-    and requirements.hold_for(observation.paths_that_count() + [sighting.path])
+    and requirements.hold_for(observation.paths_that_count() + [sighting.path], s_stations + gained)
 }
 
 // Whether the station would be credited with the event if there were no reaches.
@@ -110,7 +112,8 @@ pub fn Tally.add(edit self, observation: Observation, requirements: Requirements
   }
 
   counted = observation.counted_paths()
-  is_usable = requirements.are_met_by(counted)
+  s_stations = observation.s_station_count()
+  is_usable = requirements.are_met_by(counted, s_stations)
   for at, sighting in observation.sightings {
     invariant every code: Text {
       is_done = any seen in observation.sightings[..at] {
@@ -128,7 +131,10 @@ pub fn Tally.add(edit self, observation: Observation, requirements: Requirements
 
     // A broken station is ranked even if it rescues nothing.
     edit credit = @credits.get_or_insert(sighting.station, Credit {})
-    if not is_usable and requirements.are_met_with(counted, sighting.path) {
+
+    // One with no arrival is supposed to have given an S wave. Any other gives just what it has.
+    has_s_wave = not sighting.has_arrival or sighting.s_waves != :absent
+    if not is_usable and requirements.are_met_with(counted, s_stations, sighting.path, has_s_wave) {
       credit.add(observation.event_id, sighting)
     }
   }

@@ -6,6 +6,7 @@ const requirements = Requirements {
   min_stations: 3,
   max_nearest_meters: 9000,
   max_gap_degrees: 180,
+  min_s_stations: 0,
 }
 
 fn event(

@@ -126,6 +126,7 @@ fn show_coverage(
 }
 
 type StationCount = Int where it >= 1
+type SStationCount = Int where it >= 0
 type NearestLimit = Kilometers where it >= 0
 type GapLimit = Int where 0 <= it <= 360
 
@@ -133,6 +134,7 @@ data Question is http.Query {
   min_stations: StationCount,
   max_nearest_km: NearestLimit,
   max_gap_degrees: GapLimit,
+  min_s_stations: SStationCount? = none,
   from: Moment? = none,
   until: Moment? = none,
   default_reach: reach.ShortForm? = none,
@@ -142,6 +144,7 @@ spec fn Question.asks_for(self, requirements: Requirements) -> Bool {
   requirements.min_stations == @min_stations
     and requirements.max_nearest_meters == @max_nearest_km.units
     and requirements.max_gap_degrees == @max_gap_degrees
+    and requirements.min_s_stations == (@min_s_stations else 0)
 }
 
 // A selection keeps one of the database's 16 connections until it's done, so only this many run at
@@ -218,6 +221,7 @@ fn select_events(edit tx: Tx, question: Question, now: Moment) -> Answer {
     min_stations: question.min_stations,
     max_nearest_meters: question.max_nearest_km.units,
     max_gap_degrees: question.max_gap_degrees,
+    min_s_stations: question.min_s_stations else 0,
   }
 
   stations = records.read_network(edit tx, question.default_reach?.reach)

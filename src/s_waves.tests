@@ -1,7 +1,9 @@
 // What S waves do to a selection, in a story that goes on from README.md's example. There AWSH has
 // a P and an S wave, ANKE has a P wave at 00:52:31.6, and ADAM is out.
+import json { Json }
 import keys
 import server/scenarios { Reply }
+import ./hearing { Repair, credited }
 import ./scenes { admin, enter_arrivals, enter_event, log_fault, with_server }
 
 with scenarios, Keys, keys.KeyChecks = scenes.test_keys()
@@ -64,5 +66,100 @@ test "an S wave that was timed during a fault adds nothing, though its station c
     expect_counts(2, s_stations: 1)
     expect admin().patch("/faults/{fault}", `{"ends_at":"2025-01-04T00:52:39Z"}`).status() == 200
     expect_counts(2, s_stations: 2)
+  })
+}
+
+// ## The requirement, and the ranking
+
+data Listed { id: Int, s_station_count: Int }
+data Answer is Json { events: List<Listed>, repairs: List<Repair> }
+
+fn requiring(s_stations: Int, more: Str = "") -> Answer {
+  json.decode<Answer>(ask("min_s_stations={s_stations}&{more}").body)
+}
+
+fn first_event(s_station_count: Int) -> List<Listed> { [Listed { id: 1, s_station_count }] }
+
+test "asking for no more S stations than an event has changes nothing" {
+  with_server(() => {
+    scenes.enter_example()
+    expect requiring(1) == Answer { events: first_event(1), repairs: [credited("ADAM", [])] }
+    for value in ["0", "1", ""] { expect ask("min_s_stations={value}").body == ask().body }
+  })
+}
+
+test "a broken station with no arrival is supposed to have given an S wave, if it's in reach" {
+  with_server(() => {
+    scenes.enter_example()
+    expect requiring(2) == Answer { events: [], repairs: [credited("ADAM", [1], assumed: 1)] }
+    expect requiring(2, "default_reach=2:60").repairs == [credited("ADAM", [], out_of_reach: 1)]
+    for too_many in [3, Int.max_value()] {
+      expect requiring(too_many) == Answer { events: [], repairs: [credited("ADAM", [])] }
+    }
+  })
+}
+
+fn give_ankober_an_s_wave() {
+  scenes.enter_example()
+  send("ANKE", "PmS", 36)
+  send("ANKE", "Sg", 39)
+}
+
+test "another S wave lets the event meet a higher requirement" {
+  with_server(() => {
+    give_ankober_an_s_wave()
+    expect requiring(2) == Answer { events: first_event(2), repairs: [credited("ADAM", [])] }
+    expect requiring(3) == Answer { events: [], repairs: [credited("ADAM", [1], assumed: 1)] }
+  })
+}
+
+fn add_mojo() {
+  give_ankober_an_s_wave()
+  _ = scenes.add_station("MOJO", 8.6, 39.12)
+  _ = log_fault("MOJO", "clock", "2024-12-20T00:00:00Z")
+}
+
+test "a broken station that has arrivals would have given just those" {
+  adama = credited("ADAM", [1], assumed: 1)
+  with_server(() => {
+    add_mojo()
+    expect requiring(3).repairs == [adama, credited("MOJO", [1], assumed: 1)]
+    send("MOJO", "P", 38)
+    expect requiring(3).repairs == [adama, credited("MOJO", [])]
+    send("MOJO", "S", 50)
+    expect requiring(3).repairs == [adama, credited("MOJO", [1])]
+    expect requiring(4).repairs == [credited("ADAM", []), credited("MOJO", [])]
+  })
+}
+
+test "an S wave needs no P wave, and the requirement may be larger than min_stations" {
+  path = "/selection?min_stations=1&max_nearest_km=50&max_gap_degrees=360&min_s_stations="
+  with_server(() => {
+    add_mojo()
+    send("MOJO", "P", 38)
+    send("MOJO", "S", 50)
+    id = enter_event("2025-02-01T00:00:00Z", 9.05, 39.9)
+    expect admin().get("/events/2/coverage").int_at("s_station_count") == 0
+    expect enter_arrivals(id, [("AWSH", "S", "2025-02-01T00:00:09Z")]).status() == 204
+    expect json.decode<Answer>(admin().get("{path}1").body).events
+      == first_event(2) + [Listed { id: 2, s_station_count: 1 }]
+    expect json.decode<Answer>(admin().get("{path}2").body) == Answer {
+      events: first_event(2),
+      repairs: [credited("ADAM", [2], assumed: 1), credited("MOJO", [2], assumed: 1)],
+    }
+  })
+}
+
+test "any other min_s_stations is refused, and so is one in a coverage" {
+  with_server(() => {
+    scenes.enter_example()
+    bad = [
+      "-1", "1.5", "two", "1&min_s_stations=2", "&min_s_stations=2", "1&min_s_stations=", "1e1",
+      "%20", "null", "9223372036854775808",
+    ]
+    refusals = bad.map(value => ask("min_s_stations={value}"))
+    for refusal in refusals + [admin().get("/events/1/coverage?min_s_stations=1")] {
+      expect refusal.status() == 400 and refusal.text_at("field") == "min_s_stations"
+    }
   })
 }

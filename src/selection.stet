@@ -33,6 +33,7 @@ pub proof fn same_paths_count(a: [Sighting], b: [Sighting]) {
   require network.differ_only_in_hearing(a, b)
   claim a.filter(sighting => sighting.standing is :counted).map(sighting => sighting.path)
     == b.filter(sighting => sighting.standing is :counted).map(sighting => sighting.path)
+  claim count_with_s_wave(a) == count_with_s_wave(b)
 
   if a.size > 0 { same_paths_count(a[..a.size - 1], b[..b.size - 1]) }
 }
@@ -109,51 +110,65 @@ pub fn measure(paths: [Path]) -> Quality {
 }
 
 // A value that's exactly at a limit meets it.
-pub data Requirements { min_stations: Int, max_nearest_meters: Int, max_gap_degrees: Int }
+pub data Requirements {
+  min_stations: Int,
+  max_nearest_meters: Int,
+  max_gap_degrees: Int,
+  min_s_stations: Int,
+}
 
-// The three requirements, as a researcher means them. This calls none of the code.
-pub spec fn Requirements.hold_for(self, paths: [Path]) -> Bool {
+// The four requirements, as a researcher means them. This calls none of the code.
+pub spec fn Requirements.hold_for(self, paths: [Path], s_stations: Int) -> Bool {
   paths.size >= @min_stations
+    and s_stations >= @min_s_stations
     and (any path in paths { path.meters <= @max_nearest_meters })
     and (@max_gap_degrees >= 360
       or every start in 0..360 { has_station_within(paths, start, @max_gap_degrees + 1) })
 }
 
-pub fn Requirements.are_met_by(self, paths: [Path]) -> Bool {
-  claim result == @hold_for(paths)
+pub fn Requirements.are_met_by(self, paths: [Path], s_stations: Int) -> Bool {
+  claim result == @hold_for(paths, s_stations)
   claim result
     == (paths.size >= @min_stations
+      and s_stations >= @min_s_stations
       and (any path in paths { path.meters <= @max_nearest_meters })
       and compass.largest_gap(azimuths(paths)) <= @max_gap_degrees)
 
   quality = measure(paths)
   nearest = quality.nearest else return false
   quality.station_count >= @min_stations
+    and s_stations >= @min_s_stations
     and nearest <= @max_nearest_meters
     and quality.largest_gap <= @max_gap_degrees
 }
 
 // Whether they'd be met if one more station counted.
-pub fn Requirements.are_met_with(self, paths: [Path], extra: Path) -> Bool {
-  claim result == @hold_for(paths + [extra])
+pub fn Requirements.are_met_with(
+  self,
+  paths: [Path],
+  s_stations: Int,
+  extra: Path,
+  has_s_wave: Bool,
+) -> Bool {
+  claim result == @hold_for(paths + [extra], s_stations + (if has_s_wave { 1 } else { 0 }))
 
   // One more station never spoils an event, so a repair's rescues are all gain.
-  claim if @are_met_by(paths) { result }
+  claim if @are_met_by(paths, s_stations) { result }
 
   var with_extra = copy paths
   with_extra.push(extra)
 
-  // The count only grows and the nearest station only gets nearer, which leaves the gap.
+  // The counts only grow and the nearest station only gets nearer, which leaves the gap.
   proof compass.more_azimuths_never_widen_the_gap(azimuths(paths), azimuths(with_extra))
-  @are_met_by(with_extra)
+  @are_met_by(with_extra, if has_s_wave { s_stations + 1 } else { s_stations })
 }
 
 pub spec fn Observation.qualifies(self, requirements: Requirements) -> Bool {
-  requirements.hold_for(@paths_that_count())
+  requirements.hold_for(@paths_that_count(), count_with_s_wave(@sightings))
 }
 
 pub fn Observation.is_usable(self, requirements: Requirements) -> Bool {
   claim result == @qualifies(requirements)
 
-  requirements.are_met_by(@counted_paths())
+  requirements.are_met_by(@counted_paths(), @s_station_count())
 }

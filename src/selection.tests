@@ -2,22 +2,28 @@ import ./reach
 
 fn path(meters: Meters, azimuth: compass.Azimuth?) -> Path { Path { meters, azimuth } }
 
-fn requiring(min_stations: Int, max_nearest_meters: Int, max_gap_degrees: Int) -> Requirements {
-  Requirements { min_stations, max_nearest_meters, max_gap_degrees }
+fn requiring(
+  min_stations: Int,
+  max_nearest_meters: Int,
+  max_gap_degrees: Int,
+  min_s_stations: Int = 0,
+) -> Requirements {
+  Requirements { min_stations, max_nearest_meters, max_gap_degrees, min_s_stations }
 }
 
 test "each limit is met by a value that's exactly at it" {
   paths = [path(9000, 10), path(5000, 130), path(7000, 240)]
   expect measure(paths) == Quality { station_count: 3, nearest: 5000, largest_gap: 130 }
-  expect requiring(3, 5000, 130).are_met_by(paths)
-  expect not requiring(4, 5000, 130).are_met_by(paths)
-  expect not requiring(3, 4999, 130).are_met_by(paths)
-  expect not requiring(3, 5000, 129).are_met_by(paths)
+  expect requiring(3, 5000, 130, 2).are_met_by(paths, s_stations: 2)
+  expect not requiring(4, 5000, 130, 2).are_met_by(paths, s_stations: 2)
+  expect not requiring(3, 4999, 130, 2).are_met_by(paths, s_stations: 2)
+  expect not requiring(3, 5000, 129, 2).are_met_by(paths, s_stations: 2)
+  expect not requiring(3, 5000, 130, 3).are_met_by(paths, s_stations: 2)
 }
 
 test "an event with no station meets no requirements" {
   expect measure([]) == Quality { station_count: 0, nearest: none, largest_gap: 360 }
-  expect not requiring(0, 30_000_000, 360).are_met_by([])
+  expect not requiring(0, 30_000_000, 360).are_met_by([], s_stations: 0)
 }
 
 test "a station on the epicenter counts, and closes no gap" {

@@ -162,6 +162,7 @@ pub proof fn tightening_never_adds_an_event(
   require tight.min_stations >= loose.min_stations
   require tight.max_nearest_meters <= loose.max_nearest_meters
   require tight.max_gap_degrees <= loose.max_gap_degrees
+  require tight.min_s_stations >= loose.min_s_stations
   require loose_answer.is_right_for(catalog, loose) and tight_answer.is_right_for(catalog, tight)
 
   claim every kept in tight_answer.events {

@@ -131,8 +131,10 @@ def figures(event):
     return {"station_count": len(paths), "s_station_count": len(event["s"]), **nearest, "largest_gap_degrees": max(gaps(paths))}
 
 
-def qualifies(paths, count, km, gap):
-    return len(paths) >= count and min(meters for meters, _ in paths) <= km * 1000 and max(gaps(paths)) <= gap
+def qualifies(paths, with_s, count, km, gap, s_count=0):
+    if len(paths) < count or len(with_s) < s_count:
+        return False
+    return min(meters for meters, _ in paths) <= km * 1000 and max(gaps(paths)) <= gap
 
 
 def fault_kinds(station, first, last):
@@ -173,6 +175,10 @@ def s_stations(stations, event):
     }
 
 
+def would_give_s(event, code):
+    return code not in event["p"] or any(own == code and phase[0] == "S" for own, phase, _ in event["later"])
+
+
 def hearing(event, code, meters, default):
     reach, magnitude = event["reaches"][code] or default, event["place"].get("magnitude")
     if reach is None or magnitude is None:
@@ -190,7 +196,7 @@ def expected_answer(stations, events, limits, default=None):
     out_of_reach, assumed = Counter(), Counter()
     for event in sorted(events, key=lambda e: (e["origin"], e["id"])):
         counted = counted_paths(event)
-        is_usable = qualifies(counted, *limits)
+        is_usable = qualifies(counted, event["s"], *limits)
         if is_usable:
             origin_time = stamp(event["origin"]).replace("+00:00", ".000Z")
             selected.append({"id": event["id"], "origin_time": origin_time, **event["place"], **figures(event)})
@@ -199,7 +205,8 @@ def expected_answer(stations, events, limits, default=None):
         for code, standing, path in event["seen"]:
             if standing in ("outage", "clock_fault"):
                 rescued.setdefault(code, [])
-                if not is_usable and qualifies(counted + [path], *limits):
+                with_s = event["s"] | ({code} if would_give_s(event, code) else set())
+                if not is_usable and qualifies(counted + [path], with_s, *limits):
                     heard = "recorded" if code in event["p"] else hearing(event, code, path[0], default)
                     out_of_reach[code] += heard == "out_of_reach"
                     assumed[code] += heard == "unknown"
@@ -269,12 +276,13 @@ def short_form(reach):
 
 
 def ask(limits, period=""):
-    return call("GET", "/selection?min_stations=%d&max_nearest_km=%d&max_gap_degrees=%d" % limits + period)
+    names = ["min_stations", "max_nearest_km", "max_gap_degrees", "min_s_stations"]
+    return call("GET", "/selection?" + "&".join(f"{name}={limit}" for name, limit in zip(names, limits)) + period)
 
 
-def check_tightening(stations, events):
+def check_tightening(stations, events, ever_tighter):
     looser = {event["id"] for event in events}
-    for limits in [(1, 1000, 360), (4, 100, 180), (4, 40, 180), (8, 40, 180), (8, 40, 110)]:
+    for limits in ever_tighter:
         answer = ask(limits)
         assert answer == expected_answer(stations, events, limits), limits
         selected = {event["id"] for event in answer["events"]}
@@ -319,7 +327,8 @@ def check():
         event["s"] = s_stations(stations, event)
         event["unplaced"] = unplaced(stations, event)
         event["reaches"] = {s["code"]: place_of(s, event).get("reach") for s in stations if place_of(s, event)}
-    check_tightening(stations, events)
+    check_tightening(stations, events, [(1, 1000, 360), (4, 100, 180), (4, 40, 180), (8, 40, 180), (8, 40, 110)])
+    check_tightening(stations, events, [(4, 100, 180, s_count) for s_count in (0, 1, 3, 6)])
     check_periods(stations, events)
     check_default(stations, events)
     for event in events[::10]:
