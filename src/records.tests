@@ -323,6 +323,14 @@ fn World.answer(self, question: Question) -> Answer {
         })
       }
     }
+
+    // A station that counts may still have lost its S wave to a fault.
+    for late in counted.filter(each => event.supposed_s_stations().has(each.station)) {
+      if not is_usable and question.accepts(figures(counted, with_s + [late.station])) {
+        near_misses.get_or_insert(late.station, [])
+          .push(NearMiss { id, hearing: late.hearing, is_recorded: true })
+      }
+    }
   }
 
   var repairs = List<Repair>()
@@ -444,7 +452,10 @@ fn questions() -> List<Question> {
   all.push(Question { ..usual, from: 2, until: 6, default_reach: usual_reach })
   all.push(Question { ..usual, s_stations: 0 })
   all.push(Question { ..usual, s_stations: 2 })
-  all.push(Question { stations: 1, km: 4, gap: 360, s_stations: 2, default_reach: usual_reach })
+  for s_stations in 1..=3 {
+    all.push(Question { stations: 1, km: 4, gap: 360, s_stations, default_reach: usual_reach })
+  }
+
   all
 }
 
@@ -577,6 +588,15 @@ test "the crowded worlds have the cases that they're for" {
     worlds.flat_map(world => questions().flat_map(question => world.answer(question).repairs))
   expect all_repairs.any(repair => repair.rescued_count > 0 and repair.out_of_reach_count > 0)
   expect all_repairs.any(repair => 0 < repair.assumed_count < repair.rescued_count)
+
+  // A station is credited with an event that it counts for, since a fault spoiled its S wave.
+  expect worlds.any(world => {
+    questions().flat_map(question => world.answer(question).repairs).any(repair => {
+      seen_in_rescues =
+        repair.rescued_event_ids.flat_map(id => world.coverage(world.events[id - 1]).stations)
+      seen_in_rescues.any(each => each.station == repair.station and each.standing is :counted)
+    })
+  })
 
   lists =
     worlds.flat_map(world => questions().map(question => world.answer(question).silent_stations))

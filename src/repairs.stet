@@ -3,17 +3,22 @@ import ./network { Sighting }
 import ./reach { Hearing }
 import ./selection { Observation, Requirements }
 
-// Whether the event is unusable, and wouldn't be if this broken station had counted too.
+// Whether the event is unusable, and wouldn't be if this station had had no fault.
 spec fn would_rescue(
   sighting: Sighting,
   observation: Observation,
   requirements: Requirements,
 ) -> Bool {
+  paths = observation.paths_that_count()
   s_stations = selection.count_with_s_wave(observation.sightings)
-  gained = if sighting.has_arrival and sighting.s_waves is :absent { 0 } else { 1 }
-  sighting.standing is :outage | :clock_fault
-    and not observation.qualifies(requirements)
-    and requirements.hold_for(observation.paths_that_count() + [sighting.path], s_stations + gained)
+  not observation.qualifies(requirements) and match sighting.standing {
+    :outage | :clock_fault => {
+      gained = if sighting.has_arrival and sighting.s_waves is :absent { 0 } else { 1 }
+      requirements.hold_for(paths + [sighting.path], s_stations + gained)
+    }
+    :counted => sighting.s_waves is :spoiled and requirements.hold_for(paths, s_stations + 1)
+    :silent => false
+  }
 }
 
 // Whether the station would be credited with the event if there were no reaches.
@@ -43,6 +48,14 @@ pub spec fn was_broken(code: Text, sightings: [Sighting]) -> Bool {
   }
 }
 
+pub spec fn is_ranked_for(
+  code: Text,
+  observation: Observation,
+  requirements: Requirements,
+) -> Bool {
+  was_broken(code, observation.sightings) or is_rescuer(code, observation, requirements)
+}
+
 // What became of the near misses that a station would have rescued by counting.
 pub data Credit {
   rescued_event_ids: List<Int> = [],
@@ -65,7 +78,7 @@ fn Credit.add(edit self, event_id: Int, sighting: Sighting) {
 
 pub data Repair { station: Text, credit: Credit }
 
-// A credit for every station that was broken during one of the events so far.
+// A credit for every station that was broken during one of the events so far, or is a rescuer.
 pub type Tally { credits: Map<Text, Credit> = Map() }
 
 pub fn Tally.new() -> Tally { Tally {} }
@@ -108,7 +121,7 @@ pub fn Tally.add(edit self, observation: Observation, requirements: Requirements
   }
 
   claim every code: Text {
-    @lists(code) == ((old self).lists(code) or was_broken(code, observation.sightings))
+    @lists(code) == ((old self).lists(code) or is_ranked_for(code, observation, requirements))
   }
 
   counted = observation.counted_paths()
@@ -124,18 +137,28 @@ pub fn Tally.add(edit self, observation: Observation, requirements: Requirements
     }
 
     invariant every code: Text {
-      @lists(code) == ((old self).lists(code) or was_broken(code, observation.sightings[..at]))
+      @lists(code)
+        == ((old self).lists(code) or any seen in observation.sightings[..at] {
+          seen.station == code
+            and (seen.standing.is_broken() or would_rescue(seen, observation, requirements))
+        })
     }
 
-    if not sighting.standing.is_broken() { continue }
+    if sighting.standing.is_broken() {
+      // A broken station is ranked even if it rescues nothing.
+      edit credit = @credits.get_or_insert(sighting.station, Credit {})
 
-    // A broken station is ranked even if it rescues nothing.
-    edit credit = @credits.get_or_insert(sighting.station, Credit {})
-
-    // One with no arrival is supposed to have given an S wave. Any other gives just what it has.
-    has_s_wave = not sighting.has_arrival or sighting.s_waves != :absent
-    if not is_usable and requirements.are_met_with(counted, s_stations, sighting.path, has_s_wave) {
-      credit.add(observation.event_id, sighting)
+      // One with no arrival is supposed to have given an S wave. Any other gives just what it has.
+      has_s_wave = not sighting.has_arrival or sighting.s_waves != :absent
+      if not is_usable
+          and requirements.are_met_with(counted, s_stations, sighting.path, has_s_wave) {
+        credit.add(observation.event_id, sighting)
+      }
+    } else if sighting.standing is :counted and sighting.s_waves is :spoiled {
+      // This one counts already, so its repair would only add its S wave.
+      if not is_usable and requirements.are_met_by(counted, s_stations + 1) {
+        @credits.get_or_insert(sighting.station, Credit {}).add(observation.event_id, sighting)
+      }
     }
   }
 }

@@ -150,6 +150,25 @@ test "an S wave needs no P wave, and the requirement may be larger than min_stat
   })
 }
 
+test "a station is credited with an event that lacks only the S wave that its fault spoiled" {
+  kind = each("clock", "outage")
+  adama = credited("ADAM", [1], assumed: 1)
+  with_server(() => {
+    fault = spoil_ankobers_s_wave(kind)
+    expect requiring(2) == Answer { events: [], repairs: [adama, credited("ANKE", [1])] }
+    expect requiring(2, "default_reach=2:1").repairs
+      == [credited("ANKE", [1]), credited("ADAM", [], out_of_reach: 1)]
+
+    // Otherwise it isn't ranked, just as before there was such a requirement.
+    for s_stations in [0, 1, 3] {
+      expect requiring(s_stations).repairs == [credited("ADAM", [])]
+    }
+
+    expect admin().delete("/faults/{fault}").status() == 204
+    expect requiring(2) == Answer { events: first_event(2), repairs: [credited("ADAM", [])] }
+  })
+}
+
 test "any other min_s_stations is refused, and so is one in a coverage" {
   with_server(() => {
     scenes.enter_example()

@@ -72,8 +72,8 @@ spec fn count_going_by(
   })
 }
 
-spec fn was_ever_broken(code: Text, catalog: [Observed]) -> Bool {
-  any each in catalog { repairs.was_broken(code, each.observation.sightings) }
+spec fn is_ranked(code: Text, catalog: [Observed], requirements: Requirements) -> Bool {
+  any each in catalog { repairs.is_ranked_for(code, each.observation, requirements) }
 }
 
 spec fn RankedRepair.comes_before(self, other: RankedRepair) -> Bool {
@@ -81,14 +81,14 @@ spec fn RankedRepair.comes_before(self, other: RankedRepair) -> Bool {
     or (@rescued_count == other.rescued_count and @station < other.station)
 }
 
-// Whether these are just the stations that were broken, in order, each with its own rescues.
+// Whether these are just the broken stations and the rescuers, in order, each with its own rescues.
 spec fn is_ranking(
   ranked: [RankedRepair],
   catalog: [Observed],
   requirements: Requirements,
 ) -> Bool {
   (every code: Text {
-    was_ever_broken(code, catalog) == any repair in ranked { repair.station == code }
+    is_ranked(code, catalog, requirements) == any repair in ranked { repair.station == code }
   })
     and (every i in 1..ranked.size { ranked[i - 1].comes_before(ranked[i]) })
     and every repair in ranked {
@@ -299,7 +299,9 @@ pub type Survey {
   claim every code: Text {
     @tally.assumed_count(code) == count_going_by(:unknown, code, @catalog, @requirements)
   }
-  claim every code: Text { @tally.lists(code) == was_ever_broken(code, @catalog) }
+  claim every code: Text {
+    @tally.lists(code) == is_ranked(code, @catalog, @requirements)
+  }
   claim every code: Text {
     @unplaced_tally.has_counted(code, unplaced_for(code, @catalog))
   }

@@ -212,6 +212,9 @@ def expected_answer(stations, events, limits, default=None):
                     assumed[code] += heard == "unknown"
                     if heard != "out_of_reach":
                         rescued[code].append(event["id"])
+            elif standing == "counted" and would_give_s(event, code):
+                if not is_usable and qualifies(counted, event["s"] | {code}, *limits):
+                    rescued.setdefault(code, []).append(event["id"])
     broken_now = {station["code"] for station in stations if fault_kinds(station, NOW, NOW)}
     repairs = [
         {
