@@ -130,7 +130,21 @@ fn Station.standing(self, origin_time: Moment, first_arrival: Moment?) -> Standi
   if first_arrival is none { :silent } else { :counted }
 }
 
+spec fn is_s_wave_at(code: Str, arrival: Arrival) -> Bool {
+  arrival.station == code and arrival.phase.size > 0 and arrival.phase[0] == 'S'
+}
+
+// Whether the station timed one of the earthquake's S waves while it was working.
+spec fn timed_s_wave_soundly(station: Station, code: Str, quake: Quake) -> Bool {
+  any arrival in quake.arrivals {
+    is_s_wave_at(code, arrival) and is_sound_at(station, arrival.time)
+  }
+}
+
 fn Station.s_waves(self, code: Str, quake: Quake) -> SWaves {
+  claim (result is :absent) == every arrival in quake.arrivals { not is_s_wave_at(code, arrival) }
+  claim (result is :sound) == timed_s_wave_soundly(self, code, quake)
+
   var found = SWaves.absent
   for arrival in quake.arrivals {
     if arrival.station != code or not arrival.is_s_wave() { continue }
@@ -155,6 +169,7 @@ fn sight(station: Station, code: Str, quake: Quake) -> Sighting? {
     sighting.station == code
       and sighting.standing == station.standing(quake.origin_time, quake.first_arrival(code))
       and sighting.has_arrival == (any arrival in quake.arrivals { arrival.station == code })
+      and sighting.s_waves == station.s_waves(code, quake)
       and if sighting.standing is :counted { recorded_soundly(station, code, quake) }
   }
 
@@ -194,6 +209,12 @@ pub fn sightings(network: Network, quake: Quake) -> List<Sighting> {
   claim every sighting in result {
     network.get(sighting.station) is some(station)
       and if sighting.standing is :counted { recorded_soundly(station, sighting.station, quake) }
+  }
+
+  // Nor does an S wave.
+  claim every sighting in result {
+    network.get(sighting.station) is some(station)
+      and if sighting.s_waves is :sound { timed_s_wave_soundly(station, sighting.station, quake) }
   }
 
   // None is made up, and none is left out.
@@ -308,6 +329,9 @@ pub proof fn faults_unplace_nothing(
   prove every code: Text {
     is_placed(part, code, quake.origin_time) == is_placed(whole, code, quake.origin_time)
   }
+
+  prove quake.arrivals.filter(arrival => not is_placed(part, arrival.station, quake.origin_time))
+    == quake.arrivals.filter(arrival => not is_placed(whole, arrival.station, quake.origin_time))
 }
 
 proof fn other_faults_change_no_sight(

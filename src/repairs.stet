@@ -56,6 +56,22 @@ pub spec fn is_ranked_for(
   was_broken(code, observation.sightings) or is_rescuer(code, observation, requirements)
 }
 
+// A researcher who doesn't ask for S waves never gains or loses an event or a repair by them.
+pub proof fn s_waves_matter_only_if_asked_for(
+  code: Text,
+  a: Observation,
+  b: Observation,
+  requirements: Requirements,
+) {
+  require requirements.min_s_stations == 0
+  require selection.differ_only_in_s_waves(a.sightings, b.sightings)
+  claim a.qualifies(requirements) == b.qualifies(requirements)
+  claim is_rescuer(code, a, requirements) == is_rescuer(code, b, requirements)
+  claim is_ranked_for(code, a, requirements) == was_broken(code, a.sightings)
+
+  selection.any_wave_counts(a.sightings, b.sightings)
+}
+
 // What became of the near misses that a station would have rescued by counting.
 pub data Credit {
   rescued_event_ids: List<Int> = [],

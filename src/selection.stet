@@ -38,6 +38,20 @@ pub proof fn same_paths_count(a: [Sighting], b: [Sighting]) {
   if a.size > 0 { same_paths_count(a[..a.size - 1], b[..b.size - 1]) }
 }
 
+// Whether the stations saw two events alike, apart from which of their waves were S waves.
+pub spec fn differ_only_in_s_waves(a: [Sighting], b: [Sighting]) -> Bool {
+  a.size == b.size
+    and every at in 0..a.size { a[at] == Sighting { ..b[at], s_waves: a[at].s_waves } }
+}
+
+pub proof fn any_wave_counts(a: [Sighting], b: [Sighting]) {
+  require differ_only_in_s_waves(a, b)
+  claim a.filter(sighting => sighting.standing is :counted).map(sighting => sighting.path)
+    == b.filter(sighting => sighting.standing is :counted).map(sighting => sighting.path)
+
+  if a.size > 0 { any_wave_counts(a[..a.size - 1], b[..b.size - 1]) }
+}
+
 // Returns one path for each station that counts.
 pub fn Observation.counted_paths(self) -> List<Path> {
   claim result == @paths_that_count()

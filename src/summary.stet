@@ -27,6 +27,7 @@ pub spec fn Summary.describes(self, observation: Observation) -> Bool {
 
 pub fn summarize(observation: Observation) -> Summary {
   claim result.describes(observation)
+  claim result.s_station_count <= result.station_count
 
   quality = selection.measure(observation.counted_paths())
   Summary {
