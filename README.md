@@ -36,8 +36,23 @@ The event misses, and the last reply says that Adama might have rescued it:
 
     {"events_considered":1,"events":[],"repairs":[{"station":"ADAM","is_still_broken":true,"rescued_count":1,"rescued_event_ids":[1],"out_of_reach_count":0,"assumed_count":1}],"unplaced_stations":[],"silent_stations":[]}
 
+### S waves
+A study of depths also wants S waves, which are the arrivals whose phase begins with S. An event's
+`s_station_count` is the number of stations that count and have one, and `min_s_stations` is the least
+that you'll accept. It's 0 unless you give it. An S wave that was timed during a fault is left out,
+even if the station counts by an earlier wave.
+
+```sh
+api '/selection?min_stations=2&max_nearest_km=50&max_gap_degrees=240&min_s_stations=2'
+```
+
+The event meets the first three, but only Awash has an S wave, so the reply is the same as above.
+**The ranking supposes that a broken station with no arrival would have given an S wave.** One that
+has arrivals would have given just those, so with only a P wave it adds no S station. A station that
+counts can be credited too, if its S wave was lost to a fault and the event lacks only that.
+
 ### Reaches
-Its `assumed_count` shows that this only supposes that Adama would have heard the event. A position's
+Adama's `assumed_count` shows that it's only supposed to have heard the event. A position's
 `reach` says how far it hears events of each size. **A reach is a technician's estimate. The service
 doesn't work it out,** and never uses it to decide which stations count or which events qualify.
 This says that Adama hears magnitude 1 up to 30 km, 2 up to 60 km and 3 up to 200 km. It then asks
@@ -64,8 +79,8 @@ Every request but `GET /healthz` needs a bearer token. An account's role is `res
 
 | Who | Route | What it takes or gives |
 |-|-|-|
-| Any role | `GET /selection` | Takes `min_stations`, `max_nearest_km` and `max_gap_degrees`, and optionally `from`, `until` and `default_reach`. Gives all of the qualifying `events`, oldest first, the ranked `repairs`, the `silent_stations` that should have heard an event, and the `unplaced_stations`, whose arrivals couldn't be used for want of a position. Each of those has its `station`, `event_count` and `first_event_id` |
-| | `GET /events/:id/coverage` | Optionally takes `default_reach`. Gives the compass gaps, and each station's distance, direction, `standing` (`counted`, `silent`, `outage` or `clock_fault`) and `hearing` (`in_reach`, `out_of_reach` or `unknown`) |
+| Any role | `GET /selection` | Takes `min_stations`, `max_nearest_km` and `max_gap_degrees`, and optionally `min_s_stations`, `from`, `until` and `default_reach`. Gives all of the qualifying `events`, oldest first and each with its `station_count` and `s_station_count`, the ranked `repairs`, the `silent_stations` that should have heard an event, and the `unplaced_stations`, whose arrivals couldn't be used for want of a position. Each of those has its `station`, `event_count` and `first_event_id` |
+| | `GET /events/:id/coverage` | Optionally takes `default_reach`. Gives the same two counts, the compass gaps, and each station's distance, direction, `standing` (`counted`, `silent`, `outage` or `clock_fault`) and `hearing` (`in_reach`, `out_of_reach` or `unknown`) |
 | | `GET /stations`, `GET /stations/:code` | The list, or one with its positions and faults |
 | | `GET /events`, `GET /events/:id` | The list, or one with its arrivals |
 | Technician | `POST /stations`, `DELETE /stations/:code` | `code`, `name` |
@@ -87,6 +102,9 @@ These are proved, for any rows that the database returns and any requirements:
 - A station counts at most once for an event. It counts exactly when it had a position and an
   arrival, and no clock fault or outage covers a moment from the origin time to its first arrival.
   A fault or a position includes its start and not its end.
+- An event's `s_station_count` is the number of stations that count, and have an arrival whose phase
+  begins with S at a moment that none of their faults covers. That holds in a selection and in a
+  coverage alike, and it's never more than `station_count`.
 - An event's coverage has each station that had a position, with its standing, distance,
   direction and hearing. Its gaps total exactly 360, and the largest is the widest arc with no counted
   station inside it.
@@ -95,15 +113,18 @@ These are proved, for any rows that the database returns and any requirements:
   `in_reach` exactly when the distance is within the last step whose magnitude is at most the event's.
   A reach that takes in an event also takes in a larger or a nearer one.
 - A selection asks for each batch of its period in turn, until the database says that there are no
-  more. Of all the events that it read, it lists just those that meet the three requirements, in the
-  order read, and each with its own station count, nearest station and largest gap.
+  more. Of all the events that it read, it lists just those that meet the four requirements, in the
+  order read, and each with its own station counts, nearest station and largest gap.
 - Of the same events, tightening any requirement never adds one to the list.
-- The ranking has just the stations that had a position and were broken during one of those events.
-  Of the events during which that was so, each is credited with just those that fail, and would pass
-  if it had counted too, apart from any that are out of its reach and that it has no arrival for.
-  `out_of_reach_count` counts those, and `assumed_count` the rescues with unknown hearing and no
-  arrival. The most rescues come first, and ties go by code. Counting one more station never spoils
-  an event.
+- The ranking has just the stations that had a position and were broken during one of those events,
+  and any others that have a rescue. A broken station is credited with just the events that fail, and
+  would pass if it had counted too, with an S wave if it has one or has no arrival. That's apart from
+  any that are out of its reach and that it has no arrival for. `out_of_reach_count` counts those,
+  and `assumed_count` the rescues with unknown hearing and no arrival. A station that counts is
+  credited exactly when faults spoiled all of its S waves, and the event lacks only one S station.
+  The most rescues come first, and ties go by code. Counting one more station never spoils an event.
+- With `min_s_stations` 0, what the stations have of an event's S waves doesn't change whether it
+  qualifies or which of them would rescue it, and only broken stations are ranked.
 - Other reaches would change nothing of how a station saw an event but its hearing. Other hearings
   would leave the same events selected, and a station's `rescued_count` and `out_of_reach_count` add
   up to its rescues with every hearing unknown.
@@ -134,6 +155,7 @@ JSON. They say nothing of a request that fails or panics. So these are only test
   read when it arrives.
 - The order of the coverage's `stations` and `unplaced_stations`, and its gaps other than the largest.
 - That a write saves what was sent, its limits, retries, and writers who act at the same time.
+- Which values of `min_s_stations` are refused, and that an empty one means 0.
 - Which reaches and defaults are refused, and that a correction replaces, removes or keeps a reach.
 - Which arrival is named when a batch or an origin time is refused, and that the refusal saves nothing.
 - Signing in, and which role each route asks for. A search tries every route as each role, and finds
@@ -146,7 +168,8 @@ JSON. They say nothing of a request that fails or panics. So these are only test
 The selection and the coverage are compared, field by field, with two plain models. The one in
 src/records.tests has generated worlds and ten crowded ones, whose stations move, lose their
 positions and break in the future. The one in test/large_catalog.py has 2,200 events, and
-stations whose first position was never logged. Both have reaches, and ask with and without a default.
+stations whose first position was never logged. Both have reaches and S waves, and ask with and without
+a default and `min_s_stations`.
 
 These are checked at run time, and not proved. On every write, the database checks that a station has
 one position at a time, that a position or a fault ends after it starts, that an arrival is within an
