@@ -97,58 +97,73 @@ other name gets 400, with that name in `field`. A write that's sent again within
 `idempotency-key` header, isn't done twice, apart from making a token. NOTES.md has the finer rules.
 
 ## What's proved, and what's tested
-These are proved, for any rows that the database returns and any requirements:
-- Each position and fault is given to its own station, and each arrival to its own event.
-- A station counts at most once for an event. It counts exactly when it had a position and an
-  arrival, and no clock fault or outage covers a moment from the origin time to its first arrival.
-  A fault or a position includes its start and not its end.
-- An event's `s_station_count` is the number of stations that count, and have an arrival whose phase
-  begins with S at a moment that none of their faults covers. That holds in a selection and in a
-  coverage alike, and it's never more than `station_count`.
-- An event's coverage has each station that had a position, with its standing, distance,
-  direction and hearing. Its gaps total exactly 360, and the largest is the widest arc with no counted
-  station inside it.
-- A station's hearing goes by its position at the origin time: by that position's own reach, or else
-  by the request's default. It's `unknown` exactly when there's no reach or no magnitude, and
-  `in_reach` exactly when the distance is within the last step whose magnitude is at most the event's.
-  A reach that takes in an event also takes in a larger or a nearer one.
-- A selection asks for each batch of its period in turn, until the database says that there are no
-  more. Of all the events that it read, it lists just those that meet the four requirements, in the
-  order read, and each with its own station counts, nearest station and largest gap.
-- Of the same events, tightening any requirement never adds one to the list.
-- The ranking has just the stations that had a position and were broken during one of those events,
-  and any others that have a rescue. A broken station is credited with just the events that fail, and
-  would pass if it had counted too, with an S wave if it has one or has no arrival. That's apart from
-  any that are out of its reach and that it has no arrival for. `out_of_reach_count` counts those,
-  and `assumed_count` the rescues with unknown hearing and no arrival. A station that counts is
-  credited exactly when faults spoiled all of its S waves, and the event lacks only one S station.
-  The most rescues come first, and ties go by code. Counting one more station never spoils an event.
-- With `min_s_stations` 0, what the stations have of an event's S waves doesn't change whether it
-  qualifies or which of them would rescue it, and only broken stations are ranked.
-- Other reaches would change nothing of how a station saw an event but its hearing. Other hearings
-  would leave the same events selected, and a station's `rescued_count` and `out_of_reach_count` add
-  up to its rescues with every hearing unknown.
-- A selection's `silent_stations` has just the stations that were silent and in reach for an event
-  that it read. Each has the number of those events, the first and the last that were read, and the
-  number for which it was in reach and counted or silent. The most missed come first, and ties go by
-  code. A coverage gets its standings and hearings from the same function.
-- A coverage's `unplaced_stations` has just the stations that have an arrival and had no position at
-  the origin time. A selection's has just those that are so for an event that it read, in order of
-  code, each with the number of those events and the first that was read.
-- A selection only goes through the catalog once it has been given a turn.
-- A selection's question, a coverage's default reach, and the page that a list is asked for, are only
-  used once the query has passed the check for unknown names. What that check refuses is only tested,
-  with generated names on each of those routes.
-- A ranked station is still broken exactly when a fault covers the time that was read from the clock.
-- Given the caller's role, a technician's routes let in just technicians and admins, and an
-  analyst's just analysts and admins.
+The proofs begin with the rows that the database returns, and end with the reply, before it's written
+as JSON. They hold for any rows and any requirements, and say nothing of a request that fails or
+panics. **That the right rows are fetched is only tested, and so are distances and directions.**
 
-The proofs begin with the rows that a statement returned, and end with the record that's sent as
-JSON. They say nothing of a request that fails or panics. So these are only tested:
-- Distances and directions, which the proofs take as given. They're compared with known values and
-  other formulas, and generated paths all over the globe are followed to their ends.
-- That the SQL returns the right rows: each event from `from` to `until` once, oldest first, with all
-  of its arrivals. The tests' periods span several batches, which end in the middle of ties.
+### Proved
+Which stations count:
+- Each position and fault is given to its own station, and each arrival to its own event.
+- A fault or a position includes its start and not its end.
+- A station is broken for an event exactly when a clock fault or an outage covers a moment from the
+  origin time to its first arrival. If it has no arrival, only the origin time matters.
+- A station counts exactly when it had a position at the origin time, has an arrival, and wasn't
+  broken. It counts only once.
+- `s_station_count` is the number of stations that count and have an S wave that wasn't timed during a
+  fault, in a selection and a coverage alike. It's never more than `station_count`.
+
+A coverage:
+- It has each station that had a position, with its standing, distance, direction and hearing.
+- Its gaps total exactly 360, and the largest is the widest arc with no counted station inside it.
+- Its `unplaced_stations` are just those that have an arrival and had no position.
+
+A selection:
+- It keeps reading events until the database says that there are no more.
+- It lists just the events that meet the four requirements, in the order read. Each has its own station
+  counts, nearest station and largest gap.
+- Tightening a requirement never adds an event, and counting one more station never spoils one.
+- Its `silent_stations` are just those that were silent and in reach for an event that it read, with the
+  right counts and the right first and last event. The most missed come first, and ties go by code.
+- Its `unplaced_stations` are just those that were unplaced for an event that it read, in order of code,
+  with the right count and first event.
+
+The ranking:
+- It has just the stations that had a position and were broken for an event that was read, and any
+  others that have a rescue. The most rescues come first, and ties go by code.
+- A broken station's near misses are the events that fail, and would pass if it had counted too. It's
+  supposed to have given an S wave if it has one, or has no arrival at all.
+- It's credited with just those near misses, less any that are out of its reach and that it has no
+  arrival for. `out_of_reach_count` counts the ones taken away. `assumed_count` counts the rescues with
+  unknown hearing and no arrival.
+- A station that counts is credited exactly when it has S waves, faults spoiled them all, and the
+  event lacks only one S station.
+- With `min_s_stations` 0, an S wave is like any other wave for the selection and the ranking, and only
+  broken stations are ranked.
+- `is_still_broken` is true exactly when a fault covers the time that the server read from its clock.
+
+Reaches:
+- A station's hearing goes by the reach of its position at the origin time, or else by the request's
+  default. It's `unknown` exactly when there's no reach or no magnitude. It's `in_reach` exactly when
+  the distance is within the last step whose magnitude is at most the event's.
+- A reach that takes in an event also takes in a larger or a nearer one.
+- Reaches never change which stations count, or which events are selected.
+- A station's `rescued_count` and `out_of_reach_count` add up to the rescues that it would have if
+  there were no reaches.
+
+Requests:
+- Given the caller's role, the check for a technician passes just technicians and admins, and the check
+  for an analyst just analysts and admins. That each route makes the right check is only tested.
+- A selection, a coverage or a list only uses its query after a check for unknown names. That the check
+  refuses them is only tested, with generated names on each of those routes.
+- A selection only goes through the catalog once it has been given a turn. How many turns there are is
+  only tested.
+
+### Only tested
+- Distances and directions. They're compared with known values and other formulas, and generated paths
+  all over the globe are followed to their ends.
+- That the right rows are fetched: every position and fault, and each event from `from` to `until`
+  once, oldest first, with all of its arrivals. Events are read in batches, so the tests' periods span
+  several, which end in the middle of ties.
 - That a selection reads one snapshot. A test corrects events and a fault between each of its reads
   and the next.
 - That a valid request is answered, how its query is read and its JSON written, and that the clock is
@@ -171,10 +186,12 @@ positions and break in the future. The one in test/large_catalog.py has 2,200 ev
 stations whose first position was never logged. Both have reaches and S waves, and ask with and without
 a default and `min_s_stations`.
 
-These are checked at run time, and not proved. On every write, the database checks that a station has
-one position at a time, that a position or a fault ends after it starts, that an arrival is within an
-hour after its origin time, and that each time is in the years 0000 to 9999.
+### Checked on every write
+The database checks that a station has one position at a time, that a position or a fault ends after
+it starts, that an arrival is within an hour after its origin time, and that each time is in the years
+0000 to 9999. Those aren't proved.
 
+## Speed and limits
 A selection reads every event in its period. With 100 stations, 370,000 faults, 100,000 events and
 2 million arrivals, that took about 3 s, and the server used about 100 MB. A reach of 30 steps on
 every position added up to a fifth to both. One that takes over two minutes fails with 504. One that
