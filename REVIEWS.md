@@ -85,3 +85,67 @@ first eight were tried on README.md's first example.
 10. **Should coverages take turns, as selections do?** With README.md's 370,000 faults, 100 at once
     were all answered, but the server's memory peaked near 700 MB. Under `stet run`, 6 of the 100 got
     500 for their CPU time.
+
+## 2027-01-08, at 45c3f49
+A second review of the same code, which looks where the first didn't. I found no wrong answer. There's
+one new bug, a minor one that needs about 6,000 stations. The two above are still open.
+
+### What I tried
+All on a release build on four cores, and all of it held, apart from the bug below.
+- Cutting the database's connections at random, partway through its replies. Of 300 selections, 136
+  gave the same answer as with no cuts, and the rest got 503. None gave part of an answer. 1,000 writes,
+  retried under their keys, were each saved once. It also recovered once the database had been away.
+- A dump and a restore, an upgrade from the build at 5c97c9d, and a database role with Ethiopia's time
+  zone, day-first dates and shortened floats.
+- 80 selections whose callers hung up, 8 whose replies were never read, and 900 at once. The turns came
+  free, other requests took about 0.2 s at most, and a third account's selection about 6 s.
+- Up to 32 callers who entered different events at once, corrections to different fields of one event
+  at once, and arrivals that raced with the deletion of their station or event.
+- One pick twice in a batch, an empty batch, batches just under and over 64 KiB, codes such as `007` and
+  `NULL`, reaches with exponents, and pages of one item through tied times from the years 0000 to 9999.
+- A million events, with and without a period (6 s, or README.md's 507 if all qualify), 52,000 positions
+  (7 s), 100 broken stations over 100,000 near misses (5 s), 500 of 1,000 stations broken (9 s), and
+  200 events spread over ten years of 1.1 million faults (1 s).
+
+### Bug
+**3. An event that about 6,000 stations or more recorded has no coverage.** Start with empty tables:
+
+```sql
+insert into station select 'R' || n, 'x' from generate_series(1, 7000) n;
+insert into station_position (station, latitude, longitude, starts_at)
+  select code, 8 + 2 * random(), 39 + 2 * random(), '2000-01-01Z' from station;
+insert into event (origin_time, latitude, longitude) values ('2025-01-01 01:00Z', 9, 40);
+insert into arrival select id, code, phase, origin_time + interval '5 seconds'
+  from event, station, unnest(array['P', 'S']) phase;
+```
+
+- Input: `GET /events/1/coverage`, on an idle server.
+- Right answer: 200, with `station_count` 7000, which R gives for the same event in half a second.
+  README.md and NOTES.md set no limit on stations.
+- What it did: 500, "this needs more CPU time than a request's limit of 250 ms: ask for less at a
+  time", in ten tries of ten. There's nothing smaller to ask for. With 6,000 stations it failed in seven
+  of ten, and with 5,000 in none. So only a very large array would meet it, and would meet bug 2 first.
+
+### For the owner to decide
+These follow NOTES.md or fall outside it. Each was tried on README.md's first example.
+
+11. **Should a write refuse a query, as a selection refuses unknown names?** An analyst who means to
+    delete one pick, and sends `DELETE /events/1?station=ANKE&phase=P`, gets 204. The event and all of
+    its arrivals are gone, with no way back. And a fault that's posted with `?ends_at=…` in the query,
+    and not the body, is saved with no end, so its station stops counting.
+12. **Should a station that has been closed or moved be ranked as a repair?** End Adama's position on
+    2025-02-01, or move it over 500 km north from then, and leave its outage open. Its entry doesn't
+    change, with `is_still_broken` true, though there's nothing left to repair at that site.
+13. **Should rescues from a fault that has been mended be told apart?** End Adama's outage on
+    2025-01-10, and log a clock fault from 2027-01-08. It has `is_still_broken` true and the old rescue,
+    which reads as if today's fault had cost that event.
+14. **Should the same earthquake be taken twice?** Send event 1 and its picks again, with no
+    `idempotency-key`, as a second analyst might. Both are kept, and Adama's `rescued_count` doubles.
+15. **Should a pick count if it can't be this event's wave?** With its outage deleted, Adama's `P` at
+    01:50:00, 57 minutes after an origin 89 km away, gets the event through `min_stations=3`. So does
+    one at the origin time itself.
+16. **Should any word that begins with S be an S wave?** Ankober's `Spike` is saved, and gets the event
+    through `min_s_stations=2`.
+17. **Should an admin be able to close an account, or change its role?** There's no route for either.
+    The only way to shut someone out is to make them a new token and throw it away. README.md doesn't
+    suggest that, and `GET /accounts` doesn't show that it was done.
