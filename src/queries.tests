@@ -25,6 +25,44 @@ test "a mistyped name is refused, and doesn't select the wrong events" {
   })
 }
 
+test "a deletion that names one pick doesn't take the whole event" {
+  with_server(() => {
+    scenes.enter_example()
+    path = "/events/1?station=ANKE&phase=P"
+    refusal = admin().delete(path)
+    expect refusal.status() == 400 and refusal.text_at("field") == "station"
+    expect anonymous().delete(path).status() == 401
+    expect scenes.new_user(:researcher).delete(path).status() == 403
+    expect admin().call("DELETE", "/events/1", `{"station": "ANKE", "phase": "P"}`).status() == 400
+    expect admin().get("/events/1").int_at("arrivals.size") == 3
+  })
+}
+
+test "a field that's sent in the query is refused, and nothing is saved without it" {
+  with_server(() => {
+    scenes.enter_example()
+    fault = `{"kind":"clock","starts_at":"2024-06-01T00:00:00Z"}`
+    for (refusal, name) in [
+      (admin().post("/stations/AWSH/faults?ends_at=2024-06-02T00:00:00Z", fault), "ends_at"),
+      (admin().get("/events/1?station=ANKE"), "station"),
+      (admin().post("/accounts?role", `{"name":"bo","role":"analyst"}`), "role"),
+    ] {
+      expect refusal.status() == 400 and refusal.text_at("field") == name
+    }
+
+    expect admin().get("/stations/AWSH").int_at("faults.size") == 0
+    expect admin().get("/accounts").int_at("items.size") == 1
+  })
+}
+
+test "a health check may have any query, and another request an empty one" {
+  with_server(() => {
+    scenes.enter_example()
+    expect anonymous().get("/healthz?x=1").status() == 200
+    expect admin().delete("/events/1/arrivals/AWSH/S?").status() == 204
+  })
+}
+
 // ## Any name, on any route that reads a query
 
 // The names that each route takes, as README.md gives them.
