@@ -11,6 +11,7 @@ import server/db { Db, Tx }
 import server/http
 import server/owned
 import server/slots
+import server/tables
 import ./access { Role }
 import ./accounts
 import ./arrivals
@@ -26,6 +27,13 @@ import ./stations
 
 // Whatever goes through the catalog waits for a turn, since it keeps a connection for so long.
 claim before records.read_batch inside slots.run_when_free { true }
+
+// No route reads or changes a table until its request's query has been checked for unknown names.
+claim before tables.Shared.rows inside http.run_route { queries.refuse_other_names returned _ }
+
+claim before access.accounts_for_staff inside http.run_route {
+  queries.refuse_other_names returned _
+}
 
 // No list is paged until its request's query has been checked for unknown names.
 claim before owned.Wanted.page inside http.run_route { queries.read_strictly returned _ }

@@ -2,7 +2,7 @@
 import keys
 import server/access_test { Customer }
 import server/request_search
-import server/scenarios { anonymous, kill, start }
+import server/scenarios { Reply, TestClient, anonymous, kill, start }
 import server/test_db
 import ./scenes { admin, event_json, new_user, position_json, station_json, with_server }
 
@@ -72,6 +72,44 @@ test "each write is for one role, and the others are refused" {
       expect 200
         <= users[Int(write.role)].call(write.method, write.path, write.body).status()
         <= 204
+    }
+  })
+}
+
+fn stored_rows() -> List<List<Text?>> {
+  test_db.rows("""
+    select s::text from station s union all select p::text from station_position p
+    union all select f::text from fault f union all select e::text from event e
+    union all select a::text from arrival a union all select u::text from account u
+    order by 1
+    """)
+}
+
+// Sends the write with something added that it would have to ignore. It's refused, after a stranger
+// or another role has been, and changes nothing.
+fn Write.refusal_with(self, query: Str, body: Str, researcher: TestClient) -> Reply {
+  (path, before) = ("{@path}?{query}", stored_rows())
+  expect anonymous().call(@method, path, body).status() == 401
+  expect researcher.call(@method, path, body).status() == 403
+  refusal = admin().call(@method, path, body)
+  expect refusal.status() == 400 and stored_rows() == before
+  refusal
+}
+
+type Extra = Text where 1 <= it.size <= 200
+
+test "no write is carried out with a name in its query, nor a deletion with a body" (extra: Extra) {
+  with_server(() => {
+    _ = new_user(:analyst)  // The last write replaces this account's token.
+    researcher = new_user(:researcher)
+    for write in writes() {
+      for value in ["", "=1"] {
+        refusal = write.refusal_with("{extra.percent_encode()}{value}", write.body, researcher)
+        expect refusal.text_at("field") == extra
+      }
+
+      if write.method == "DELETE" { _ = write.refusal_with("", extra, researcher) }
+      expect 200 <= admin().call(write.method, "{write.path}?", write.body).status() <= 204
     }
   })
 }

@@ -9,12 +9,15 @@ import server/http
 // slip in a name that's needed is reported as it was typed.
 pub fn read_strictly<T: http.Query + http.Input>(request: http.Request, query: http.Later<T>) -> T {
   known = format.names_of<T, http.InQuery>() catch _ { panic("a query is a record") }
+  refuse_other_names(request, known)
+  query.read()
+}
+
+fn refuse_other_names(request: http.Request, known: [Str]) {
   (_, sent) = request.target().cut('?')
   for param in url.parse_query(sent else "") {
     if not known.has(param.name) {
       fail error.with_field(error.bad_request("This route doesn't take that name."), param.name)
     }
   }
-
-  query.read()
 }

@@ -1,4 +1,4 @@
-// A selection, a coverage or a list is never answered with a name in its query ignored.
+// No request is carried out with a name in its query ignored. main.tests tries each write.
 import keys
 import server/scenarios { Reply, anonymous }
 import ./scenes { admin, enter_event, with_server }
@@ -63,7 +63,7 @@ test "a health check may have any query, and another request an empty one" {
   })
 }
 
-// ## Any name, on any route that reads a query
+// ## Any name, on any route that reads
 
 // The names that each route takes, as README.md gives them.
 table Route | path: Str            | names: Str {
@@ -72,6 +72,8 @@ table Route | path: Str            | names: Str {
   stations  | "/stations"          | "after limit"
   events    | "/events"            | "after limit"
   accounts  | "/accounts"          | "after limit"
+  station   | "/stations/AWSH"     | ""
+  event     | "/events/1"          | ""
 }
 
 table Name        | good_value: Str {
@@ -143,7 +145,7 @@ test "a value with no name is refused too" {
 
 test "a route takes each of its own names, even with a letter escaped or a spare &" {
   with_server(() => {
-    _ = enter_event("2025-01-04T00:52:21Z", 9.05, 39.9)
+    scenes.enter_example()
     for route in Route.all {
       pairs = route.good_pairs()
       reply = route.ask(pairs)
