@@ -19,7 +19,8 @@
    may do both.
 8. Only an account's newest token signs in.
 9. However many selections are asked for, other requests don't have to wait for them to end.
-10. A selection, a coverage or a list is never answered with a name in my query ignored.
+10. No request but `GET /healthz` is carried out with a name in my query ignored, and no `DELETE`
+    with a body. One that's refused for that changes nothing.
 11. A selection's `unplaced_stations` says just what the coverages of its period's events say, taken
     together.
 12. A refused batch, or a refused change to an origin time, saves nothing.
@@ -35,10 +36,12 @@
     its `station_count`.
 
 ## Other rules
-- A name that a selection, a coverage or a list doesn't take is refused even with no value, and
-  capitals matter. It's reported ahead of any other fault in the query, but after a 401 or a 403. A
-  value with no name, as in `&=3`, is refused with no `field`. An empty `from` or `until` means no
-  limit. A coverage's query is checked before its event is looked for.
+- A name that a route doesn't take is refused even with no value, and capitals matter. It's reported
+  ahead of any other fault in the query, but after a 401 or a 403. A value with no name, as in `&=3`,
+  is refused with no `field`. An empty query is like none, and an empty `from` or `until` means no
+  limit. A query is checked before the event or station in the path is looked for. A write that's
+  also wrong in another way may be refused for either.
+- A `DELETE`'s body has to have no bytes at all, so even `{}` or a space gets 400, after a 401 or a 403.
 - A value that's exactly at a limit meets it. `min_stations` is at least 1, and `max_nearest_km` has
   at most three decimals.
 - `min_s_stations` is a whole number from 0 up, and may be larger than `min_stations`. An empty one

@@ -92,9 +92,11 @@ Every request but `GET /healthz` needs a bearer token. An account's role is `res
 | | `POST /accounts/:id/token` | Gives a new token, and ends the account's last one. It's refused for account 1, whose token is ADMIN_TOKEN: change that and restart every copy of the server |
 
 Times are RFC 3339. The lists of stations, events and accounts come in pages: pass a reply's `next`
-as `after`, and set a page's size with `limit`. A selection, a coverage or a list whose query has any
-other name gets 400, with that name in `field`. A write that's sent again within a day, with the same
-`idempotency-key` header, isn't done twice, apart from making a token. NOTES.md has the finer rules.
+as `after`, and set a page's size with `limit`. Only those lists, a selection and a coverage take a
+query. Any other name in a query gets 400, with that name in `field`, on every route but
+`GET /healthz`. A `DELETE` with a body gets 400 too. A write that's sent again within a day, with the
+same `idempotency-key` header, isn't done twice, apart from making a token. NOTES.md has the finer
+rules.
 
 ## What's proved, and what's tested
 The proofs begin with the rows that the database returns, and end with the reply, before it's written
@@ -152,9 +154,11 @@ Reaches:
 
 Requests:
 - Given the caller's role, the check for a technician passes just technicians and admins, and the check
-  for an analyst just analysts and admins. That each route makes the right check is only tested.
-- A selection, a coverage or a list only uses its query after a check for unknown names. That the check
-  refuses them is only tested, with generated names on each of those routes.
+  for an analyst just analysts and admins, unless the query is refused. That each route makes the right
+  check is only tested.
+- No route uses its query, or reads or changes the stations' logs, the catalog or the accounts, until
+  the query has passed a check for unknown names. That the check refuses them is only tested, with
+  generated names on every route, and so is that a `DELETE` refuses a body.
 - A selection only goes through the catalog once it has been given a turn. How many turns there are is
   only tested.
 

@@ -11,6 +11,7 @@ import server/http { SignedIn, Staff }
 import server/row_ids
 import server/tables
 import server/verbs { NoDatabase }
+import ./queries { NoQuery }
 
 // ## Callers
 
@@ -46,15 +47,32 @@ fn require_role(caller: SignedIn<Text>, role: Role) {
   if caller.role != Int(role) and caller.role != Int(Role.admin) { fail error.forbidden() }
 }
 
+// The callers below are for routes that have no query, so each refuses one once the role has
+// passed. That's ahead of the route's other inputs, and of the reply to a repeated write.
+
+// Anyone who is signed in.
+pub check Reader {}
+
+pub Reader is verbs.Caller<Text> {
+  checks = []
+  fn admit(take _by: SignedIn<Text>, query: NoQuery, edit _tx: NoDatabase) -> Reader {
+    query.check()
+    Reader {}
+  }
+}
+
 // A technician or an admin.
 pub check Technician {}
 
 pub Technician is verbs.Caller<Text> {
   checks = ["technician"]
-  fn admit(take by: SignedIn<Text>, _given: (), edit _tx: NoDatabase) -> Technician {
-    claim succeeds == (by.role == Int(Role.technician) or by.role == Int(Role.admin))
+  fn admit(take by: SignedIn<Text>, query: NoQuery, edit _tx: NoDatabase) -> Technician {
+    claim succeeds
+      == ((by.role == Int(Role.technician) or by.role == Int(Role.admin))
+        and not NoQuery.check failed _)
 
     require_role(by, :technician)
+    query.check()
     Technician {}
   }
 }
@@ -64,11 +82,24 @@ pub check Analyst {}
 
 pub Analyst is verbs.Caller<Text> {
   checks = ["analyst"]
-  fn admit(take by: SignedIn<Text>, _given: (), edit _tx: NoDatabase) -> Analyst {
-    claim succeeds == (by.role == Int(Role.analyst) or by.role == Int(Role.admin))
+  fn admit(take by: SignedIn<Text>, query: NoQuery, edit _tx: NoDatabase) -> Analyst {
+    claim succeeds
+      == ((by.role == Int(Role.analyst) or by.role == Int(Role.admin))
+        and not NoQuery.check failed _)
 
     require_role(by, :analyst)
+    query.check()
     Analyst {}
+  }
+}
+
+pub check Admin { pub staff: Staff<Text> }
+
+pub Admin is verbs.Caller<Text> {
+  checks = []
+  fn admit(take staff: Staff<Text>, query: NoQuery, edit _tx: NoDatabase) -> Admin {
+    query.check()
+    Admin { staff }
   }
 }
 

@@ -7,6 +7,7 @@ import server/http
 import server/verbs { Verbs }
 import ./access { Analyst }
 import ./events
+import ./queries { NoBody }
 import ./stations { Code }
 
 pub fn add_routes(edit router: http.Router<Text>) {
@@ -81,7 +82,7 @@ fn add_arrivals(caller: Analyst, edit tx: Tx, id: Int, batch: Batch) {
   }
 }
 
-fn delete_arrival(caller: Analyst, edit tx: Tx, id: Int, station: Code, phase: Phase) {
+fn delete_arrival(caller: Analyst, edit tx: Tx, id: Int, station: Code, phase: Phase, _: NoBody) {
   tx.must_change("""
     delete from {access.arrivals_to_change(caller)}
     where event_id = {id} and station = {station} and phase = {phase}

@@ -8,10 +8,10 @@ import server/http { Created, SignedIn }
 import server/owned
 import server/row
 import server/verbs { Verbs }
-import ./access { Analyst }
+import ./access { Analyst, Reader }
 import ./arrivals
 import ./globe { Latitude, Longitude }
-import ./queries
+import ./queries { NoBody }
 import ./reach { Magnitude }
 
 pub fn add_routes(edit router: http.Router<Text>) {
@@ -49,7 +49,7 @@ fn list_events(
 
 data WithArrivals is Json { event: Flat<Event>, arrivals: List<arrivals.Entry> }
 
-fn show_event(_: SignedIn<Text>, edit tx: Tx, id: Int) -> WithArrivals {
+fn show_event(_: Reader, edit tx: Tx, id: Int) -> WithArrivals {
   WithArrivals { event: Flat(find(edit tx, id)), arrivals: arrivals.of_event(edit tx, id) }
 }
 
@@ -73,6 +73,6 @@ fn correct_event(caller: Analyst, edit tx: Tx, id: Int, patch: http.Patch<Detail
 }
 
 // Its arrivals go with it.
-fn delete_event(caller: Analyst, edit tx: Tx, id: Int) {
+fn delete_event(caller: Analyst, edit tx: Tx, id: Int, _: NoBody) {
   tx.must_change("delete from {access.events_to_change(caller)} where id = {id}")
 }

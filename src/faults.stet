@@ -10,6 +10,7 @@ import server/row
 import server/verbs { Verbs }
 import ./access { Technician }
 import ./network { FaultKind }
+import ./queries { NoBody }
 import ./stations { Code }
 
 pub fn add_routes(edit router: http.Router<Text>) {
@@ -44,6 +45,6 @@ fn correct_fault(caller: Technician, edit tx: Tx, id: Int, patch: http.Patch<Det
   after
 }
 
-fn delete_fault(caller: Technician, edit tx: Tx, id: Int) {
+fn delete_fault(caller: Technician, edit tx: Tx, id: Int, _: NoBody) {
   tx.must_change("delete from {access.faults_to_change(caller)} where id = {id}")
 }

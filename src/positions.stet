@@ -11,6 +11,7 @@ import server/verbs { Verbs }
 import ./access { Technician }
 import ./globe { Latitude, Longitude }
 import ./network
+import ./queries { NoBody }
 import ./reach { Reach }
 import ./stations { Code }
 
@@ -52,6 +53,6 @@ fn correct_position(caller: Technician, edit tx: Tx, id: Int, patch: http.Patch<
   after
 }
 
-fn delete_position(caller: Technician, edit tx: Tx, id: Int) {
+fn delete_position(caller: Technician, edit tx: Tx, id: Int, _: NoBody) {
   tx.must_change("delete from {access.positions_to_change(caller)} where id = {id}")
 }

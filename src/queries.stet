@@ -1,5 +1,6 @@
 // The library ignores a query's unknown names, so a slip in one would change an answer unnoticed. A
-// handler takes its query as an `http.Later`, and reads it here.
+// handler that has a query takes it as an `http.Later`, and reads it here. Any other takes a caller
+// from access.stet, who is only admitted with none.
 import error
 import format
 import url
@@ -13,6 +14,11 @@ pub fn read_strictly<T: http.Query + http.Input>(request: http.Request, query: h
   query.read()
 }
 
+// What a caller's `admit` is given, on a route that has no query.
+pub data NoQuery { request: http.Request }
+
+pub fn NoQuery.check(self) { refuse_other_names(@request, []) }
+
 fn refuse_other_names(request: http.Request, known: [Str]) {
   (_, sent) = request.target().cut('?')
   for param in url.parse_query(sent else "") {
@@ -21,3 +27,7 @@ fn refuse_other_names(request: http.Request, known: [Str]) {
     }
   }
 }
+
+// Each DELETE takes this, since a body could be meant to narrow what's deleted. `Request.has_body`
+// won't do, because a body that's sent in chunks may turn out to be empty.
+pub type NoBody = http.Body where it.bytes.is_empty(), "must be empty"

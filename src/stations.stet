@@ -7,10 +7,10 @@ import server/http { Created, SignedIn }
 import server/owned
 import server/row_ids { Id }
 import server/verbs { Verbs }
-import ./access { Stations, Technician }
+import ./access { Reader, Stations, Technician }
 import ./faults
 import ./positions
-import ./queries
+import ./queries { NoBody }
 
 pub fn add_routes(edit router: http.Router<Text>) {
   router.read("GET /stations", list_stations)
@@ -51,7 +51,7 @@ data History is Json {
   faults: List<faults.Entry>,
 }
 
-fn show_station(_: SignedIn<Text>, edit tx: Tx, code: Code) -> History {
+fn show_station(_: Reader, edit tx: Tx, code: Code) -> History {
   station = error.found(find(edit tx, code))
   History {
     code: station.code,
@@ -72,6 +72,6 @@ fn add_station(caller: Technician, edit tx: Tx, new: NewStation) -> Created<Stat
 }
 
 // This is for one that was entered by mistake. The foreign keys refuse it once anything is logged.
-fn delete_station(caller: Technician, edit tx: Tx, code: Code) {
+fn delete_station(caller: Technician, edit tx: Tx, code: Code, _: NoBody) {
   tx.must_change("delete from {access.stations_to_change(caller)} where code = {code}")
 }
