@@ -155,6 +155,28 @@ test "a station that's mended while a selection is being read was still broken w
   })
 }
 
+test "a closed station isn't a repair to make, and one that has moved keeps its old rescues" {
+  with_server(() => {
+    scenes.enter_example()
+    question = "min_stations=3&max_nearest_km=50&max_gap_degrees=180"
+    while_open = ask(question).body
+    expect admin().patch("/positions/3", `{"ends_at":"2025-02-01T00:00:00Z"}`).status() == 200
+    closed = ask(question)
+    expect closed.text_at("repairs.0.station") == "ADAM"
+    expect closed.json_at("repairs.0.rescued_event_ids") == "[1]"
+    expect closed.json_at("repairs.0.is_still_broken") == "false"
+    expect closed.body == while_open.replace("true", "false")
+
+    planned = scenes.position_json(13.5, 39.5, "2100-01-01T00:00:00Z")
+    id = admin().post("/stations/ADAM/positions", planned).int_at("id")
+    expect ask(question).body == closed.body
+
+    expect admin().patch("/positions/{id}", `{"starts_at":"2025-02-01T00:00:00Z"}`).status() == 200
+    expect ask(question).body == while_open
+    expect ask("{question}&from=2025-02-01T00:00:00Z").json_at("repairs") == "[]"
+  })
+}
+
 test "the distance is compared to the meter, and the period includes its start but not its end" {
   with_server(() => {
     add_ring()
