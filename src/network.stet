@@ -83,6 +83,10 @@ pub spec fn is_sound_at(station: Station, moment: Moment) -> Bool {
   every fault in station.faults { is_outside(fault.period, moment) }
 }
 
+pub spec fn stands_somewhere_at(station: Station, moment: Moment) -> Bool {
+  any position in station.positions { not is_outside(position.period, moment) }
+}
+
 pub fn Station.is_broken_at(self, moment: Moment) -> Bool {
   claim result == not is_sound_at(self, moment)
 

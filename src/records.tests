@@ -100,6 +100,10 @@ fn ModelStation.faults_at(self, tick: Int) -> List<ModelFault> {
   @faults.filter(fault => fault.start <= tick < (fault.end() else 99))
 }
 
+fn ModelStation.position_at(self, tick: Int) -> ModelPosition? {
+  if tick < @moves_at { @first } else { @second }
+}
+
 type Standing = counted | silent | outage | clock_fault
 
 fn standing(station: ModelStation, origin: Int, arrivals: [Int]) -> Standing {
@@ -140,8 +144,7 @@ fn World.seen_from(self, event: ModelEvent, default_reach: ModelReach) -> List<S
   var seen = List<Seen>()
   for site in Site.all {
     station = @stations[Int(site)]
-    position =
-      (if event.origin < station.moves_at { station.first } else { station.second }) else continue
+    position = station.position_at(event.origin) else continue
     spot = position.spot
     reach = if position.reach == no_reach { default_reach } else { position.reach }
     (east, north) = (F64(spot.east - event.epicenter.east), F64(spot.north - event.epicenter.north))
@@ -337,9 +340,11 @@ fn World.answer(self, question: Question) -> Answer {
   for site in Site.all {
     own = near_misses.get(site.code()) else continue
     rescued = own.filter(each => each.hearing != :out_of_reach or each.is_recorded)
+    station = @stations[Int(site)]
     repairs.push(Repair {
       station: site.code(),
-      is_still_broken: not @stations[Int(site)].faults_at(present).is_empty(),
+      is_still_broken: not station.faults_at(present).is_empty()
+        and station.position_at(present) is not none,
       rescued_count: rescued.size,
       rescued_event_ids: rescued.map(each => each.id),
       out_of_reach_count: own.size - rescued.size,
@@ -588,6 +593,17 @@ test "the crowded worlds have the cases that they're for" {
     worlds.flat_map(world => questions().flat_map(question => world.answer(question).repairs))
   expect all_repairs.any(repair => repair.rescued_count > 0 and repair.out_of_reach_count > 0)
   expect all_repairs.any(repair => 0 < repair.assumed_count < repair.rescued_count)
+
+  // A ranked station has a fault at present, and no position.
+  expect worlds.any(world => {
+    ranked = world.answer(questions()[0]).repairs.map(repair => repair.station)
+    Site.all.any(site => {
+      station = world.stations[Int(site)]
+      ranked.has(site.code())
+        and not station.faults_at(present).is_empty()
+        and station.position_at(present) is none
+    })
+  })
 
   // A station is credited with an event that it counts for, since a fault spoiled its S wave.
   expect worlds.any(world => {

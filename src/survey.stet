@@ -145,10 +145,12 @@ pub spec fn Answer.is_right_for(self, catalog: [Observed], requirements: Require
     and is_silent_list(@silent_stations, catalog)
 }
 
+// A technician is sent to each station that's broken, and never to an empty site.
 pub spec fn Answer.tells_what_is_broken(self, stations: Network, now: Moment) -> Bool {
   every repair in @repairs {
     stations.get(repair.station) is some(station)
-      and repair.is_still_broken == not network.is_sound_at(station, now)
+      and repair.is_still_broken
+        == (network.stands_somewhere_at(station, now) and not network.is_sound_at(station, now))
   }
 }
 

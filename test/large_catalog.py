@@ -51,7 +51,7 @@ def somewhere(rng):
 
 def make_station(rng, number):
     """Each station is moved once, and has a few faults. Some are out today, or will be tomorrow.
-    Nobody logged where every eighth one stood before its move."""
+    Nobody logged where every eighth one stood before its move, and every fifth was closed yesterday."""
     moved = START + rng.randrange(1, 365) * DAY
     faults = []
     for _ in range(rng.randrange(4)):
@@ -61,7 +61,8 @@ def make_station(rng, number):
         start = NOW - DAY if number % 3 == 1 else NOW + DAY
         faults.append(("outage", start, start + 2 * DAY))
     first, second = somewhere(rng), somewhere(rng)
-    return {"code": f"R{number}", "moved": moved, "places": [first if number % 8 else None, second], "faults": faults}
+    places = [first if number % 8 else None, second]
+    return {"code": f"R{number}", "moved": moved, "is_closed": number % 5 == 0, "places": places, "faults": faults}
 
 
 def make_event(rng, stations):
@@ -98,7 +99,8 @@ def enter_station(station):
     first, second = station["places"]
     if first:
         call("POST", f"{path}/positions", {**first, "starts_at": stamp(START), "ends_at": stamp(station["moved"])})
-    call("POST", f"{path}/positions", {**second, "starts_at": stamp(station["moved"])})
+    closed_at = stamp(NOW - DAY) if station["is_closed"] else None
+    call("POST", f"{path}/positions", {**second, "starts_at": stamp(station["moved"]), "ends_at": closed_at})
     for kind, start, end in station["faults"]:
         call("POST", f"{path}/faults", {"kind": kind, "starts_at": stamp(start), "ends_at": stamp(end)})
 
@@ -215,7 +217,7 @@ def expected_answer(stations, events, limits, default=None):
             elif standing == "counted" and would_give_s(event, code):
                 if not is_usable and qualifies(counted, event["s"] | {code}, *limits):
                     rescued.setdefault(code, []).append(event["id"])
-    broken_now = {station["code"] for station in stations if fault_kinds(station, NOW, NOW)}
+    broken_now = {s["code"] for s in stations if fault_kinds(s, NOW, NOW) and not s["is_closed"]}
     repairs = [
         {
             "station": code,
