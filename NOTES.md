@@ -34,6 +34,7 @@
     apart.
 17. An event's `s_station_count` is the same in a selection as in its coverage, and is never more than
     its `station_count`.
+18. A station that has no position now is never shown as still broken.
 
 ## Other rules
 - A name that a route doesn't take is refused even with no value, and capitals matter. It's reported
@@ -105,8 +106,9 @@
   which it was `in_reach`, and `counted` or `silent`. The four requirements don't affect the list.
 - The ranking has every station that had a position and was broken during an event in the period,
   even if it has no rescues or has since been mended. One whose faults only spoiled S waves is there
-  only if it has a rescue. Ties go by code. A station is still broken if a fault covers the moment of
-  the request.
+  only if it has a rescue. Ties go by code. A station is still broken if, at the moment of the request,
+  a fault covers it and it has a position. Closing or moving it changes neither its rescues nor its
+  place.
 - A station's code is 1 to 16 capital letters or digits. It can only be deleted while it has no
   positions, faults or arrivals. Deleting an event deletes its arrivals.
 - A phase is up to 8 letters that begin with P or S. A station has one arrival of each phase for an

@@ -36,6 +36,10 @@ The event misses, and the last reply says that Adama might have rescued it:
 
     {"events_considered":1,"events":[],"repairs":[{"station":"ADAM","is_still_broken":true,"rescued_count":1,"rescued_event_ids":[1],"out_of_reach_count":0,"assumed_count":1}],"unplaced_stations":[],"silent_stations":[]}
 
+`is_still_broken` is true if a fault covers the station now, and it has a position now. So it's false
+for one that has been closed, which keeps its rescues and its place in the ranking. **A station that
+has moved keeps the rescues of its old site.** To leave those out, set `from` to the time of the move.
+
 ### S waves
 A study of depths also wants S waves, which are the arrivals whose phase begins with S. An event's
 `s_station_count` is the number of stations that count and have one, and `min_s_stations` is the least
@@ -141,7 +145,8 @@ The ranking:
   event lacks only one S station.
 - With `min_s_stations` 0, an S wave is like any other wave for the selection and the ranking, and only
   broken stations are ranked.
-- `is_still_broken` is true exactly when a fault covers the time that the server read from its clock.
+- `is_still_broken` is true exactly when both a fault and a position of the station's cover the time
+  that the server read from its clock.
 
 Reaches:
 - A station's hearing goes by the reach of its position at the origin time, or else by the request's

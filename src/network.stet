@@ -87,10 +87,15 @@ pub spec fn stands_somewhere_at(station: Station, moment: Moment) -> Bool {
   any position in station.positions { not is_outside(position.period, moment) }
 }
 
-pub fn Station.is_broken_at(self, moment: Moment) -> Bool {
+fn Station.is_broken_at(self, moment: Moment) -> Bool {
   claim result == not is_sound_at(self, moment)
 
   @faults.any(fault => fault.period.covers(moment))
+}
+
+// A station that has been closed may still have a fault, but there's nothing at its site to mend.
+pub fn Station.needs_repair_at(self, moment: Moment) -> Bool {
+  @position_at(moment) is not none and @is_broken_at(moment)
 }
 
 fn Station.had_fault(self, kind: FaultKind, first: Moment, last: Moment) -> Bool {

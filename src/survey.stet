@@ -339,7 +339,7 @@ pub fn Survey.finish(take self, stations: Network, now: Moment) -> Answer {
 
   ranked = @tally.ranking().map(repair => RankedRepair {
     station: repair.station,
-    is_still_broken: stations[repair.station].is_broken_at(now),
+    is_still_broken: stations[repair.station].needs_repair_at(now),
     rescued_count: repair.credit.rescued_event_ids.size,
     rescued_event_ids: repair.credit.rescued_event_ids,
     out_of_reach_count: repair.credit.out_of_reach_count,
