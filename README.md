@@ -188,6 +188,8 @@ Requests:
 - That only an account's newest token signs in.
 - That the selections' turns leave room for other requests, with up to 30 selections at once.
 - That a selection's time grows about as the history does. test/long_history.py needs `psql`.
+- That a log of 1,461,300 faults keeps nobody from an answer. That takes over a minute, so after
+  `stet build`, run `PROGRAM=tmp/main PORT=8099 DATA=$(mktemp -d) kit/bin/with-database slow/long_fault_log.py`.
 
 The selection and the coverage are compared, field by field, with two plain models. The one in
 src/records.tests has generated worlds and ten crowded ones, whose stations move, lose their

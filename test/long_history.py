@@ -2,36 +2,13 @@
 """Times the built server's selections on a network whose stations lose power every night. The rows
 go in by psql, since there are too many to enter one at a time."""
 import json
-import os
-import subprocess
 import time
-from urllib.error import URLError
-from urllib.request import ProxyHandler, Request, build_opener
+
+from served import run_sql, send, server
 
 STATIONS, EVENTS_A_DAY, DAYS = 10, 8, 8000
 GROWTH = 16
-TOKEN = "a token for this test alone"
 START = "timestamptz '2000-01-01Z'"
-
-
-def get(path):
-    request = Request(f"http://127.0.0.1:{os.environ['PORT']}{path}", headers={"authorization": f"Bearer {TOKEN}"})
-    with build_opener(ProxyHandler({})).open(request, timeout=130) as reply:
-        return reply.read()
-
-
-def wait_for_server():
-    for _ in range(600):
-        try:
-            return get("/stations")
-        except URLError:
-            time.sleep(0.1)
-    raise SystemExit("the server didn't start")
-
-
-def run_sql(statements):
-    command = ["psql", "-Xq", "-v", "ON_ERROR_STOP=1", os.environ["DATABASE_URL"]]
-    subprocess.run(command, input=statements, text=True, check=True)
 
 
 def add_stations():
@@ -66,7 +43,7 @@ def time_selection(events, rescues):
     seconds = []
     for _ in range(3):
         began = time.monotonic()
-        reply = get("/selection?min_stations=1&max_nearest_km=20&max_gap_degrees=360")
+        reply = send("GET", "/selection?min_stations=1&max_nearest_km=20&max_gap_degrees=360")
         seconds.append(time.monotonic() - began)
         answer = json.loads(reply)
         assert len(answer["events"]) == events
@@ -93,10 +70,5 @@ def check():
     assert whole < 8 * no_faults, f"it took {no_faults:.2f} s with no faults, and {whole:.2f} s with them"
 
 
-server = subprocess.Popen([os.environ["PROGRAM"]], env={**os.environ, "ADMIN_TOKEN": TOKEN})
-try:
-    wait_for_server()
+with server():
     check()
-finally:
-    server.terminate()
-    server.wait()
