@@ -35,6 +35,7 @@
 17. An event's `s_station_count` is the same in a selection as in its coverage, and is never more than
     its `station_count`.
 18. A station that has no position now is never shown as still broken.
+19. Faults that have no bearing on the events that I ask about never keep me from an answer.
 
 ## Other rules
 - A name that a route doesn't take is refused even with no value, and capitals matter. It's reported

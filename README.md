@@ -110,6 +110,8 @@ panics. **That the right rows are fetched is only tested, and so are distances a
 ### Proved
 Which stations count:
 - Each position and fault is given to its own station, and each arrival to its own event.
+- An event's faults are asked for from its origin time to its last arrival. Faults at other times
+  would change nothing, and nor does joining a station's faults of one kind where they overlap.
 - A fault or a position includes its start and not its end.
 - A station is broken for an event exactly when a clock fault or an outage covers a moment from the
   origin time to its first arrival. If it has no arrival, only the origin time matters.
@@ -170,9 +172,10 @@ Requests:
 ### Only tested
 - Distances and directions. They're compared with known values and other formulas, and generated paths
   all over the globe are followed to their ends.
-- That the right rows are fetched: every position and fault, and each event from `from` to `until`
-  once, oldest first, with all of its arrivals. Events are read in batches, so the tests' periods span
-  several, which end in the middle of ties.
+- That the right rows are fetched: every position, each event from `from` to `until` once, oldest
+  first, with all of its arrivals, and the faults at those events' times and at present. Events are
+  read in batches, so the tests' periods span several, which end in the middle of ties.
+- That faults at other times aren't fetched, even between two of a selection's events.
 - That a selection reads one snapshot. A test corrects events and a fault between each of its reads
   and the next.
 - That a valid request is answered, how its query is read and its JSON written, and that the clock is
@@ -187,9 +190,8 @@ Requests:
 - That a token is never stored or logged, and that only an admin can tell that an account was added.
 - That only an account's newest token signs in.
 - That the selections' turns leave room for other requests, with up to 30 selections at once.
-- That a selection's time grows about as the history does. test/long_history.py needs `psql`.
-- That a log of 1,461,300 faults keeps nobody from an answer. That takes over a minute, so after
-  `stet build`, run `PROGRAM=tmp/main PORT=8099 DATA=$(mktemp -d) kit/bin/with-database slow/long_fault_log.py`.
+- That a selection's time grows about as the history does, and that a log of 1,461,300 faults keeps
+  nobody from an answer. Those scripts, in test/, need `psql`.
 
 The selection and the coverage are compared, field by field, with two plain models. The one in
 src/records.tests has generated worlds and ten crowded ones, whose stations move, lose their
@@ -208,6 +210,9 @@ A selection reads every event in its period. With 100 stations, 370,000 faults, 
 every position added up to a fifth to both. One that takes over two minutes fails with 504. One that
 needs over 256 MiB, as a list of a million events does, fails with 507. So split a much larger
 catalog with `from` and `until`.
+
+The fault log may be of any length. A coverage or a selection only fetches the faults from each
+event's origin time to its last arrival, and a selection those at present too.
 
 Each copy of the server runs 8 selections at once, and 4 for one account. The rest wait, which counts
 toward their two minutes. That leaves connections to the database for other requests, as long as

@@ -100,7 +100,7 @@ fn corrected_answer() -> Answer {
 }
 
 // A selection of the whole catalog waits for the database this many times.
-const round_trips = 14
+const round_trips = 19
 
 test "the next test holds up a selection all the way to its end" {
   with_catalog(() => {

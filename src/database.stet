@@ -137,5 +137,22 @@ pub Migrations is db.Schema {
         """,
     ),
     db.step("position_reach", "alter table station_position add column reach jsonb"),
+    // A fault of a day at most can be found by its start. An index of periods would find any, but
+    // is some fifty times slower to fill, and a long log is nearly all short faults.
+    db.step(
+      "index_short_faults",
+      """
+        create index concurrently if not exists short_fault_by_start on fault (starts_at)
+        where ends_at - starts_at <= interval '24 hours'
+        """,
+    ),
+    db.step(
+      "index_long_faults",
+      """
+        create index concurrently if not exists long_fault_by_period on fault
+        using gist (tstzrange(starts_at, ends_at))
+        where (ends_at - starts_at <= interval '24 hours') is not true
+        """,
+    ),
   ]
 }

@@ -1,5 +1,6 @@
 // A fault at another time than the events that are asked about is never read, so no number of them
 // can keep a researcher from an answer.
+import json
 import keys
 import sql
 import time
@@ -69,20 +70,26 @@ test "no answer reads a fault from another time" (catalog: Catalog, from: Minute
   })
 }
 
-test "a fault is read if it has just a microsecond in common with an event, in any year" {
-  day = each("0000-01-01", "2025-01-04", "9999-12-31")
-  (starts_at, ends_at) = each(("00:00:00", "12:00:00.000001"), ("12:00:09.000001", "23:59:59"))
+test "a fault of any length is read if it has just a microsecond in common with an event" {
+  origin = time.parse("{each("0000-01-10", "2025-01-04", "9999-12-20")}T12:00:00.5Z")
+    else panic("it's a time")
+  (length, is_before) = (each(1us, 24h, 24h + 1us, 200h), each(true, false))
+  starts_at = if is_before { origin + 1us - length } else { origin + 9s }
   with_server(() => {
     id = scenes.add_station("AWSH", 8.99, 40.17)
     expect admin().patch("/positions/{id}", `{"starts_at":"0000-01-01T00:00:00Z"}`).status() == 200
-    event_id = enter_event("{day}T12:00:00Z", 9.05, 39.9)
-    expect enter_arrivals(event_id, [("AWSH", "P", "{day}T12:00:09.000001Z")]).status() == 204
-    fault_id = scenes.log_fault("AWSH", "clock", "{day}T{starts_at}Z")
-    expect admin().patch("/faults/{fault_id}", "\{\"ends_at\":\"{day}T{ends_at}Z\"}").status()
-      == 200
+    expect enter_arrivals(enter_event("{origin}", 9.05, 39.9), [("AWSH", "P", "{origin + 9s}")])
+        .status()
+      == 204
+    fault = json.object()
+      .text("kind", "clock")
+      .put("starts_at", starts_at)
+      .put("ends_at", starts_at + length)
+    expect admin().post("/stations/AWSH/faults", fault.finish()).status() == 201
 
-    expect admin().get("/events/{event_id}/coverage").text_at("stations.0.standing")
-      == "clock_fault"
-    expect admin().get(loose_path).json_at("repairs.0.rescued_event_ids") == "[{event_id}]"
+    _ = enter_event("{origin - 210h}", 9.05, 39.9)  // With these, the selection has several spans.
+    _ = enter_event("{origin + 210h}", 9.05, 39.9)
+    expect admin().get("/events/1/coverage").text_at("stations.0.standing") == "clock_fault"
+    expect admin().get(loose_path).json_at("repairs.0.rescued_event_ids") == "[1]"
   })
 }

@@ -273,33 +273,44 @@ pub fn unplaced(network: Network, quake: Quake) -> Set<Text> {
 
 // ## Leaving out the faults that can't matter
 
-spec fn Station.is_part_of(self, whole: Station, first: Moment, last: Moment) -> Bool {
-  identical(@positions, whole.positions)
-    and @faults == whole.faults.filter(fault => fault.period.touches(first, last))
+// A stretch of time that includes both of its ends.
+pub data Span { first: Moment, last: Moment }
+
+// From the origin time to the last arrival.
+pub fn Quake.span(self) -> Span {
+  claim @is_within(result.first, result.last)
+
+  var span = Span { first: @origin_time, last: @origin_time }
+  for arrival in @arrivals {
+    span = Span { first: min(span.first, arrival.time), last: max(span.last, arrival.time) }
+  }
+
+  span
 }
 
-pub spec fn is_part_of(part: Network, whole: Network, first: Moment, last: Moment) -> Bool {
+spec fn Quake.is_within(self, first: Moment, last: Moment) -> Bool {
+  first <= @origin_time <= last and every arrival in @arrivals { first <= arrival.time <= last }
+}
+
+spec fn Station.has_fault_at(self, kind: FaultKind, moment: Moment) -> Bool {
+  any fault in @faults { fault.kind == kind and not is_outside(fault.period, moment) }
+}
+
+// Whether the two have the same kinds of fault at each moment from `first` to `last`.
+spec fn Station.agrees_with(self, whole: Station, first: Moment, last: Moment) -> Bool {
+  identical(@positions, whole.positions) and every moment: Moment {
+    if first <= moment <= last {
+      @has_fault_at(:outage, moment) == whole.has_fault_at(:outage, moment)
+        and @has_fault_at(:clock, moment) == whole.has_fault_at(:clock, moment)
+    }
+  }
+}
+
+spec fn agree(part: Network, whole: Network, first: Moment, last: Moment) -> Bool {
   part.size == whole.size and every at in 0..whole.size {
     part.key_at(at) == whole.key_at(at)
-      and part.value_at(at).is_part_of(whole.value_at(at), first, last)
+      and part.value_at(at).agrees_with(whole.value_at(at), first, last)
   }
-}
-
-// Returns the stations with only the faults that cover a moment from `first` to `last`.
-pub fn during(network: Network, first: Moment, last: Moment) -> Network {
-  claim is_part_of(result, network, first, last)
-
-  var part = Network()
-  for code, station in network {
-    faults = station.faults.filter(fault => fault.period.touches(first, last))
-    part[code] = Station { positions: station.positions, faults }
-  }
-
-  part
-}
-
-pub spec fn Quake.is_within(self, first: Moment, last: Moment) -> Bool {
-  first <= @origin_time <= last and every arrival in @arrivals { first <= arrival.time <= last }
 }
 
 pub proof fn other_faults_change_nothing(
@@ -309,7 +320,7 @@ pub proof fn other_faults_change_nothing(
   first: Moment,
   last: Moment,
 ) {
-  require is_part_of(part, whole, first, last) and quake.is_within(first, last)
+  require agree(part, whole, first, last) and quake.is_within(first, last)
   claim if sightings(part, quake) returns by_part and sightings(whole, quake) returns by_whole {
     by_part == by_whole
   }
@@ -331,7 +342,7 @@ pub proof fn faults_unplace_nothing(
   first: Moment,
   last: Moment,
 ) {
-  require is_part_of(part, whole, first, last)
+  require agree(part, whole, first, last)
   claim identical(unplaced(part, quake), unplaced(whole, quake))
 
   prove every code: Text { part.has(code) == whole.has(code) }
@@ -351,8 +362,36 @@ proof fn other_faults_change_no_sight(
   first: Moment,
   last: Moment,
 ) {
-  require part.is_part_of(whole, first, last) and quake.is_within(first, last)
+  require part.agrees_with(whole, first, last) and quake.is_within(first, last)
   claim sight(part, code, quake) == sight(whole, code, quake)
+
+  prove every moment: Moment {
+    if first <= moment <= last { is_sound_at(part, moment) == is_sound_at(whole, moment) }
+  } by {
+    prove if first <= moment <= last {
+      part.has_fault_at(:outage, moment) == whole.has_fault_at(:outage, moment)
+        and part.has_fault_at(:clock, moment) == whole.has_fault_at(:clock, moment)
+    }
+  }
+
+  prove part.s_waves(code, quake) == whole.s_waves(code, quake)
+
+  heard_at = quake.first_arrival(code) else quake.origin_time
+  (from, to) = (min(quake.origin_time, heard_at), max(quake.origin_time, heard_at))
+  had_fault_at_a_moment(part, :outage, from, to)
+  had_fault_at_a_moment(whole, :outage, from, to)
+  had_fault_at_a_moment(part, :clock, from, to)
+  had_fault_at_a_moment(whole, :clock, from, to)
+  prove part.had_fault(:outage, from, to) == whole.had_fault(:outage, from, to)
+  prove part.had_fault(:clock, from, to) == whole.had_fault(:clock, from, to)
+  prove part.standing(quake.origin_time, quake.first_arrival(code))
+    == whole.standing(quake.origin_time, quake.first_arrival(code))
+}
+
+proof fn had_fault_at_a_moment(station: Station, kind: FaultKind, first: Moment, last: Moment) {
+  claim station.had_fault(kind, first, last) == any moment: Moment {
+    first <= moment <= last and station.has_fault_at(kind, moment)
+  }
 }
 
 proof fn same_sights(a: [MapEntry<Text, Station>], b: [MapEntry<Text, Station>], quake: Quake) {

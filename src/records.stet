@@ -5,7 +5,7 @@ import server/db { Page, Tx }
 import ./access
 import ./events { Event }
 import ./globe { Place }
-import ./network { Arrival, Fault, Network, Period, Position, Quake, Station }
+import ./network { Arrival, Fault, Network, Period, Position, Quake, Span, Station }
 import ./reach { Reach }
 import ./selection { Observation }
 import ./survey { Observed }
@@ -14,19 +14,17 @@ data PositionRow is Row { station: Text, period: Period, place: Place, reach: js
 data FaultRow is Row { station: Text, fault: Fault }
 data ArrivalRow is Row { event_id: Int, arrival: Arrival }
 
+// Where each station has stood, by its code.
+pub type Sites = Map<Text, List<Position>>
+
 // `default_reach` stands in wherever a position has no reach.
-pub fn read_network(edit tx: Tx, default_reach: Reach?) -> Network {
+pub fn read_sites(edit tx: Tx, default_reach: Reach?) -> Sites {
   claim if succeeds {
-    any Tx.all<PositionRow> returned positions {
-      any Tx.all<FaultRow> returned faults {
-        identical(result, network_of(positions, faults, default_reach))
-      }
-    }
+    any Tx.all<PositionRow> returned rows { identical(result, sites_of(rows, default_reach)) }
   }
 
-  positions = tx.all<PositionRow>("select * from {access.positions()} order by station")
-  faults = tx.all<FaultRow>("select * from {access.faults()}")
-  network_of(positions, faults, default_reach)
+  rows = tx.all<PositionRow>("select * from {access.positions()} order by station")
+  sites_of(rows, default_reach)
 }
 
 fn PositionRow.position(self, default_reach: Reach?) -> Position {
@@ -40,6 +38,62 @@ fn PositionRow.position(self, default_reach: Reach?) -> Position {
   Position { period: @period, place: @place, reach: @reach?.value else default_reach }
 }
 
+spec fn positions_at(sites: Sites, code: Text) -> [Position] {
+  if sites.get(code) is some(positions) { positions } else { [] }
+}
+
+fn sites_of(rows: [PositionRow], default_reach: Reach?) -> Sites {
+  // Each station has all of its own rows, and no other's.
+  claim every code: Text {
+    identical(
+      positions_at(result, code),
+      rows.filter(row => row.station == code).map(row => row.position(default_reach)),
+    )
+  }
+
+  var sites = Sites()
+  for row in rows {
+    sites.get_or_insert(row.station, []).push(row.position(default_reach))
+  }
+
+  sites
+}
+
+// Returns the stations with only the faults that cover a moment of one of these spans, since the
+// whole log may be of any length. A station's faults of one kind are joined where they overlap.
+// `network.other_faults_change_nothing` shows that neither changes an answer.
+pub fn read_network(edit tx: Tx, sites: Sites, spans: [Span]) -> Network {
+  claim if succeeds and not spans.is_empty() {
+    any Tx.all<FaultRow> returned faults { identical(result, network_of(sites, faults)) }
+  }
+
+  (firsts, lasts) = (spans.map(span => span.first), spans.map(span => span.last))
+  (some(first), some(last)) = (firsts.min(), lasts.max()) else return network_of(sites, [])
+
+  // Whole seconds are much quicker to send than times, so each span is widened to those.
+  (starts, ends) = (firsts.map(time => time.seconds()), lasts.map(time => time.seconds() + 1))
+
+  // `nearby` finds the faults from `first` to `last`, with one index for short ones and another for
+  // the rest. The subqueries let Postgres keep one plan, and only unpack the spans if it needs to.
+  faults = tx.all<FaultRow>("""
+    with nearby as (
+      select station, kind, tstzrange(starts_at, ends_at) as period from {access.faults()}
+      where (ends_at - starts_at <= interval '24 hours'
+          and starts_at between (select {first}::timestamptz - interval '24 hours') and (select {last}::timestamptz))
+        or ((ends_at - starts_at <= interval '24 hours') is not true
+          and tstzrange(starts_at, ends_at) && (select tstzrange({first}, {last}, '[]')))
+      offset 0),
+    joined as (
+      select station, kind, unnest(range_agg(period)) as period from nearby
+      where period @> (select {first}::timestamptz) or period && (
+        select range_agg(tstzrange(to_timestamp(starts), to_timestamp(ends)))
+        from unnest((select {starts}::bigint[]), (select {ends}::bigint[])) span (starts, ends))
+      group by station, kind)
+    select station, kind, lower(period) as starts_at, upper(period) as ends_at from joined
+    """)
+  network_of(sites, faults)
+}
+
 spec fn positions_in(stations: Network, code: Text) -> [Position] {
   if stations.get(code) is some(station) { station.positions } else { [] }
 }
@@ -48,13 +102,10 @@ spec fn faults_in(stations: Network, code: Text) -> [Fault] {
   if stations.get(code) is some(station) { station.faults } else { [] }
 }
 
-fn network_of(positions: [PositionRow], faults: [FaultRow], default_reach: Reach?) -> Network {
-  // Each station has all of its own rows, and no other's.
+fn network_of(sites: Sites, faults: [FaultRow]) -> Network {
+  // Each station has all of its own positions and faults, and no other's.
   claim every code: Text {
-    identical(
-      positions_in(result, code),
-      positions.filter(row => row.station == code).map(row => row.position(default_reach)),
-    )
+    identical(positions_in(result, code), positions_at(sites, code))
   }
 
   claim every code: Text {
@@ -62,10 +113,7 @@ fn network_of(positions: [PositionRow], faults: [FaultRow], default_reach: Reach
   }
 
   var stations = Network()
-  for row in positions {
-    stations.get_or_insert(row.station, Station {}).positions.push(row.position(default_reach))
-  }
-
+  for code, positions in sites { stations[code] = Station { positions } }
   for row in faults {
     stations.get_or_insert(row.station, Station {}).faults.push(row.fault)
   }
@@ -80,17 +128,18 @@ const batch_size = 200
 // Returns the next batch of the events whose origin time is at or after `from`, and before `until`.
 pub fn read_batch(
   edit tx: Tx,
-  stations: Network,
+  sites: Sites,
   from: Moment?,
   until: Moment?,
   after: Text?,
 ) -> Page<Observed> {
   claim if succeeds {
     any Tx.page<Event> returned read {
-      result.next == read.next
-        and any Tx.all<ArrivalRow> returned arrivals {
-          identical(result.items, observations_of(stations, read.items, arrivals))
-        }
+      result.next == read.next and any observe(_, given, batch) returned observed {
+        identical(given, sites)
+          and identical(batch, read.items)
+          and identical(result.items, observed)
+      }
     }
   }
 
@@ -98,33 +147,47 @@ pub fn read_batch(
   if from is some(start) { rows = rows.where("origin_time >= {start}") }
   if until is some(end) { rows = rows.where("origin_time < {end}") }
   page = tx.page<Event>(rows, "origin_time, id", db.PageRequest { after, limit: batch_size })
-  Page { items: observe(edit tx, stations, page.items), next: page.next }
+  Page { items: observe(edit tx, sites, page.items), next: page.next }
 }
 
 // Returns an observation of each event, in the same order.
-pub fn observe(edit tx: Tx, stations: Network, batch: [Event]) -> List<Observed> {
+pub fn observe(edit tx: Tx, sites: Sites, batch: [Event]) -> List<Observed> {
   claim if succeeds {
     any Tx.all<ArrivalRow> returned rows {
-      identical(result, observations_of(stations, batch, rows))
+      any read_network returned stations {
+        identical(result, observations_of(stations, batch, quakes_of(batch, rows)))
+      }
     }
+  }
+
+  // The faults are asked for from each event's origin time to its last arrival.
+  claim before read_network(_, given, spans) {
+    identical(given, sites)
+      and last Tx.all<ArrivalRow> returned rows
+      and spans == quakes_of(batch, rows).map(quake => quake.span())
   }
 
   ids = batch.map(event => event.id)
   rows = tx.all<ArrivalRow>("select * from {access.arrivals()} where event_id = any({ids})")
-  observations_of(stations, batch, rows)
+  quakes = quakes_of(batch, rows)
+  stations = read_network(edit tx, sites, quakes.map(quake => quake.span()))
+  observations_of(stations, batch, quakes)
 }
 
 spec fn own_arrivals(event: Event, rows: [ArrivalRow]) -> [Arrival] {
   rows.filter(row => row.event_id == event.id).map(row => row.arrival)
 }
 
-fn observations_of(stations: Network, batch: [Event], rows: [ArrivalRow]) -> List<Observed> {
+fn quakes_of(batch: [Event], rows: [ArrivalRow]) -> List<Quake> {
   // Each event has all of its own arrivals, and no other's.
   claim result.size == batch.size
   claim every at in 0..batch.size {
-    if observation_of(stations, batch[at], own_arrivals(batch[at], rows)) returns own {
-      identical(result[at], own)
-    }
+    (quake, details) = (result[at], batch[at].details.value)
+    quake.origin_time == details.origin_time
+      and identical(quake.epicenter.latitude, details.latitude)
+      and identical(quake.epicenter.longitude, details.longitude)
+      and identical(quake.magnitude, details.magnitude)
+      and quake.arrivals == own_arrivals(batch[at], rows)
   }
 
   var arrivals = Map.of(batch, event => (event.id, List<Arrival>()))
@@ -134,44 +197,7 @@ fn observations_of(stations: Network, batch: [Event], rows: [ArrivalRow]) -> Lis
     arrivals[row.event_id].push(row.arrival)
   }
 
-  // Each event goes through the faults, so keep only those from the batch's own stretch of time.
-  times = batch.map(event => event.details.value.origin_time) + rows.map(row => row.arrival.time)
-  (some(first), some(last)) = (times.min(), times.max()) else return []
-  relevant = network.during(stations, first, last)
-  prove every event in batch { quake_of(event, arrivals[event.id]).is_within(first, last) }
-  prove every event in batch {
-    quake = quake_of(event, arrivals[event.id])
-    if network.sightings(relevant, quake) returns by_part
-        and network.sightings(stations, quake) returns by_whole {
-      by_part == by_whole
-    }
-  } by {
-    network.other_faults_change_nothing(
-      relevant,
-      stations,
-      quake_of(event, arrivals[event.id]),
-      first,
-      last,
-    )
-  }
-
-  prove every event in batch {
-    quake = quake_of(event, arrivals[event.id])
-    if network.unplaced(relevant, quake) returns by_part
-        and network.unplaced(stations, quake) returns by_whole {
-      identical(by_part, by_whole)
-    }
-  } by {
-    network.faults_unplace_nothing(
-      relevant,
-      stations,
-      quake_of(event, arrivals[event.id]),
-      first,
-      last,
-    )
-  }
-
-  batch.map(event => observation_of(relevant, event, arrivals[event.id]))
+  batch.map(event => quake_of(event, arrivals[event.id]))
 }
 
 fn quake_of(event: Event, arrivals: [Arrival]) -> Quake {
@@ -184,20 +210,20 @@ fn quake_of(event: Event, arrivals: [Arrival]) -> Quake {
   }
 }
 
-fn observation_of(stations: Network, event: Event, arrivals: [Arrival]) -> Observed {
-  claim identical(result.event, event) and result.observation.event_id == event.id
-  claim any quake: Quake {
-    details = event.details.value
-    quake.origin_time == details.origin_time
-      and identical(quake.epicenter.latitude, details.latitude)
-      and identical(quake.epicenter.longitude, details.longitude)
-      and identical(quake.magnitude, details.magnitude)
-      and quake.arrivals == arrivals
-      and result.observation.sightings == network.sightings(stations, quake)
-      and identical(result.observation.unplaced, network.unplaced(stations, quake))
+fn observations_of(stations: Network, batch: [Event], quakes: [Quake]) -> List<Observed> {
+  claim result.size == batch.size
+  claim every at in 0..batch.size {
+    if observation_of(stations, batch[at], quakes[at]) returns own { identical(result[at], own) }
   }
 
-  quake = quake_of(event, arrivals)
+  List.filled_by(batch.size, at => observation_of(stations, batch[at], quakes[at]))
+}
+
+fn observation_of(stations: Network, event: Event, quake: Quake) -> Observed {
+  claim identical(result.event, event) and result.observation.event_id == event.id
+  claim result.observation.sightings == network.sightings(stations, quake)
+  claim identical(result.observation.unplaced, network.unplaced(stations, quake))
+
   observation =
     Observation(event.id, network.sightings(stations, quake), network.unplaced(stations, quake))
   Observed { event, observation }

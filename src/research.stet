@@ -10,7 +10,7 @@ import server/verbs { Verbs }
 import ./compass { Azimuth }
 import ./events
 import ./globe { Kilometers }
-import ./network { Sighting, Standing }
+import ./network { Sighting, Span, Standing }
 import ./queries
 import ./reach { Hearing }
 import ./records
@@ -100,14 +100,14 @@ fn show_coverage(
     }
   }
 
-  claim before records.observe(_, stations, batch) {
-    (last records.read_network returned read and identical(read, stations))
+  claim before records.observe(_, sites, batch) {
+    (last records.read_sites returned read and identical(read, sites))
       and last events.find(_, wanted) returned found
       and wanted == id
       and identical(batch, [found])
   }
 
-  claim before records.read_network(_, default_reach) {
+  claim before records.read_sites(_, default_reach) {
     any queries.read_strictly<CoverageQuery> returned asked {
       identical(default_reach, asked.default_reach?.reach)
     }
@@ -115,8 +115,8 @@ fn show_coverage(
 
   given = queries.read_strictly(request, query).default_reach
   event = events.find(edit tx, id)
-  stations = records.read_network(edit tx, given?.reach)
-  observation = records.observe(edit tx, stations, [event])[0].observation
+  sites = records.read_sites(edit tx, given?.reach)
+  observation = records.observe(edit tx, sites, [event])[0].observation
   Coverage {
     summary: Flat(summarize(observation)),
     gaps_degrees: compass.gaps(selection.azimuths(observation.counted_paths())),
@@ -193,18 +193,22 @@ fn select_events(edit tx: Tx, question: Question, now: Moment) -> Answer {
   }
 
   claim if succeeds {
-    any records.read_network returned stations { result.tells_what_is_broken(stations, now) }
+    any records.read_network(_, sites, spans) returned stations {
+      (last records.read_sites returned read and identical(read, sites))
+        and spans == [Span { first: now, last: now }]
+        and result.tells_what_is_broken(stations, now)
+    }
   }
 
-  claim before records.read_network(_, default_reach) {
+  claim before records.read_sites(_, default_reach) {
     identical(default_reach, question.default_reach?.reach)
   }
 
   // Each batch is of the period that was asked for, and begins where the last one ended.
-  claim before records.read_batch(_, stations, from, until, after) {
+  claim before records.read_batch(_, sites, from, until, after) {
     from == question.from
       and until == question.until
-      and (last records.read_network returned read and identical(read, stations))
+      and (last records.read_sites returned read and identical(read, sites))
       and if records.read_batch called {
         after is not none and last records.read_batch returned batch and batch.next == after
       } else {
@@ -224,12 +228,12 @@ fn select_events(edit tx: Tx, question: Question, now: Moment) -> Answer {
     min_s_stations: question.min_s_stations else 0,
   }
 
-  stations = records.read_network(edit tx, question.default_reach?.reach)
+  sites = records.read_sites(edit tx, question.default_reach?.reach)
   var found = Survey(requirements), cursor: Text? = none
   loop {
     invariant identical(found.catalog, events_read()) and found.requirements == requirements
 
-    batch = records.read_batch(edit tx, stations, question.from, question.until, cursor)
+    batch = records.read_batch(edit tx, sites, question.from, question.until, cursor)
     spec earlier = found.catalog
     for at, observed in batch.items {
       invariant identical(found.catalog, earlier + batch.items[..at])
@@ -240,5 +244,6 @@ fn select_events(edit tx: Tx, question: Question, now: Moment) -> Answer {
     cursor = batch.next else break
   }
 
-  found.finish(stations, now)
+  present = records.read_network(edit tx, sites, [Span { first: now, last: now }])
+  found.finish(present, now)
 }

@@ -1,10 +1,5 @@
 #!/usr/bin/env python3
-"""Asks the built server about events in and after a log of 1,461,300 outages, which takes over a
-minute to load. README.md says how to run it."""
-import os
-import sys
-
-sys.path.insert(0, os.path.join(os.path.dirname(__file__), "..", "test"))
+"""Asks the built server about events in and after a log of 1,461,300 outages."""
 from served import get, post, run_sql, server
 
 Q = "/selection?min_stations=3&max_nearest_km=50&max_gap_degrees=180"
@@ -75,7 +70,8 @@ def check_within_the_log():
     # Now the whole log is between the first event and the last.
     post("/events", origin_time="2014-01-01T00:00:00Z", latitude=9.05, longitude=39.9)
     answer = get(loose)
-    assert answer["events_considered"] == 3 and credits(answer)[-100:] == [(code, [2], False) for code in HUNDRED]
+    assert answer["events_considered"] == 3 and [event["id"] for event in answer["events"]] == [1]
+    assert credits(answer) == [(code, [2], False) for code in HUNDRED] + [("ADAM", [], True), ("ANKE", [], True)]
 
 
 with server():
