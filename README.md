@@ -190,8 +190,9 @@ Requests:
 - That a token is never stored or logged, and that only an admin can tell that an account was added.
 - That only an account's newest token signs in.
 - That the selections' turns leave room for other requests, with up to 30 selections at once.
-- That a selection's time grows about as the history does, and that a log of 1,461,300 faults keeps
-  nobody from an answer. Those scripts, in test/, need `psql`.
+- That a selection's time grows about as the history does, that a selection's and a coverage's grow
+  about as the stations do, and that a log of 1,461,300 faults keeps nobody from an answer. Those
+  scripts, in test/, need `psql`.
 
 The selection and the coverage are compared, field by field, with two plain models. The one in
 src/records.tests has generated worlds and ten crowded ones, whose stations move, lose their
@@ -210,6 +211,8 @@ A selection reads every event in its period. With 100 stations, 370,000 faults, 
 every position added up to a fifth to both. One that takes over two minutes fails with 504. One that
 needs over 256 MiB, as a list of a million events does, fails with 507. So split a much larger
 catalog with `from` and `until`.
+
+The service is known to handle 32,000 stations, where an event's coverage takes about 0.2 s.
 
 The fault log may be of any length. A coverage or a selection only fetches the faults from each
 event's origin time to its last arrival, and a selection those at present too.

@@ -203,6 +203,42 @@ fn sight(station: Station, code: Str, quake: Quake) -> Sighting? {
   }
 }
 
+fn Quake.unheard(self) -> Quake {
+  Quake { origin_time: @origin_time, epicenter: @epicenter, magnitude: @magnitude, arrivals: [] }
+}
+
+spec fn Quake.is_share_of(self, whole: Quake, code: Text) -> Bool {
+  identical(@unheard(), whole.unheard())
+    and @arrivals == whole.arrivals.filter(arrival => arrival.station == code)
+}
+
+// For each station that has an arrival, the earthquake with only that station's.
+fn Quake.by_station(self) -> Map<Text, Quake> {
+  claim every code: Text { (result.get(code) else @unheard()).is_share_of(self, code) }
+
+  var shares = Map<Text, Quake>()
+  for at, arrival in @arrivals {
+    invariant every code: Text {
+      (shares.get(code) else @unheard()).is_share_of(
+        Quake { ..self, arrivals: @arrivals[..at] },
+        code,
+      )
+    }
+
+    shares.get_or_insert(arrival.station, @unheard()).arrivals.push(arrival)
+  }
+
+  shares
+}
+
+proof fn own_arrivals_are_enough(station: Station, code: Text, share: Quake, whole: Quake) {
+  require share.is_share_of(whole, code)
+  claim sight(station, code, share) == sight(station, code, whole)
+
+  prove share.first_arrival(code) == whole.first_arrival(code)
+  prove station.s_waves(code, share) == station.s_waves(code, whole)
+}
+
 pub spec fn has_no_repeats(seen: [Sighting]) -> Bool {
   every j in 0..seen.size {
     every i in 0..j { seen[i].station != seen[j].station }
@@ -239,11 +275,15 @@ pub fn sightings(network: Network, quake: Quake) -> List<Sighting> {
   // They're in the network's order.
   claim result == network.entry_list().filter_map(entry => sight(entry.value, entry.key, quake))
 
+  // There may be thousands of stations, so each only goes through its own arrivals.
+  (shares, unheard) = (quake.by_station(), quake.unheard())
   var found = List<Sighting>()
   for code, station in network {
     invariant every sighting in found { not _rest.has(sighting.station) }
 
-    if sight(station, code, quake) is some(sighting) { found.push(sighting) }
+    share = shares.get(code) else unheard
+    proof own_arrivals_are_enough(station, code, share, quake)
+    if sight(station, code, share) is some(sighting) { found.push(sighting) }
   }
 
   found

@@ -21,7 +21,11 @@ import ./survey { Answer, Observed, Survey }
 const selection_time_limit = 2m
 
 pub fn add_routes(edit router: http.Router<Text>) {
-  router.query("GET /events/:id/coverage", show_coverage)
+  // Its time grows with the stations, and there's nothing smaller to ask for.
+  router.with(
+    http.Options { cpu: 5s },
+    group => group.query("GET /events/:id/coverage", show_coverage),
+  )
 
   // This may go through the whole catalog. Other requests get a turn after each batch of events.
   router.with(
