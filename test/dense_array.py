@@ -53,11 +53,12 @@ def time_reads(stations):
         insert into fault (station, kind, starts_at)
           select station, 'clock', '2025-01-01 01:00:06Z' from station_position where {turn} = 4;
         update arrival set time = time + interval '2 seconds' where phase = 'S'""")
-    return {path: best_time(path) for path in [R, "/events/1/coverage", "/events/1"]}
+    missed = R.replace("=180", "=0")  # The event fails this, so each repair is tried.
+    return {path: best_time(path) for path in [R, missed, "/events/1/coverage", "/events/1"]}
 
 
 def check_growth():
-    """If the stations were compared with the arrivals one by one, it would grow by the square."""
+    """If each station went through all of the arrivals or the stations, it would grow by the square."""
     part, whole = time_reads(MOST_STATIONS // GROWTH), time_reads(MOST_STATIONS)
     for path in whole:
         times = whole[path] / part[path]
