@@ -1,7 +1,7 @@
 // Which broken stations might have made more events usable.
 import ./network { Sighting }
 import ./reach { Hearing }
-import ./selection { Observation, Requirements }
+import ./selection { Counted, Observation, Requirements }
 
 // Whether the event is unusable, and wouldn't be if this station had had no fault.
 spec fn would_rescue(
@@ -140,9 +140,11 @@ pub fn Tally.add(edit self, observation: Observation, requirements: Requirements
     @lists(code) == ((old self).lists(code) or is_ranked_for(code, observation, requirements))
   }
 
-  counted = observation.counted_paths()
+  counted = Counted(observation.counted_paths())
   s_stations = observation.s_station_count()
-  is_usable = requirements.are_met_by(counted, s_stations)
+  is_usable = requirements.are_met_by(counted.paths, s_stations)
+  lacks_one_s_wave = s_stations + 1 == requirements.min_s_stations
+    and requirements.are_met_by(counted.paths, s_stations + 1)
   for at, sighting in observation.sightings {
     invariant every code: Text {
       is_done = any seen in observation.sightings[..at] {
@@ -172,7 +174,7 @@ pub fn Tally.add(edit self, observation: Observation, requirements: Requirements
       }
     } else if sighting.standing is :counted and sighting.s_waves is :spoiled {
       // This one counts already, so its repair would only add its S wave.
-      if not is_usable and requirements.are_met_by(counted, s_stations + 1) {
+      if lacks_one_s_wave {
         @credits.get_or_insert(sighting.station, Credit {}).add(observation.event_id, sighting)
       }
     }

@@ -156,25 +156,54 @@ pub fn Requirements.are_met_by(self, paths: [Path], s_stations: Int) -> Bool {
     and quality.largest_gap <= @max_gap_degrees
 }
 
+// The stations that count for an event. However many there are, they lie in at most 360 directions,
+// so it's quick to try each broken station with them.
+pub type Counted {
+  pub readonly paths: List<Path>,
+  nearest: Meters?,
+  directions: List<compass.Azimuth>,
+}
+  claim @nearest == @paths.map(path => path.meters).min()
+  claim every azimuth in @directions {
+    any path in @paths { path.azimuth == azimuth }
+  }
+  claim every path in @paths {
+    if path.azimuth is some(azimuth) { @directions.has(azimuth) }
+  }
+
+pub fn Counted.new(take paths: List<Path>) -> Counted {
+  claim result.paths == old paths
+
+  var directions = azimuths(paths)
+  directions.sort()
+  directions.dedup()
+  Counted { nearest: paths.map(path => path.meters).min(), directions, paths }
+}
+
+fn Counted.largest_gap_with(self, extra: Path) -> Int {
+  claim is_largest_gap(@paths + [extra], result)
+
+  azimuth = extra.azimuth else return compass.largest_gap(@directions)
+  compass.largest_gap(@directions + [azimuth])
+}
+
 // Whether they'd be met if one more station counted.
 pub fn Requirements.are_met_with(
   self,
-  paths: [Path],
+  counted: Counted,
   s_stations: Int,
   extra: Path,
   has_s_wave: Bool,
 ) -> Bool {
-  claim result == @hold_for(paths + [extra], s_stations + (if has_s_wave { 1 } else { 0 }))
+  claim result == @hold_for(counted.paths + [extra], s_stations + (if has_s_wave { 1 } else { 0 }))
 
   // One more station never spoils an event, so a repair's rescues are all gain.
-  claim if @are_met_by(paths, s_stations) { result }
+  claim if @are_met_by(counted.paths, s_stations) { result }
 
-  var with_extra = copy paths
-  with_extra.push(extra)
-
-  // The counts only grow and the nearest station only gets nearer, which leaves the gap.
-  proof compass.more_azimuths_never_widen_the_gap(azimuths(paths), azimuths(with_extra))
-  @are_met_by(with_extra, if has_s_wave { s_stations + 1 } else { s_stations })
+  counted.paths.size + 1 >= @min_stations
+    and s_stations + (if has_s_wave { 1 } else { 0 }) >= @min_s_stations
+    and min(counted.nearest else extra.meters, extra.meters) <= @max_nearest_meters
+    and counted.largest_gap_with(extra) <= @max_gap_degrees
 }
 
 pub spec fn Observation.qualifies(self, requirements: Requirements) -> Bool {
