@@ -193,6 +193,8 @@ Requests:
 - That a selection's time grows about as the history does, that a selection's and a coverage's grow
   about as the stations do, and that a log of 1,461,300 faults keeps nobody from an answer. Those
   scripts, in test/, need `psql`.
+- That a selection on a dense array is answered, even eight at once. That takes minutes, so after
+  `stet build`, run `PROGRAM=tmp/main PORT=8099 DATA=$(mktemp -d) kit/bin/with-database slow/dense_selection.py`.
 
 The selection and the coverage are compared, field by field, with two plain models. The one in
 src/records.tests has generated worlds and ten crowded ones, whose stations move, lose their

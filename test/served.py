@@ -8,6 +8,7 @@ from urllib.error import HTTPError, URLError
 from urllib.request import ProxyHandler, Request, build_opener
 
 TOKEN = "a token for this test alone"
+R = "/selection?min_stations=4&max_nearest_km=50&max_gap_degrees=180"
 
 
 def send(method, path, body=None, token=TOKEN):
@@ -32,6 +33,21 @@ def post(path, **fields):
 def run_sql(statements):
     command = ["psql", "-Xq", "-v", "ON_ERROR_STOP=1", os.environ["DATABASE_URL"]]
     subprocess.run(command, input=statements, text=True, check=True)
+
+
+def load_array(stations, events):
+    """Replaces all of the rows. Each station has a P and an S for each event."""
+    run_sql(f"""
+        delete from event; delete from fault; delete from station_position; delete from station;
+        alter sequence event_id_seq restart;
+        select setseed(0) \\gset
+        insert into station select 'R' || n, 'x' from generate_series(1, {stations}) n;
+        insert into station_position (station, latitude, longitude, starts_at)
+          select code, 8 + 2 * random(), 39 + 2 * random(), '2000-01-01Z' from station;
+        insert into event (origin_time, latitude, longitude)
+          select timestamptz '2025-01-01Z' + n * interval '1 hour', 9, 40 from generate_series(1, {events}) n;
+        insert into arrival select id, code, phase, origin_time + interval '5 seconds'
+          from event, station, unnest(array['P', 'S']) phase""")
 
 
 def wait_for_server():
