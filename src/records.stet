@@ -125,6 +125,9 @@ fn network_of(sites: Sites, faults: [FaultRow]) -> Network {
 // keeps other requests waiting for about 20 ms.
 const batch_size = 200
 
+// The most arrivals, faults or sightings that a batch may have, unless it's a single event.
+const max_rows = 100_000
+
 // Returns the next batch of the events whose origin time is at or after `from`, and before `until`.
 pub fn read_batch(
   edit tx: Tx,
@@ -141,6 +144,13 @@ pub fn read_batch(
           and identical(result.items, observed)
       }
     }
+  }
+
+  claim before observations_of(_, batch, _) {
+    batch.size <= 1
+      or (batch.size * sites.size <= max_rows
+        and (last Tx.all<ArrivalRow> returned arrivals and arrivals.size <= max_rows)
+        and (last Tx.all<FaultRow> returned faults and faults.size <= max_rows))
   }
 
   var rows = access.events()

@@ -64,7 +64,7 @@ def server():
     process = subprocess.Popen([os.environ["PROGRAM"]], env={**os.environ, "ADMIN_TOKEN": TOKEN})
     try:
         wait_for_server()
-        yield
+        yield process
     finally:
         process.terminate()
         process.wait()
