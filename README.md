@@ -127,6 +127,8 @@ A coverage:
 
 A selection:
 - It keeps reading events until the database says that there are no more.
+- It never works on several events at once that have over 100,000 arrivals between them, or as many
+  faults, or as many pairs of an event and a station. That the database sends no more is only tested.
 - It lists just the events that meet the four requirements, in the order read. Each has its own station
   counts, nearest station and largest gap.
 - Tightening a requirement never adds an event, and counting one more station never spoils one.
@@ -175,6 +177,7 @@ Requests:
 - That the right rows are fetched: every position, each event from `from` to `until` once, oldest
   first, with all of its arrivals, and the faults at those events' times and at present. Events are
   read in batches, so the tests' periods span several, which end in the middle of ties.
+- That a selection's answer doesn't depend on how its events are split into batches.
 - That faults at other times aren't fetched, even between two of a selection's events.
 - That a selection reads one snapshot. A test corrects events and a fault between each of its reads
   and the next.
@@ -193,8 +196,9 @@ Requests:
 - That a selection's time grows about as the history does, that a selection's and a coverage's grow
   about as the stations do, and that a log of 1,461,300 faults keeps nobody from an answer. Those
   scripts, in test/, need `psql`.
-- That a selection on a dense array is answered, even eight at once. That takes minutes, so after
-  `stet build`, run `PROGRAM=tmp/main PORT=8099 DATA=$(mktemp -d) kit/bin/with-database slow/dense_selection.py`.
+- That a selection on a dense array is answered, even eight at once, or if the server stalls for 5 s.
+  That takes about five minutes, so the gate leaves it out. After `stet build`, run
+  `PROGRAM=tmp/main PORT=8099 DATA=$(mktemp -d) kit/bin/with-database slow/dense_selection.py`.
 
 The selection and the coverage are compared, field by field, with two plain models. The one in
 src/records.tests has generated worlds and ten crowded ones, whose stations move, lose their
@@ -209,15 +213,18 @@ it starts, that an arrival is within an hour after its origin time, and that eac
 
 ## Speed and limits
 A selection reads every event in its period. With 100 stations, 370,000 faults, 100,000 events and
-2 million arrivals, that took about 3 s, and the server used about 100 MB. A reach of 30 steps on
-every position added up to a fifth to both. One that takes over two minutes fails with 504. One that
+2 million arrivals, that took 3 to 8 s, depending on the machine, and the server used about 50 MB. A
+reach of 30 steps on every position added up to a fifth to the time. One that takes over two minutes fails with 504. One that
 needs over 256 MiB, as a list of a million events does, fails with 507. So split a much larger
 catalog with `from` and `until`.
 
-The service is known to handle 32,000 stations, where an event's coverage takes about 0.2 s.
+The service is known to handle 32,000 stations, where an event's coverage takes about 0.2 s. With 2,000
+stations that each had a P and an S for 400 events, a selection took about 3 s, and eight at once
+about 9 s.
 
 The fault log may be of any length. A coverage or a selection only fetches the faults from each
-event's origin time to its last arrival, and a selection those at present too.
+event's origin time to its last arrival, and a selection those at present too. Those of one event are
+read together, so a million separate faults within that time, which is an hour at most, would get 507.
 
 Each copy of the server runs 8 selections at once, and 4 for one account. The rest wait, which counts
 toward their two minutes. That leaves connections to the database for other requests, as long as

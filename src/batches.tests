@@ -11,7 +11,7 @@ import ./scenes { admin }
 
 with scenarios, Keys, keys.KeyChecks = scenes.test_keys()
 
-// A batch has 200 events.
+// The first batch has 200 events, and the next 400.
 const catalog_size = 700
 
 // The events are all at one place. A recorded each of them, and B recorded those whose ids are
@@ -100,7 +100,7 @@ fn corrected_answer() -> Answer {
 }
 
 // A selection of the whole catalog waits for the database this many times.
-const round_trips = 19
+const round_trips = 17
 
 test "the next test holds up a selection all the way to its end" {
   with_catalog(() => {

@@ -1,7 +1,7 @@
 // Reads the logs and the catalog into the values that the rules work on.
 import json
 import sql { Row }
-import server/db { Page, Tx }
+import server/db { Tx }
 import ./access
 import ./events { Event }
 import ./globe { Place }
@@ -59,23 +59,34 @@ fn sites_of(rows: [PositionRow], default_reach: Reach?) -> Sites {
   sites
 }
 
-// Returns the stations with only the faults that cover a moment of one of these spans, since the
-// whole log may be of any length. A station's faults of one kind are joined where they overlap.
-// `network.other_faults_change_nothing` shows that neither changes an answer.
-pub fn read_network(edit tx: Tx, sites: Sites, spans: [Span]) -> Network {
-  claim if succeeds and not spans.is_empty() {
-    any Tx.all<FaultRow> returned faults { identical(result, network_of(sites, faults)) }
+// Returns the stations with only the faults that cover `now`.
+pub fn read_present(edit tx: Tx, sites: Sites, now: Moment) -> Network {
+  claim if succeeds {
+    any read_faults(_, spans, limit) returned faults {
+      spans == [Span { first: now, last: now }]
+        and limit is none
+        and identical(result, network_of(sites, faults))
+    }
   }
 
+  network_of(sites, read_faults(edit tx, [Span { first: now, last: now }], limit: none))
+}
+
+// Returns only the faults that cover a moment of one of these spans, since the whole log may be of
+// any length. A station's faults of one kind are joined where they overlap.
+// `network.other_faults_change_nothing` shows that neither changes an answer.
+fn read_faults(edit tx: Tx, spans: [Span], limit: Int?) -> List<FaultRow> {
+  claim if succeeds and not spans.is_empty() { Tx.all<FaultRow> returned result }
+
   (firsts, lasts) = (spans.map(span => span.first), spans.map(span => span.last))
-  (some(first), some(last)) = (firsts.min(), lasts.max()) else return network_of(sites, [])
+  (some(first), some(last)) = (firsts.min(), lasts.max()) else return []
 
   // Whole seconds are much quicker to send than times, so each span is widened to those.
   (starts, ends) = (firsts.map(time => time.seconds()), lasts.map(time => time.seconds() + 1))
 
   // `nearby` finds the faults from `first` to `last`, with one index for short ones and another for
   // the rest. The subqueries let Postgres keep one plan, and only unpack the spans if it needs to.
-  faults = tx.all<FaultRow>("""
+  tx.all<FaultRow>("""
     with nearby as (
       select station, kind, tstzrange(starts_at, ends_at) as period from {access.faults()}
       where (ends_at - starts_at <= interval '24 hours'
@@ -90,8 +101,8 @@ pub fn read_network(edit tx: Tx, sites: Sites, spans: [Span]) -> Network {
         from unnest((select {starts}::bigint[]), (select {ends}::bigint[])) span (starts, ends))
       group by station, kind)
     select station, kind, lower(period) as starts_at, upper(period) as ends_at from joined
+    limit {limit}
     """)
-  network_of(sites, faults)
 }
 
 spec fn positions_in(stations: Network, code: Text) -> [Position] {
@@ -121,68 +132,114 @@ fn network_of(sites: Sites, faults: [FaultRow]) -> Network {
   stations
 }
 
-// A selection holds this many events' arrivals in memory at once. With a hundred stations, a batch
-// keeps other requests waiting for about 20 ms.
-const batch_size = 200
+// The most arrivals, faults or sightings that a batch may have, unless it's a single event. That
+// many take some 30 MB, and keep other requests waiting for about a tenth of a second.
+pub const batch_rows = 100_000
 
-// The most arrivals, faults or sightings that a batch may have, unless it's a single event.
-const max_rows = 100_000
+// Batches with few rows grow to this many events, to save round trips.
+const max_batch_size = 1000
 
-// Returns the next batch of the events whose origin time is at or after `from`, and before `until`.
+// This leaves room for a P and an S at each station, which is nearly always enough.
+pub fn first_batch_size(sites: Sites) -> Int { (batch_rows / max(2 * sites.size, 1)).clamp(1, 200) }
+
+// `next_size` is how many events to ask for after `next`.
+pub data Batch { items: List<Observed>, next: Text?, next_size: Int }
+
+// Returns up to `size` more of the events whose origin time is at or after `from`, and before
+// `until`.
 pub fn read_batch(
   edit tx: Tx,
   sites: Sites,
   from: Moment?,
   until: Moment?,
   after: Text?,
-) -> Page<Observed> {
+  size: Int,
+  max_rows: Int = batch_rows,
+) -> Batch {
   claim if succeeds {
-    any Tx.page<Event> returned read {
-      result.next == read.next and any observe(_, given, batch) returned observed {
-        identical(given, sites)
-          and identical(batch, read.items)
-          and identical(result.items, observed)
-      }
-    }
-  }
-
-  claim before observations_of(_, batch, _) {
-    batch.size <= 1
-      or (batch.size * sites.size <= max_rows
-        and (last Tx.all<ArrivalRow> returned arrivals and arrivals.size <= max_rows)
-        and (last Tx.all<FaultRow> returned faults and faults.size <= max_rows))
+    (last Tx.page<Event> returned read)
+      and (last observe(_, given, batch, most) returned some(observed))
+      and identical(given, sites)
+      and most == max_rows
+      and identical(batch, read.items)
+      and identical(result.items, observed.items)
+      and result.next == read.next
   }
 
   var rows = access.events()
   if from is some(start) { rows = rows.where("origin_time >= {start}") }
   if until is some(end) { rows = rows.where("origin_time < {end}") }
-  page = tx.page<Event>(rows, "origin_time, id", db.PageRequest { after, limit: batch_size })
-  Page { items: observe(edit tx, sites, page.items), next: page.next }
+
+  // The sightings can be counted beforehand. If the other rows don't fit, it tries fewer events.
+  var limit = max(min(size, max_rows / max(sites.size, 1)), 1)
+  loop {
+    page = tx.page<Event>(rows, "origin_time, id", db.PageRequest { after, limit })
+    if observe(edit tx, sites, page.items, max_rows) is some(observed) {
+      is_light = observed.row_count <= max_rows / 4
+      next_size = if is_light { min(2 * limit, max_batch_size) } else { limit }
+      return Batch { items: observed.items, next: page.next, next_size }
+    }
+
+    limit = page.items.size.ceil_div(4)
+  }
 }
 
-// Returns an observation of each event, in the same order.
-pub fn observe(edit tx: Tx, sites: Sites, batch: [Event]) -> List<Observed> {
-  claim if succeeds {
+// `row_count` is the number of arrivals and faults that they were made from.
+pub data Observations { items: List<Observed>, row_count: Int }
+
+// Returns an observation of each event, in the same order, or none if they have too many rows
+// between them. A single event never has, since there's nothing smaller to read.
+pub fn observe(
+  edit tx: Tx,
+  sites: Sites,
+  batch: [Event],
+  max_rows: Int = batch_rows,
+) -> Observations? {
+  claim if succeeds and batch.size <= 1 { result is not none }
+  claim if succeeds and result is some(observed) {
     any Tx.all<ArrivalRow> returned rows {
-      any read_network returned stations {
-        identical(result, observations_of(stations, batch, quakes_of(batch, rows)))
+      any read_faults(_, _, limit) returned faults {
+        (if limit is some(most) { rows.size < most and faults.size < most })
+          and identical(
+            observed.items,
+            observations_of(network_of(sites, faults), batch, quakes_of(batch, rows)),
+          )
       }
     }
   }
 
   // The faults are asked for from each event's origin time to its last arrival.
-  claim before read_network(_, given, spans) {
-    identical(given, sites)
-      and last Tx.all<ArrivalRow> returned rows
+  claim before read_faults(_, spans, _) {
+    last Tx.all<ArrivalRow> returned rows
       and spans == quakes_of(batch, rows).map(quake => quake.span())
   }
 
+  claim before observations_of {
+    batch.size <= 1
+      or (batch.size * sites.size <= max_rows
+        and (last Tx.all<ArrivalRow> returned arrivals and arrivals.size <= max_rows)
+        and (last read_faults returned faults and faults.size <= max_rows))
+  }
+
+  // A result that reaches this may have been cut short, so it's never used.
+  limit: Int? = if batch.size > 1 { max_rows + 1 } else { none }
+  if is_at(limit, batch.size * sites.size) { return none }
+
   ids = batch.map(event => event.id)
-  rows = tx.all<ArrivalRow>("select * from {access.arrivals()} where event_id = any({ids})")
+  rows = tx.all<ArrivalRow>(
+    "select * from {access.arrivals()} where event_id = any({ids}) limit {limit}"
+  )
+  if is_at(limit, rows.size) { return none }
+
   quakes = quakes_of(batch, rows)
-  stations = read_network(edit tx, sites, quakes.map(quake => quake.span()))
-  observations_of(stations, batch, quakes)
+  faults = read_faults(edit tx, quakes.map(quake => quake.span()), limit)
+  if is_at(limit, faults.size) { return none }
+
+  items = observations_of(network_of(sites, faults), batch, quakes)
+  Observations { items, row_count: rows.size + faults.size }
 }
+
+fn is_at(limit: Int?, count: Int) -> Bool { limit is some(most) and count >= most }
 
 spec fn own_arrivals(event: Event, rows: [ArrivalRow]) -> [Arrival] {
   rows.filter(row => row.event_id == event.id).map(row => row.arrival)

@@ -6,6 +6,7 @@ import keys
 import random { Rng }
 import time
 import server/scenarios
+import server/test_db
 import ./scenes { admin, enter_arrivals, enter_event, with_server }
 
 with scenarios, Keys, keys.KeyChecks = scenes.test_keys()
@@ -564,6 +565,44 @@ fn crowded_world(seed: u64) -> World {
 test "the server agrees with the model in crowded worlds" {
   set_time_limit(2m)
   crowded_world(each(crowded_seeds)).compare_with_server()
+}
+
+// Reads all of the events, in batches of at most this many rows.
+fn read_in_batches(edit tx: Tx, max_rows: Int) -> List<Observed> {
+  sites = read_sites(edit tx, none)
+  var all = List<Observed>(), after: Text? = none, size = first_batch_size(sites)
+  loop {
+    batch = read_batch(edit tx, sites, none, none, after, size, max_rows)
+    all.append(batch.items)
+    after = batch.next else return all
+    size = batch.next_size
+  }
+}
+
+test "however few rows a batch may have, the same events are observed alike" {
+  set_time_limit(2m)
+  var world = crowded_world(each(crowded_seeds[..3]))
+
+  // With only one station placed, it's the arrivals and the faults that don't fit.
+  for site in Site.all[1..] {
+    world.stations[Int(site)].first = none
+    world.stations[Int(site)].second = none
+  }
+
+  if each(true, false) {
+    for edit event in world.events { event.picks = [Picks { p: none, s: none }; 6] }
+  }
+
+  with_server(() => {
+    world.enter()
+    with db.Pool = db.new_pool(), db.Db = test_db.of_scene() {
+      whole = db.snapshot(tx => read_in_batches(edit tx, batch_rows))
+      expect whole.size == world.events.size
+      for max_rows in [0, 4, 6, 9, 16, 40] {
+        expect db.snapshot(tx => read_in_batches(edit tx, max_rows)) == whole
+      }
+    }
+  })
 }
 
 test "the crowded worlds have the cases that they're for" {

@@ -10,7 +10,7 @@ import server/verbs { Verbs }
 import ./compass { Azimuth }
 import ./events
 import ./globe { Kilometers }
-import ./network { Sighting, Span, Standing }
+import ./network { Sighting, Standing }
 import ./queries
 import ./reach { Hearing }
 import ./records
@@ -99,12 +99,12 @@ fn show_coverage(
   }
 
   claim if succeeds {
-    any records.observe returned observed {
-      observed.size == 1 and result.shows(observed[0].observation)
+    any records.observe returned some(observed) {
+      observed.items.size == 1 and result.shows(observed.items[0].observation)
     }
   }
 
-  claim before records.observe(_, sites, batch) {
+  claim before records.observe(_, sites, batch, _) {
     (last records.read_sites returned read and identical(read, sites))
       and last events.find(_, wanted) returned found
       and wanted == id
@@ -120,7 +120,8 @@ fn show_coverage(
   given = queries.read_strictly(request, query).default_reach
   event = events.find(edit tx, id)
   sites = records.read_sites(edit tx, given?.reach)
-  observation = records.observe(edit tx, sites, [event])[0].observation
+  observed = records.observe(edit tx, sites, [event]) else panic("one event is never too many")
+  observation = observed.items[0].observation
   Coverage {
     summary: Flat(summarize(observation)),
     gaps_degrees: compass.gaps(selection.azimuths(observation.counted_paths())),
@@ -197,9 +198,9 @@ fn select_events(edit tx: Tx, question: Question, now: Moment) -> Answer {
   }
 
   claim if succeeds {
-    any records.read_network(_, sites, spans) returned stations {
+    any records.read_present(_, sites, at) returned stations {
       (last records.read_sites returned read and identical(read, sites))
-        and spans == [Span { first: now, last: now }]
+        and at == now
         and result.tells_what_is_broken(stations, now)
     }
   }
@@ -209,8 +210,9 @@ fn select_events(edit tx: Tx, question: Question, now: Moment) -> Answer {
   }
 
   // Each batch is of the period that was asked for, and begins where the last one ended.
-  claim before records.read_batch(_, sites, from, until, after) {
-    from == question.from
+  claim before records.read_batch(_, sites, from, until, after, _, max_rows) {
+    max_rows == records.batch_rows
+      and from == question.from
       and until == question.until
       and (last records.read_sites returned read and identical(read, sites))
       and if records.read_batch called {
@@ -232,12 +234,16 @@ fn select_events(edit tx: Tx, question: Question, now: Moment) -> Answer {
     min_s_stations: question.min_s_stations else 0,
   }
 
+  // Postgres would end the snapshot after 3 s between reads, which a busy core can take.
+  idle_ms = "{selection_time_limit.ms()}"
+  _ = tx.one<Text>("select set_config('idle_in_transaction_session_timeout', {idle_ms}, true)")
+
   sites = records.read_sites(edit tx, question.default_reach?.reach)
-  var found = Survey(requirements), cursor: Text? = none
+  var found = Survey(requirements), cursor: Text? = none, size = records.first_batch_size(sites)
   loop {
     invariant identical(found.catalog, events_read()) and found.requirements == requirements
 
-    batch = records.read_batch(edit tx, sites, question.from, question.until, cursor)
+    batch = records.read_batch(edit tx, sites, question.from, question.until, cursor, size)
     spec earlier = found.catalog
     for at, observed in batch.items {
       invariant identical(found.catalog, earlier + batch.items[..at])
@@ -246,8 +252,9 @@ fn select_events(edit tx: Tx, question: Question, now: Moment) -> Answer {
     }
 
     cursor = batch.next else break
+    size = batch.next_size
   }
 
-  present = records.read_network(edit tx, sites, [Span { first: now, last: now }])
+  present = records.read_present(edit tx, sites, now)
   found.finish(present, now)
 }
