@@ -1,10 +1,7 @@
 # Notes
 
 ## Open questions
-- Should an S wave count if a fault began after the station's first arrival, and covers the S wave?
-  The station still counts, so the ticket could be read as yes. But SPEC.md and rule 2 say never while
-  its clock was faulty, so today that S wave is left out of `s_station_count`, and the station is
-  credited with an event that lacks only that (rule 6).
+None.
 
 ## Rules that must always hold
 1. A station counts once for an event, however many waves it recorded.
@@ -57,7 +54,8 @@
 - A station that has an arrival during an outage doesn't count: the technician's log is believed.
 - An S wave is an arrival whose phase begins with S, so `Sg` is one and `PmS` isn't. `s_station_count`
   is always there. It's the number of stations that count and have an S wave at a moment that none of
-  their faults covers, with or without a P wave.
+  their faults covers, with or without a P wave. So one that's timed during a fault is left out, even
+  if the fault began after the station's first arrival.
 - The nearest station and the gaps only take in the stations that count, by any wave.
 - Distances are from the epicenter, along a sphere of radius 6,371 km, to the nearest meter. Depth
   and elevation play no part.

@@ -149,3 +149,8 @@ These follow NOTES.md or fall outside it. Each was tried on README.md's first ex
 17. **Should an admin be able to close an account, or change its role?** There's no route for either.
     The only way to shut someone out is to make them a new token and throw it away. README.md doesn't
     suggest that, and `GET /accounts` doesn't show that it was done.
+
+## What became of these
+Bugs 1 to 3 are fixed. The owner settled questions 11 and 12, and README.md has the rules: a query is
+refused on every route that takes none, and a station with no position now isn't still broken. For
+the other questions, the behavior that each describes stands.
