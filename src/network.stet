@@ -281,6 +281,10 @@ pub fn sightings(network: Network, quake: Quake) -> List<Sighting> {
   for code, station in network {
     invariant every sighting in found { not _rest.has(sighting.station) }
 
+    // The prover would take long to find this by itself.
+    invariant found == network.entry_list()[..network.size - _rest.size()]
+      .filter_map(entry => sight(entry.value, entry.key, quake))
+
     share = shares.get(code) else unheard
     proof own_arrivals_are_enough(station, code, share, quake)
     if sight(station, code, share) is some(sighting) { found.push(sighting) }
