@@ -409,33 +409,10 @@ proof fn other_faults_change_no_sight(
   require part.agrees_with(whole, first, last) and quake.is_within(first, last)
   claim sight(part, code, quake) == sight(whole, code, quake)
 
-  prove every moment: Moment {
-    if first <= moment <= last { is_sound_at(part, moment) == is_sound_at(whole, moment) }
-  } by {
-    prove if first <= moment <= last {
-      part.has_fault_at(:outage, moment) == whole.has_fault_at(:outage, moment)
-        and part.has_fault_at(:clock, moment) == whole.has_fault_at(:clock, moment)
-    }
-  }
-
   prove part.s_waves(code, quake) == whole.s_waves(code, quake)
 
-  heard_at = quake.first_arrival(code) else quake.origin_time
-  (from, to) = (min(quake.origin_time, heard_at), max(quake.origin_time, heard_at))
-  had_fault_at_a_moment(part, :outage, from, to)
-  had_fault_at_a_moment(whole, :outage, from, to)
-  had_fault_at_a_moment(part, :clock, from, to)
-  had_fault_at_a_moment(whole, :clock, from, to)
-  prove part.had_fault(:outage, from, to) == whole.had_fault(:outage, from, to)
-  prove part.had_fault(:clock, from, to) == whole.had_fault(:clock, from, to)
   prove part.standing(quake.origin_time, quake.first_arrival(code))
     == whole.standing(quake.origin_time, quake.first_arrival(code))
-}
-
-proof fn had_fault_at_a_moment(station: Station, kind: FaultKind, first: Moment, last: Moment) {
-  claim station.had_fault(kind, first, last) == any moment: Moment {
-    first <= moment <= last and station.has_fault_at(kind, moment)
-  }
 }
 
 proof fn same_sights(a: [MapEntry<Text, Station>], b: [MapEntry<Text, Station>], quake: Quake) {
