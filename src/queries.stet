@@ -30,4 +30,4 @@ fn refuse_other_names(request: http.Request, known: [Str]) {
 
 // Each DELETE takes this, since a body could be meant to narrow what's deleted. `Request.has_body`
 // won't do, because a body that's sent in chunks may turn out to be empty.
-pub type NoBody = http.Body where it.bytes.is_empty(), "must be empty"
+pub type NoBody = http.Body where it.bytes.is_empty()

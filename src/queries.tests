@@ -33,7 +33,10 @@ test "a deletion that names one pick doesn't take the whole event" {
     expect refusal.status() == 400 and refusal.text_at("field") == "station"
     expect anonymous().delete(path).status() == 401
     expect scenes.new_user(:researcher).delete(path).status() == 403
-    expect admin().call("DELETE", "/events/1", `{"station": "ANKE", "phase": "P"}`).status() == 400
+    with_body = admin().call("DELETE", "/events/1", `{"station": "ANKE", "phase": "P"}`)
+    expect with_body.status() == 400
+    expect with_body.text_at("error") == "This route doesn't take a body."
+    expect admin().delete("/events/one").status() == 404
     expect admin().get("/events/1").int_at("arrivals.size") == 3
   })
 }
