@@ -165,9 +165,10 @@ Requests:
 - Given the caller's role, the check for a technician passes just technicians and admins, and the check
   for an analyst just analysts and admins, unless the query is refused. That each route makes the right
   check is only tested.
-- No route uses its query, or reads or changes the stations' logs, the catalog or the accounts, until
-  the query has passed a check for unknown names. That the check refuses them is only tested, with
-  generated names on every route, and so is that a `DELETE` refuses a body.
+- A selection, a coverage or a list only uses its query after a check for unknown names. Once the caller
+  has signed in, no route reads or changes the stations' logs, the catalog or the accounts until that
+  check has passed. That the check refuses them is only tested, with generated names on every route,
+  and so is that a `DELETE` refuses a body.
 - A selection only goes through the catalog once it has been given a turn. How many turns there are is
   only tested.
 
@@ -214,9 +215,9 @@ it starts, that an arrival is within an hour after its origin time, and that eac
 ## Speed and limits
 A selection reads every event in its period. With 100 stations, 370,000 faults, 100,000 events and
 2 million arrivals, that took 3 to 8 s, depending on the machine, and the server used about 50 MB. A
-reach of 30 steps on every position added up to a fifth to the time. One that takes over two minutes fails with 504. One that
-needs over 256 MiB, as a list of a million events does, fails with 507. So split a much larger
-catalog with `from` and `until`.
+reach of 30 steps on every position added up to a fifth to the time. One that takes over two minutes
+fails with 504. One that needs over 256 MiB, as a list of a million events does, fails with 507. So
+split a much larger catalog with `from` and `until`.
 
 The service is known to handle 32,000 stations, where an event's coverage takes about 0.2 s. With 2,000
 stations that each had a P and an S for 400 events, a selection took about 3 s, and eight at once
