@@ -7,7 +7,7 @@ import server/scenarios { set_peer, wait }
 import server/test_db
 import ./database
 import ./main
-import ./scenes { admin }
+import ./scenes { Limits, admin, ask }
 
 with scenarios, Keys, keys.KeyChecks = scenes.test_keys()
 
@@ -32,6 +32,8 @@ const catalog: Sql = """
     where code = 'A' or (code = 'B' and id % 2 = 0)
   """
 
+pub const two_nearby = Limits { stations: 2, km: 20, gap: 360 }
+
 pub fn with_catalog(scene: fn()) {
   test_db.run(main.main, database.Migrations.steps, inserts: [catalog], scene)
 }
@@ -49,10 +51,7 @@ data Listed { id: Int, station_count: Int }
 data Repair { station: Text, rescued_event_ids: List<Int> }
 data Answer is Json { events_considered: Int, events: List<Listed>, repairs: List<Repair> }
 
-fn ask(period: Str = "") -> Answer {
-  reply = admin().get("/selection?min_stations=2&max_nearest_km=20&max_gap_degrees=360&{period}")
-  json.decode<Answer>(reply.body)
-}
+fn served_answer(period: Str = "") -> Answer { json.decode<Answer>(ask(two_nearby, period).body) }
 
 fn answer_for(ids: [Int]) -> Answer {
   Answer {
@@ -65,10 +64,10 @@ fn answer_for(ids: [Int]) -> Answer {
 test "a period that spans several batches has each of its events once, in order" {
   with_catalog(() => {
     ids = ids_by_time()
-    expect ask() == answer_for(ids)
-    expect ask("from={time_at(10)}") == answer_for(ids[70..])
-    expect ask("until={time_at(90)}") == answer_for(ids[..630])
-    expect ask("from={time_at(10)}&until={time_at(90)}") == answer_for(ids[70..630])
+    expect served_answer() == answer_for(ids)
+    expect served_answer("from={time_at(10)}") == answer_for(ids[70..])
+    expect served_answer("until={time_at(90)}") == answer_for(ids[..630])
+    expect served_answer("from={time_at(10)}&until={time_at(90)}") == answer_for(ids[70..630])
   })
 }
 
@@ -77,7 +76,7 @@ test "a selection may end exactly where a batch does, or just after" {
     ids = ids_by_time()[..203]
     for at in 0..4 {  // This leaves 202 events, and then 201, 200 and 199.
       expect admin().delete("/events/{ids[at]}").status() == 204
-      expect ask("until={time_at(29)}") == answer_for(ids[at + 1..])
+      expect served_answer("until={time_at(29)}") == answer_for(ids[at + 1..])
     }
   })
 }
@@ -104,10 +103,10 @@ const round_trips = 17
 
 test "the next test holds up a selection all the way to its end" {
   with_catalog(() => {
-    _ = ask()  // This opens a connection.
+    _ = served_answer()  // This opens a connection.
     set_peer("sql", :slow(2s))
     asked_at = Clock.monotonic()
-    _ = ask()
+    _ = served_answer()
     expect Clock.monotonic() - asked_at < 2s * (round_trips + 1)
   })
 }
@@ -118,10 +117,10 @@ test "corrections that are made while a selection is being read only show in the
   // Each run holds up another of the round trips, and makes the corrections meanwhile.
   trips_done = each(1..round_trips)
   with_catalog(() => {
-    expect ask() == answer_for(ids_by_time())
+    expect served_answer() == answer_for(ids_by_time())
     set_peer("sql", :slow(2s))
     ((during, answered_at), corrected_at) = tasks.all(
-      () => (ask(), Clock.monotonic()),
+      () => (served_answer(), Clock.monotonic()),
       () => {
         wait(2s * trips_done + 500ms)
         set_peer("sql", :ok)  // This doesn't release the read that's already waiting.
@@ -132,6 +131,6 @@ test "corrections that are made while a selection is being read only show in the
 
     expect corrected_at < answered_at
     expect during == answer_for(ids_by_time())
-    expect ask() == corrected_answer()
+    expect served_answer() == corrected_answer()
   })
 }

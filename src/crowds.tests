@@ -2,20 +2,18 @@
 import keys
 import tasks
 import server/scenarios { TestClient, set_peer, wait }
-import ./batches { with_catalog }
-import ./scenes { admin, new_user }
+import ./batches { two_nearby, with_catalog }
+import ./scenes { ask, new_user, selection_path }
 
 with scenarios, Keys, keys.KeyChecks = scenes.test_keys()
-
-const selection_path: Str = "/selection?min_stations=2&max_nearest_km=20&max_gap_degrees=360"
 
 // Sends a selection for each of the crowd, and holds them up partway through. `meanwhile` mustn't
 // have to wait for them, and each still has to get its answer.
 fn amid_selections(crowd: [TestClient], meanwhile: fn()) {
-  answer = admin().get(selection_path).body
+  answer = ask(two_nearby).body
   set_peer("sql", :slow(2s))
   (replies, waited) = tasks.all(
-    () => tasks.map_index(crowd.size, at => crowd[at].get(selection_path)),
+    () => tasks.map_index(crowd.size, at => crowd[at].get(selection_path(two_nearby))),
     () => {
       wait(20.5s)
       set_peer("sql", :ok)  // This doesn't release the reads that are already waiting.
@@ -53,7 +51,9 @@ test "however a crowd's selections are shared among accounts, other work goes on
       }
 
       // No account can use up the turns by itself.
-      if accounts == 1 { expect analyst.get(selection_path).status() == 200 }
+      if accounts == 1 {
+        expect analyst.get(selection_path(two_nearby)).status() == 200
+      }
     })
   })
 }

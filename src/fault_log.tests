@@ -8,11 +8,9 @@ import server/scenarios
 import server/test_db
 import ./database
 import ./main
-import ./scenes { admin, enter_arrivals, enter_event, with_server }
+import ./scenes { admin, any_station, ask, enter_arrivals, enter_event, with_server }
 
 with scenarios, Keys, keys.KeyChecks = scenes.test_keys()
-
-const loose_path: Str = "/selection?min_stations=1&max_nearest_km=500&max_gap_degrees=360"
 
 // The events are up to ten hours apart, so the waves of some overlap.
 type Minute = Int where 0 <= it <= 600
@@ -59,7 +57,7 @@ test "no answer reads a fault from another time" (catalog: Catalog, from: Minute
   inserts =
     [one_station] + catalog.map(event => event.as_sql()) + [unreadable_faults(at(from), at(until))]
   test_db.run(main.main, database.Migrations.steps, inserts: inserts, () => {
-    answer = admin().get("{loose_path}&from={at(from)}&until={at(until)}")
+    answer = ask(any_station, "from={at(from)}&until={at(until)}")
     expect answer.status() == 200
     expect answer.int_at("events_considered") == catalog.count(each => from <= each.origin < until)
     for index, event in catalog {
@@ -90,6 +88,6 @@ test "a fault of any length is read if it has just a microsecond in common with 
     _ = enter_event("{origin - 210h}", 9.05, 39.9)  // With these, the selection has several spans.
     _ = enter_event("{origin + 210h}", 9.05, 39.9)
     expect admin().get("/events/1/coverage").text_at("stations.0.standing") == "clock_fault"
-    expect admin().get(loose_path).json_at("repairs.0.rescued_event_ids") == "[1]"
+    expect ask(any_station).json_at("repairs.0.rescued_event_ids") == "[1]"
   })
 }

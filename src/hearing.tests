@@ -2,18 +2,17 @@
 // magnitude 2.1, and is 30.393 km from AWSH, 62.876 km from ANKE and 89.491 km from ADAM.
 import json { Json }
 import keys
-import server/scenarios { Reply }
+import server/scenarios
 import ./globe { Kilometers }
-import ./scenes { admin, enter_arrivals, enter_event, reach_json, set_reach, with_server }
+import ./scenes {
+  admin, any_station, ask, enter_arrivals, enter_event, reach_json, set_reach, three_stations,
+  two_stations, with_server,
+}
 
 with scenarios, Keys, keys.KeyChecks = scenes.test_keys()
 
 const adama_position = 3
 const mojo_position = 4
-
-fn ask(more: Str = "") -> Reply {
-  admin().get("/selection?min_stations=3&max_nearest_km=50&max_gap_degrees=180&{more}")
-}
 
 pub data Repair is Json {
   station: Text,
@@ -34,7 +33,7 @@ pub fn credited(station: Str, ids: [Int], out_of_reach: Int = 0, assumed: Int = 
 }
 
 fn ranking(more: Str = "") -> List<Repair> {
-  json.decode<List<Repair>>(ask(more).json_at("repairs"))
+  json.decode<List<Repair>>(ask(three_stations, more).json_at("repairs"))
 }
 
 data Seen is Json { station: Text, standing: Text, distance_km: Kilometers, hearing: Text }
@@ -54,7 +53,7 @@ test "with no reach and no default, a broken station is assumed to have heard" {
     scenes.enter_example()
     for query in ["", "default_reach="] {
       expect ranking(query) == [credited("ADAM", [1], assumed: 1)]
-      expect ask(query).json_at("silent_stations") == "[]"
+      expect ask(three_stations, query).json_at("silent_stations") == "[]"
       expect hearings(query) == "ADAM unknown, ANKE unknown, AWSH unknown"
     }
   })
@@ -164,25 +163,24 @@ test "a selection lists the working stations that should have heard an event, an
     `{"station":"AWSH","missed_count":1,"first_event_id":3,"last_event_id":3,"in_reach_count":4}`
   with_server(() => {
     add_missed_events()
-    expect ask().json_at("silent_stations") == "[]"
-    expect ask("default_reach=2:70").json_at("silent_stations") == "[{ankober},{awash}]"
-    expect ask("default_reach=2:60").json_at("silent_stations") == "[{awash}]"
+    expect ask(three_stations).json_at("silent_stations") == "[]"
+    expect ask(three_stations, "default_reach=2:70").json_at("silent_stations")
+      == "[{ankober},{awash}]"
+    expect ask(three_stations, "default_reach=2:60").json_at("silent_stations") == "[{awash}]"
 
-    loose = admin()
-      .get("/selection?min_stations=1&max_nearest_km=500&max_gap_degrees=360&default_reach=2:70")
+    loose = ask(any_station, "default_reach=2:70")
     expect loose.json_at("silent_stations") == "[{ankober},{awash}]"
 
     // Once the outage is logged, it explains the silence.
     _ = scenes.log_fault("ANKE", "outage", "2025-03-01T00:00:00Z")
-    expect ask("default_reach=2:70").json_at("silent_stations") == "[{awash}]"
+    expect ask(three_stations, "default_reach=2:70").json_at("silent_stations") == "[{awash}]"
   })
 }
 
 test "stations that are out of reach still count" {
   with_server(() => {
     add_missed_events()
-    path = "/selection?min_stations=2&max_nearest_km=50&max_gap_degrees=240"
-    answer = admin().get(path)
+    answer = ask(two_stations)
     expect answer.int_at("events.size") == 2
     for at in 0..2 {
       expect answer.int_at("events.{at}.id") == at + 1
@@ -190,7 +188,7 @@ test "stations that are out of reach still count" {
     }
 
     expect coverage("default_reach=0:1").all(seen => seen.hearing == "out_of_reach")
-    expect admin().get("{path}&default_reach=0:1").json_at("events") == answer.json_at("events")
+    expect ask(two_stations, "default_reach=0:1").json_at("events") == answer.json_at("events")
   })
 }
 

@@ -4,7 +4,9 @@ import server/access_test { Customer }
 import server/request_search
 import server/scenarios { Reply, TestClient, anonymous, kill, start }
 import server/test_db
-import ./scenes { admin, event_json, new_user, position_json, station_json, with_server }
+import ./scenes {
+  admin, any_station, ask, event_json, new_user, position_json, station_json, with_server,
+}
 
 with scenarios, Keys, KeyChecks = scenes.test_keys()
 
@@ -23,8 +25,6 @@ const fault_json: Str = `{"kind":"clock","starts_at":"2025-01-01T00:00:00Z"}`
 
 const arrivals_json: Str =
   `{"arrivals":[{"station":"FURI","phase":"P","time":"2025-01-04T00:00:21Z"}]}`
-
-const selection_path: Str = "/selection?min_stations=1&max_nearest_km=500&max_gap_degrees=360"
 
 data Write { role: Role, method: Text, path: Text, body: Text = "" }
 
@@ -126,13 +126,13 @@ fn add_rows() {
 test "every role reads the same answers, even after a crash, and a stranger reads nothing" {
   with_server(() => {
     add_rows()
-    paths = [
+    paths: List<Text> = [
       "/stations",
       "/stations/FURI",
       "/events",
       "/events/1",
       "/events/1/coverage",
-      selection_path,
+      scenes.selection_path(any_station),
     ]
     answers = paths.map(path => admin().get(path).body)
     kill()
@@ -161,7 +161,7 @@ fn set_up_users(name: Str) -> Customer {
   if name == access_test.names[0] { add_rows() }
   _ = admin().post("/stations", station_json("SPARE"))
   _ = admin().delete("/stations/SPARE")
-  _ = admin().get(selection_path)
+  _ = ask(any_station)
   Customer { people: [new_user(:admin), new_user(:technician), new_user(:analyst)] }
 }
 
@@ -179,7 +179,7 @@ fn send_optional_fields(code: Str) {
   event_id = admin().post("/events", event).int_at("id")
   expect admin().patch("/events/{event_id}", event).status() == 200
   expect admin().get("/events/{event_id}/coverage?default_reach=1:50").status() == 200
-  expect admin().get("{selection_path}&min_s_stations=1&default_reach=1:50").status() == 200
+  expect ask(any_station, "min_s_stations=1&default_reach=1:50").status() == 200
 }
 
 fn set_up_roles(name: Str) -> Customer {
@@ -192,7 +192,7 @@ fn set_up_roles(name: Str) -> Customer {
   _ = admin().post("/stations", station_json("SPARE"))
   _ = admin().get("/stations?after={admin().get("/stations?limit=1").text_at("next")}")
   _ = admin().delete("/stations/SPARE")
-  _ = admin().get(selection_path)
+  _ = ask(any_station)
   (technician, analyst, researcher) =
     (new_user(:technician), new_user(:analyst), new_user(:researcher))
   Customer {

@@ -1,19 +1,17 @@
 // No request is carried out with a name in its query ignored. main.tests tries each write.
 import keys
 import server/scenarios { Reply, anonymous }
-import ./scenes { admin, enter_event, with_server }
+import ./scenes { admin, enter_event, selection_path, three_stations, with_server }
 
 with scenarios, Keys, keys.KeyChecks = scenes.test_keys()
-
-const selection_path: Str = "/selection?min_stations=3&max_nearest_km=50&max_gap_degrees=180"
 
 test "a mistyped name is refused, and doesn't select the wrong events" {
   with_server(() => {
     _ = enter_event("2025-01-04T00:52:21Z", 9.05, 39.9)
     for (path, name) in [
-      ("{selection_path}&to=2025-01-02T00:00:00Z", "to"),
-      ("{selection_path}&min_magnitude=3", "min_magnitude"),
-      ("{selection_path}&Until=", "Until"),
+      (selection_path(three_stations, "to=2025-01-02T00:00:00Z"), "to"),
+      (selection_path(three_stations, "min_magnitude=3"), "min_magnitude"),
+      (selection_path(three_stations, "Until="), "Until"),
       ("/events/1/coverage?reach=1:50", "reach"),
       ("/events/99/coverage?reach=1:50", "reach"),
       ("/events?from=2025-01-01T00:00:00Z", "from"),
@@ -100,14 +98,14 @@ fn Route.good_pairs(self, left_out: Str = "") -> List<Text> {
     .map(each => "{each.name}={each.good_value}")
 }
 
-fn Route.ask(self, pairs: [Text]) -> Reply { admin().get("{@path}?{pairs.join("&")}") }
+fn Route.get(self, pairs: [Text]) -> Reply { admin().get("{@path}?{pairs.join("&")}") }
 
 // Wherever the name stands, and whatever follows it, the reply is a refusal that names it.
 fn Route.expect_refusal(self, name: Str, beside: [Text]) {
   for value in ["", "=", "=1"] {
     pair = List.filled(1, "{name.percent_encode()}{value}")
     for pairs in [pair + beside, beside + pair] {
-      refusal = @ask(pairs)
+      refusal = @get(pairs)
       expect refusal.status() == 400 and refusal.text_at("field") == name
     }
   }
@@ -141,7 +139,7 @@ test "a slip in a name is what's reported, even if that leaves out one that's ne
 test "a value with no name is refused too" {
   with_server(() => {
     for route in Route.all {
-      expect route.ask(route.good_pairs() + ["=3"]).status() == 400
+      expect route.get(route.good_pairs() + ["=3"]).status() == 400
     }
   })
 }
@@ -151,9 +149,9 @@ test "a route takes each of its own names, even with a letter escaped or a spare
     scenes.enter_example()
     for route in Route.all {
       pairs = route.good_pairs()
-      reply = route.ask(pairs)
+      reply = route.get(pairs)
       expect reply.status() == 200
-      expect route.ask(pairs.map(pair => "&%{Int(pair[0]).hex(2)}{pair[1..]}&")).body == reply.body
+      expect route.get(pairs.map(pair => "&%{Int(pair[0]).hex(2)}{pair[1..]}&")).body == reply.body
     }
   })
 }
@@ -162,7 +160,7 @@ test "a route takes each of its own names, even with a letter escaped or a spare
 
 fn ask_with_default(short: Str) -> List<Reply> {
   [Route.selection, Route.coverage].map(route => {
-    route.ask(route.good_pairs(left_out: "default_reach") + ["default_reach={short}"])
+    route.get(route.good_pairs(left_out: "default_reach") + ["default_reach={short}"])
   })
 }
 

@@ -1,8 +1,11 @@
 import json
 import keys
 import tasks
-import server/scenarios { Reply, move_clock, set_peer, wait }
-import ./scenes { add_station, admin, enter_arrivals, enter_event, log_fault, with_server }
+import server/scenarios { move_clock, set_peer, wait }
+import ./scenes {
+  Limits, add_station, admin, ask, enter_arrivals, enter_event, log_fault, three_stations,
+  with_server,
+}
 
 with scenarios, Keys, keys.KeyChecks = scenes.test_keys()
 
@@ -71,9 +74,7 @@ test "coverage lists unplaced stations by their first arrivals, and ties go by c
   })
 }
 
-fn ask(query: Str) -> Reply { admin().get("/selection?{query}") }
-
-const surrounded: Str = "min_stations=3&max_nearest_km=20&max_gap_degrees=180"
+const surrounded = Limits { stations: 3, km: 20, gap: 180 }
 
 test "the selection has the events that qualify, and the repairs that would add most" {
   with_server(() => {
@@ -158,10 +159,9 @@ test "a station that's mended while a selection is being read was still broken w
 test "a closed station isn't a repair to make, and one that has moved keeps its old rescues" {
   with_server(() => {
     scenes.enter_example()
-    question = "min_stations=3&max_nearest_km=50&max_gap_degrees=180"
-    while_open = ask(question).body
+    while_open = ask(three_stations).body
     expect admin().patch("/positions/3", `{"ends_at":"2025-02-01T00:00:00Z"}`).status() == 200
-    closed = ask(question)
+    closed = ask(three_stations)
     expect closed.text_at("repairs.0.station") == "ADAM"
     expect closed.json_at("repairs.0.rescued_event_ids") == "[1]"
     expect closed.json_at("repairs.0.is_still_broken") == "false"
@@ -169,11 +169,11 @@ test "a closed station isn't a repair to make, and one that has moved keeps its 
 
     planned = scenes.position_json(13.5, 39.5, "2100-01-01T00:00:00Z")
     id = admin().post("/stations/ADAM/positions", planned).int_at("id")
-    expect ask(question).body == closed.body
+    expect ask(three_stations).body == closed.body
 
     expect admin().patch("/positions/{id}", `{"starts_at":"2025-02-01T00:00:00Z"}`).status() == 200
-    expect ask(question).body == while_open
-    expect ask("{question}&from=2025-02-01T00:00:00Z").json_at("repairs") == "[]"
+    expect ask(three_stations).body == while_open
+    expect ask(three_stations, "from=2025-02-01T00:00:00Z").json_at("repairs") == "[]"
   })
 }
 
@@ -181,14 +181,12 @@ test "the distance is compared to the meter, and the period includes its start b
   with_server(() => {
     add_ring()
     _ = quake_on("2025-01-04", ["N", "E", "S"])
-    expect ask("min_stations=3&max_nearest_km=11.119&max_gap_degrees=180").int_at("events.size")
-      == 1
-    expect ask("min_stations=3&max_nearest_km=11.118&max_gap_degrees=180").int_at("events.size")
-      == 0
-    expect ask("{surrounded}&from=2025-01-04T12:00:00Z").int_at("events.size") == 1
-    expect ask("{surrounded}&from=2025-01-04T12:00:01Z").int_at("events.size") == 0
-    expect ask("{surrounded}&until=2025-01-04T12:00:01Z").int_at("events.size") == 1
-    expect ask("{surrounded}&until=2025-01-04T12:00:00Z").body
+    expect ask(Limits { ..surrounded, km: 11.119 }).int_at("events.size") == 1
+    expect ask(Limits { ..surrounded, km: 11.118 }).int_at("events.size") == 0
+    expect ask(surrounded, "from=2025-01-04T12:00:00Z").int_at("events.size") == 1
+    expect ask(surrounded, "from=2025-01-04T12:00:01Z").int_at("events.size") == 0
+    expect ask(surrounded, "until=2025-01-04T12:00:01Z").int_at("events.size") == 1
+    expect ask(surrounded, "until=2025-01-04T12:00:00Z").body
       == `{"events_considered":0,"events":[],"repairs":[],"unplaced_stations":[],"silent_stations":[]}`
   })
 }
@@ -226,7 +224,7 @@ test "a question needs all three requirements, each in its range" {
       "min_stations=3&max_nearest_km=20&max_gap_degrees=90&from=2025-01-02T00:00:00Z&until=2025-01-02T00:00:00Z",
       "min_stations=3&max_nearest_km=20&max_gap_degrees=-1",
     ] {
-      expect ask(query).status() == 400
+      expect admin().get("/selection?{query}").status() == 400
     }
   })
 }

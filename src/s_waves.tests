@@ -2,15 +2,13 @@
 // a P and an S wave, ANKE has a P wave at 00:52:31.6, and ADAM is out.
 import json { Json }
 import keys
-import server/scenarios { Reply }
+import server/scenarios
 import ./hearing { Repair, credited }
-import ./scenes { admin, enter_arrivals, enter_event, log_fault, with_server }
+import ./scenes {
+  Limits, admin, ask, enter_arrivals, enter_event, log_fault, two_stations, with_server,
+}
 
 with scenarios, Keys, keys.KeyChecks = scenes.test_keys()
-
-fn ask(more: Str = "") -> Reply {
-  admin().get("/selection?min_stations=2&max_nearest_km=50&max_gap_degrees=240&{more}")
-}
 
 fn send(code: Str, phase: Str, second: Int) {
   expect enter_arrivals(1, [(code, phase, "2025-01-04T00:52:{second}Z")]).status() == 204
@@ -18,7 +16,7 @@ fn send(code: Str, phase: Str, second: Int) {
 
 // Both the coverage and the selection have to give these for event 1.
 fn expect_counts(stations: Int, s_stations: Int) {
-  (coverage, answer) = (admin().get("/events/1/coverage"), ask())
+  (coverage, answer) = (admin().get("/events/1/coverage"), ask(two_stations))
   expect coverage.int_at("station_count") == stations
   expect coverage.int_at("s_station_count") == s_stations
   expect answer.int_at("events.0.station_count") == stations
@@ -75,7 +73,7 @@ data Listed { id: Int, s_station_count: Int }
 data Answer is Json { events: List<Listed>, repairs: List<Repair> }
 
 fn requiring(s_stations: Int, more: Str = "") -> Answer {
-  json.decode<Answer>(ask("min_s_stations={s_stations}&{more}").body)
+  json.decode<Answer>(ask(two_stations, "min_s_stations={s_stations}&{more}").body)
 }
 
 fn first_event(s_station_count: Int) -> List<Listed> { [Listed { id: 1, s_station_count }] }
@@ -84,7 +82,9 @@ test "asking for no more S stations than an event has changes nothing" {
   with_server(() => {
     scenes.enter_example()
     expect requiring(1) == Answer { events: first_event(1), repairs: [credited("ADAM", [])] }
-    for value in ["0", "1", ""] { expect ask("min_s_stations={value}").body == ask().body }
+    for value in ["0", "1", ""] {
+      expect ask(two_stations, "min_s_stations={value}").body == ask(two_stations).body
+    }
   })
 }
 
@@ -133,7 +133,7 @@ test "a broken station that has arrivals would have given just those" {
 }
 
 test "an S wave needs no P wave, and the requirement may be larger than min_stations" {
-  path = "/selection?min_stations=1&max_nearest_km=50&max_gap_degrees=360&min_s_stations="
+  one_station = Limits { stations: 1, km: 50, gap: 360 }
   with_server(() => {
     add_mojo()
     send("MOJO", "P", 38)
@@ -141,9 +141,9 @@ test "an S wave needs no P wave, and the requirement may be larger than min_stat
     id = enter_event("2025-02-01T00:00:00Z", 9.05, 39.9)
     expect admin().get("/events/2/coverage").int_at("s_station_count") == 0
     expect enter_arrivals(id, [("AWSH", "S", "2025-02-01T00:00:09Z")]).status() == 204
-    expect json.decode<Answer>(admin().get("{path}1").body).events
+    expect json.decode<Answer>(ask(one_station, "min_s_stations=1").body).events
       == first_event(2) + [Listed { id: 2, s_station_count: 1 }]
-    expect json.decode<Answer>(admin().get("{path}2").body) == Answer {
+    expect json.decode<Answer>(ask(one_station, "min_s_stations=2").body) == Answer {
       events: first_event(2),
       repairs: [credited("ADAM", [2], assumed: 1), credited("MOJO", [2], assumed: 1)],
     }
@@ -176,7 +176,7 @@ test "any other min_s_stations is refused, and so is one in a coverage" {
       "-1", "1.5", "two", "1&min_s_stations=2", "&min_s_stations=2", "1&min_s_stations=", "1e1",
       "%20", "null", "9223372036854775808",
     ]
-    refusals = bad.map(value => ask("min_s_stations={value}"))
+    refusals = bad.map(value => ask(two_stations, "min_s_stations={value}"))
     for refusal in refusals + [admin().get("/events/1/coverage?min_s_stations=1")] {
       expect refusal.status() == 400 and refusal.text_at("field") == "min_s_stations"
     }

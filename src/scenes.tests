@@ -6,7 +6,10 @@ import server/scenarios { Reply, TestClient, as_user }
 import server/test_db
 import ./access { Role }
 import ./database
+import ./globe { Kilometers }
 import ./main
+
+// ## The server and its callers
 
 pub const admin_token: Str = "the admin's token for tests"
 
@@ -28,6 +31,8 @@ pub fn new_user(role: Role) -> TestClient {
   id = admin().post("/accounts", body).int_at("id")
   with_token(role.name, admin().post("/accounts/{id}/token", "").text_at("token"))
 }
+
+// ## Stations
 
 pub fn station_json(code: Str) -> Text {
   json.object().text("code", code).text("name", "Station {code}").finish()
@@ -79,6 +84,8 @@ pub fn log_fault(code: Str, kind: Str, starts_at: Str) -> Int {
   admin().post("/stations/{code}/faults", body).int_at("id")
 }
 
+// ## Events
+
 pub fn event_json(origin_time: Str, latitude: F64, longitude: F64, magnitude: F64? = none) -> Text {
   json.object()
     .text("origin_time", origin_time)
@@ -101,6 +108,8 @@ pub fn enter_arrivals(event_id: Int, arrivals: [(Str, Str, Str)]) -> Reply {
   admin().post("/events/{event_id}/arrivals", `{"arrivals":[` + items.join(",") + "]}")
 }
 
+// ## Whole networks
+
 // Enters README.md's example, whose event has the id 1.
 pub fn enter_example() {
   for (code, latitude, longitude) in [
@@ -120,3 +129,23 @@ pub fn enter_example() {
   expect enter_arrivals(enter_event("2025-01-04T00:52:21Z", 9.05, 39.9, 2.1), arrivals).status()
     == 204
 }
+
+// ## Selections
+
+// The three requirements that every selection needs.
+pub data Limits { stations: Int, km: Kilometers, gap: Int }
+
+// The event in README.md's example misses the first of these, and meets the second.
+pub const three_stations = Limits { stations: 3, km: 50, gap: 180 }
+pub const two_stations = Limits { stations: 2, km: 50, gap: 240 }
+
+pub const any_station = Limits { stations: 1, km: 500, gap: 360 }
+
+// `more` is the rest of the query.
+pub fn selection_path(limits: Limits, more: Str = "") -> Text {
+  Limits { stations, km, gap } = limits
+  path = "/selection?min_stations={stations}&max_nearest_km={km.text().without_trailing_zeros()}&max_gap_degrees={gap}"
+  if more.is_empty() { path } else { "{path}&{more}" }
+}
+
+pub fn ask(limits: Limits, more: Str = "") -> Reply { admin().get(selection_path(limits, more)) }

@@ -1,14 +1,12 @@
 import json
 import keys
 import server/scenarios { Reply }
-import ./scenes { admin, enter_arrivals, enter_event, enter_example, log_fault, with_server }
+import ./scenes {
+  Limits, admin, ask, enter_arrivals, enter_event, enter_example, log_fault, three_stations,
+  with_server,
+}
 
 with scenarios, Keys, keys.KeyChecks = scenes.test_keys()
-
-fn ask(period: Str = "", min_stations: Int = 3) -> Reply {
-  admin()
-    .get("/selection?min_stations={min_stations}&max_nearest_km=50&max_gap_degrees=180&{period}")
-}
 
 // Each is a station, its number of events, and the first of them.
 fn expect_unplaced(answer: Reply, entries: [(Str, Int, Int)]) {
@@ -28,9 +26,9 @@ const adama_alone: Str = `[{"station":"ADAM","is_still_broken":true,"rescued_cou
 test "the list of unplaced stations is there even when it's empty" {
   with_server(() => {
     enter_example()
-    expect ask("until=2025-01-02T00:00:00Z").body
+    expect ask(three_stations, "until=2025-01-02T00:00:00Z").body
       == `{"events_considered":0,"events":[],"repairs":[],"unplaced_stations":[],"silent_stations":[]}`
-    expect ask("until=").body
+    expect ask(three_stations, "until=").body
       == `{"events_considered":1,"events":[],"repairs":`
         + adama_alone
         + `,"unplaced_stations":[],"silent_stations":[]}`
@@ -47,19 +45,19 @@ test "a selection lists the stations that have an arrival and had no position" {
 
     phases = [("DESE", "P", "2025-01-04T00:52:55Z"), ("DESE", "S", "2025-01-04T00:53:20Z")]
     expect enter_arrivals(1, phases).status() == 204
-    expect_unplaced(ask(), [("DESE", 1, 1)])
-    expect ask().json_at("repairs") == adama_alone
+    expect_unplaced(ask(three_stations), [("DESE", 1, 1)])
+    expect ask(three_stations).json_at("repairs") == adama_alone
 
     earlier = enter_event("2025-01-03T10:00:00Z", 9.05, 39.9)
     picks = [("SEME", "P", "2025-01-03T10:00:45Z"), ("DESE", "P", "2025-01-03T10:00:34Z")]
     expect enter_arrivals(earlier, picks).status() == 204
-    expect_unplaced(ask(), [("DESE", 2, earlier), ("SEME", 1, earlier)])
-    expect_unplaced(ask("from=2025-01-04T00:00:00Z"), [("DESE", 1, 1)])
+    expect_unplaced(ask(three_stations), [("DESE", 2, earlier), ("SEME", 1, earlier)])
+    expect_unplaced(ask(three_stations, "from=2025-01-04T00:00:00Z"), [("DESE", 1, 1)])
 
     position = scenes.position_json(11.12, 39.64, starts_at: "2025-01-04T00:52:21Z")
     expect admin().post("/stations/DESE/positions", position).status() == 201
-    for min_stations in [3, 1] {
-      expect_unplaced(ask(min_stations: min_stations), [("DESE", 1, earlier), ("SEME", 1, earlier)])
+    for limits in [three_stations, Limits { ..three_stations, stations: 1 }] {
+      expect_unplaced(ask(limits), [("DESE", 1, earlier), ("SEME", 1, earlier)])
     }
   })
 }
