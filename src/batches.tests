@@ -1,42 +1,11 @@
 // Selections that take several batches to read.
 import json { Json }
 import keys
-import sql
 import tasks
 import server/scenarios { set_peer, wait }
-import server/test_db
-import ./database
-import ./main
-import ./scenes { Limits, admin, ask }
+import ./scenes { admin, ask, catalog_size, two_nearby, with_catalog }
 
 with scenarios, Keys, keys.KeyChecks = scenes.test_keys()
-
-// The first batch has 200 events, and the next 400.
-const catalog_size = 700
-
-// The events are all at one place. A recorded each of them, and B recorded those whose ids are
-// even. C has been out all along, so it might have rescued the odd ones.
-//
-// Their origin times run against their ids. Seven at a time share one, so a batch ends in the
-// middle of a tie, and the next seven are only a microsecond earlier.
-const catalog: Sql = """
-  insert into station (code, name) values ('A', 'A'), ('B', 'B'), ('C', 'C');
-  insert into station_position (station, latitude, longitude, starts_at)
-    select code, 0.1, 40, '2020-01-01Z' from station;
-  insert into fault (station, kind, starts_at) values ('C', 'outage', '2020-01-01Z');
-  insert into event (id, origin_time, latitude, longitude)
-    select id, timestamptz '2025-01-04 12:00Z' + (700 - id) / 7 * interval '1 microsecond', 0, 40
-    from generate_series(1, 700) id;
-  insert into arrival (event_id, station, phase, time)
-    select id, code, 'P', '2025-01-04 12:30Z' from event, station
-    where code = 'A' or (code = 'B' and id % 2 = 0)
-  """
-
-pub const two_nearby = Limits { stations: 2, km: 20, gap: 360 }
-
-pub fn with_catalog(scene: fn()) {
-  test_db.run(main.main, database.Migrations.steps, inserts: [catalog], scene)
-}
 
 // How long after noon the event began.
 fn microsecond_of(id: Int) -> Int { (catalog_size - id) / 7 }

@@ -2,8 +2,7 @@
 import keys
 import tasks
 import server/scenarios { TestClient, set_peer, wait }
-import ./batches { two_nearby, with_catalog }
-import ./scenes { ask, new_user, selection_path }
+import ./scenes { ask, new_user, selection_path, two_nearby, with_catalog }
 
 with scenarios, Keys, keys.KeyChecks = scenes.test_keys()
 

@@ -5,32 +5,14 @@ import keys
 import server/scenarios
 import ./globe { Kilometers }
 import ./scenes {
-  admin, any_station, ask, enter_arrivals, enter_event, reach_json, set_reach, three_stations,
-  two_stations, with_server,
+  Repair, admin, any_station, ask, credited, enter_event, enter_pick, reach_json, set_reach,
+  three_stations, two_stations, with_server,
 }
 
 with scenarios, Keys, keys.KeyChecks = scenes.test_keys()
 
 const adama_position = 3
 const mojo_position = 4
-
-pub data Repair is Json {
-  station: Text,
-  rescued_count: Int,
-  rescued_event_ids: List<Int>,
-  out_of_reach_count: Int,
-  assumed_count: Int,
-}
-
-pub fn credited(station: Str, ids: [Int], out_of_reach: Int = 0, assumed: Int = 0) -> Repair {
-  Repair {
-    station,
-    rescued_count: ids.size,
-    rescued_event_ids: ids,
-    out_of_reach_count: out_of_reach,
-    assumed_count: assumed,
-  }
-}
 
 fn ranking(more: Str = "") -> List<Repair> {
   json.decode<List<Repair>>(ask(three_stations, more).json_at("repairs"))
@@ -73,12 +55,12 @@ test "a default reach decides the credit, to the meter" {
 }
 
 fn give_adama_a_reach() {
-  scenes.enter_example()
   expect set_reach(adama_position, reach_json("1:30,2:60,3:200")).status() == 200
 }
 
 test "a position's own reach outweighs the default, and goes by the event's latest magnitude" {
   with_server(() => {
+    scenes.enter_example()
     give_adama_a_reach()
     expect admin().get("/stations/ADAM").json_at("positions.0.reach")
       == reach_json("1:30.000,2:60.000,3:200.000")
@@ -94,31 +76,17 @@ test "a position's own reach outweighs the default, and goes by the event's late
   })
 }
 
-fn add_position(code: Str, position: Str, short: Str) {
-  body = scenes.with_reach(position, reach_json(short))
-  expect admin().post("/stations/{code}/positions", body).status() == 201
-}
-
-fn add_mojo() {
-  give_adama_a_reach()
-  expect admin().post("/stations", scenes.station_json("MOJO")).status() == 201
-  add_position("MOJO", scenes.position_json(8.6, 39.12, "2024-01-01T00:00:00Z"), "2:50")
-  _ = scenes.log_fault("MOJO", "clock", "2024-12-20T00:00:00Z")
-}
-
-fn send_p(event_id: Int, code: Str, time: Str) {
-  expect enter_arrivals(event_id, [(code, "P", time)]).status() == 204
-}
-
 const mojo_p_time: Str = "2025-01-04T00:52:38Z"
 
 test "an arrival earns the credit for an event that's out of reach" {
   with_server(() => {
-    add_mojo()
+    scenes.enter_example()
+    give_adama_a_reach()
+    scenes.add_broken_mojo(reach: "2:50")
     expect ranking()
       == [credited("ADAM", [], out_of_reach: 1), credited("MOJO", [], out_of_reach: 1)]
 
-    send_p(1, "MOJO", mojo_p_time)
+    enter_pick(1, "MOJO", "P", mojo_p_time)
     expect ranking() == [credited("MOJO", [1]), credited("ADAM", [], out_of_reach: 1)]
     expect coverage()[3] == Seen {
       station: "MOJO",
@@ -129,21 +97,33 @@ test "an arrival earns the credit for an event that's out of reach" {
   })
 }
 
-// Adama's new position begins just as event 2 does.
-fn add_second_event() {
-  add_mojo()
-  send_p(1, "MOJO", mojo_p_time)
-  ended = admin().patch("/positions/{adama_position}", `{"ends_at":"2025-02-01T00:00:00Z"}`)
+fn enter_event_heard_by(codes: [Str], day: Str) {
+  id = enter_event("{day}T00:00:00Z", 9.05, 39.9, 2.1)
+  for code in codes { enter_pick(id, code, "P", "{day}T00:00:05Z") }
+}
+
+// It stays where it was, in a new position.
+fn lengthen_adamas_reach_from(time: Str) {
+  ended = admin().patch("/positions/{adama_position}", json.object().text("ends_at", time).finish())
   expect ended.status() == 200
-  add_position("ADAM", scenes.position_json(8.54, 39.27, "2025-02-01T00:00:00Z"), "2:100")
-  id = enter_event("2025-02-01T00:00:00Z", 9.05, 39.9, 2.1)
-  send_p(id, "AWSH", "2025-02-01T00:00:05Z")
-  send_p(id, "ANKE", "2025-02-01T00:00:11Z")
+  body = scenes.with_reach(scenes.position_json(8.54, 39.27, time), reach_json("2:100"))
+  expect admin().post("/stations/ADAM/positions", body).status() == 201
+}
+
+// Events 1 and 2 both lack a third station. Only 2 is in Adama's reach, which grows just as it
+// begins. Neither is in Mojo's, but Mojo has a P wave for 1.
+fn enter_network_with_two_near_misses() {
+  scenes.enter_example()
+  give_adama_a_reach()
+  scenes.add_broken_mojo(reach: "2:50")
+  enter_pick(1, "MOJO", "P", mojo_p_time)
+  lengthen_adamas_reach_from("2025-02-01T00:00:00Z")
+  enter_event_heard_by(["AWSH", "ANKE"], "2025-02-01")
 }
 
 test "each event goes by the reach of the position at its own origin time" {
   with_server(() => {
-    add_second_event()
+    enter_network_with_two_near_misses()
     expect ranking()
       == [credited("ADAM", [2], out_of_reach: 1), credited("MOJO", [1], out_of_reach: 1)]
   })
@@ -151,9 +131,8 @@ test "each event goes by the reach of the position at its own origin time" {
 
 // Event 4 is before event 3.
 fn add_missed_events() {
-  add_second_event()
-  _ = enter_event("2025-03-02T00:00:00Z", 9.05, 39.9, 2.1)
-  send_p(enter_event("2025-03-01T00:00:00Z", 9.05, 39.9, 2.1), "AWSH", "2025-03-01T00:00:05Z")
+  enter_event_heard_by([], "2025-03-02")
+  enter_event_heard_by(["AWSH"], "2025-03-01")
 }
 
 test "a selection lists the working stations that should have heard an event, and didn't" {
@@ -162,6 +141,7 @@ test "a selection lists the working stations that should have heard an event, an
   awash =
     `{"station":"AWSH","missed_count":1,"first_event_id":3,"last_event_id":3,"in_reach_count":4}`
   with_server(() => {
+    enter_network_with_two_near_misses()
     add_missed_events()
     expect ask(three_stations).json_at("silent_stations") == "[]"
     expect ask(three_stations, "default_reach=2:70").json_at("silent_stations")
@@ -179,6 +159,7 @@ test "a selection lists the working stations that should have heard an event, an
 
 test "stations that are out of reach still count" {
   with_server(() => {
+    enter_network_with_two_near_misses()
     add_missed_events()
     answer = ask(two_stations)
     expect answer.int_at("events.size") == 2
@@ -194,6 +175,7 @@ test "stations that are out of reach still count" {
 
 test "a refused reach leaves the ranking as it was, and removing a reach gives the credit back" {
   with_server(() => {
+    enter_network_with_two_near_misses()
     add_missed_events()
     before = ranking()
     for short in ["", "2:50,2:60", "1:60,2:50", "1:50.0001"] {

@@ -3,16 +3,15 @@
 import json { Json }
 import keys
 import server/scenarios
-import ./hearing { Repair, credited }
 import ./scenes {
-  Limits, admin, ask, enter_arrivals, enter_event, log_fault, two_stations, with_server,
+  Limits, Repair, admin, ask, credited, enter_event, enter_pick, log_fault, two_stations,
+  with_server,
 }
 
 with scenarios, Keys, keys.KeyChecks = scenes.test_keys()
 
-fn send(code: Str, phase: Str, second: Int) {
-  expect enter_arrivals(1, [(code, phase, "2025-01-04T00:52:{second}Z")]).status() == 204
-}
+// A time in the minute of event 1.
+fn at_second(second: Int) -> Text { "2025-01-04T00:52:{second}Z" }
 
 // Both the coverage and the selection have to give these for event 1.
 fn expect_counts(stations: Int, s_stations: Int) {
@@ -27,11 +26,11 @@ test "a station adds one to the S count, once it has a phase that begins with S"
   with_server(() => {
     scenes.enter_example()
     expect_counts(2, s_stations: 1)
-    send("ANKE", "PmS", 36)
+    enter_pick(1, "ANKE", "PmS", at_second(36))
     expect_counts(2, s_stations: 1)
-    send("ANKE", "Sg", 39)
+    enter_pick(1, "ANKE", "Sg", at_second(39))
     expect_counts(2, s_stations: 2)
-    send("ANKE", "Sn", 40)
+    enter_pick(1, "ANKE", "Sn", at_second(40))
     expect_counts(2, s_stations: 2)
   })
 }
@@ -40,8 +39,8 @@ test "an S wave adds nothing if its station is broken or has no position" {
   with_server(() => {
     scenes.enter_example()
     expect admin().post("/stations", scenes.station_json("MOJO")).status() == 201
-    send("MOJO", "S", 50)
-    send("ADAM", "S", 47)
+    enter_pick(1, "MOJO", "S", at_second(50))
+    enter_pick(1, "ADAM", "S", at_second(47))
     expect_counts(2, s_stations: 1)
 
     // ADAM is now mended before its S wave, but after the origin time.
@@ -52,14 +51,14 @@ test "an S wave adds nothing if its station is broken or has no position" {
 
 // The fault begins between ANKE's two waves.
 fn spoil_ankobers_s_wave(kind: Str) -> Int {
-  scenes.enter_example()
-  send("ANKE", "Sg", 39)
+  enter_pick(1, "ANKE", "Sg", at_second(39))
   log_fault("ANKE", kind, "2025-01-04T00:52:35Z")
 }
 
 test "an S wave that was timed during a fault adds nothing, though its station counts" {
   kind = each("clock", "outage")
   with_server(() => {
+    scenes.enter_example()
     fault = spoil_ankobers_s_wave(kind)
     expect_counts(2, s_stations: 1)
     expect admin().patch("/faults/{fault}", `{"ends_at":"2025-01-04T00:52:39Z"}`).status() == 200
@@ -100,33 +99,29 @@ test "a broken station with no arrival is supposed to have given an S wave, if i
 }
 
 fn give_ankober_an_s_wave() {
-  scenes.enter_example()
-  send("ANKE", "PmS", 36)
-  send("ANKE", "Sg", 39)
+  enter_pick(1, "ANKE", "PmS", at_second(36))
+  enter_pick(1, "ANKE", "Sg", at_second(39))
 }
 
 test "another S wave lets the event meet a higher requirement" {
   with_server(() => {
+    scenes.enter_example()
     give_ankober_an_s_wave()
     expect requiring(2) == Answer { events: first_event(2), repairs: [credited("ADAM", [])] }
     expect requiring(3) == Answer { events: [], repairs: [credited("ADAM", [1], assumed: 1)] }
   })
 }
 
-fn add_mojo() {
-  give_ankober_an_s_wave()
-  _ = scenes.add_station("MOJO", 8.6, 39.12)
-  _ = log_fault("MOJO", "clock", "2024-12-20T00:00:00Z")
-}
-
 test "a broken station that has arrivals would have given just those" {
   adama = credited("ADAM", [1], assumed: 1)
   with_server(() => {
-    add_mojo()
+    scenes.enter_example()
+    give_ankober_an_s_wave()
+    scenes.add_broken_mojo()
     expect requiring(3).repairs == [adama, credited("MOJO", [1], assumed: 1)]
-    send("MOJO", "P", 38)
+    enter_pick(1, "MOJO", "P", at_second(38))
     expect requiring(3).repairs == [adama, credited("MOJO", [])]
-    send("MOJO", "S", 50)
+    enter_pick(1, "MOJO", "S", at_second(50))
     expect requiring(3).repairs == [adama, credited("MOJO", [1])]
     expect requiring(4).repairs == [credited("ADAM", []), credited("MOJO", [])]
   })
@@ -135,12 +130,14 @@ test "a broken station that has arrivals would have given just those" {
 test "an S wave needs no P wave, and the requirement may be larger than min_stations" {
   one_station = Limits { stations: 1, km: 50, gap: 360 }
   with_server(() => {
-    add_mojo()
-    send("MOJO", "P", 38)
-    send("MOJO", "S", 50)
+    scenes.enter_example()
+    give_ankober_an_s_wave()
+    scenes.add_broken_mojo()
+    enter_pick(1, "MOJO", "P", at_second(38))
+    enter_pick(1, "MOJO", "S", at_second(50))
     id = enter_event("2025-02-01T00:00:00Z", 9.05, 39.9)
     expect admin().get("/events/2/coverage").int_at("s_station_count") == 0
-    expect enter_arrivals(id, [("AWSH", "S", "2025-02-01T00:00:09Z")]).status() == 204
+    enter_pick(id, "AWSH", "S", "2025-02-01T00:00:09Z")
     expect json.decode<Answer>(ask(one_station, "min_s_stations=1").body).events
       == first_event(2) + [Listed { id: 2, s_station_count: 1 }]
     expect json.decode<Answer>(ask(one_station, "min_s_stations=2").body) == Answer {
@@ -154,6 +151,7 @@ test "a station is credited with an event that lacks only the S wave that its fa
   kind = each("clock", "outage")
   adama = credited("ADAM", [1], assumed: 1)
   with_server(() => {
+    scenes.enter_example()
     fault = spoil_ankobers_s_wave(kind)
     expect requiring(2) == Answer { events: [], repairs: [adama, credited("ANKE", [1])] }
     expect requiring(2, "default_reach=2:1").repairs

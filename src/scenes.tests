@@ -1,6 +1,7 @@
 // Helpers for the tests that run the real server beside an empty database.
-import json
+import json { Json }
 import keys { FakeKeys }
+import sql
 import server/db { Schema }
 import server/scenarios { Reply, TestClient, as_user }
 import server/test_db
@@ -108,9 +109,13 @@ pub fn enter_arrivals(event_id: Int, arrivals: [(Str, Str, Str)]) -> Reply {
   admin().post("/events/{event_id}/arrivals", `{"arrivals":[` + items.join(",") + "]}")
 }
 
-// ## Whole networks
+pub fn enter_pick(event_id: Int, code: Str, phase: Str, time: Str) {
+  expect enter_arrivals(event_id, [(code, phase, time)]).status() == 204
+}
 
-// Enters README.md's example, whose event has the id 1.
+// ## README.md's example
+
+// Its event has the id 1.
 pub fn enter_example() {
   for (code, latitude, longitude) in [
     ("AWSH", 8.99, 40.17),
@@ -128,6 +133,17 @@ pub fn enter_example() {
   ]
   expect enter_arrivals(enter_event("2025-01-04T00:52:21Z", 9.05, 39.9, 2.1), arrivals).status()
     == 204
+}
+
+// Adds a fourth station to the example, whose clock has been faulty since before the event. `reach`
+// is in the short form.
+pub fn add_broken_mojo(reach: Str? = none) {
+  position_id = add_station("MOJO", 8.6, 39.12)
+  if reach is some(short) {
+    expect set_reach(position_id, reach_json(short)).status() == 200
+  }
+
+  _ = log_fault("MOJO", "clock", "2024-12-20T00:00:00Z")
 }
 
 // ## Selections
@@ -149,3 +165,52 @@ pub fn selection_path(limits: Limits, more: Str = "") -> Text {
 }
 
 pub fn ask(limits: Limits, more: Str = "") -> Reply { admin().get(selection_path(limits, more)) }
+
+// An entry in a selection's `repairs`.
+pub data Repair is Json {
+  station: Text,
+  rescued_count: Int,
+  rescued_event_ids: List<Int>,
+  out_of_reach_count: Int,
+  assumed_count: Int,
+}
+
+pub fn credited(station: Str, ids: [Int], out_of_reach: Int = 0, assumed: Int = 0) -> Repair {
+  Repair {
+    station,
+    rescued_count: ids.size,
+    rescued_event_ids: ids,
+    out_of_reach_count: out_of_reach,
+    assumed_count: assumed,
+  }
+}
+
+// ## A catalog that takes several batches to read
+
+// The first batch has 200 events, and the next 400.
+pub const catalog_size = 700
+
+// The events are all at one place. A recorded each of them, and B recorded those whose ids are
+// even. C has been out all along, so it might have rescued the odd ones.
+//
+// Their origin times run against their ids. Seven at a time share one, so a batch ends in the
+// middle of a tie, and the next seven are only a microsecond earlier.
+const catalog: Sql = """
+  insert into station (code, name) values ('A', 'A'), ('B', 'B'), ('C', 'C');
+  insert into station_position (station, latitude, longitude, starts_at)
+    select code, 0.1, 40, '2020-01-01Z' from station;
+  insert into fault (station, kind, starts_at) values ('C', 'outage', '2020-01-01Z');
+  insert into event (id, origin_time, latitude, longitude)
+    select id, timestamptz '2025-01-04 12:00Z' + (700 - id) / 7 * interval '1 microsecond', 0, 40
+    from generate_series(1, 700) id;
+  insert into arrival (event_id, station, phase, time)
+    select id, code, 'P', '2025-01-04 12:30Z' from event, station
+    where code = 'A' or (code = 'B' and id % 2 = 0)
+  """
+
+// Just the even events meet these.
+pub const two_nearby = Limits { stations: 2, km: 20, gap: 360 }
+
+pub fn with_catalog(scene: fn()) {
+  test_db.run(main.main, database.Migrations.steps, inserts: [catalog], scene)
+}
