@@ -15,6 +15,16 @@ fn account_json(name: Str) -> Text {
   json.object().text("name", name).text("role", "analyst").finish()
 }
 
+test "an account's name has 1 to 100 characters, however many bytes they take" {
+  with_server(() => {
+    expect admin().post("/accounts", account_json("አ".repeat(100))).status() == 201
+    for length in [0, 101] {
+      refusal = admin().post("/accounts", account_json("አ".repeat(length)))
+      scenes.expect_refused(refusal, field: "name")
+    }
+  })
+}
+
 test "a token is never stored, logged or shown again" {
   with_server(() => {
     since = checkpoint()
@@ -59,6 +69,19 @@ test "ADMIN_TOKEN can't be ended by a request, so one to replace it is refused" 
     refusal = admin().post("/accounts/1/token", "")
     expect refusal.status() == 409 and refusal.contains("ADMIN_TOKEN")
     expect admin().get("/accounts").status() == 200
+  })
+}
+
+test "the server only starts if ADMIN_TOKEN has 16 bytes or more" {
+  with_server(() => {
+    scenarios.kill()
+    Keys.put("ADMIN_TOKEN", "0123456789abcde")
+    refused = scenarios.run_command("")
+    expect refused.exit_code == 2 and refused.stderr.contains("ADMIN_TOKEN")
+
+    Keys.put("ADMIN_TOKEN", "0123456789abcdef")
+    start([])
+    expect with_token("admin", "0123456789abcdef").get("/stations").status() == 200
   })
 }
 

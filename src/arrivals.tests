@@ -88,6 +88,25 @@ test "deleting an arrival leaves those of other phases, stations and events" {
   })
 }
 
+test "an empty batch is taken, if its event exists" {
+  with_server(() => {
+    scenes.enter_example()
+    expect enter_arrivals(1, []).status() == 204
+    expect enter_arrivals(9, []).status() == 404
+  })
+}
+
+test "an arrival is deleted once, by its exact code, and with no body" {
+  with_server(() => {
+    scenes.enter_example()
+    path = "/events/1/arrivals/AWSH/S"
+    for body in [" ", `{}`] { expect admin().call("DELETE", path, body).status() == 400 }
+    expect admin().delete(path).status() == 204
+    expect admin().delete(path).status() == 404
+    expect admin().delete("/events/1/arrivals/awsh/P").status() == 404
+  })
+}
+
 test "when two analysts enter the same arrival at once, only one does" {
   with_server(() => {
     id = set_up()

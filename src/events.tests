@@ -67,3 +67,29 @@ test "a retry doesn't enter an event twice, even if a reply is lost" {
     expect admin().get("/events").int_at("items.size") == 1
   })
 }
+
+test "a key repeats only the same request, and a query is refused before the key is looked at" {
+  with_server(() => {
+    scenes.enter_example()
+    analyst = admin().with_header("idempotency-key", "k")
+    body = event_json("2025-02-01T00:00:00Z", 9.0, 40.0)
+    for _ in 0..2 {
+      reply = analyst.post("/events", body)
+      expect reply.status() == 201 and reply.int_at("id") == 2
+    }
+
+    other = analyst.post("/events", event_json("2025-02-01T00:00:00Z", 8.0, 40.0))
+    expect other.status() == 409 and other.text_at("code") == "key_reused"
+    scenes.expect_refused(analyst.post("/events?x", body), field: "x")
+    expect admin().get("/events").int_at("items.size") == 2
+  })
+}
+
+test "a time is cut to the microsecond, and never rounded up" {
+  with_server(() => {
+    for micros in ["123456", "999999"] {
+      id = enter_event("2025-01-04T00:00:00.{micros}9Z", 9.0, 40.0)
+      expect admin().get("/events/{id}").text_at("origin_time") == "2025-01-04T00:00:00.{micros}Z"
+    }
+  })
+}

@@ -17,7 +17,7 @@ test "a mistyped name is refused, and doesn't select the wrong events" {
       ("/events?from=2025-01-01T00:00:00Z", "from"),
     ] {
       refusal = admin().get(path)
-      expect refusal.status() == 400 and refusal.text_at("field") == name
+      scenes.expect_refused(refusal, field: name)
       expect anonymous().get(path).status() == 401
     }
   })
@@ -28,7 +28,7 @@ test "a deletion that names one pick doesn't take the whole event" {
     scenes.enter_example()
     path = "/events/1?station=ANKE&phase=P"
     refusal = admin().delete(path)
-    expect refusal.status() == 400 and refusal.text_at("field") == "station"
+    scenes.expect_refused(refusal, field: "station")
     expect anonymous().delete(path).status() == 401
     expect scenes.new_user(:researcher).delete(path).status() == 403
     with_body = admin().call("DELETE", "/events/1", `{"station": "ANKE", "phase": "P"}`)
@@ -36,6 +36,17 @@ test "a deletion that names one pick doesn't take the whole event" {
     expect with_body.text_at("error") == "This route doesn't take a body."
     expect admin().delete("/events/one").status() == 404
     expect admin().get("/events/1").int_at("arrivals.size") == 3
+  })
+}
+
+test "a deletion with an empty idempotency key is refused in the same words as one with a body" {
+  with_server(() => {
+    scenes.enter_example()
+
+    // The client would leave out an empty header, and HTTP trims the space.
+    refusal = admin().with_header("idempotency-key", " ").delete("/events/1")
+    expect refusal.status() == 400 and refusal.text_at("error") == "This route doesn't take a body."
+    expect admin().get("/events/1").status() == 200
   })
 }
 
@@ -48,7 +59,7 @@ test "a field that's sent in the query is refused, and nothing is saved without 
       (admin().get("/events/1?station=ANKE"), "station"),
       (admin().post("/accounts?role", `{"name":"bo","role":"analyst"}`), "role"),
     ] {
-      expect refusal.status() == 400 and refusal.text_at("field") == name
+      scenes.expect_refused(refusal, field: name)
     }
 
     expect admin().get("/stations/AWSH").int_at("faults.size") == 0
@@ -106,7 +117,7 @@ fn Route.expect_refusal(self, name: Str, beside: [Text]) {
     pair = List.filled(1, "{name.percent_encode()}{value}")
     for pairs in [pair + beside, beside + pair] {
       refusal = @get(pairs)
-      expect refusal.status() == 400 and refusal.text_at("field") == name
+      scenes.expect_refused(refusal, field: name)
     }
   }
 }
@@ -214,7 +225,7 @@ test "any other default reach is refused" {
     scenes.enter_example()
     for short in bad {
       for refusal in ask_with_default(short) {
-        expect refusal.status() == 400 and refusal.text_at("field") == "default_reach"
+        scenes.expect_refused(refusal, field: "default_reach")
       }
     }
   })

@@ -103,6 +103,25 @@ test "the selection has the events that qualify, and the repairs that would add 
   })
 }
 
+test "two codes at one site count twice, with a gap of 0 between them" {
+  with_server(() => {
+    scenes.enter_example()
+    _ = add_station("AWS2", 8.99, 40.17)
+    scenes.enter_pick(1, "AWS2", "P", "2025-01-04T00:52:26.2Z")
+    coverage = admin().get("/events/1/coverage")
+    expect coverage.int_at("station_count") == 3
+    expect coverage.json_at("gaps_degrees") == "[0,240,120]"
+    expect [0, 1, 2, 3].map(at => coverage.text_at("stations.{at}.station"))
+      == ["AWS2", "AWSH", "ADAM", "ANKE"]
+
+    (missed, met) = (ask(three_stations), ask(Limits { ..three_stations, gap: 240 }))
+    expect missed.json_at("events") == "[]" and met.int_at("events.0.id") == 1
+    expect [missed, met].all(answer => answer.text_at("repairs.0.station") == "ADAM")
+    expect missed.json_at("repairs.0.rescued_event_ids") == "[1]"
+    expect met.json_at("repairs.0.rescued_event_ids") == "[]"
+  })
+}
+
 fn is_north_still_broken() -> Bool {
   answer = ask(surrounded)
   expect answer.text_at("repairs.0.station") == "N"

@@ -66,6 +66,22 @@ test "an S wave that was timed during a fault adds nothing, though its station c
   })
 }
 
+test "an S wave may come before its P wave, and is then the first arrival" {
+  with_server(() => {
+    scenes.enter_example()
+    enter_pick(1, "ANKE", "S", at_second(22))
+    _ = log_fault("ANKE", "clock", at_second(25))
+    expect_counts(2, s_stations: 2)
+    expect admin().get("/events/1/coverage").contains(`"station":"ANKE","standing":"counted"`)
+
+    expect admin().delete("/events/1/arrivals/ANKE/S").status() == 204
+    coverage = admin().get("/events/1/coverage")
+    expect coverage.contains(`"station":"ANKE","standing":"clock_fault"`)
+    expect coverage.int_at("station_count") == 1 and coverage.int_at("s_station_count") == 1
+    expect coverage.json_at("gaps_degrees") == "[360]"
+  })
+}
+
 // ## The requirement, and the ranking
 
 data Listed { id: Int, s_station_count: Int }
@@ -176,7 +192,7 @@ test "any other min_s_stations is refused, and so is one in a coverage" {
     ]
     refusals = bad.map(value => ask(two_stations, "min_s_stations={value}"))
     for refusal in refusals + [admin().get("/events/1/coverage?min_s_stations=1")] {
-      expect refusal.status() == 400 and refusal.text_at("field") == "min_s_stations"
+      scenes.expect_refused(refusal, field: "min_s_stations")
     }
   })
 }

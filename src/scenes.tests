@@ -33,6 +33,10 @@ pub fn new_user(role: Role) -> TestClient {
   with_token(role.name, admin().post("/accounts/{id}/token", "").text_at("token"))
 }
 
+pub fn expect_refused(reply: Reply, field: Str) {
+  expect reply.status() == 400 and reply.text_at("field") == field
+}
+
 // ## Stations
 
 pub fn station_json(code: Str) -> Text {

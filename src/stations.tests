@@ -1,7 +1,8 @@
+import json
 import keys
 import tasks
 import server/scenarios
-import ./scenes { admin, station_json, with_server }
+import ./scenes { admin, expect_refused, station_json, with_server }
 
 with scenarios, Keys, keys.KeyChecks = scenes.test_keys()
 
@@ -48,5 +49,38 @@ test "a fault or an arrival keeps a station from being deleted too" {
     expect admin().delete("/faults/{fault_id}").status() == 204
     expect admin().delete("/events/{event_id}").status() == 204
     for code in ["AAE", "FURI"] { expect admin().delete("/stations/{code}").status() == 204 }
+  })
+}
+
+test "a station's name has 1 to 200 characters, however many bytes they take" {
+  with_server(() => {
+    for length in [0, 201, 200] {
+      body = json.object().text("code", "FURI").text("name", "አ".repeat(length)).finish()
+      reply = admin().post("/stations", body)
+      if length == 200 {
+        expect reply.status() == 201
+      } else {
+        expect_refused(reply, field: "name")
+      }
+    }
+  })
+}
+
+test "a page has 500 stations at most" {
+  with_server(() => {
+    scenes.enter_example()
+    for n in 1..=600 {
+      expect admin().post("/stations", station_json("R{n}")).status() == 201
+    }
+
+    first = admin().get("/stations")
+    expect first.int_at("items.size") == 500
+    rest = admin().get("/stations?after={first.text_at("next")}")
+    expect rest.int_at("items.size") == 103 and not rest.body.contains("next")
+
+    expect admin().get("/stations?limit=500").body == first.body
+    for limit in ["0", "501", ""] {
+      expect_refused(admin().get("/stations?limit={limit}"), field: "limit")
+    }
   })
 }
