@@ -2,8 +2,13 @@
 import json { Json }
 import keys
 import tasks
+import server/db { Tx }
 import server/scenarios { set_peer, wait }
-import ./scenes { admin, ask, catalog_size, two_nearby, with_catalog }
+import server/test_db
+import ./records
+import ./scenes { admin, ask, catalog_size, two_nearby, with_catalog, with_server }
+import ./survey { Observed }
+import ./worlds { Picks, Site, crowded_seeds, crowded_world }
 
 with scenarios, Keys, keys.KeyChecks = scenes.test_keys()
 
@@ -101,5 +106,43 @@ test "corrections that are made while a selection is being read only show in the
     expect corrected_at < answered_at
     expect during == answer_for(ids_by_time())
     expect served_answer() == corrected_answer()
+  })
+}
+
+// Reads all of the events, in batches of at most this many rows.
+fn read_in_batches(edit tx: Tx, max_rows: Int) -> List<Observed> {
+  sites = records.read_sites(edit tx, none)
+  var all = List<Observed>(), after: Text? = none, size = records.first_batch_size(sites)
+  loop {
+    batch = records.read_batch(edit tx, sites, none, none, after, size, max_rows)
+    all.append(batch.items)
+    after = batch.next else return all
+    size = batch.next_size
+  }
+}
+
+test "however few rows a batch may have, the same events are observed alike" {
+  set_time_limit(2m)
+  var world = crowded_world(each(crowded_seeds[..3]))
+
+  // With only one station placed, it's the arrivals and the faults that don't fit.
+  for site in Site.all[1..] {
+    world.stations[Int(site)].first = none
+    world.stations[Int(site)].second = none
+  }
+
+  if each(true, false) {
+    for edit event in world.events { event.picks = [Picks { p: none, s: none }; 6] }
+  }
+
+  with_server(() => {
+    world.enter()
+    with db.Pool = db.new_pool(), db.Db = test_db.of_scene() {
+      whole = db.snapshot(tx => read_in_batches(edit tx, records.batch_rows))
+      expect whole.size == world.events.size
+      for max_rows in [0, 4, 6, 9, 16, 40] {
+        expect db.snapshot(tx => read_in_batches(edit tx, max_rows)) == whole
+      }
+    }
   })
 }

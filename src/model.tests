@@ -3,99 +3,18 @@
 import format
 import json { Json }
 import keys
-import random { Rng }
-import time
 import server/scenarios
-import server/test_db
-import ./scenes { admin, enter_arrivals, enter_event, with_server }
+import ./scenes { admin, with_server }
+import ./worlds {
+  Km, ModelEvent, ModelFault, ModelPosition, ModelReach, ModelStation, Site, Tick, World,
+  crowded_seeds, crowded_world, moment, no_reach, present, usual_reach,
+}
 
 with scenarios, Keys, keys.KeyChecks = scenes.test_keys()
 
-// ## A world
-
-// Everything is on a grid around 0°N 40°E, which is so small that the model can take it for flat.
-// A step is a hundredth of a degree.
-type Steps = Int where -2 <= it <= 2
-data Spot { east: Steps, north: Steps }
+// ## What the server should say of a world
 
 const meters_per_step = 1111.9492664
-
-fn Spot.latitude(self) -> F64 { F64(@north) / 100.0 }
-fn Spot.longitude(self) -> F64 { F64(4000 + @east) / 100.0 }
-
-// Time goes in ticks of ten minutes. With so few, a fault or a position often begins or ends
-// exactly at an origin time, an arrival or the moment of the request.
-type Tick = Int where 0 <= it <= 7
-type Delay = Int where 0 <= it <= 2
-
-// A scene begins during this tick.
-const present = 5
-
-fn moment(tick: Int) -> Moment {
-  (time.parse("2027-03-01T09:00:00Z") else panic("it's a time")) + 10m * (tick - present)
-}
-
-// These are the stations' codes, in order.
-type Site = a | b | c | d | e | f
-
-fn Site.code(self) -> Text { @name.upper_ascii() }
-
-data ModelFault { is_clock: Bool, start: Tick, more_ticks: Delay? }
-type ModelFaults = List<ModelFault> where it.size <= 3
-
-fn ModelFault.end(self) -> Int? { @more_ticks.map(more => @start + 1 + more) }
-
-// For the magnitudes 1, 2 and 3, how many steps of the grid further a station hears, if its reach
-// names that magnitude. One that names none of them is no reach at all.
-type Further = Int where 0 <= it <= 2
-data ModelReach { further: [Further?; 3] }
-
-// Each is a magnitude and a distance. The grid has distances that are exactly at these.
-fn ModelReach.steps(self) -> List<(F64, Km)> {
-  var steps = List<(F64, Km)>(), meters = 0
-  for at, further in @further {
-    meters += 1112 * (further else continue)
-    steps.push((F64(at + 1), Km.units(meters)))
-  }
-
-  steps
-}
-
-const no_reach = ModelReach { further: [none; 3] }
-const usual_reach = ModelReach { further: [1, none, 2] }
-
-data ModelPosition { spot: Spot, reach: ModelReach }
-
-// A station may have no position before it moves, or none after.
-data ModelStation {
-  first: ModelPosition?,
-  moves_at: Tick,
-  second: ModelPosition?,
-  faults: ModelFaults,
-}
-
-data Picks { p: Delay?, s: Delay? }
-type Halves = Int where 1 <= it <= 7
-data ModelEvent { origin: Tick, epicenter: Spot, size: Halves?, picks: [Picks; 6] }
-type ModelEvents = List<ModelEvent> where it.size <= 12
-
-// The events' ids count from 1, and needn't follow their origin times.
-data World { stations: [ModelStation; 6], events: ModelEvents }
-
-fn ModelEvent.magnitude(self) -> F64? { @size.map(halves => F64(halves) / 2.0) }
-
-fn ModelEvent.waves(self, site: Site) -> List<(Str, Int)> {
-  var waves = List<(Str, Int)>()
-  if @picks[Int(site)].p is some(delay) { waves.push(("P", @origin + delay)) }
-  if @picks[Int(site)].s is some(delay) { waves.push(("S", @origin + delay)) }
-  waves
-}
-
-fn ModelEvent.heard_by(self) -> List<Text> {
-  Site.all.filter(site => not @waves(site).is_empty()).map(site => site.code())
-}
-
-// ## What the server should say of it
 
 fn ModelStation.faults_at(self, tick: Int) -> List<ModelFault> {
   @faults.filter(fault => fault.start <= tick < (fault.end() else 99))
@@ -117,7 +36,6 @@ fn standing(station: ModelStation, origin: Int, arrivals: [Int]) -> Standing {
   if spoilers.all(fault => fault.is_clock) { :clock_fault } else { :outage }
 }
 
-type Km = Decimal(3)
 type Hearing = unknown | in_reach | out_of_reach
 
 fn hearing(steps: [(F64, Km)], magnitude: F64?, distance: Km) -> Hearing {
@@ -384,54 +302,6 @@ fn World.coverage(self, event: ModelEvent, default_reach: ModelReach = no_reach)
 
 // ## Asking the server
 
-fn with_period(take body: json.Writer, start: Int, end: Int?) -> Text {
-  body.put("starts_at", moment(start)).put("ends_at", end.map(tick => moment(tick))).finish()
-}
-
-fn ModelReach.short_form(self) -> Text {
-  @steps().map(((magnitude, max_km)) => "{magnitude}:{max_km}").join(",")
-}
-
-fn enter_position(site: Site, position: ModelPosition, start: Int, end: Int?) {
-  (spot, short) = (position.spot, position.reach.short_form())
-  place = json.object().put("latitude", spot.latitude()).put("longitude", spot.longitude())
-  var body = with_period(place, start, end)
-  if not short.is_empty() { body = scenes.with_reach(body, scenes.reach_json(short)) }
-  expect admin().post("/stations/{site.code()}/positions", body).status() == 201
-}
-
-// The faults are logged last, and each is ended afterward, as a repair is.
-fn World.enter(self) {
-  for site in Site.all.reversed() {
-    station = @stations[Int(site)]
-    expect admin().post("/stations", scenes.station_json(site.code())).status() == 201
-    if station.second is some(second) { enter_position(site, second, station.moves_at, none) }
-    if station.first is some(first) { enter_position(site, first, -1, station.moves_at) }
-  }
-
-  for event in @events {
-    (latitude, longitude) = (event.epicenter.latitude(), event.epicenter.longitude())
-    id = enter_event("{moment(event.origin)}", latitude, longitude, event.magnitude())
-    arrivals = Site.all.flat_map(site => {
-      event.waves(site).map(((phase, tick)) => (site.code(), phase, "{moment(tick)}"))
-    })
-
-    expect enter_arrivals(id, arrivals.map(each => (each.0[..], each.1, each.2[..]))).status()
-      == 204
-  }
-
-  for site in Site.all {
-    for fault in @stations[Int(site)].faults {
-      kind = if fault.is_clock { "clock" } else { "outage" }
-      id = scenes.log_fault(site.code(), kind, "{moment(fault.start)}")
-      if fault.end() is some(end) {
-        body = json.object().put("ends_at", moment(end)).finish()
-        expect admin().patch("/faults/{id}", body).status() == 200
-      }
-    }
-  }
-}
-
 fn Question.path(self) -> Text {
   var path = "/selection?min_stations={@stations}&max_nearest_km={@km}&max_gap_degrees={@gap}"
   if @s_stations is some(count) { path.add("&min_s_stations={count}") }
@@ -488,126 +358,14 @@ test "the server agrees with the model" (world: World) {
   world.compare_with_server()
 }
 
-// ## Crowded worlds
-
-// A plain `stet test` only generates a few worlds, which are nearly empty. These ones are full, and
-// every run tries all of them.
-const crowded_seeds: List<u64> = [1, 2, 3, 4, 5, 6, 7, 8, 9, 10]
-
-fn draw_spot(edit rng: Rng) -> Spot { Spot { east: rng.between(-2, 2), north: rng.between(-2, 2) } }
-
-fn draw_delay(edit rng: Rng, chance: F64) -> Delay? {
-  if rng.chance(chance) { Delay(rng.below(3)) } else { none }
-}
-
-fn draw_position(edit rng: Rng) -> ModelPosition {
-  ModelPosition { spot: draw_spot(edit rng), reach: no_reach }
-}
-
-fn draw_station(edit rng: Rng) -> ModelStation {
-  ModelStation {
-    first: if rng.chance(0.85) { draw_position(edit rng) } else { none },
-    moves_at: rng.below(8),
-    second: if rng.chance(0.85) { draw_position(edit rng) } else { none },
-    faults: List.filled_by(rng.below(4), _ => ModelFault {
-      is_clock: rng.chance(0.5),
-      start: rng.below(8),
-      more_ticks: draw_delay(edit rng, 0.8),
-    }),
-  }
-}
-
-fn draw_event(edit rng: Rng) -> ModelEvent {
-  var event = ModelEvent {
-    origin: rng.below(8),
-    epicenter: Spot { east: rng.between(-1, 1), north: rng.between(-1, 1) },
-    size: none,
-    picks: [Picks { p: none, s: none }; 6],
-  }
-
-  for edit picks in event.picks {
-    picks = Picks { p: draw_delay(edit rng, 0.7), s: draw_delay(edit rng, 0.5) }
-  }
-
-  event
-}
-
-fn draw_reach(edit rng: Rng) -> ModelReach {
-  var drawn = no_reach
-  if rng.chance(0.3) { return drawn }
-  for edit further in drawn.further {
-    if rng.chance(0.8) { further = Further(rng.below(3)) }
-  }
-
-  drawn
-}
-
-fn crowded_world(seed: u64) -> World {
-  var rng = random.new(seed)
-  [a, b, c, d, e, f] = List.filled_by(6, _ => draw_station(edit rng)) else panic("there are six")
-  var world = World {
-    stations: [a, b, c, d, e, f],
-    events: List.filled_by(12, _ => draw_event(edit rng)),
-  }
-
-  for edit station in world.stations {
-    if edit station.first is some(position) { position.reach = draw_reach(edit rng) }
-    if edit station.second is some(position) { position.reach = draw_reach(edit rng) }
-  }
-
-  for edit event in world.events {
-    if rng.chance(0.85) { event.size = Halves(rng.between(1, 7)) }
-  }
-
-  world
-}
-
 test "the server agrees with the model in crowded worlds" {
   set_time_limit(2m)
   crowded_world(each(crowded_seeds)).compare_with_server()
 }
 
-// Reads all of the events, in batches of at most this many rows.
-fn read_in_batches(edit tx: Tx, max_rows: Int) -> List<Observed> {
-  sites = read_sites(edit tx, none)
-  var all = List<Observed>(), after: Text? = none, size = first_batch_size(sites)
-  loop {
-    batch = read_batch(edit tx, sites, none, none, after, size, max_rows)
-    all.append(batch.items)
-    after = batch.next else return all
-    size = batch.next_size
-  }
-}
-
-test "however few rows a batch may have, the same events are observed alike" {
-  set_time_limit(2m)
-  var world = crowded_world(each(crowded_seeds[..3]))
-
-  // With only one station placed, it's the arrivals and the faults that don't fit.
-  for site in Site.all[1..] {
-    world.stations[Int(site)].first = none
-    world.stations[Int(site)].second = none
-  }
-
-  if each(true, false) {
-    for edit event in world.events { event.picks = [Picks { p: none, s: none }; 6] }
-  }
-
-  with_server(() => {
-    world.enter()
-    with db.Pool = db.new_pool(), db.Db = test_db.of_scene() {
-      whole = db.snapshot(tx => read_in_batches(edit tx, batch_rows))
-      expect whole.size == world.events.size
-      for max_rows in [0, 4, 6, 9, 16, 40] {
-        expect db.snapshot(tx => read_in_batches(edit tx, max_rows)) == whole
-      }
-    }
-  })
-}
-
 test "the crowded worlds have the cases that they're for" {
-  worlds = crowded_seeds.map(seed => crowded_world(seed))
-  coverages = worlds.flat_map(world => world.events.map(event => world.coverage(event)))
+  crowded = crowded_seeds.map(seed => crowded_world(seed))
+  coverages = crowded.flat_map(world => world.events.map(event => world.coverage(event)))
   seen = coverages.flat_map(coverage => coverage.stations)
   for standing in Standing.all {
     for hearing in Hearing.all {
@@ -620,7 +378,7 @@ test "the crowded worlds have the cases that they're for" {
   expect coverages.any(coverage => not coverage.unplaced_stations.is_empty())
 
   for question in questions() {
-    answers = worlds.map(world => world.answer(question))
+    answers = crowded.map(world => world.answer(question))
     repairs = answers.flat_map(answer => answer.repairs)
     expect answers.any(answer => 0 < answer.events.size < answer.events_considered)
     expect repairs.any(repair => repair.rescued_count > 0 and repair.is_still_broken)
@@ -629,12 +387,12 @@ test "the crowded worlds have the cases that they're for" {
   }
 
   all_repairs =
-    worlds.flat_map(world => questions().flat_map(question => world.answer(question).repairs))
+    crowded.flat_map(world => questions().flat_map(question => world.answer(question).repairs))
   expect all_repairs.any(repair => repair.rescued_count > 0 and repair.out_of_reach_count > 0)
   expect all_repairs.any(repair => 0 < repair.assumed_count < repair.rescued_count)
 
   // A ranked station has a fault at present, and no position.
-  expect worlds.any(world => {
+  expect crowded.any(world => {
     ranked = world.answer(questions()[0]).repairs.map(repair => repair.station)
     Site.all.any(site => {
       station = world.stations[Int(site)]
@@ -645,7 +403,7 @@ test "the crowded worlds have the cases that they're for" {
   })
 
   // A station is credited with an event that it counts for, since a fault spoiled its S wave.
-  expect worlds.any(world => {
+  expect crowded.any(world => {
     questions().flat_map(question => world.answer(question).repairs).any(repair => {
       seen_in_rescues =
         repair.rescued_event_ids.flat_map(id => world.coverage(world.events[id - 1]).stations)
@@ -654,7 +412,7 @@ test "the crowded worlds have the cases that they're for" {
   })
 
   lists =
-    worlds.flat_map(world => questions().map(question => world.answer(question).silent_stations))
+    crowded.flat_map(world => questions().map(question => world.answer(question).silent_stations))
   expect lists.any(list => list.any(each => 1 < each.missed_count < each.in_reach_count))
   expect lists.any(list => list.count(each => each.missed_count == 1) > 1)
   expect lists.any(list => not list.map(each => each.station).is_sorted())
