@@ -2,43 +2,20 @@
 """Enters a made-up catalog of the rift through the built server, from several clients at once, and
 compares its selections and coverage with ones that are worked out here. It spans several of the
 server's batches, and its events share origin times, so a batch can end in the middle of a tie."""
-import http.client
-import json
 import math
-import os
 import random
-import subprocess
 import time
 from collections import Counter
 from concurrent.futures import ThreadPoolExecutor
 from datetime import datetime, timezone
 from urllib.parse import quote
 
+from served import get, post, server
+
 STATIONS, EVENTS = 40, 2200
-TOKEN = "a token for this test alone"
 START, DAY = 1_700_000_000, 86_400
 NOW = int(time.time())
 DEFAULT_REACH = [{"magnitude": 0.5, "max_km": 60}, {"magnitude": 2, "max_km": 140.5}]
-
-
-def call(method, path, body=None):
-    connection = http.client.HTTPConnection("127.0.0.1", int(os.environ["PORT"]), timeout=120)
-    headers = {"authorization": f"Bearer {TOKEN}", "content-type": "application/json"}
-    connection.request(method, path, body and json.dumps(body), headers)
-    reply = connection.getresponse()
-    text = reply.read()
-    connection.close()
-    assert reply.status < 300, (method, path, reply.status, text)
-    return json.loads(text) if text else None
-
-
-def wait_for_server():
-    for _ in range(600):
-        try:
-            return call("GET", "/stations")
-        except ConnectionError:
-            time.sleep(0.1)
-    raise SystemExit("the server didn't start")
 
 
 def stamp(seconds):
@@ -95,21 +72,21 @@ def add_later_waves(rng, events):
 
 def enter_station(station):
     path = f"/stations/{station['code']}"
-    call("POST", "/stations", {"code": station["code"], "name": "Somewhere in the rift"})
+    post("/stations", code=station["code"], name="Somewhere in the rift")
     first, second = station["places"]
     if first:
-        call("POST", f"{path}/positions", {**first, "starts_at": stamp(START), "ends_at": stamp(station["moved"])})
+        post(f"{path}/positions", **first, starts_at=stamp(START), ends_at=stamp(station["moved"]))
     closed_at = stamp(NOW - DAY) if station["is_closed"] else None
-    call("POST", f"{path}/positions", {**second, "starts_at": stamp(station["moved"]), "ends_at": closed_at})
+    post(f"{path}/positions", **second, starts_at=stamp(station["moved"]), ends_at=closed_at)
     for kind, start, end in station["faults"]:
-        call("POST", f"{path}/faults", {"kind": kind, "starts_at": stamp(start), "ends_at": stamp(end)})
+        post(f"{path}/faults", kind=kind, starts_at=stamp(start), ends_at=stamp(end))
 
 
 def enter_event(event):
-    event["id"] = call("POST", "/events", {**event["place"], "origin_time": stamp(event["origin"])})["id"]
+    event["id"] = post("/events", **event["place"], origin_time=stamp(event["origin"]))["id"]
     waves = [(code, "P", p_time) for code, p_time in event["p"].items()] + event["later"]
     arrivals = [{"station": code, "phase": phase, "time": stamp(seconds)} for code, phase, seconds in waves]
-    call("POST", f"/events/{event['id']}/arrivals", {"arrivals": arrivals})
+    post(f"/events/{event['id']}/arrivals", arrivals=arrivals)
 
 
 def meters_and_azimuth(a, b):
@@ -282,7 +259,7 @@ def short_form(reach):
 
 def ask(limits, period=""):
     names = ["min_stations", "max_nearest_km", "max_gap_degrees", "min_s_stations"]
-    return call("GET", "/selection?" + "&".join(f"{name}={limit}" for name, limit in zip(names, limits)) + period)
+    return get("/selection?" + "&".join(f"{name}={limit}" for name, limit in zip(names, limits)) + period)
 
 
 def check_tightening(stations, events, ever_tighter):
@@ -338,14 +315,9 @@ def check():
     check_default(stations, events)
     for event in events[::10]:
         path = f"/events/{event['id']}/coverage"
-        assert call("GET", path) == expected_coverage(event, None), path
-        assert call("GET", f"{path}?default_reach={short_form(DEFAULT_REACH)}") == expected_coverage(event, DEFAULT_REACH), path
+        assert get(path) == expected_coverage(event, None), path
+        assert get(f"{path}?default_reach={short_form(DEFAULT_REACH)}") == expected_coverage(event, DEFAULT_REACH), path
 
 
-server = subprocess.Popen([os.environ["PROGRAM"]], env={**os.environ, "ADMIN_TOKEN": TOKEN})
-try:
-    wait_for_server()
+with server():
     check()
-finally:
-    server.terminate()
-    server.wait()

@@ -1,4 +1,4 @@
-"""Helpers for the scripts that run the built server on rows that psql loads."""
+"""Helpers for the scripts that run the built server, and load rows into its database."""
 import json
 import os
 import subprocess
@@ -8,6 +8,7 @@ from urllib.error import HTTPError, URLError
 from urllib.request import ProxyHandler, Request, build_opener
 
 TOKEN = "a token for this test alone"
+CLIENT = build_opener(ProxyHandler({}))
 R = "/selection?min_stations=4&max_nearest_km=50&max_gap_degrees=180"
 
 
@@ -16,7 +17,7 @@ def send(method, path, body=None, token=TOKEN):
     headers = {"authorization": f"Bearer {token}", "content-type": "application/json"}
     request = Request(f"http://127.0.0.1:{os.environ['PORT']}{path}", body, headers, method=method)
     try:
-        with build_opener(ProxyHandler({})).open(request, timeout=130) as reply:
+        with CLIENT.open(request, timeout=130) as reply:
             return reply.read()
     except HTTPError as refusal:
         raise AssertionError(f"{method} {path} got {refusal.code}: {refusal.read().decode()}") from None
@@ -27,7 +28,9 @@ def get(path, token=TOKEN):
 
 
 def post(path, **fields):
-    return json.loads(send("POST", path, json.dumps(fields).encode()))
+    """Gives the reply's JSON, or None if it has no body."""
+    reply = send("POST", path, json.dumps(fields).encode())
+    return json.loads(reply) if reply else None
 
 
 def run_sql(statements):
