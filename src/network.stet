@@ -1,8 +1,13 @@
 // The stations' histories, and what each station was doing during an earthquake.
+// The parts prove that faults at other times change none of that, and reaches only the hearing.
+part proofs/other_faults, proofs/other_reaches
+
 import json { Json }
 import sql { Row }
 import ./globe { Path, Place }
 import ./reach { Hearing, Magnitude, Reach }
+
+// ## The stations' histories
 
 // It includes its start but not its end. With no end, it's still going on.
 pub data Period { starts_at: Moment, ends_at: Moment? }
@@ -40,41 +45,6 @@ pub data Station { positions: List<Position> = [], faults: List<Fault> = [] }
 // The stations, by their codes.
 pub type Network = Map<Text, Station>
 
-pub data Arrival { station: Text, phase: Text, time: Moment }
-
-fn Arrival.is_s_wave(self) -> Bool { @phase.starts_with("S") }
-
-pub data Quake {
-  origin_time: Moment,
-  epicenter: Place,
-  magnitude: Magnitude?,
-  arrivals: List<Arrival>,
-}
-
-// A silent station was working, but has no arrival for the event.
-pub type Standing = counted | silent | outage | clock_fault
-pub Standing is Json
-
-pub fn Standing.is_broken(self) -> Bool {
-  claim result == (self != :counted and self != :silent)
-
-  self is :outage | :clock_fault
-}
-
-// What a station has of an event's S waves. They're spoiled if it timed each one during a fault,
-// which can happen even if it counts, since a fault may begin after its first arrival.
-pub type SWaves = absent | spoiled | sound
-
-// One station, as seen from an epicenter.
-pub data Sighting {
-  station: Text,
-  path: Path,
-  standing: Standing,
-  hearing: Hearing,
-  has_arrival: Bool,
-  s_waves: SWaves,
-}
-
 fn Station.position_at(self, moment: Moment) -> read Position? {
   @positions.first_where(position => position.period.covers(moment))
 }
@@ -100,6 +70,64 @@ pub fn Station.needs_repair_at(self, moment: Moment) -> Bool {
 
 fn Station.had_fault(self, kind: FaultKind, first: Moment, last: Moment) -> Bool {
   @faults.any(fault => fault.kind == kind and fault.period.touches(first, last))
+}
+
+// ## An earthquake
+
+pub data Arrival { station: Text, phase: Text, time: Moment }
+
+fn Arrival.is_s_wave(self) -> Bool { @phase.starts_with("S") }
+
+pub data Quake {
+  origin_time: Moment,
+  epicenter: Place,
+  magnitude: Magnitude?,
+  arrivals: List<Arrival>,
+}
+
+// A stretch of time that includes both of its ends.
+pub data Span { first: Moment, last: Moment }
+
+// From the origin time to the last arrival.
+pub fn Quake.span(self) -> Span {
+  claim @is_within(result.first, result.last)
+
+  var span = Span { first: @origin_time, last: @origin_time }
+  for arrival in @arrivals {
+    span = Span { first: min(span.first, arrival.time), last: max(span.last, arrival.time) }
+  }
+
+  span
+}
+
+spec fn Quake.is_within(self, first: Moment, last: Moment) -> Bool {
+  first <= @origin_time <= last and every arrival in @arrivals { first <= arrival.time <= last }
+}
+
+// ## What one station saw of it
+
+// A silent station was working, but has no arrival for the event.
+pub type Standing = counted | silent | outage | clock_fault
+pub Standing is Json
+
+pub fn Standing.is_broken(self) -> Bool {
+  claim result == (self != :counted and self != :silent)
+
+  self is :outage | :clock_fault
+}
+
+// What a station has of an event's S waves. They're spoiled if it timed each one during a fault,
+// which can happen even if it counts, since a fault may begin after its first arrival.
+pub type SWaves = absent | spoiled | sound
+
+// One station, as seen from an epicenter.
+pub data Sighting {
+  station: Text,
+  path: Path,
+  standing: Standing,
+  hearing: Hearing,
+  has_arrival: Bool,
+  s_waves: SWaves,
 }
 
 fn Quake.first_arrival(self, code: Str) -> Moment? {
@@ -171,6 +199,9 @@ spec fn recorded_soundly(station: Station, code: Str, quake: Quake) -> Bool {
   }
 }
 
+// `quake` may have other stations' arrivals too, which is why `first_arrival` and `s_waves` filter
+// by code. The claims call this with the whole earthquake. `sightings` passes only the station's
+// share, to save time, and `own_arrivals_are_enough` shows that the result is the same.
 fn sight(station: Station, code: Str, quake: Quake) -> Sighting? {
   claim (result is none)
     == every position in station.positions { is_outside(position.period, quake.origin_time) }
@@ -202,6 +233,8 @@ fn sight(station: Station, code: Str, quake: Quake) -> Sighting? {
     s_waves: if first_arrival is none { :absent } else { station.s_waves(code, quake) },
   }
 }
+
+// ## What the whole network saw of it
 
 fn Quake.unheard(self) -> Quake {
   Quake { origin_time: @origin_time, epicenter: @epicenter, magnitude: @magnitude, arrivals: [] }
@@ -313,178 +346,4 @@ pub fn unplaced(network: Network, quake: Quake) -> Set<Text> {
     quake.arrivals.filter(arrival => not is_placed(network, arrival.station, quake.origin_time))
   unused.sort_by(arrival => (arrival.time, arrival.station[..]))
   Set.of(unused.map(arrival => arrival.station))
-}
-
-// ## Leaving out the faults that can't matter
-
-// A stretch of time that includes both of its ends.
-pub data Span { first: Moment, last: Moment }
-
-// From the origin time to the last arrival.
-pub fn Quake.span(self) -> Span {
-  claim @is_within(result.first, result.last)
-
-  var span = Span { first: @origin_time, last: @origin_time }
-  for arrival in @arrivals {
-    span = Span { first: min(span.first, arrival.time), last: max(span.last, arrival.time) }
-  }
-
-  span
-}
-
-spec fn Quake.is_within(self, first: Moment, last: Moment) -> Bool {
-  first <= @origin_time <= last and every arrival in @arrivals { first <= arrival.time <= last }
-}
-
-spec fn Station.has_fault_at(self, kind: FaultKind, moment: Moment) -> Bool {
-  any fault in @faults { fault.kind == kind and not is_outside(fault.period, moment) }
-}
-
-// Whether the two have the same kinds of fault at each moment from `first` to `last`.
-spec fn Station.agrees_with(self, whole: Station, first: Moment, last: Moment) -> Bool {
-  identical(@positions, whole.positions) and every moment: Moment {
-    if first <= moment <= last {
-      @has_fault_at(:outage, moment) == whole.has_fault_at(:outage, moment)
-        and @has_fault_at(:clock, moment) == whole.has_fault_at(:clock, moment)
-    }
-  }
-}
-
-spec fn agree(part: Network, whole: Network, first: Moment, last: Moment) -> Bool {
-  part.size == whole.size and every at in 0..whole.size {
-    part.key_at(at) == whole.key_at(at)
-      and part.value_at(at).agrees_with(whole.value_at(at), first, last)
-  }
-}
-
-pub proof fn other_faults_change_nothing(
-  part: Network,
-  whole: Network,
-  quake: Quake,
-  first: Moment,
-  last: Moment,
-) {
-  require agree(part, whole, first, last) and quake.is_within(first, last)
-  claim if sightings(part, quake) returns by_part and sightings(whole, quake) returns by_whole {
-    by_part == by_whole
-  }
-
-  (a, b) = (part.entry_list(), whole.entry_list())
-  prove every at in 0..b.size {
-    sight(a[at].value, a[at].key, quake) == sight(b[at].value, b[at].key, quake)
-  } by {
-    other_faults_change_no_sight(a[at].value, b[at].value, b[at].key, quake, first, last)
-  }
-
-  same_sights(a, b, quake)
-}
-
-pub proof fn faults_unplace_nothing(
-  part: Network,
-  whole: Network,
-  quake: Quake,
-  first: Moment,
-  last: Moment,
-) {
-  require agree(part, whole, first, last)
-  claim identical(unplaced(part, quake), unplaced(whole, quake))
-
-  prove every code: Text { part.has(code) == whole.has(code) }
-  prove every code: Text {
-    is_placed(part, code, quake.origin_time) == is_placed(whole, code, quake.origin_time)
-  }
-
-  prove quake.arrivals.filter(arrival => not is_placed(part, arrival.station, quake.origin_time))
-    == quake.arrivals.filter(arrival => not is_placed(whole, arrival.station, quake.origin_time))
-}
-
-proof fn other_faults_change_no_sight(
-  part: Station,
-  whole: Station,
-  code: Str,
-  quake: Quake,
-  first: Moment,
-  last: Moment,
-) {
-  require part.agrees_with(whole, first, last) and quake.is_within(first, last)
-  claim sight(part, code, quake) == sight(whole, code, quake)
-
-  prove part.s_waves(code, quake) == whole.s_waves(code, quake)
-
-  prove part.standing(quake.origin_time, quake.first_arrival(code))
-    == whole.standing(quake.origin_time, quake.first_arrival(code))
-}
-
-proof fn same_sights(a: [MapEntry<Text, Station>], b: [MapEntry<Text, Station>], quake: Quake) {
-  require a.size == b.size
-  require every at in 0..a.size {
-    sight(a[at].value, a[at].key, quake) == sight(b[at].value, b[at].key, quake)
-  }
-
-  claim a.filter_map(entry => sight(entry.value, entry.key, quake))
-    == b.filter_map(entry => sight(entry.value, entry.key, quake))
-
-  if a.size > 0 { same_sights(a[..a.size - 1], b[..b.size - 1], quake) }
-}
-
-// ## What a reach can't change
-
-spec fn Station.differs_only_in_reach(self, other: Station) -> Bool {
-  @faults == other.faults
-    and @positions.size == other.positions.size
-    and every at in 0..@positions.size {
-      @positions[at].period == other.positions[at].period
-        and identical(@positions[at].place, other.positions[at].place)
-    }
-}
-
-spec fn Sighting.differs_only_in_hearing(self, other: Sighting) -> Bool {
-  @station == other.station
-    and @path == other.path
-    and @standing == other.standing
-    and @has_arrival == other.has_arrival
-    and @s_waves == other.s_waves
-}
-
-pub spec fn differ_only_in_hearing(a: [Sighting], b: [Sighting]) -> Bool {
-  a.size == b.size and every at in 0..a.size { a[at].differs_only_in_hearing(b[at]) }
-}
-
-pub proof fn reaches_change_only_hearing(a: Network, b: Network, quake: Quake) {
-  require a.size == b.size
-  require every at in 0..a.size {
-    a.key_at(at) == b.key_at(at) and a.value_at(at).differs_only_in_reach(b.value_at(at))
-  }
-
-  claim if sightings(a, quake) returns by_a and sightings(b, quake) returns by_b {
-    differ_only_in_hearing(by_a, by_b)
-  }
-
-  like_sights(a.entry_list(), b.entry_list(), quake)
-}
-
-proof fn like_sight(a: Station, b: Station, code: Str, quake: Quake) {
-  require a.differs_only_in_reach(b)
-  claim (sight(a, code, quake) is none) == (sight(b, code, quake) is none)
-  claim if sight(a, code, quake) is some(by_a) and sight(b, code, quake) is some(by_b) {
-    by_a.differs_only_in_hearing(by_b)
-  }
-}
-
-proof fn like_sights(a: [MapEntry<Text, Station>], b: [MapEntry<Text, Station>], quake: Quake) {
-  require a.size == b.size
-  require every at in 0..a.size {
-    a[at].key == b[at].key and a[at].value.differs_only_in_reach(b[at].value)
-  }
-
-  claim differ_only_in_hearing(
-    a.filter_map(entry => sight(entry.value, entry.key, quake)),
-    b.filter_map(entry => sight(entry.value, entry.key, quake)),
-  )
-
-  if a.size > 0 {
-    end = a.size - 1
-    like_sights(a[..end], b[..end], quake)
-    like_sight(a[end].value, b[end].value, a[end].key, quake)
-  }
 }
