@@ -1,4 +1,7 @@
-// Builds the answer to a researcher's question, an event at a time.
+// Builds the answer to a researcher's question, an event at a time. The part proves the rules that
+// follow for any right answer.
+part proofs/right_answers
+
 import format { Flat }
 import json { Json }
 import ./events { Event }
@@ -29,6 +32,83 @@ pub data Answer is Json {
   repairs: List<RankedRepair>,
   unplaced_stations: List<unplaced.Entry>,
   silent_stations: List<silent.Entry>,
+}
+
+// ## Working it out
+
+// `catalog` is every event that has been added. Only the proofs keep it, so it takes no memory.
+pub type Survey {
+  pub readonly requirements: Requirements,
+  pub readonly catalog: ProofOnly<List<Observed>> = proof_only([]),
+  events_considered: Int = 0,
+  selected: List<Selected> = [],
+  tally: Tally = Tally(),
+  unplaced_tally: unplaced.Tally = unplaced.Tally(),
+  silent_tally: silent.Tally = silent.Tally(),
+}
+  claim @events_considered == @catalog.size
+  claim is_selection(@selected, @catalog, @requirements)
+  claim every code: Text {
+    @tally.credited_to(code) == rescued_by(code, @catalog, @requirements)
+  }
+  claim every code: Text {
+    @tally.out_of_reach_count(code) == count_going_by(:out_of_reach, code, @catalog, @requirements)
+  }
+  claim every code: Text {
+    @tally.assumed_count(code) == count_going_by(:unknown, code, @catalog, @requirements)
+  }
+  claim every code: Text {
+    @tally.lists(code) == is_ranked(code, @catalog, @requirements)
+  }
+  claim every code: Text {
+    @unplaced_tally.has_counted(code, unplaced_for(code, @catalog))
+  }
+  claim every code: Text { @silent_tally.has_counted(code, missed_by(code, @catalog)) }
+  claim every code: Text {
+    @silent_tally.in_reach_count(code) == count_in_reach(code, @catalog)
+  }
+
+pub fn Survey.new(requirements: Requirements) -> Survey {
+  claim result.catalog.is_empty() and result.requirements == requirements
+
+  Survey { requirements }
+}
+
+pub fn Survey.add(edit self, observed: Observed) {
+  claim identical(@catalog, old @catalog + [observed]) and @requirements == old @requirements
+
+  observation = observed.observation
+  @catalog = proof_only(@catalog + [observed])
+  @events_considered += 1
+  @tally.add(observation, @requirements)
+  @unplaced_tally.add(observation)
+  @silent_tally.add(observation)
+  if observation.is_usable(@requirements) {
+    figures = summarize(observation)
+    @selected.push(Selected { event: Flat(observed.event), summary: Flat(figures) })
+  }
+}
+
+pub fn Survey.finish(take self, stations: Network, now: Moment) -> Answer {
+  claim result.is_right_for(@catalog, @requirements)
+  claim result.tells_what_is_broken(stations, now)
+
+  ranked = @tally.ranking().map(repair => RankedRepair {
+    station: repair.station,
+    is_still_broken: stations[repair.station].needs_repair_at(now),
+    rescued_count: repair.credit.rescued_event_ids.size,
+    rescued_event_ids: repair.credit.rescued_event_ids,
+    out_of_reach_count: repair.credit.out_of_reach_count,
+    assumed_count: repair.credit.assumed_count,
+  })
+
+  Answer {
+    events_considered: @events_considered,
+    events: take @selected,
+    repairs: ranked,
+    unplaced_stations: @unplaced_tally.by_code(),
+    silent_stations: @silent_tally.most_missed_first(),
+  }
 }
 
 // ## What the answer has to be
@@ -151,206 +231,5 @@ pub spec fn Answer.tells_what_is_broken(self, stations: Network, now: Moment) ->
     stations.get(repair.station) is some(station)
       and repair.is_still_broken
         == (network.stands_somewhere_at(station, now) and not network.is_sound_at(station, now))
-  }
-}
-
-pub proof fn tightening_never_adds_an_event(
-  catalog: [Observed],
-  loose: Requirements,
-  loose_answer: Answer,
-  tight: Requirements,
-  tight_answer: Answer,
-) {
-  require tight.min_stations >= loose.min_stations
-  require tight.max_nearest_meters <= loose.max_nearest_meters
-  require tight.max_gap_degrees <= loose.max_gap_degrees
-  require tight.min_s_stations >= loose.min_s_stations
-  require loose_answer.is_right_for(catalog, loose) and tight_answer.is_right_for(catalog, tight)
-
-  claim every kept in tight_answer.events {
-    any selected in loose_answer.events { identical(selected.event.value, kept.event.value) }
-  }
-}
-
-// A technician is never sent out for an event that the station couldn't have heard.
-pub proof fn no_credit_beyond_reach(
-  catalog: [Observed],
-  requirements: Requirements,
-  answer: Answer,
-) {
-  require answer.is_right_for(catalog, requirements)
-
-  claim every repair in answer.repairs {
-    every id in repair.rescued_event_ids {
-      any each in catalog {
-        each.observation.event_id == id and any seen in each.observation.sightings {
-          seen.station == repair.station and (seen.hearing != :out_of_reach or seen.has_arrival)
-        }
-      }
-    }
-  }
-}
-
-spec fn differ_only_in_hearing(a: [Observed], b: [Observed]) -> Bool {
-  a.size == b.size and every at in 0..a.size {
-    identical(a[at].event, b[at].event)
-      and network.differ_only_in_hearing(a[at].observation.sightings, b[at].observation.sightings)
-  }
-}
-
-// `network.reaches_change_only_hearing` shows that this is all that other reaches could change.
-pub proof fn hearing_never_changes_the_events(
-  requirements: Requirements,
-  catalog: [Observed],
-  answer: Answer,
-  other_catalog: [Observed],
-  other_answer: Answer,
-) {
-  require differ_only_in_hearing(catalog, other_catalog)
-  require answer.is_right_for(catalog, requirements)
-  require other_answer.is_right_for(other_catalog, requirements)
-
-  claim answer.events.size == other_answer.events.size
-  claim every at in 0..answer.events.size {
-    identical(answer.events[at].event.value, other_answer.events[at].event.value)
-  }
-
-  same_events_qualify(catalog, other_catalog, requirements)
-}
-
-// With no reaches, all hearing is unknown. Each credit is then either kept or counted as taken.
-pub proof fn reaches_only_move_credit(
-  requirements: Requirements,
-  catalog: [Observed],
-  answer: Answer,
-  plain_catalog: [Observed],
-  plain_answer: Answer,
-) {
-  require differ_only_in_hearing(catalog, plain_catalog)
-  require every each in plain_catalog {
-    every seen in each.observation.sightings { seen.hearing is :unknown }
-  }
-
-  require answer.is_right_for(catalog, requirements)
-  require plain_answer.is_right_for(plain_catalog, requirements)
-
-  claim every repair in answer.repairs {
-    every plain in plain_answer.repairs {
-      if plain.station == repair.station {
-        repair.rescued_count + repair.out_of_reach_count == plain.rescued_count
-      }
-    }
-  } by {
-    credits_add_up(repair.station, catalog, plain_catalog, requirements)
-  }
-}
-
-proof fn same_events_qualify(a: [Observed], b: [Observed], requirements: Requirements) {
-  require differ_only_in_hearing(a, b)
-  claim differ_only_in_hearing(qualifying(a, requirements), qualifying(b, requirements))
-
-  if a.size > 0 {
-    end = a.size - 1
-    same_events_qualify(a[..end], b[..end], requirements)
-    selection.same_paths_count(a[end].observation.sightings, b[end].observation.sightings)
-  }
-}
-
-proof fn credits_add_up(
-  code: Text,
-  catalog: [Observed],
-  plain: [Observed],
-  requirements: Requirements,
-) {
-  require differ_only_in_hearing(catalog, plain)
-  require every each in plain {
-    every seen in each.observation.sightings { seen.hearing is :unknown }
-  }
-
-  claim rescued_by(code, catalog, requirements).size
-      + count_going_by(:out_of_reach, code, catalog, requirements)
-    == rescued_by(code, plain, requirements).size
-
-  if catalog.size > 0 {
-    end = catalog.size - 1
-    credits_add_up(code, catalog[..end], plain[..end], requirements)
-    repairs.same_rescuers(code, catalog[end].observation, plain[end].observation, requirements)
-  }
-}
-
-// ## Working it out
-
-// `catalog` is every event that has been added. Only the proofs keep it, so it takes no memory.
-pub type Survey {
-  pub readonly requirements: Requirements,
-  pub readonly catalog: ProofOnly<List<Observed>> = proof_only([]),
-  events_considered: Int = 0,
-  selected: List<Selected> = [],
-  tally: Tally = Tally(),
-  unplaced_tally: unplaced.Tally = unplaced.Tally(),
-  silent_tally: silent.Tally = silent.Tally(),
-}
-  claim @events_considered == @catalog.size
-  claim is_selection(@selected, @catalog, @requirements)
-  claim every code: Text {
-    @tally.credited_to(code) == rescued_by(code, @catalog, @requirements)
-  }
-  claim every code: Text {
-    @tally.out_of_reach_count(code) == count_going_by(:out_of_reach, code, @catalog, @requirements)
-  }
-  claim every code: Text {
-    @tally.assumed_count(code) == count_going_by(:unknown, code, @catalog, @requirements)
-  }
-  claim every code: Text {
-    @tally.lists(code) == is_ranked(code, @catalog, @requirements)
-  }
-  claim every code: Text {
-    @unplaced_tally.has_counted(code, unplaced_for(code, @catalog))
-  }
-  claim every code: Text { @silent_tally.has_counted(code, missed_by(code, @catalog)) }
-  claim every code: Text {
-    @silent_tally.in_reach_count(code) == count_in_reach(code, @catalog)
-  }
-
-pub fn Survey.new(requirements: Requirements) -> Survey {
-  claim result.catalog.is_empty() and result.requirements == requirements
-
-  Survey { requirements }
-}
-
-pub fn Survey.add(edit self, observed: Observed) {
-  claim identical(@catalog, old @catalog + [observed]) and @requirements == old @requirements
-
-  observation = observed.observation
-  @catalog = proof_only(@catalog + [observed])
-  @events_considered += 1
-  @tally.add(observation, @requirements)
-  @unplaced_tally.add(observation)
-  @silent_tally.add(observation)
-  if observation.is_usable(@requirements) {
-    figures = summarize(observation)
-    @selected.push(Selected { event: Flat(observed.event), summary: Flat(figures) })
-  }
-}
-
-pub fn Survey.finish(take self, stations: Network, now: Moment) -> Answer {
-  claim result.is_right_for(@catalog, @requirements)
-  claim result.tells_what_is_broken(stations, now)
-
-  ranked = @tally.ranking().map(repair => RankedRepair {
-    station: repair.station,
-    is_still_broken: stations[repair.station].needs_repair_at(now),
-    rescued_count: repair.credit.rescued_event_ids.size,
-    rescued_event_ids: repair.credit.rescued_event_ids,
-    out_of_reach_count: repair.credit.out_of_reach_count,
-    assumed_count: repair.credit.assumed_count,
-  })
-
-  Answer {
-    events_considered: @events_considered,
-    events: take @selected,
-    repairs: ranked,
-    unplaced_stations: @unplaced_tally.by_code(),
-    silent_stations: @silent_tally.most_missed_first(),
   }
 }
