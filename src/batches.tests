@@ -7,7 +7,7 @@ import server/scenarios { set_peer, wait }
 import server/test_db
 import ./records
 import ./scenes { admin, ask, catalog_size, two_nearby, with_catalog, with_server }
-import ./survey { Observed }
+import ./selection { Observation }
 import ./worlds { Picks, Site, crowded_seeds, crowded_world }
 
 with scenarios, Keys, keys.KeyChecks = scenes.test_keys()
@@ -110,9 +110,9 @@ test "corrections that are made while a selection is being read only show in the
 }
 
 // Reads all of the events, in batches of at most this many rows.
-fn read_in_batches(edit tx: Tx, max_rows: Int) -> List<Observed> {
+fn read_in_batches(edit tx: Tx, max_rows: Int) -> List<Observation> {
   sites = records.read_sites(edit tx, none)
-  var all = List<Observed>(), after: Text? = none, size = records.first_batch_size(sites)
+  var all = List<Observation>(), after: Text? = none, size = records.first_batch_size(sites)
   loop {
     batch = records.read_batch(edit tx, sites, none, none, after, size, max_rows)
     all.append(batch.items)

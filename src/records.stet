@@ -8,7 +8,6 @@ import ./globe { Place }
 import ./network { Arrival, Fault, Network, Period, Position, Quake, Span, Station }
 import ./reach { Reach }
 import ./selection { Observation }
-import ./survey { Observed }
 
 data PositionRow is Row { station: Text, period: Period, place: Place, reach: json.AsText<Reach>? }
 data FaultRow is Row { station: Text, fault: Fault }
@@ -143,7 +142,7 @@ const max_batch_size = 1000
 pub fn first_batch_size(sites: Sites) -> Int { (batch_rows / max(2 * sites.size, 1)).clamp(1, 200) }
 
 // `next_size` is how many events to ask for after `next`.
-pub data Batch { items: List<Observed>, next: Text?, next_size: Int }
+pub data Batch { items: List<Observation>, next: Text?, next_size: Int }
 
 // Returns up to `size` more of the events whose origin time is at or after `from`, and before
 // `until`.
@@ -185,7 +184,7 @@ pub fn read_batch(
 }
 
 // `row_count` is the number of arrivals and faults that they were made from.
-pub data Observations { items: List<Observed>, row_count: Int }
+pub data Observations { items: List<Observation>, row_count: Int }
 
 // Returns an observation of each event, in the same order, or none if they have too many rows
 // between them. A single event never has, since there's nothing smaller to read.
@@ -277,7 +276,7 @@ fn quake_of(event: Event, arrivals: [Arrival]) -> Quake {
   }
 }
 
-fn observations_of(stations: Network, batch: [Event], quakes: [Quake]) -> List<Observed> {
+fn observations_of(stations: Network, batch: [Event], quakes: [Quake]) -> List<Observation> {
   claim result.size == batch.size
   claim every at in 0..batch.size {
     if observation_of(stations, batch[at], quakes[at]) returns own { identical(result[at], own) }
@@ -286,12 +285,10 @@ fn observations_of(stations: Network, batch: [Event], quakes: [Quake]) -> List<O
   List.filled_by(batch.size, at => observation_of(stations, batch[at], quakes[at]))
 }
 
-fn observation_of(stations: Network, event: Event, quake: Quake) -> Observed {
-  claim identical(result.event, event) and result.observation.event_id == event.id
-  claim result.observation.sightings == network.sightings(stations, quake)
-  claim identical(result.observation.unplaced, network.unplaced(stations, quake))
+fn observation_of(stations: Network, event: Event, quake: Quake) -> Observation {
+  claim identical(result.event, event)
+  claim result.sightings == network.sightings(stations, quake)
+  claim identical(result.unplaced, network.unplaced(stations, quake))
 
-  observation =
-    Observation(event.id, network.sightings(stations, quake), network.unplaced(stations, quake))
-  Observed { event, observation }
+  Observation(event, network.sightings(stations, quake), network.unplaced(stations, quake))
 }

@@ -125,7 +125,7 @@ pub spec fn Tally.goes_on_from(
   is_assumed = is_added and goes_by(:unknown, code, observation.sightings)
   @credited_to(code)
       == before.credited_to(code)
-        + (if is_added and not is_taken { [observation.event_id] } else { [] })
+        + (if is_added and not is_taken { [observation.event.id] } else { [] })
     and @out_of_reach_count(code)
       == before.out_of_reach_count(code) + (if is_taken { 1 } else { 0 })
     and @assumed_count(code) == before.assumed_count(code) + (if is_assumed { 1 } else { 0 })
@@ -170,12 +170,12 @@ pub fn Tally.add(edit self, observation: Observation, requirements: Requirements
       has_s_wave = not sighting.has_arrival or sighting.s_waves != :absent
       if not is_usable
           and requirements.are_met_with(counted, s_stations, sighting.path, has_s_wave) {
-        credit.add(observation.event_id, sighting)
+        credit.add(observation.event.id, sighting)
       }
     } else if sighting.standing is :counted and sighting.s_waves is :spoiled {
       // This one counts already, so its repair would only add its S wave.
       if lacks_one_s_wave {
-        @credits.get_or_insert(sighting.station, Credit {}).add(observation.event_id, sighting)
+        @credits.get_or_insert(sighting.station, Credit {}).add(observation.event.id, sighting)
       }
     }
   }

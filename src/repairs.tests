@@ -1,6 +1,7 @@
 import ./compass { Azimuth }
 import ./globe { Path }
 import ./network { Standing }
+import ./scenes { event_with_id }
 
 const requirements = Requirements {
   min_stations: 3,
@@ -27,7 +28,7 @@ fn event(
     }
   })
 
-  Observation(event_id, sightings, Set())
+  Observation(event_with_id(event_id), sightings, Set())
 }
 
 fn ranked(observations: [Observation]) -> Text {

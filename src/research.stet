@@ -16,7 +16,7 @@ import ./reach { Hearing }
 import ./records
 import ./selection { Observation, Requirements }
 import ./summary { Summary, summarize }
-import ./survey { Answer, Observed, Survey }
+import ./survey { Answer, Survey }
 
 const selection_time_limit = 2m
 
@@ -100,7 +100,7 @@ fn show_coverage(
 
   claim if succeeds {
     any records.observe returned some(observed) {
-      observed.items.size == 1 and result.shows(observed.items[0].observation)
+      observed.items.size == 1 and result.shows(observed.items[0])
     }
   }
 
@@ -121,7 +121,7 @@ fn show_coverage(
   event = events.find(edit tx, id)
   sites = records.read_sites(edit tx, given?.reach)
   observed = records.observe(edit tx, sites, [event]) else panic("one event is never too many")
-  observation = observed.items[0].observation
+  observation = observed.items[0]
   Coverage {
     summary: Flat(summarize(observation)),
     gaps_degrees: compass.gaps(selection.azimuths(observation.counted_paths())),
@@ -182,7 +182,7 @@ fn select_in_turn(_: SignedIn<Text>, request: http.Request, query: http.Later<Qu
 }
 
 // The events of all the batches that have been read so far.
-spec fn events_read() -> [Observed] {
+spec fn events_read() -> [Observation] {
   records.read_batch.calls.flat_map(call => if call.result is some(batch) {
     batch.items
   } else {
@@ -245,10 +245,10 @@ fn select_events(edit tx: Tx, question: Question, now: Moment) -> Answer {
 
     batch = records.read_batch(edit tx, sites, question.from, question.until, cursor, size)
     spec earlier = found.catalog
-    for at, observed in batch.items {
+    for at, observation in batch.items {
       invariant identical(found.catalog, earlier + batch.items[..at])
 
-      found.add(observed)
+      found.add(observation)
     }
 
     cursor = batch.next else break

@@ -1,4 +1,5 @@
-// Helpers for the tests that run the real server beside an empty database.
+// The helpers that tests share. Most are for running the real server beside an empty database.
+import format { Flat }
 import json { Json }
 import keys { FakeKeys }
 import sql
@@ -7,6 +8,7 @@ import server/scenarios { Reply, TestClient, as_user }
 import server/test_db
 import ./access { Role }
 import ./database
+import ./events { Event }
 import ./globe { Kilometers }
 import ./main
 
@@ -90,6 +92,19 @@ pub fn log_fault(code: Str, kind: Str, starts_at: Str) -> Int {
 }
 
 // ## Events
+
+// For the tests that make an `Observation` by hand, where only the id matters.
+pub fn event_with_id(id: Int) -> Event {
+  details = events.Details {
+    origin_time: Moment.epoch(),
+    latitude: 9.0,
+    longitude: 40.0,
+    depth_km: none,
+    magnitude: none,
+  }
+
+  Event { id, details: Flat(details) }
+}
 
 pub fn event_json(origin_time: Str, latitude: F64, longitude: F64, magnitude: F64? = none) -> Text {
   json.object()

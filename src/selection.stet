@@ -1,24 +1,25 @@
 // How well an earthquake was recorded, and whether that's well enough.
 import ./compass
+import ./events { Event }
 import ./globe { Meters, Path }
 import ./network { Sighting }
 
 // An event, and the stations as they were when it happened.
 pub type Observation {
-  pub readonly event_id: Int,
+  pub readonly event: Event,
   pub readonly sightings: List<Sighting>,
   pub readonly unplaced: Set<Text>,  // These have an arrival, and had no position.
 }
   claim network.has_no_repeats(@sightings)
 
 pub fn Observation.new(
-  event_id: Int,
+  event: Event,
   take sightings: List<Sighting>,
   take unplaced: Set<Text>,
 ) -> Observation {
   proved require network.has_no_repeats(sightings)
 
-  Observation { event_id, sightings, unplaced }
+  Observation { event, sightings, unplaced }
 }
 
 pub spec fn Observation.paths_that_count(self) -> [Path] {

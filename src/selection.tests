@@ -1,4 +1,5 @@
 import ./reach
+import ./scenes { event_with_id }
 
 fn path(meters: Meters, azimuth: compass.Azimuth?) -> Path { Path { meters, azimuth } }
 
@@ -53,6 +54,6 @@ test "only the stations that count make an event usable, whatever their hearing"
   ]
 
   requirements = each(requiring(2, 9000, 360), requiring(1, 1000, 360), requiring(1, 9000, 180))
-  observation = Observation { event_id: 1, sightings, unplaced: Set() }
+  observation = Observation(event_with_id(1), sightings, Set())
   expect observation.is_usable(requirements) == (standing is :counted)
 }

@@ -88,18 +88,18 @@ pub spec fn Tally.goes_on_from(
 
 pub fn Tally.add(edit self, observation: Observation) {
   claim every code: Text {
-    @goes_on_from(old self, code, observation.event_id, observation.sightings)
+    @goes_on_from(old self, code, observation.event.id, observation.sightings)
   }
 
   for at, sighting in observation.sightings {
     invariant every code: Text {
-      @goes_on_from(old self, code, observation.event_id, observation.sightings[..at])
+      @goes_on_from(old self, code, observation.event.id, observation.sightings[..at])
     }
 
     if sighting.hearing != :in_reach or sighting.standing.is_broken() { continue }
     edit record = @records.get_or_insert(sighting.station, Record {})
     record.in_reach_count += 1
-    if sighting.standing is :silent { record.add_miss(observation.event_id) }
+    if sighting.standing is :silent { record.add_miss(observation.event.id) }
   }
 }
 

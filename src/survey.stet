@@ -13,8 +13,6 @@ import ./silent
 import ./summary { Summary, summarize }
 import ./unplaced
 
-pub data Observed { event: Event, observation: Observation }
-
 pub data Selected { event: Flat<Event>, summary: Flat<Summary> }
 
 pub data RankedRepair {
@@ -39,7 +37,7 @@ pub data Answer is Json {
 // `catalog` is every event that has been added. Only the proofs keep it, so it takes no memory.
 pub type Survey {
   pub readonly requirements: Requirements,
-  pub readonly catalog: ProofOnly<List<Observed>> = proof_only([]),
+  pub readonly catalog: ProofOnly<List<Observation>> = proof_only([]),
   events_considered: Int = 0,
   selected: List<Selected> = [],
   tally: Tally = Tally(),
@@ -74,18 +72,17 @@ pub fn Survey.new(requirements: Requirements) -> Survey {
   Survey { requirements }
 }
 
-pub fn Survey.add(edit self, observed: Observed) {
-  claim identical(@catalog, old @catalog + [observed]) and @requirements == old @requirements
+pub fn Survey.add(edit self, observation: Observation) {
+  claim identical(@catalog, old @catalog + [observation]) and @requirements == old @requirements
 
-  observation = observed.observation
-  @catalog = proof_only(@catalog + [observed])
+  @catalog = proof_only(@catalog + [observation])
   @events_considered += 1
   @tally.add(observation, @requirements)
   @unplaced_tally.add(observation)
   @silent_tally.add(observation)
   if observation.is_usable(@requirements) {
     figures = summarize(observation)
-    @selected.push(Selected { event: Flat(observed.event), summary: Flat(figures) })
+    @selected.push(Selected { event: Flat(observation.event), summary: Flat(figures) })
   }
 }
 
@@ -113,47 +110,46 @@ pub fn Survey.finish(take self, stations: Network, now: Moment) -> Answer {
 
 // ## What the answer has to be
 
-spec fn qualifying(catalog: [Observed], requirements: Requirements) -> [Observed] {
-  catalog.filter(each => each.observation.qualifies(requirements))
+spec fn qualifying(catalog: [Observation], requirements: Requirements) -> [Observation] {
+  catalog.filter(each => each.qualifies(requirements))
 }
 
 // Whether these are just the events that qualify, in order, each with its own figures.
 spec fn is_selection(
   selected: [Selected],
-  catalog: [Observed],
+  catalog: [Observation],
   requirements: Requirements,
 ) -> Bool {
   wanted = qualifying(catalog, requirements)
   selected.size == wanted.size and every at in 0..selected.size {
     identical(selected[at].event.value, wanted[at].event)
-      and selected[at].summary.value.describes(wanted[at].observation)
+      and selected[at].summary.value.describes(wanted[at])
   }
 }
 
-spec fn rescued_by(code: Text, catalog: [Observed], requirements: Requirements) -> [Int] {
+spec fn rescued_by(code: Text, catalog: [Observation], requirements: Requirements) -> [Int] {
   catalog
     .filter(each => {
-      repairs.is_rescuer(code, each.observation, requirements)
-        and not repairs.goes_by(:out_of_reach, code, each.observation.sightings)
+      repairs.is_rescuer(code, each, requirements)
+        and not repairs.goes_by(:out_of_reach, code, each.sightings)
     })
-    .map(each => each.observation.event_id)
+    .map(each => each.event.id)
 }
 
 // The number of the station's near misses for which it has this hearing, and no arrival.
 spec fn count_going_by(
   hearing: Hearing,
   code: Text,
-  catalog: [Observed],
+  catalog: [Observation],
   requirements: Requirements,
 ) -> Int {
   catalog.count(each => {
-    repairs.is_rescuer(code, each.observation, requirements)
-      and repairs.goes_by(hearing, code, each.observation.sightings)
+    repairs.is_rescuer(code, each, requirements) and repairs.goes_by(hearing, code, each.sightings)
   })
 }
 
-spec fn is_ranked(code: Text, catalog: [Observed], requirements: Requirements) -> Bool {
-  any each in catalog { repairs.is_ranked_for(code, each.observation, requirements) }
+spec fn is_ranked(code: Text, catalog: [Observation], requirements: Requirements) -> Bool {
+  any each in catalog { repairs.is_ranked_for(code, each, requirements) }
 }
 
 spec fn RankedRepair.comes_before(self, other: RankedRepair) -> Bool {
@@ -164,7 +160,7 @@ spec fn RankedRepair.comes_before(self, other: RankedRepair) -> Bool {
 // Whether these are just the broken stations and the rescuers, in order, each with its own rescues.
 spec fn is_ranking(
   ranked: [RankedRepair],
-  catalog: [Observed],
+  catalog: [Observation],
   requirements: Requirements,
 ) -> Bool {
   (every code: Text {
@@ -181,12 +177,12 @@ spec fn is_ranking(
 }
 
 // The events whose coverage has the station among its `unplaced_stations`.
-spec fn unplaced_for(code: Text, catalog: [Observed]) -> [Int] {
-  catalog.filter(each => each.observation.unplaced.has(code)).map(each => each.observation.event_id)
+spec fn unplaced_for(code: Text, catalog: [Observation]) -> [Int] {
+  catalog.filter(each => each.unplaced.has(code)).map(each => each.event.id)
 }
 
 // Whether these are just the stations that were unplaced, by code, each with its own events.
-spec fn is_unplaced_list(listed: [unplaced.Entry], catalog: [Observed]) -> Bool {
+spec fn is_unplaced_list(listed: [unplaced.Entry], catalog: [Observation]) -> Bool {
   (every code: Text {
     unplaced_for(code, catalog).is_empty() or any entry in listed { entry.station == code }
   })
@@ -195,18 +191,18 @@ spec fn is_unplaced_list(listed: [unplaced.Entry], catalog: [Observed]) -> Bool 
 }
 
 // The events whose coverage has the station as `silent` and `in_reach`.
-spec fn missed_by(code: Text, catalog: [Observed]) -> [Int] {
+spec fn missed_by(code: Text, catalog: [Observation]) -> [Int] {
   catalog
-    .filter(each => silent.was_in_reach_and(:silent, code, each.observation.sightings))
-    .map(each => each.observation.event_id)
+    .filter(each => silent.was_in_reach_and(:silent, code, each.sightings))
+    .map(each => each.event.id)
 }
 
-spec fn count_in_reach(code: Text, catalog: [Observed]) -> Int {
-  catalog.count(each => silent.should_have_heard(code, each.observation.sightings))
+spec fn count_in_reach(code: Text, catalog: [Observation]) -> Int {
+  catalog.count(each => silent.should_have_heard(code, each.sightings))
 }
 
 // Whether these are just the stations that missed an event, in order, each with its own figures.
-spec fn is_silent_list(listed: [silent.Entry], catalog: [Observed]) -> Bool {
+spec fn is_silent_list(listed: [silent.Entry], catalog: [Observation]) -> Bool {
   (every code: Text {
     missed_by(code, catalog).is_empty() or any entry in listed { entry.station == code }
   })
@@ -217,7 +213,7 @@ spec fn is_silent_list(listed: [silent.Entry], catalog: [Observed]) -> Bool {
     }
 }
 
-pub spec fn Answer.is_right_for(self, catalog: [Observed], requirements: Requirements) -> Bool {
+pub spec fn Answer.is_right_for(self, catalog: [Observation], requirements: Requirements) -> Bool {
   @events_considered == catalog.size
     and is_selection(@events, catalog, requirements)
     and is_ranking(@repairs, catalog, requirements)

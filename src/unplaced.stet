@@ -36,16 +36,16 @@ pub spec fn Tally.goes_on_from(
 
 pub fn Tally.add(edit self, observation: Observation) {
   claim every code: Text {
-    @goes_on_from(old self, code, observation.unplaced.has(code), observation.event_id)
+    @goes_on_from(old self, code, observation.unplaced.has(code), observation.event.id)
   }
 
   for station in observation.unplaced {
     invariant every code: Text {
       is_done = observation.unplaced.has(code) and not _rest.has(code)
-      @goes_on_from(old self, code, is_done, observation.event_id)
+      @goes_on_from(old self, code, is_done, observation.event.id)
     }
 
-    first = Entry { station, event_count: 0, first_event_id: observation.event_id }
+    first = Entry { station, event_count: 0, first_event_id: observation.event.id }
     @entries.get_or_insert(station, first).event_count += 1
   }
 }

@@ -2,7 +2,7 @@
 part of survey
 
 pub proof fn tightening_never_adds_an_event(
-  catalog: [Observed],
+  catalog: [Observation],
   loose: Requirements,
   loose_answer: Answer,
   tight: Requirements,
@@ -21,7 +21,7 @@ pub proof fn tightening_never_adds_an_event(
 
 // A technician is never sent out for an event that the station couldn't have heard.
 pub proof fn no_credit_beyond_reach(
-  catalog: [Observed],
+  catalog: [Observation],
   requirements: Requirements,
   answer: Answer,
 ) {
@@ -30,7 +30,7 @@ pub proof fn no_credit_beyond_reach(
   claim every repair in answer.repairs {
     every id in repair.rescued_event_ids {
       any each in catalog {
-        each.observation.event_id == id and any seen in each.observation.sightings {
+        each.event.id == id and any seen in each.sightings {
           seen.station == repair.station and (seen.hearing != :out_of_reach or seen.has_arrival)
         }
       }
@@ -40,19 +40,19 @@ pub proof fn no_credit_beyond_reach(
 
 // ## What a reach can't change
 
-spec fn differ_only_in_hearing(a: [Observed], b: [Observed]) -> Bool {
+spec fn differ_only_in_hearing(a: [Observation], b: [Observation]) -> Bool {
   a.size == b.size and every at in 0..a.size {
     identical(a[at].event, b[at].event)
-      and network.differ_only_in_hearing(a[at].observation.sightings, b[at].observation.sightings)
+      and network.differ_only_in_hearing(a[at].sightings, b[at].sightings)
   }
 }
 
 // `network.reaches_change_only_hearing` shows that this is all that other reaches could change.
 pub proof fn hearing_never_changes_the_events(
   requirements: Requirements,
-  catalog: [Observed],
+  catalog: [Observation],
   answer: Answer,
-  other_catalog: [Observed],
+  other_catalog: [Observation],
   other_answer: Answer,
 ) {
   require differ_only_in_hearing(catalog, other_catalog)
@@ -70,14 +70,14 @@ pub proof fn hearing_never_changes_the_events(
 // With no reaches, all hearing is unknown. Each credit is then either kept or counted as taken.
 pub proof fn reaches_only_move_credit(
   requirements: Requirements,
-  catalog: [Observed],
+  catalog: [Observation],
   answer: Answer,
-  plain_catalog: [Observed],
+  plain_catalog: [Observation],
   plain_answer: Answer,
 ) {
   require differ_only_in_hearing(catalog, plain_catalog)
   require every each in plain_catalog {
-    every seen in each.observation.sightings { seen.hearing is :unknown }
+    every seen in each.sightings { seen.hearing is :unknown }
   }
 
   require answer.is_right_for(catalog, requirements)
@@ -94,26 +94,26 @@ pub proof fn reaches_only_move_credit(
   }
 }
 
-proof fn same_events_qualify(a: [Observed], b: [Observed], requirements: Requirements) {
+proof fn same_events_qualify(a: [Observation], b: [Observation], requirements: Requirements) {
   require differ_only_in_hearing(a, b)
   claim differ_only_in_hearing(qualifying(a, requirements), qualifying(b, requirements))
 
   if a.size > 0 {
     end = a.size - 1
     same_events_qualify(a[..end], b[..end], requirements)
-    selection.same_paths_count(a[end].observation.sightings, b[end].observation.sightings)
+    selection.same_paths_count(a[end].sightings, b[end].sightings)
   }
 }
 
 proof fn credits_add_up(
   code: Text,
-  catalog: [Observed],
-  plain: [Observed],
+  catalog: [Observation],
+  plain: [Observation],
   requirements: Requirements,
 ) {
   require differ_only_in_hearing(catalog, plain)
   require every each in plain {
-    every seen in each.observation.sightings { seen.hearing is :unknown }
+    every seen in each.sightings { seen.hearing is :unknown }
   }
 
   claim rescued_by(code, catalog, requirements).size
@@ -123,6 +123,6 @@ proof fn credits_add_up(
   if catalog.size > 0 {
     end = catalog.size - 1
     credits_add_up(code, catalog[..end], plain[..end], requirements)
-    repairs.same_rescuers(code, catalog[end].observation, plain[end].observation, requirements)
+    repairs.same_rescuers(code, catalog[end], plain[end], requirements)
   }
 }
