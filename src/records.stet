@@ -61,20 +61,21 @@ fn sites_of(rows: [PositionRow], default_reach: Reach?) -> Sites {
 // Returns the stations with only the faults that cover `now`.
 pub fn read_present(edit tx: Tx, sites: Sites, now: Moment) -> Network {
   claim if succeeds {
-    any read_faults(_, spans, limit) returned faults {
+    any read_faults(_, spans, cutoff) returned faults {
       spans == [Span { first: now, last: now }]
-        and limit is none
+        and cutoff is none
         and identical(result, network_of(sites, faults))
     }
   }
 
-  network_of(sites, read_faults(edit tx, [Span { first: now, last: now }], limit: none))
+  network_of(sites, read_faults(edit tx, [Span { first: now, last: now }], cutoff: none))
 }
 
 // Returns only the faults that cover a moment of one of these spans, since the whole log may be of
 // any length. A station's faults of one kind are joined where they overlap.
-// `network.other_faults_change_nothing` shows that neither changes an answer.
-fn read_faults(edit tx: Tx, spans: [Span], limit: Int?) -> List<FaultRow> {
+// `network.other_faults_change_nothing` shows that neither changes an answer. The database stops
+// once it has sent `cutoff` rows.
+fn read_faults(edit tx: Tx, spans: [Span], cutoff: Int?) -> List<FaultRow> {
   claim if succeeds and not spans.is_empty() { Tx.all<FaultRow> returned result }
 
   (firsts, lasts) = (spans.map(span => span.first), spans.map(span => span.last))
@@ -100,7 +101,7 @@ fn read_faults(edit tx: Tx, spans: [Span], limit: Int?) -> List<FaultRow> {
         from unnest((select {starts}::bigint[]), (select {ends}::bigint[])) span (starts, ends))
       group by station, kind)
     select station, kind, lower(period) as starts_at, upper(period) as ends_at from joined
-    limit {limit}
+    limit {cutoff}
     """)
 }
 
@@ -157,7 +158,7 @@ pub fn read_batch(
 ) -> Batch {
   claim if succeeds {
     (last Tx.page<Event> returned read)
-      and (last observe(_, given, batch, most) returned some(observed))
+      and (last observe_batch(_, given, batch, most) returned some(observed))
       and identical(given, sites)
       and most == max_rows
       and identical(batch, read.items)
@@ -173,7 +174,7 @@ pub fn read_batch(
   var limit = max(min(size, max_rows / max(sites.size, 1)), 1)
   loop {
     page = tx.page<Event>(rows, "origin_time, id", db.PageRequest { after, limit })
-    if observe(edit tx, sites, page.items, max_rows) is some(observed) {
+    if observe_batch(edit tx, sites, page.items, max_rows) is some(observed) {
       is_light = observed.row_count <= max_rows / 4
       next_size = if is_light { min(2 * limit, max_batch_size) } else { limit }
       return Batch { items: observed.items, next: page.next, next_size }
@@ -183,12 +184,36 @@ pub fn read_batch(
   }
 }
 
+// Reads all of one event's rows, however many it has.
+pub fn observe(edit tx: Tx, sites: Sites, event: Event) -> Observation {
+  claim if succeeds {
+    any read_arrivals(_, _, arrival_cutoff) returned rows {
+      any read_faults(_, _, fault_cutoff) returned faults {
+        quake = quake_of(event, own_arrivals(event, rows))
+        arrival_cutoff is none
+          and fault_cutoff is none
+          and identical(result, observation_of(network_of(sites, faults), event, quake))
+      }
+    }
+  }
+
+  claim before read_faults(_, spans, _) {
+    last read_arrivals returned rows
+      and spans == [quake_of(event, own_arrivals(event, rows)).span()]
+  }
+
+  rows = read_arrivals(edit tx, [event], cutoff: none)
+  quake = quake_of(event, arrivals_by_event([event], rows)[event.id])
+  faults = read_faults(edit tx, [quake.span()], cutoff: none)
+  observation_of(network_of(sites, faults), event, quake)
+}
+
 // `row_count` is the number of arrivals and faults that they were made from.
 pub data Observations { items: List<Observation>, row_count: Int }
 
 // Returns an observation of each event, in the same order, or none if they have too many rows
 // between them. A single event never has, since there's nothing smaller to read.
-pub fn observe(
+pub fn observe_batch(
   edit tx: Tx,
   sites: Sites,
   batch: [Event],
@@ -196,9 +221,9 @@ pub fn observe(
 ) -> Observations? {
   claim if succeeds and batch.size <= 1 { result is not none }
   claim if succeeds and result is some(observed) {
-    any Tx.all<ArrivalRow> returned rows {
-      any read_faults(_, _, limit) returned faults {
-        (if limit is some(most) { rows.size < most and faults.size < most })
+    any read_arrivals returned rows {
+      any read_faults(_, _, cutoff) returned faults {
+        (if cutoff is some(too_many) { rows.size < too_many and faults.size < too_many })
           and identical(
             observed.items,
             observations_of(network_of(sites, faults), batch, quakes_of(batch, rows)),
@@ -209,52 +234,48 @@ pub fn observe(
 
   // The faults are asked for from each event's origin time to its last arrival.
   claim before read_faults(_, spans, _) {
-    last Tx.all<ArrivalRow> returned rows
-      and spans == quakes_of(batch, rows).map(quake => quake.span())
+    last read_arrivals returned rows and spans == quakes_of(batch, rows).map(quake => quake.span())
   }
 
   claim before observations_of {
     batch.size <= 1
       or (batch.size * sites.size <= max_rows
-        and (last Tx.all<ArrivalRow> returned arrivals and arrivals.size <= max_rows)
+        and (last read_arrivals returned arrivals and arrivals.size <= max_rows)
         and (last read_faults returned faults and faults.size <= max_rows))
   }
 
-  // A result that reaches this may have been cut short, so it's never used.
-  limit: Int? = if batch.size > 1 { max_rows + 1 } else { none }
-  if is_at(limit, batch.size * sites.size) { return none }
+  // One row too many shows that a result doesn't fit, without reading the rest of it.
+  cutoff: Int? = if batch.size > 1 { max_rows + 1 } else { none }
+  if is_too_many(batch.size * sites.size, cutoff) { return none }
 
-  ids = batch.map(event => event.id)
-  rows = tx.all<ArrivalRow>(
-    "select * from {access.arrivals()} where event_id = any({ids}) limit {limit}"
-  )
-  if is_at(limit, rows.size) { return none }
+  rows = read_arrivals(edit tx, batch, cutoff)
+  if is_too_many(rows.size, cutoff) { return none }
 
   quakes = quakes_of(batch, rows)
-  faults = read_faults(edit tx, quakes.map(quake => quake.span()), limit)
-  if is_at(limit, faults.size) { return none }
+  faults = read_faults(edit tx, quakes.map(quake => quake.span()), cutoff)
+  if is_too_many(faults.size, cutoff) { return none }
 
   items = observations_of(network_of(sites, faults), batch, quakes)
   Observations { items, row_count: rows.size + faults.size }
 }
 
-fn is_at(limit: Int?, count: Int) -> Bool { limit is some(most) and count >= most }
+fn is_too_many(count: Int, cutoff: Int?) -> Bool { cutoff is some(too_many) and count >= too_many }
+
+// The database stops once it has sent `cutoff` rows.
+fn read_arrivals(edit tx: Tx, batch: [Event], cutoff: Int?) -> List<ArrivalRow> {
+  claim if succeeds { Tx.all<ArrivalRow> returned result }
+
+  ids = batch.map(event => event.id)
+  tx.all<ArrivalRow>("select * from {access.arrivals()} where event_id = any({ids}) limit {cutoff}")
+}
 
 spec fn own_arrivals(event: Event, rows: [ArrivalRow]) -> [Arrival] {
   rows.filter(row => row.event_id == event.id).map(row => row.arrival)
 }
 
-fn quakes_of(batch: [Event], rows: [ArrivalRow]) -> List<Quake> {
+fn arrivals_by_event(batch: [Event], rows: [ArrivalRow]) -> Map<Int, List<Arrival>> {
   // Each event has all of its own arrivals, and no other's.
-  claim result.size == batch.size
-  claim every at in 0..batch.size {
-    (quake, details) = (result[at], batch[at].details.value)
-    quake.origin_time == details.origin_time
-      and identical(quake.epicenter.latitude, details.latitude)
-      and identical(quake.epicenter.longitude, details.longitude)
-      and identical(quake.magnitude, details.magnitude)
-      and quake.arrivals == own_arrivals(batch[at], rows)
-  }
+  claim every event in batch { result.get(event.id) == own_arrivals(event, rows) }
 
   var arrivals = Map.of(batch, event => (event.id, List<Arrival>()))
   for at, row in rows {
@@ -263,10 +284,26 @@ fn quakes_of(batch: [Event], rows: [ArrivalRow]) -> List<Quake> {
     arrivals[row.event_id].push(row.arrival)
   }
 
+  arrivals
+}
+
+fn quakes_of(batch: [Event], rows: [ArrivalRow]) -> List<Quake> {
+  claim result.size == batch.size
+  claim every at in 0..batch.size {
+    identical(result[at], quake_of(batch[at], own_arrivals(batch[at], rows)))
+  }
+
+  arrivals = arrivals_by_event(batch, rows)
   batch.map(event => quake_of(event, arrivals[event.id]))
 }
 
 fn quake_of(event: Event, arrivals: [Arrival]) -> Quake {
+  claim result.origin_time == event.details.value.origin_time
+  claim identical(result.epicenter.latitude, event.details.value.latitude)
+  claim identical(result.epicenter.longitude, event.details.value.longitude)
+  claim identical(result.magnitude, event.details.value.magnitude)
+  claim result.arrivals == arrivals
+
   details = event.details.value
   Quake {
     origin_time: details.origin_time,

@@ -99,16 +99,14 @@ fn show_coverage(
   }
 
   claim if succeeds {
-    any records.observe returned some(observed) {
-      observed.items.size == 1 and result.shows(observed.items[0])
-    }
+    any records.observe returned observation { result.shows(observation) }
   }
 
-  claim before records.observe(_, sites, batch, _) {
+  claim before records.observe(_, sites, event) {
     (last records.read_sites returned read and identical(read, sites))
       and last events.find(_, wanted) returned found
       and wanted == id
-      and identical(batch, [found])
+      and identical(event, found)
   }
 
   claim before records.read_sites(_, default_reach) {
@@ -120,8 +118,7 @@ fn show_coverage(
   given = queries.read_strictly(request, query).default_reach
   event = events.find(edit tx, id)
   sites = records.read_sites(edit tx, given?.reach)
-  observed = records.observe(edit tx, sites, [event]) else panic("one event is never too many")
-  observation = observed.items[0]
+  observation = records.observe(edit tx, sites, event)
   Coverage {
     summary: Flat(summarize(observation)),
     gaps_degrees: compass.gaps(selection.azimuths(observation.counted_paths())),
