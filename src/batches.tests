@@ -1,16 +1,36 @@
-// Selections that take several batches to read.
+// How large a batch is, and selections that take several batches to read.
 import json { Json }
 import keys
 import tasks
-import server/db { Tx }
 import server/scenarios { set_peer, wait }
 import server/test_db
-import ./records
 import ./scenes { admin, ask, catalog_size, two_nearby, with_catalog, with_server }
-import ./selection { Observation }
 import ./worlds { Picks, Site, crowded_seeds, crowded_world }
 
 with scenarios, Keys, keys.KeyChecks = scenes.test_keys()
+
+test "the first batch has room for a P and an S at each station, and has 1 to 200 events" {
+  sizes = [0, 250, 251, 2000, 50_001].map(stations => BatchSize(stations, 100_000).events)
+  expect sizes == [200, 200, 199, 25, 1]
+}
+
+test "a batch doubles if it's a quarter full, up to 1,000 events or as many sightings as fit" {
+  (stations, largest) = each((3, 1000), (200, 500))
+  var size = BatchSize(stations, 100_000)
+  size.grow_if_light(25_001)
+  expect size.events == 200
+  size.grow_if_light(25_000)
+  expect size.events == 400
+  for _ in 0..3 { size.grow_if_light(0) }
+  expect size.events == largest
+}
+
+test "a batch that overflows shrinks to a quarter, and never to nothing" {
+  (too_many, fewer) = each((200, 50), (5, 2), (2, 1))
+  var size = BatchSize(3, 100_000)
+  size.shrink_from(too_many)
+  expect size.events == fewer
+}
 
 // How long after noon the event began.
 fn microsecond_of(id: Int) -> Int { (catalog_size - id) / 7 }
@@ -112,13 +132,9 @@ test "corrections that are made while a selection is being read only show in the
 // Reads all of the events, in batches of at most this many rows.
 fn read_in_batches(edit tx: Tx, max_rows: Int) -> List<Observation> {
   sites = records.read_sites(edit tx, none)
-  var all = List<Observation>(), after: Text? = none, size = records.first_batch_size(sites)
-  loop {
-    batch = records.read_batch(edit tx, sites, none, none, after, size, max_rows)
-    all.append(batch.items)
-    after = batch.next else return all
-    size = batch.next_size
-  }
+  var all = List<Observation>(), cursor = Cursor(sites, none, none, max_rows)
+  while cursor.next_batch(edit tx, sites) is some(batch) { all.append(batch) }
+  all
 }
 
 test "however few rows a batch may have, the same events are observed alike" {
@@ -138,9 +154,9 @@ test "however few rows a batch may have, the same events are observed alike" {
   with_server(() => {
     world.enter()
     with db.Pool = db.new_pool(), db.Db = test_db.of_scene() {
-      whole = db.snapshot(tx => read_in_batches(edit tx, records.batch_rows))
+      whole = db.snapshot(tx => read_in_batches(edit tx, usual_max_rows))
       expect whole.size == world.events.size
-      for max_rows in [0, 4, 6, 9, 16, 40] {
+      for max_rows in [0, 2, 3, 4, 5, 6, 9, 16, 40] {
         expect db.snapshot(tx => read_in_batches(edit tx, max_rows)) == whole
       }
     }

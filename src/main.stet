@@ -15,18 +15,18 @@ import server/tables
 import ./access { Role }
 import ./accounts
 import ./arrivals
+import ./batches
 import ./database
 import ./errors
 import ./events
 import ./faults
 import ./positions
 import ./queries
-import ./records
 import ./research
 import ./stations
 
 // Whatever goes through the catalog waits for a turn, since it keeps a connection for so long.
-claim before records.read_batch inside slots.run_when_free { true }
+claim before batches.read_batch inside slots.run_when_free { true }
 
 // No route reads or changes a table until its request's query has been checked for unknown names.
 claim before tables.Shared.rows inside http.run_route { queries.refuse_other_names returned _ }

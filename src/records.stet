@@ -132,58 +132,6 @@ fn network_of(sites: Sites, faults: [FaultRow]) -> Network {
   stations
 }
 
-// The most arrivals, faults or sightings that a batch may have, unless it's a single event. That
-// many take some 30 MB, and keep other requests waiting for about a tenth of a second.
-pub const batch_rows = 100_000
-
-// Batches with few rows grow to this many events, to save round trips.
-const max_batch_size = 1000
-
-// This leaves room for a P and an S at each station, which is nearly always enough.
-pub fn first_batch_size(sites: Sites) -> Int { (batch_rows / max(2 * sites.size, 1)).clamp(1, 200) }
-
-// `next_size` is how many events to ask for after `next`.
-pub data Batch { items: List<Observation>, next: Text?, next_size: Int }
-
-// Returns up to `size` more of the events whose origin time is at or after `from`, and before
-// `until`.
-pub fn read_batch(
-  edit tx: Tx,
-  sites: Sites,
-  from: Moment?,
-  until: Moment?,
-  after: Text?,
-  size: Int,
-  max_rows: Int = batch_rows,
-) -> Batch {
-  claim if succeeds {
-    (last Tx.page<Event> returned read)
-      and (last observe_batch(_, given, batch, most) returned some(observed))
-      and identical(given, sites)
-      and most == max_rows
-      and identical(batch, read.items)
-      and identical(result.items, observed.items)
-      and result.next == read.next
-  }
-
-  var rows = access.events()
-  if from is some(start) { rows = rows.where("origin_time >= {start}") }
-  if until is some(end) { rows = rows.where("origin_time < {end}") }
-
-  // The sightings can be counted beforehand. If the other rows don't fit, it tries fewer events.
-  var limit = max(min(size, max_rows / max(sites.size, 1)), 1)
-  loop {
-    page = tx.page<Event>(rows, "origin_time, id", db.PageRequest { after, limit })
-    if observe_batch(edit tx, sites, page.items, max_rows) is some(observed) {
-      is_light = observed.row_count <= max_rows / 4
-      next_size = if is_light { min(2 * limit, max_batch_size) } else { limit }
-      return Batch { items: observed.items, next: page.next, next_size }
-    }
-
-    limit = page.items.size.ceil_div(4)
-  }
-}
-
 // Reads all of one event's rows, however many it has.
 pub fn observe(edit tx: Tx, sites: Sites, event: Event) -> Observation {
   claim if succeeds {
@@ -209,23 +157,18 @@ pub fn observe(edit tx: Tx, sites: Sites, event: Event) -> Observation {
 }
 
 // `row_count` is the number of arrivals and faults that they were made from.
-pub data Observations { items: List<Observation>, row_count: Int }
+pub data Batch { observations: List<Observation>, row_count: Int }
 
 // Returns an observation of each event, in the same order, or none if they have too many rows
 // between them. A single event never has, since there's nothing smaller to read.
-pub fn observe_batch(
-  edit tx: Tx,
-  sites: Sites,
-  batch: [Event],
-  max_rows: Int = batch_rows,
-) -> Observations? {
+pub fn observe_batch(edit tx: Tx, sites: Sites, batch: [Event], max_rows: Int) -> Batch? {
   claim if succeeds and batch.size <= 1 { result is not none }
   claim if succeeds and result is some(observed) {
     any read_arrivals returned rows {
       any read_faults(_, _, cutoff) returned faults {
         (if cutoff is some(too_many) { rows.size < too_many and faults.size < too_many })
           and identical(
-            observed.items,
+            observed.observations,
             observations_of(network_of(sites, faults), batch, quakes_of(batch, rows)),
           )
       }
@@ -255,8 +198,8 @@ pub fn observe_batch(
   faults = read_faults(edit tx, quakes.map(quake => quake.span()), cutoff)
   if is_too_many(faults.size, cutoff) { return none }
 
-  items = observations_of(network_of(sites, faults), batch, quakes)
-  Observations { items, row_count: rows.size + faults.size }
+  observations = observations_of(network_of(sites, faults), batch, quakes)
+  Batch { observations, row_count: rows.size + faults.size }
 }
 
 fn is_too_many(count: Int, cutoff: Int?) -> Bool { cutoff is some(too_many) and count >= too_many }

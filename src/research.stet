@@ -7,6 +7,7 @@ import server/db { Tx }
 import server/http { SignedIn }
 import server/slots
 import server/verbs { Verbs }
+import ./batches
 import ./compass { Azimuth }
 import ./events
 import ./globe { Kilometers }
@@ -178,19 +179,10 @@ fn select_in_turn(_: SignedIn<Text>, request: http.Request, query: http.Later<Qu
   ) else fail error.unavailable("too many selections are waiting", code: "busy")
 }
 
-// The events of all the batches that have been read so far.
-spec fn events_read() -> [Observation] {
-  records.read_batch.calls.flat_map(call => if call.result is some(batch) {
-    batch.items
-  } else {
-    []
-  })
-}
-
 fn select_events(edit tx: Tx, question: Question, now: Moment) -> Answer {
   claim every requirements: Requirements {
     if succeeds and question.asks_for(requirements) {
-      result.is_right_for(events_read(), requirements)
+      result.is_right_for(batches.events_read(), requirements)
     }
   }
 
@@ -207,13 +199,13 @@ fn select_events(edit tx: Tx, question: Question, now: Moment) -> Answer {
   }
 
   // Each batch is of the period that was asked for, and begins where the last one ended.
-  claim before records.read_batch(_, sites, from, until, after, _, max_rows) {
-    max_rows == records.batch_rows
+  claim before batches.read_batch(_, sites, from, until, after, size) {
+    size.max_rows == batches.usual_max_rows
       and from == question.from
       and until == question.until
       and (last records.read_sites returned read and identical(read, sites))
-      and if records.read_batch called {
-        after is not none and last records.read_batch returned batch and batch.next == after
+      and if batches.read_batch called {
+        after is not none and last batches.read_batch returned batch and batch.next == after
       } else {
         after is none
       }
@@ -221,7 +213,7 @@ fn select_events(edit tx: Tx, question: Question, now: Moment) -> Answer {
 
   // It doesn't stop early.
   claim if succeeds {
-    last records.read_batch returned batch and batch.next is none
+    last batches.read_batch returned batch and batch.next is none
   }
 
   requirements = Requirements {
@@ -236,20 +228,13 @@ fn select_events(edit tx: Tx, question: Question, now: Moment) -> Answer {
   _ = tx.one<Text>("select set_config('idle_in_transaction_session_timeout', {idle_ms}, true)")
 
   sites = records.read_sites(edit tx, question.default_reach?.reach)
-  var found = Survey(requirements), cursor: Text? = none, size = records.first_batch_size(sites)
+  var found = Survey(requirements), cursor = batches.Cursor(sites, question.from, question.until)
   loop {
-    invariant identical(found.catalog, events_read()) and found.requirements == requirements
+    invariant identical(found.catalog, batches.events_read()) and found.requirements == requirements
+    invariant cursor.is_where_last_batch_ended()
 
-    batch = records.read_batch(edit tx, sites, question.from, question.until, cursor, size)
-    spec earlier = found.catalog
-    for at, observation in batch.items {
-      invariant identical(found.catalog, earlier + batch.items[..at])
-
-      found.add(observation)
-    }
-
-    cursor = batch.next else break
-    size = batch.next_size
+    batch = cursor.next_batch(edit tx, sites) else break
+    found.add_all(batch)
   }
 
   present = records.read_present(edit tx, sites, now)

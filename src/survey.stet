@@ -72,7 +72,17 @@ pub fn Survey.new(requirements: Requirements) -> Survey {
   Survey { requirements }
 }
 
-pub fn Survey.add(edit self, observation: Observation) {
+pub fn Survey.add_all(edit self, batch: [Observation]) {
+  claim identical(@catalog, old @catalog + batch) and @requirements == old @requirements
+
+  for at, observation in batch {
+    invariant identical(@catalog, old @catalog + batch[..at])
+
+    @add(observation)
+  }
+}
+
+fn Survey.add(edit self, observation: Observation) {
   claim identical(@catalog, old @catalog + [observation]) and @requirements == old @requirements
 
   @catalog = proof_only(@catalog + [observation])
