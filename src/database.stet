@@ -139,6 +139,7 @@ pub Migrations is db.Schema {
     db.step("position_reach", "alter table station_position add column reach jsonb"),
     // A fault of a day at most can be found by its start. An index of periods would find any, but
     // is some fifty times slower to fill, and a long log is nearly all short faults.
+    // `records.read_faults` repeats the conditions of both indexes, so that it can use them.
     db.step(
       "index_short_faults",
       """

@@ -85,7 +85,14 @@ fn read_faults(edit tx: Tx, spans: [Span], cutoff: Int?) -> List<FaultRow> {
   (starts, ends) = (firsts.map(time => time.seconds()), lasts.map(time => time.seconds() + 1))
 
   // `nearby` finds the faults from `first` to `last`, with one index for short ones and another for
-  // the rest. The subqueries let Postgres keep one plan, and only unpack the spans if it needs to.
+  // the rest. Its 24 hours must match index_short_faults and index_long_faults in database.stet, or
+  // Postgres would read the whole log. `offset 0` skips nothing. It keeps `nearby` a step of its
+  // own, so that each period is built once, and the later tests can't sway the choice of index.
+  //
+  // `joined` keeps those that touch a span. One that covers `first` always does, so `period @>` is
+  // only a shortcut: if every fault passes it, the spans are never unpacked.
+  //
+  // Each time is inside a subquery, so that Postgres can keep one plan whatever the values are.
   tx.all<FaultRow>("""
     with nearby as (
       select station, kind, tstzrange(starts_at, ends_at) as period from {access.faults()}
