@@ -66,11 +66,6 @@ pub fn largest_gap(azimuths: [Azimuth]) -> Int {
   all[widest]
 }
 
-pub proof fn more_azimuths_never_widen_the_gap(fewer: [Azimuth], more: [Azimuth]) {
-  require every azimuth in fewer { more.has(azimuth) }
-  claim largest_gap(more) <= largest_gap(fewer)
-}
-
 proof fn order_is_ignored(a: [Azimuth], b: [Azimuth], width: Int) {
   require is_permutation(a, b)
   claim is_widest_empty_arc(a, width) == is_widest_empty_arc(b, width)

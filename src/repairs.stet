@@ -1,75 +1,19 @@
 // Which broken stations might have made more events usable.
 import ./network { Sighting }
 import ./reach { Hearing }
-import ./selection { Counted, Observation, Requirements }
+import ./selection { Gain, Observation, Requirements }
 
-// Whether the event is unusable, and wouldn't be if this station had had no fault.
-spec fn would_rescue(
-  sighting: Sighting,
-  observation: Observation,
-  requirements: Requirements,
-) -> Bool {
-  paths = observation.paths_that_count()
-  s_stations = selection.count_with_s_wave(observation.sightings)
-  not observation.qualifies(requirements) and match sighting.standing {
-    :outage | :clock_fault => {
-      gained = if sighting.has_arrival and sighting.s_waves is :absent { 0 } else { 1 }
-      requirements.hold_for(paths + [sighting.path], s_stations + gained)
+// What the station would have added to the event if it had had no fault, if anything.
+fn gain_from_repair(sighting: Sighting) -> Gain? {
+  match sighting.standing {
+    // One with no arrival is supposed to have given an S wave. Any other gives just what it has.
+    :outage | :clock_fault => Gain {
+      path: sighting.path,
+      has_s_wave: not sighting.has_arrival or sighting.s_waves != :absent,
     }
-    :counted => sighting.s_waves is :spoiled and requirements.hold_for(paths, s_stations + 1)
-    :silent => false
+    :counted if sighting.s_waves is :spoiled => Gain { has_s_wave: true }
+    :counted | :silent => none
   }
-}
-
-// Whether the station would be credited with the event if there were no reaches.
-pub spec fn is_rescuer(code: Text, observation: Observation, requirements: Requirements) -> Bool {
-  any sighting in observation.sightings {
-    sighting.station == code and would_rescue(sighting, observation, requirements)
-  }
-}
-
-pub proof fn same_rescuers(code: Text, a: Observation, b: Observation, requirements: Requirements) {
-  require network.differ_only_in_hearing(a.sightings, b.sightings)
-  claim is_rescuer(code, a, requirements) == is_rescuer(code, b, requirements)
-
-  selection.same_paths_count(a.sightings, b.sightings)
-}
-
-// Whether the station has no arrival for the event, so that this hearing is all there is to go by.
-pub spec fn goes_by(hearing: Hearing, code: Text, sightings: [Sighting]) -> Bool {
-  any sighting in sightings {
-    sighting.station == code and sighting.hearing == hearing and not sighting.has_arrival
-  }
-}
-
-pub spec fn was_broken(code: Text, sightings: [Sighting]) -> Bool {
-  any sighting in sightings {
-    sighting.station == code and sighting.standing is :outage | :clock_fault
-  }
-}
-
-pub spec fn is_ranked_for(
-  code: Text,
-  observation: Observation,
-  requirements: Requirements,
-) -> Bool {
-  was_broken(code, observation.sightings) or is_rescuer(code, observation, requirements)
-}
-
-// A researcher who doesn't ask for S waves never gains or loses an event or a repair by them.
-pub proof fn s_waves_matter_only_if_asked_for(
-  code: Text,
-  a: Observation,
-  b: Observation,
-  requirements: Requirements,
-) {
-  require requirements.min_s_stations == 0
-  require selection.differ_only_in_s_waves(a.sightings, b.sightings)
-  claim a.qualifies(requirements) == b.qualifies(requirements)
-  claim is_rescuer(code, a, requirements) == is_rescuer(code, b, requirements)
-  claim is_ranked_for(code, a, requirements) == was_broken(code, a.sightings)
-
-  selection.any_wave_counts(a.sightings, b.sightings)
 }
 
 // What became of the near misses that a station would have rescued by counting.
@@ -140,11 +84,7 @@ pub fn Tally.add(edit self, observation: Observation, requirements: Requirements
     @lists(code) == ((old self).lists(code) or is_ranked_for(code, observation, requirements))
   }
 
-  counted = Counted(observation.counted_paths())
-  s_stations = observation.s_station_count()
-  is_usable = requirements.are_met_by(counted.paths, s_stations)
-  lacks_one_s_wave = s_stations + 1 == requirements.min_s_stations
-    and requirements.are_met_by(counted.paths, s_stations + 1)
+  is_usable = observation.is_usable(requirements)
   for at, sighting in observation.sightings {
     invariant every code: Text {
       is_done = any seen in observation.sightings[..at] {
@@ -162,21 +102,13 @@ pub fn Tally.add(edit self, observation: Observation, requirements: Requirements
         })
     }
 
-    if sighting.standing.is_broken() {
-      // A broken station is ranked even if it rescues nothing.
-      edit credit = @credits.get_or_insert(sighting.station, Credit {})
+    gain = gain_from_repair(sighting) else continue
+    is_near_miss = not is_usable and requirements.are_met_with(observation.counted, gain)
 
-      // One with no arrival is supposed to have given an S wave. Any other gives just what it has.
-      has_s_wave = not sighting.has_arrival or sighting.s_waves != :absent
-      if not is_usable
-          and requirements.are_met_with(counted, s_stations, sighting.path, has_s_wave) {
-        credit.add(observation.event.id, sighting)
-      }
-    } else if sighting.standing is :counted and sighting.s_waves is :spoiled {
-      // This one counts already, so its repair would only add its S wave.
-      if lacks_one_s_wave {
-        @credits.get_or_insert(sighting.station, Credit {}).add(observation.event.id, sighting)
-      }
+    // A broken station is ranked even if it rescues nothing.
+    if is_near_miss or sighting.standing.is_broken() {
+      edit credit = @credits.get_or_insert(sighting.station, Credit {})
+      if is_near_miss { credit.add(observation.event.id, sighting) }
     }
   }
 }
@@ -202,4 +134,75 @@ pub fn Tally.ranking(self) -> List<Repair> {
   var repairs = @credits.map((station, credit) => Repair { station, credit })
   repairs.sort_by(repair => (-repair.credit.rescued_event_ids.size, repair.station[..]))
   repairs
+}
+
+// ## Who has to be credited
+
+// Whether the event is unusable, and wouldn't be if this station had had no fault.
+spec fn would_rescue(
+  sighting: Sighting,
+  observation: Observation,
+  requirements: Requirements,
+) -> Bool {
+  paths = selection.paths_that_count(observation.sightings)
+  s_stations = selection.count_with_s_wave(observation.sightings)
+  not observation.qualifies(requirements) and match sighting.standing {
+    :outage | :clock_fault => {
+      gained = if sighting.has_arrival and sighting.s_waves is :absent { 0 } else { 1 }
+      requirements.hold_for(paths + [sighting.path], s_stations + gained)
+    }
+    :counted => sighting.s_waves is :spoiled and requirements.hold_for(paths, s_stations + 1)
+    :silent => false
+  }
+}
+
+// Whether the station would be credited with the event if there were no reaches.
+pub spec fn is_rescuer(code: Text, observation: Observation, requirements: Requirements) -> Bool {
+  any sighting in observation.sightings {
+    sighting.station == code and would_rescue(sighting, observation, requirements)
+  }
+}
+
+pub proof fn same_rescuers(code: Text, a: Observation, b: Observation, requirements: Requirements) {
+  require network.differ_only_in_hearing(a.sightings, b.sightings)
+  claim is_rescuer(code, a, requirements) == is_rescuer(code, b, requirements)
+
+  selection.same_paths_count(a.sightings, b.sightings)
+}
+
+// Whether the station has no arrival for the event, so that this hearing is all there is to go by.
+pub spec fn goes_by(hearing: Hearing, code: Text, sightings: [Sighting]) -> Bool {
+  any sighting in sightings {
+    sighting.station == code and sighting.hearing == hearing and not sighting.has_arrival
+  }
+}
+
+pub spec fn was_broken(code: Text, sightings: [Sighting]) -> Bool {
+  any sighting in sightings {
+    sighting.station == code and sighting.standing is :outage | :clock_fault
+  }
+}
+
+pub spec fn is_ranked_for(
+  code: Text,
+  observation: Observation,
+  requirements: Requirements,
+) -> Bool {
+  was_broken(code, observation.sightings) or is_rescuer(code, observation, requirements)
+}
+
+// A researcher who doesn't ask for S waves never gains or loses an event or a repair by them.
+pub proof fn s_waves_matter_only_if_asked_for(
+  code: Text,
+  a: Observation,
+  b: Observation,
+  requirements: Requirements,
+) {
+  require requirements.min_s_stations == 0
+  require selection.differ_only_in_s_waves(a.sightings, b.sightings)
+  claim a.qualifies(requirements) == b.qualifies(requirements)
+  claim is_rescuer(code, a, requirements) == is_rescuer(code, b, requirements)
+  claim is_ranked_for(code, a, requirements) == was_broken(code, a.sightings)
+
+  selection.any_wave_counts(a.sightings, b.sightings)
 }

@@ -122,7 +122,7 @@ fn show_coverage(
   observation = records.observe(edit tx, sites, event)
   Coverage {
     summary: Flat(summarize(observation)),
-    gaps_degrees: compass.gaps(selection.azimuths(observation.counted_paths())),
+    gaps_degrees: compass.gaps(selection.azimuths(observation.counted.paths)),
     stations: clockwise_views(observation.sightings),
     unplaced_stations: observation.unplaced.keys(),
   }

@@ -4,13 +4,18 @@ import ./events { Event }
 import ./globe { Meters, Path }
 import ./network { Sighting }
 
+// ## An event's observation
+
 // An event, and the stations as they were when it happened.
 pub type Observation {
   pub readonly event: Event,
   pub readonly sightings: List<Sighting>,
+  pub readonly counted: Counted,
   pub readonly unplaced: Set<Text>,  // These have an arrival, and had no position.
 }
   claim network.has_no_repeats(@sightings)
+  claim @counted.paths == paths_that_count(@sightings)
+  claim @counted.s_station_count == count_with_s_wave(@sightings)
 
 pub fn Observation.new(
   event: Event,
@@ -19,63 +24,78 @@ pub fn Observation.new(
 ) -> Observation {
   proved require network.has_no_repeats(sightings)
 
-  Observation { event, sightings, unplaced }
+  counted = counted_among(sightings)
+  Observation { event, sightings, counted, unplaced }
 }
 
-pub spec fn Observation.paths_that_count(self) -> [Path] {
-  @sightings.filter(sighting => sighting.standing is :counted).map(sighting => sighting.path)
+pub spec fn Observation.qualifies(self, requirements: Requirements) -> Bool {
+  requirements.hold_for(paths_that_count(@sightings), count_with_s_wave(@sightings))
+}
+
+pub fn Observation.is_usable(self, requirements: Requirements) -> Bool {
+  claim result == @qualifies(requirements)
+
+  requirements.are_met_by(@counted)
+}
+
+// ## The stations that count
+
+// All that an event is judged by. There's one path for each station that counts.
+pub type Counted {
+  pub readonly paths: List<Path>,
+  pub readonly s_station_count: Int,
+  pub readonly nearest: Meters?,
+  pub readonly largest_gap: Int,
+
+  // However many stations there are, they lie in at most 360 directions, so it's quick to try each
+  // broken station with them.
+  directions: List<compass.Azimuth>,
+}
+  claim @nearest == @paths.map(path => path.meters).min()
+  claim is_largest_gap(@paths, @largest_gap)
+  claim @largest_gap == compass.largest_gap(azimuths(@paths))
+  claim every azimuth in @directions {
+    any path in @paths { path.azimuth == azimuth }
+  }
+  claim every path in @paths {
+    if path.azimuth is some(azimuth) { @directions.has(azimuth) }
+  }
+
+fn Counted.new(take paths: List<Path>, s_station_count: Int) -> Counted {
+  claim result.paths == old paths and result.s_station_count == s_station_count
+
+  nearest = paths.map(path => path.meters).min()
+  var directions = azimuths(paths)
+  largest_gap = compass.largest_gap(directions)
+  directions.sort()
+  directions.dedup()
+  Counted { paths, s_station_count, nearest, largest_gap, directions }
+}
+
+pub spec fn paths_that_count(sightings: [Sighting]) -> [Path] {
+  sightings.filter(sighting => sighting.standing is :counted).map(sighting => sighting.path)
 }
 
 pub spec fn count_with_s_wave(sightings: [Sighting]) -> Int {
   sightings.count(sighting => sighting.standing is :counted and sighting.s_waves is :sound)
 }
 
-pub proof fn same_paths_count(a: [Sighting], b: [Sighting]) {
-  require network.differ_only_in_hearing(a, b)
-  claim a.filter(sighting => sighting.standing is :counted).map(sighting => sighting.path)
-    == b.filter(sighting => sighting.standing is :counted).map(sighting => sighting.path)
-  claim count_with_s_wave(a) == count_with_s_wave(b)
-
-  if a.size > 0 { same_paths_count(a[..a.size - 1], b[..b.size - 1]) }
-}
-
-// Whether the stations saw two events alike, apart from which of their waves were S waves.
-pub spec fn differ_only_in_s_waves(a: [Sighting], b: [Sighting]) -> Bool {
-  a.size == b.size
-    and every at in 0..a.size { a[at] == Sighting { ..b[at], s_waves: a[at].s_waves } }
-}
-
-pub proof fn any_wave_counts(a: [Sighting], b: [Sighting]) {
-  require differ_only_in_s_waves(a, b)
-  claim a.filter(sighting => sighting.standing is :counted).map(sighting => sighting.path)
-    == b.filter(sighting => sighting.standing is :counted).map(sighting => sighting.path)
-
-  if a.size > 0 { any_wave_counts(a[..a.size - 1], b[..b.size - 1]) }
-}
-
-// Returns one path for each station that counts.
-pub fn Observation.counted_paths(self) -> List<Path> {
-  claim result == @paths_that_count()
-  claim result.size == @sightings.count(sighting => sighting.standing is :counted)
-  claim every path in result {
-    any sighting in @sightings { sighting.standing is :counted and sighting.path == path }
+fn counted_among(sightings: [Sighting]) -> Counted {
+  claim result.paths == paths_that_count(sightings)
+  claim result.s_station_count == count_with_s_wave(sightings)
+  claim result.paths.size == sightings.count(sighting => sighting.standing is :counted)
+  claim every path in result.paths {
+    any sighting in sightings { sighting.standing is :counted and sighting.path == path }
   }
 
-  claim every sighting in @sightings {
-    if sighting.standing is :counted { result.has(sighting.path) }
+  claim every sighting in sightings {
+    if sighting.standing is :counted { result.paths.has(sighting.path) }
   }
 
-  @sightings.filter_map(sighting => if sighting.standing is :counted {
-    sighting.path
-  } else {
-    none
-  })
-}
-
-pub fn Observation.s_station_count(self) -> Int {
-  claim result == count_with_s_wave(@sightings)
-
-  @sightings.count(sighting => sighting.standing is :counted and sighting.s_waves is :sound)
+  Counted(
+    sightings.filter_map(each => if each.standing is :counted { each.path } else { none }),
+    sightings.count(each => each.standing is :counted and each.s_waves is :sound),
+  )
 }
 
 pub fn azimuths(paths: [Path]) -> List<compass.Azimuth> {
@@ -105,24 +125,26 @@ pub spec fn is_largest_gap(paths: [Path], width: Int) -> Bool {
     and (width == 360 or every start in 0..360 { has_station_within(paths, start, width + 1) })
 }
 
-pub data Quality { station_count: Int, nearest: Meters?, largest_gap: Int }
+// What a repair would add to them. A station that counts already adds no path.
+pub data Gain { path: Path? = none, has_s_wave: Bool = false }
 
-pub fn measure(paths: [Path]) -> Quality {
-  claim result.station_count == paths.size
-  claim (result.nearest is none) == paths.is_empty()
-  claim if result.nearest is some(meters) {
-    (any path in paths { path.meters == meters }) and every path in paths { meters <= path.meters }
-  }
-
-  claim compass.is_widest_empty_arc(azimuths(paths), result.largest_gap)
-  claim is_largest_gap(paths, result.largest_gap)
-
-  Quality {
-    station_count: paths.size,
-    nearest: paths.map(path => path.meters).min(),
-    largest_gap: compass.largest_gap(azimuths(paths)),
-  }
+spec fn Counted.paths_with(self, gain: Gain) -> [Path] {
+  if gain.path is some(path) { @paths + [path] } else { @paths }
 }
+
+fn Counted.nearest_with(self, gain: Gain) -> Meters? {
+  path = gain.path else return @nearest
+  min(@nearest else path.meters, path.meters)
+}
+
+fn Counted.largest_gap_with(self, gain: Gain) -> Int {
+  claim is_largest_gap(@paths_with(gain), result)
+
+  azimuth = gain.path?.azimuth else return @largest_gap
+  compass.largest_gap(@directions + [azimuth])
+}
+
+// ## The requirements
 
 // A value that's exactly at a limit meets it.
 pub data Requirements {
@@ -141,78 +163,51 @@ pub spec fn Requirements.hold_for(self, paths: [Path], s_stations: Int) -> Bool 
       or every start in 0..360 { has_station_within(paths, start, @max_gap_degrees + 1) })
 }
 
-pub fn Requirements.are_met_by(self, paths: [Path], s_stations: Int) -> Bool {
-  claim result == @hold_for(paths, s_stations)
+fn Requirements.are_met_by(self, counted: Counted) -> Bool {
+  claim result == @hold_for(counted.paths, counted.s_station_count)
   claim result
-    == (paths.size >= @min_stations
-      and s_stations >= @min_s_stations
-      and (any path in paths { path.meters <= @max_nearest_meters })
-      and compass.largest_gap(azimuths(paths)) <= @max_gap_degrees)
+    == (counted.paths.size >= @min_stations
+      and counted.s_station_count >= @min_s_stations
+      and (any path in counted.paths { path.meters <= @max_nearest_meters })
+      and compass.largest_gap(azimuths(counted.paths)) <= @max_gap_degrees)
 
-  quality = measure(paths)
-  nearest = quality.nearest else return false
-  quality.station_count >= @min_stations
-    and s_stations >= @min_s_stations
-    and nearest <= @max_nearest_meters
-    and quality.largest_gap <= @max_gap_degrees
+  @are_met_with(counted, Gain {})
 }
 
-// The stations that count for an event. However many there are, they lie in at most 360 directions,
-// so it's quick to try each broken station with them.
-pub type Counted {
-  pub readonly paths: List<Path>,
-  nearest: Meters?,
-  directions: List<compass.Azimuth>,
-}
-  claim @nearest == @paths.map(path => path.meters).min()
-  claim every azimuth in @directions {
-    any path in @paths { path.azimuth == azimuth }
-  }
-  claim every path in @paths {
-    if path.azimuth is some(azimuth) { @directions.has(azimuth) }
-  }
-
-pub fn Counted.new(take paths: List<Path>) -> Counted {
-  claim result.paths == old paths
-
-  var directions = azimuths(paths)
-  directions.sort()
-  directions.dedup()
-  Counted { nearest: paths.map(path => path.meters).min(), directions, paths }
-}
-
-fn Counted.largest_gap_with(self, extra: Path) -> Int {
-  claim is_largest_gap(@paths + [extra], result)
-
-  azimuth = extra.azimuth else return compass.largest_gap(@directions)
-  compass.largest_gap(@directions + [azimuth])
-}
-
-// Whether they'd be met if one more station counted.
-pub fn Requirements.are_met_with(
-  self,
-  counted: Counted,
-  s_stations: Int,
-  extra: Path,
-  has_s_wave: Bool,
-) -> Bool {
-  claim result == @hold_for(counted.paths + [extra], s_stations + (if has_s_wave { 1 } else { 0 }))
+pub fn Requirements.are_met_with(self, counted: Counted, gain: Gain) -> Bool {
+  claim result == @hold_for(
+    counted.paths_with(gain),
+    counted.s_station_count + (if gain.has_s_wave { 1 } else { 0 }),
+  )
 
   // One more station never spoils an event, so a repair's rescues are all gain.
-  claim if @are_met_by(counted.paths, s_stations) { result }
+  claim if @hold_for(counted.paths, counted.s_station_count) { result }
 
-  counted.paths.size + 1 >= @min_stations
-    and s_stations + (if has_s_wave { 1 } else { 0 }) >= @min_s_stations
-    and min(counted.nearest else extra.meters, extra.meters) <= @max_nearest_meters
-    and counted.largest_gap_with(extra) <= @max_gap_degrees
+  counted.paths.size + (if gain.path is none { 0 } else { 1 }) >= @min_stations
+    and counted.s_station_count + (if gain.has_s_wave { 1 } else { 0 }) >= @min_s_stations
+    and (counted.nearest_with(gain) is some(meters) and meters <= @max_nearest_meters)
+    and counted.largest_gap_with(gain) <= @max_gap_degrees
 }
 
-pub spec fn Observation.qualifies(self, requirements: Requirements) -> Bool {
-  requirements.hold_for(@paths_that_count(), count_with_s_wave(@sightings))
+// ## What can't change which stations count
+
+pub proof fn same_paths_count(a: [Sighting], b: [Sighting]) {
+  require network.differ_only_in_hearing(a, b)
+  claim paths_that_count(a) == paths_that_count(b)
+  claim count_with_s_wave(a) == count_with_s_wave(b)
+
+  if a.size > 0 { same_paths_count(a[..a.size - 1], b[..b.size - 1]) }
 }
 
-pub fn Observation.is_usable(self, requirements: Requirements) -> Bool {
-  claim result == @qualifies(requirements)
+// Whether the stations saw two events alike, apart from which of their waves were S waves.
+pub spec fn differ_only_in_s_waves(a: [Sighting], b: [Sighting]) -> Bool {
+  a.size == b.size
+    and every at in 0..a.size { a[at] == Sighting { ..b[at], s_waves: a[at].s_waves } }
+}
 
-  requirements.are_met_by(@counted_paths(), @s_station_count())
+pub proof fn any_wave_counts(a: [Sighting], b: [Sighting]) {
+  require differ_only_in_s_waves(a, b)
+  claim paths_that_count(a) == paths_that_count(b)
+
+  if a.size > 0 { any_wave_counts(a[..a.size - 1], b[..b.size - 1]) }
 }

@@ -13,23 +13,25 @@ fn requiring(
 }
 
 test "each limit is met by a value that's exactly at it" {
-  paths = [path(9000, 10), path(5000, 130), path(7000, 240)]
-  expect measure(paths) == Quality { station_count: 3, nearest: 5000, largest_gap: 130 }
-  expect requiring(3, 5000, 130, 2).are_met_by(paths, s_stations: 2)
-  expect not requiring(4, 5000, 130, 2).are_met_by(paths, s_stations: 2)
-  expect not requiring(3, 4999, 130, 2).are_met_by(paths, s_stations: 2)
-  expect not requiring(3, 5000, 129, 2).are_met_by(paths, s_stations: 2)
-  expect not requiring(3, 5000, 130, 3).are_met_by(paths, s_stations: 2)
+  counted = Counted([path(9000, 10), path(5000, 130), path(7000, 240)], s_station_count: 2)
+  expect counted.paths.size == 3 and counted.nearest == 5000 and counted.largest_gap == 130
+  expect requiring(3, 5000, 130, 2).are_met_by(counted)
+  expect not requiring(4, 5000, 130, 2).are_met_by(counted)
+  expect not requiring(3, 4999, 130, 2).are_met_by(counted)
+  expect not requiring(3, 5000, 129, 2).are_met_by(counted)
+  expect not requiring(3, 5000, 130, 3).are_met_by(counted)
 }
 
 test "an event with no station meets no requirements" {
-  expect measure([]) == Quality { station_count: 0, nearest: none, largest_gap: 360 }
-  expect not requiring(0, 30_000_000, 360).are_met_by([], s_stations: 0)
+  counted = Counted([], s_station_count: 0)
+  expect counted.paths.size == 0 and counted.nearest is none and counted.largest_gap == 360
+  expect not requiring(0, 30_000_000, 360).are_met_by(counted)
 }
 
 test "a station on the epicenter counts, and closes no gap" {
-  paths = [path(0, none), path(5000, 90), path(5000, 270), path(5000, 180)]
-  expect measure(paths) == Quality { station_count: 4, nearest: 0, largest_gap: 180 }
+  counted =
+    Counted([path(0, none), path(5000, 90), path(5000, 270), path(5000, 180)], s_station_count: 0)
+  expect counted.paths.size == 4 and counted.nearest == 0 and counted.largest_gap == 180
 }
 
 test "only the stations that count make an event usable, whatever their hearing" {

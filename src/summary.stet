@@ -11,7 +11,7 @@ pub data Summary is Json {
 }
 
 pub spec fn Summary.describes(self, observation: Observation) -> Bool {
-  counted = observation.paths_that_count()
+  counted = selection.paths_that_count(observation.sightings)
   is_nearest = if @nearest_km is some(km) {
     (any path in counted { path.meters == km.units })
       and every path in counted { km.units <= path.meters }
@@ -29,11 +29,11 @@ pub fn summarize(observation: Observation) -> Summary {
   claim result.describes(observation)
   claim result.s_station_count <= result.station_count
 
-  quality = selection.measure(observation.counted_paths())
+  counted = observation.counted
   Summary {
-    station_count: quality.station_count,
-    s_station_count: observation.s_station_count(),
-    nearest_km: quality.nearest.map(meters => Kilometers.units(meters)),
-    largest_gap_degrees: quality.largest_gap,
+    station_count: counted.paths.size,
+    s_station_count: counted.s_station_count,
+    nearest_km: counted.nearest.map(meters => Kilometers.units(meters)),
+    largest_gap_degrees: counted.largest_gap,
   }
 }
