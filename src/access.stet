@@ -10,8 +10,7 @@ import server/auth
 import server/http { SignedIn, Staff }
 import server/row_ids
 import server/tables
-import server/verbs { NoDatabase }
-import ./queries { NoQuery }
+import ./queries { Admitted }
 
 // ## Callers
 
@@ -47,32 +46,25 @@ fn require_role(caller: SignedIn<Text>, role: Role) {
   if caller.role != Int(role) and caller.role != Int(Role.admin) { fail error.forbidden() }
 }
 
-// The callers below are for routes that have no query, so each refuses one once the role has
-// passed. That's ahead of the route's other inputs, and of the reply to a repeated write.
+// A handler takes one of the callers below inside a `queries.NoQuery`.
 
 // Anyone who is signed in.
 pub check Reader {}
 
-pub Reader is verbs.Caller<Text> {
+pub Reader is Admitted {
   checks = []
-  fn admit(take _by: SignedIn<Text>, query: NoQuery, edit _tx: NoDatabase) -> Reader {
-    query.check()
-    Reader {}
-  }
+  fn admit(take _by: SignedIn<Text>) -> Reader { Reader {} }
 }
 
 // A technician or an admin.
 pub check Technician {}
 
-pub Technician is verbs.Caller<Text> {
+pub Technician is Admitted {
   checks = ["technician"]
-  fn admit(take by: SignedIn<Text>, query: NoQuery, edit _tx: NoDatabase) -> Technician {
-    claim succeeds
-      == ((by.role == Int(Role.technician) or by.role == Int(Role.admin))
-        and not NoQuery.check failed _)
+  fn admit(take by: SignedIn<Text>) -> Technician {
+    claim succeeds == (by.role == Int(Role.technician) or by.role == Int(Role.admin))
 
     require_role(by, :technician)
-    query.check()
     Technician {}
   }
 }
@@ -80,27 +72,21 @@ pub Technician is verbs.Caller<Text> {
 // An analyst or an admin.
 pub check Analyst {}
 
-pub Analyst is verbs.Caller<Text> {
+pub Analyst is Admitted {
   checks = ["analyst"]
-  fn admit(take by: SignedIn<Text>, query: NoQuery, edit _tx: NoDatabase) -> Analyst {
-    claim succeeds
-      == ((by.role == Int(Role.analyst) or by.role == Int(Role.admin))
-        and not NoQuery.check failed _)
+  fn admit(take by: SignedIn<Text>) -> Analyst {
+    claim succeeds == (by.role == Int(Role.analyst) or by.role == Int(Role.admin))
 
     require_role(by, :analyst)
-    query.check()
     Analyst {}
   }
 }
 
 pub check Admin { pub staff: Staff<Text> }
 
-pub Admin is verbs.Caller<Text> {
+pub Admin is Admitted {
   checks = []
-  fn admit(take staff: Staff<Text>, query: NoQuery, edit _tx: NoDatabase) -> Admin {
-    query.check()
-    Admin { staff }
-  }
+  fn admit(take staff: Staff<Text>) -> Admin { Admin { staff } }
 }
 
 // ## Accounts

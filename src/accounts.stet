@@ -9,7 +9,7 @@ import server/owned
 import server/row
 import server/verbs { Verbs }
 import ./access { Admin, Role }
-import ./queries
+import ./queries { NoQuery }
 
 pub fn add_routes(edit router: http.Router<Text>) {
   router.read("GET /accounts", list_accounts)
@@ -35,15 +35,15 @@ fn list_accounts(
   db.page<Account>(access.accounts_for_staff(staff), "id", paging.page())
 }
 
-fn add_account(caller: Admin, edit tx: Tx, new: NewAccount) -> Created<Added> {
+fn add_account(call: NoQuery<Admin>, edit tx: Tx, new: NewAccount) -> Created<Added> {
   Created(row.required(tx.execute_one<Added>("""
-    insert into {access.accounts_for_staff(caller.staff)} (name, role) values ({new.name}, {new.role})
+    insert into {access.accounts_for_staff(call.caller.staff)} (name, role) values ({new.name}, {new.role})
     returning *
     """)))
 }
 
 // The account's last token stops working. `must_change` fails with 404 if no row matches.
-fn replace_token(caller: Admin, edit tx: Tx, id: Int) -> http.Response {
+fn replace_token(call: NoQuery<Admin>, edit tx: Tx, id: Int) -> http.Response {
   if id == access.admin_id {
     fail error.conflict(
       "This account's token is ADMIN_TOKEN. To replace it, change that and restart the server.",
@@ -52,7 +52,7 @@ fn replace_token(caller: Admin, edit tx: Tx, id: Int) -> http.Response {
   }
 
   token = auth.new_token()
-  accounts = access.accounts_for_staff(caller.staff)
+  accounts = access.accounts_for_staff(call.caller.staff)
   tx.must_change("update {accounts} set token_hash = {token.hash} where id = {id}")
   http.json_with_token(201, "token", token)
 }

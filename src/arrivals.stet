@@ -7,7 +7,7 @@ import server/http
 import server/verbs { Verbs }
 import ./access { Analyst }
 import ./events
-import ./queries { NoBody }
+import ./queries { NoBody, NoQuery }
 import ./stations { Code }
 
 pub fn add_routes(edit router: http.Router<Text>) {
@@ -57,7 +57,7 @@ data Batch is Json { arrivals: List<Entry> }
 data Stored is Row { event_id: Int, entry: Entry }
 
 // Saves all of the batch or none of it.
-fn add_arrivals(caller: Analyst, edit tx: Tx, id: Int, batch: Batch) {
+fn add_arrivals(call: NoQuery<Analyst>, edit tx: Tx, id: Int, batch: Batch) {
   origin_time = events.find(edit tx, id).details.value.origin_time
   codes = batch.arrivals.map(entry => entry.station)
   known = Set.of(tx.all<Text>("select code from {access.stations()} where code = any({codes})"))
@@ -73,7 +73,8 @@ fn add_arrivals(caller: Analyst, edit tx: Tx, id: Int, batch: Batch) {
   }
 
   rows = batch.arrivals.map(entry => Stored { event_id: id, entry })
-  refused = tx.insert_all_new(access.arrivals_to_change(caller), "event_id, station, phase", rows)
+  refused =
+    tx.insert_all_new(access.arrivals_to_change(call.caller), "event_id, station, phase", rows)
   if refused.first() is some(at) {
     fail error.with_field(
       error.conflict("That station already has an arrival of that phase.", code: "arrival_exists"),
@@ -82,9 +83,16 @@ fn add_arrivals(caller: Analyst, edit tx: Tx, id: Int, batch: Batch) {
   }
 }
 
-fn delete_arrival(caller: Analyst, edit tx: Tx, id: Int, station: Code, phase: Phase, _: NoBody) {
+fn delete_arrival(
+  call: NoQuery<Analyst>,
+  edit tx: Tx,
+  id: Int,
+  station: Code,
+  phase: Phase,
+  _: NoBody,
+) {
   tx.must_change("""
-    delete from {access.arrivals_to_change(caller)}
+    delete from {access.arrivals_to_change(call.caller)}
     where event_id = {id} and station = {station} and phase = {phase}
     """)
 }

@@ -11,7 +11,7 @@ import server/verbs { Verbs }
 import ./access { Analyst, Reader }
 import ./arrivals
 import ./globe { Latitude, Longitude }
-import ./queries { NoBody }
+import ./queries { NoBody, NoQuery }
 import ./reach { Magnitude }
 
 pub fn add_routes(edit router: http.Router<Text>) {
@@ -49,30 +49,35 @@ fn list_events(
 
 data WithArrivals is Json { event: Flat<Event>, arrivals: List<arrivals.Entry> }
 
-fn show_event(_: Reader, edit tx: Tx, id: Int) -> WithArrivals {
+fn show_event(_: NoQuery<Reader>, edit tx: Tx, id: Int) -> WithArrivals {
   WithArrivals { event: Flat(find(edit tx, id)), arrivals: arrivals.of_event(edit tx, id) }
 }
 
-fn add_event(caller: Analyst, edit tx: Tx, new: Details) -> Created<Event> {
+fn add_event(call: NoQuery<Analyst>, edit tx: Tx, new: Details) -> Created<Event> {
   Created(row.required(tx.execute_one<Event>("""
-    insert into {access.events_to_change(caller)}
+    insert into {access.events_to_change(call.caller)}
       (origin_time, latitude, longitude, depth_km, magnitude)
     values ({new.origin_time}, {new.latitude}, {new.longitude}, {new.depth_km}, {new.magnitude})
     returning *
     """)))
 }
 
-fn correct_event(caller: Analyst, edit tx: Tx, id: Int, patch: http.Patch<Details>) -> Event {
+fn correct_event(
+  call: NoQuery<Analyst>,
+  edit tx: Tx,
+  id: Int,
+  patch: http.Patch<Details>,
+) -> Event {
   before = find(edit tx, id)
   after = Event { id, details: Flat(patch.applied_to(before.details.value)) }
   origin_time = after.details.value.origin_time
   if origin_time != before.details.value.origin_time { arrivals.must_fit(edit tx, id, origin_time) }
 
-  tx.save(access.events_to_change(caller), before, after)
+  tx.save(access.events_to_change(call.caller), before, after)
   after
 }
 
 // Its arrivals go with it.
-fn delete_event(caller: Analyst, edit tx: Tx, id: Int, _: NoBody) {
-  tx.must_change("delete from {access.events_to_change(caller)} where id = {id}")
+fn delete_event(call: NoQuery<Analyst>, edit tx: Tx, id: Int, _: NoBody) {
+  tx.must_change("delete from {access.events_to_change(call.caller)} where id = {id}")
 }

@@ -10,7 +10,7 @@ import server/row
 import server/verbs { Verbs }
 import ./access { Technician }
 import ./network { FaultKind }
-import ./queries { NoBody }
+import ./queries { NoBody, NoQuery }
 import ./stations { Code }
 
 pub fn add_routes(edit router: http.Router<Text>) {
@@ -28,23 +28,28 @@ pub fn of_station(edit tx: Tx, code: Code) -> List<Entry> {
   tx.all<Entry>("select * from {access.faults()} where station = {code} order by starts_at, id")
 }
 
-fn add_fault(caller: Technician, edit tx: Tx, code: Code, new: Details) -> Created<Entry> {
+fn add_fault(call: NoQuery<Technician>, edit tx: Tx, code: Code, new: Details) -> Created<Entry> {
   stations.must_exist(edit tx, code)
   Created(row.required(tx.execute_one<Entry>("""
-    insert into {access.faults_to_change(caller)} (station, kind, starts_at, ends_at)
+    insert into {access.faults_to_change(call.caller)} (station, kind, starts_at, ends_at)
     values ({code}, {new.kind}, {new.starts_at}, {new.ends_at})
     returning *
     """)))
 }
 
-fn correct_fault(caller: Technician, edit tx: Tx, id: Int, patch: http.Patch<Details>) -> Entry {
-  rows = access.faults_to_change(caller)
+fn correct_fault(
+  call: NoQuery<Technician>,
+  edit tx: Tx,
+  id: Int,
+  patch: http.Patch<Details>,
+) -> Entry {
+  rows = access.faults_to_change(call.caller)
   before = error.found(tx.find<Entry>(rows, id))
   after = Entry { id, details: Flat(patch.applied_to(before.details.value)) }
   tx.save(rows, before, after)
   after
 }
 
-fn delete_fault(caller: Technician, edit tx: Tx, id: Int, _: NoBody) {
-  tx.must_change("delete from {access.faults_to_change(caller)} where id = {id}")
+fn delete_fault(call: NoQuery<Technician>, edit tx: Tx, id: Int, _: NoBody) {
+  tx.must_change("delete from {access.faults_to_change(call.caller)} where id = {id}")
 }

@@ -11,7 +11,7 @@ import server/verbs { Verbs }
 import ./access { Technician }
 import ./globe { Latitude, Longitude }
 import ./network
-import ./queries { NoBody }
+import ./queries { NoBody, NoQuery }
 import ./reach { Reach }
 import ./stations { Code }
 
@@ -35,24 +35,34 @@ pub fn of_station(edit tx: Tx, code: Code) -> List<Entry> {
   tx.all<Entry>("select * from {access.positions()} where station = {code} order by starts_at")
 }
 
-fn add_position(caller: Technician, edit tx: Tx, code: Code, new: Details) -> Created<Entry> {
+fn add_position(
+  call: NoQuery<Technician>,
+  edit tx: Tx,
+  code: Code,
+  new: Details,
+) -> Created<Entry> {
   stations.must_exist(edit tx, code)
   Created(row.required(tx.execute_one<Entry>("""
-    insert into {access.positions_to_change(caller)}
+    insert into {access.positions_to_change(call.caller)}
       (station, latitude, longitude, starts_at, ends_at, reach)
     values ({code}, {new.latitude}, {new.longitude}, {new.starts_at}, {new.ends_at}, {new.reach})
     returning *
     """)))
 }
 
-fn correct_position(caller: Technician, edit tx: Tx, id: Int, patch: http.Patch<Details>) -> Entry {
-  rows = access.positions_to_change(caller)
+fn correct_position(
+  call: NoQuery<Technician>,
+  edit tx: Tx,
+  id: Int,
+  patch: http.Patch<Details>,
+) -> Entry {
+  rows = access.positions_to_change(call.caller)
   before = error.found(tx.find<Entry>(rows, id))
   after = Entry { id, details: Flat(patch.applied_to(before.details.value)) }
   tx.save(rows, before, after)
   after
 }
 
-fn delete_position(caller: Technician, edit tx: Tx, id: Int, _: NoBody) {
-  tx.must_change("delete from {access.positions_to_change(caller)} where id = {id}")
+fn delete_position(call: NoQuery<Technician>, edit tx: Tx, id: Int, _: NoBody) {
+  tx.must_change("delete from {access.positions_to_change(call.caller)} where id = {id}")
 }

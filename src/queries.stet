@@ -1,10 +1,12 @@
-// The library ignores a query's unknown names, so a slip in one would change an answer unnoticed. A
-// handler that has a query takes it as an `http.Later`, and reads it here. Any other takes a caller
-// from access.stet, who is only admitted with none.
+// Refuses the parts of a request that its route would ignore: a name in its query, or the body of a
+// DELETE. The library lets both through, so a slip in one would change an answer unnoticed.
 import error
 import format
 import url
 import server/http
+import server/verbs { NoDatabase }
+
+// ## A route that has a query
 
 // Refuses a name that isn't one of T's. That comes before any other fault in the query, so that a
 // slip in a name that's needed is reported as it was typed.
@@ -14,11 +16,6 @@ pub fn read_strictly<T: http.Query + http.Input>(request: http.Request, query: h
   query.read()
 }
 
-// What a caller's `admit` is given, on a route that has no query.
-pub data NoQuery { request: http.Request }
-
-pub fn NoQuery.check(self) { refuse_other_names(@request, []) }
-
 fn refuse_other_names(request: http.Request, known: [Str]) {
   (_, sent) = request.target().cut('?')
   for param in url.parse_query(sent else "") {
@@ -27,6 +24,34 @@ fn refuse_other_names(request: http.Request, known: [Str]) {
     }
   }
 }
+
+// ## A route that has none
+
+// A kind of caller from access.stet, which only decides who may call.
+pub trait Admitted {
+  type By: http.Verified<Text>
+  const checks: List<Str>
+  admit(take by: Self.By) -> Self fails error.Error
+}
+
+// Admits a `Who`, and then refuses any query. It's a caller and not an input, so that it comes
+// ahead of the route's path and body, and of the reply to a repeated write.
+pub check NoQuery<Who> { pub caller: Who }
+
+pub data Sent { request: http.Request }
+
+pub NoQuery<Who: Admitted> is verbs.Caller<Text> {
+  checks = Who.checks
+  fn admit(take by: Who.By, sent: Sent, edit _tx: NoDatabase) -> NoQuery<Who> {
+    claim succeeds == ((Who.admit(by) returns _) and not refuse_other_names failed _)
+
+    caller = Who.admit(by)
+    refuse_other_names(sent.request, [])
+    NoQuery { caller }
+  }
+}
+
+// ## A deletion's body
 
 // Each DELETE takes this, since a body could be meant to narrow what's deleted. `Request.has_body`
 // won't do, because a body that's sent in chunks may turn out to be empty.

@@ -67,6 +67,13 @@ test "a field that's sent in the query is refused, and nothing is saved without 
   })
 }
 
+test "a bad id in the path is reported ahead of a name only if the route has a query" {
+  with_server(() => {
+    expect admin().get("/events/one/coverage?x=1").status() == 404
+    scenes.expect_refused(admin().get("/events/one?x=1"), field: "x")
+  })
+}
+
 test "a health check may have any query, and another request an empty one" {
   with_server(() => {
     scenes.enter_example()

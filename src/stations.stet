@@ -10,7 +10,7 @@ import server/verbs { Verbs }
 import ./access { Reader, Stations, Technician }
 import ./faults
 import ./positions
-import ./queries { NoBody }
+import ./queries { NoBody, NoQuery }
 
 pub fn add_routes(edit router: http.Router<Text>) {
   router.read("GET /stations", list_stations)
@@ -51,7 +51,7 @@ data History is Json {
   faults: List<faults.Entry>,
 }
 
-fn show_station(_: Reader, edit tx: Tx, code: Code) -> History {
+fn show_station(_: NoQuery<Reader>, edit tx: Tx, code: Code) -> History {
   station = error.found(find(edit tx, code))
   History {
     code: station.code,
@@ -61,10 +61,10 @@ fn show_station(_: Reader, edit tx: Tx, code: Code) -> History {
   }
 }
 
-fn add_station(caller: Technician, edit tx: Tx, new: NewStation) -> Created<Station> {
+fn add_station(call: NoQuery<Technician>, edit tx: Tx, new: NewStation) -> Created<Station> {
   Created(
     tx.execute_one<Station>("""
-      insert into {access.stations_to_change(caller)} (code, name) values ({new.code}, {new.name})
+      insert into {access.stations_to_change(call.caller)} (code, name) values ({new.code}, {new.name})
       on conflict (code) do nothing returning *
       """)
       else fail error.conflict("Another station has that code.", code: "code_taken")
@@ -72,6 +72,6 @@ fn add_station(caller: Technician, edit tx: Tx, new: NewStation) -> Created<Stat
 }
 
 // This is for one that was entered by mistake. The foreign keys refuse it once anything is logged.
-fn delete_station(caller: Technician, edit tx: Tx, code: Code, _: NoBody) {
-  tx.must_change("delete from {access.stations_to_change(caller)} where code = {code}")
+fn delete_station(call: NoQuery<Technician>, edit tx: Tx, code: Code, _: NoBody) {
+  tx.must_change("delete from {access.stations_to_change(call.caller)} where code = {code}")
 }
