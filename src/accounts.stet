@@ -5,10 +5,10 @@ import sql { Row }
 import server/auth
 import server/db { Page, Tx }
 import server/http { Created, Staff }
-import server/owned
 import server/row
 import server/verbs { Verbs }
 import ./access { Admin, Role }
+import ./lists
 import ./queries { NoQuery }
 
 pub fn add_routes(edit router: http.Router<Text>) {
@@ -26,13 +26,8 @@ data Added is Json, Row { id: Int }
 
 data Account is Json, Row { id: Int, name: Text, role: Role }
 
-fn list_accounts(
-  staff: Staff<Text>,
-  request: http.Request,
-  query: http.Later<owned.Wanted<500>>,
-) -> Page<Account> {
-  paging = queries.read_strictly(request, query)
-  db.page<Account>(access.accounts_for_staff(staff), "id", paging.page())
+fn list_accounts(staff: Staff<Text>, request: http.Request, query: lists.Query) -> Page<Account> {
+  lists.page(request, query, () => access.accounts_for_staff(staff), order: "id")
 }
 
 fn add_account(call: NoQuery<Admin>, edit tx: Tx, new: NewAccount) -> Created<Added> {

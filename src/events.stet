@@ -5,12 +5,12 @@ import json { Json }
 import sql { Row }
 import server/db { Page, Tx }
 import server/http { Created, SignedIn }
-import server/owned
 import server/row
 import server/verbs { Verbs }
 import ./access { Analyst, Reader }
 import ./arrivals
 import ./globe { Latitude, Longitude }
+import ./lists
 import ./queries { NoBody, NoQuery }
 import ./reach { Magnitude }
 
@@ -38,13 +38,8 @@ pub data Event is Json, Row { id: Int, details: Flat<Details> }
 
 pub fn find(edit tx: Tx, id: Int) -> Event { error.found(tx.find<Event>(access.events(), id)) }
 
-fn list_events(
-  _: SignedIn<Text>,
-  request: http.Request,
-  query: http.Later<owned.Wanted<500>>,
-) -> Page<Event> {
-  paging = queries.read_strictly(request, query)
-  db.page<Event>(access.events(), "origin_time, id", paging.page())
+fn list_events(_: SignedIn<Text>, request: http.Request, query: lists.Query) -> Page<Event> {
+  lists.page(request, query, () => access.events(), order: "origin_time, id")
 }
 
 data WithArrivals is Json { event: Flat<Event>, arrivals: List<arrivals.Entry> }

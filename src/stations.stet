@@ -4,11 +4,11 @@ import json { Json }
 import sql { Row }
 import server/db { Page, Tx }
 import server/http { Created, SignedIn }
-import server/owned
 import server/row_ids { Id }
 import server/verbs { Verbs }
 import ./access { Reader, Stations, Technician }
 import ./faults
+import ./lists
 import ./positions
 import ./queries { NoBody, NoQuery }
 
@@ -35,13 +35,8 @@ fn find(edit tx: Tx, code: Code) -> Station? {
 
 pub fn must_exist(edit tx: Tx, code: Code) { _ = error.found(find(edit tx, code)) }
 
-fn list_stations(
-  _: SignedIn<Text>,
-  request: http.Request,
-  query: http.Later<owned.Wanted<500>>,
-) -> Page<Station> {
-  paging = queries.read_strictly(request, query)
-  db.page<Station>(access.stations(), "code", paging.page())
+fn list_stations(_: SignedIn<Text>, request: http.Request, query: lists.Query) -> Page<Station> {
+  lists.page(request, query, () => access.stations(), order: "code")
 }
 
 data History is Json {
