@@ -1,7 +1,8 @@
 # Notes
 
 ## Open questions
-None.
+- Should a `DELETE` with an empty `idempotency-key` be told that the key is at fault? It gets 400 with
+  "This route doesn't take a body.", even if it has none.
 
 ## Rules that must always hold
 1. A station counts once for an event, however many waves it recorded.
@@ -107,8 +108,8 @@ None.
 ### Requests
 - A name that a route doesn't take is refused even with no value, and capitals matter. It's reported
   after a 401 or a 403, but ahead of any other fault in the query, and before the event or station in
-  the path is looked for. A value with no name, as in `&=3`, is refused with no `field`. An empty
-  query is like none.
+  the path is looked for. Only a coverage whose id isn't a number gets its 404 first. A value with no
+  name, as in `&=3`, is refused with no `field`. An empty query is like none.
 - A request's body is at most 64 KiB. A `DELETE`'s has to have no bytes at all, so even `{}` or a space
   gets 400, after a 401 or a 403.
 - A write that's wrong in two ways may be refused for either.

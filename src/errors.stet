@@ -2,18 +2,14 @@
 import error
 import json { Json }
 import server/http
+import ./queries
 
 data Refusal is Json { error: Text, code: Text, field: Text }
 
 // This is the library's reply, unless the failure has a sentence with values in it. An error's own
 // message is logged, so it can't repeat what a client wrote, such as a station's code.
-pub fn respond(request: http.Request, failure: error.Error) -> http.Response {
-  // A DELETE's only input that can get 400 is its `queries.NoBody`, which the library just calls
-  // invalid.
-  if request.method == "DELETE" and http.refusal_of(failure) is some(:bad_input) {
-    return http.json_errors(request, error.bad_request("This route doesn't take a body."))
-  }
-
+pub fn respond(request: http.Request, original: error.Error) -> http.Response {
+  failure = queries.reword_for_no_body(request, original)
   (sentence, values) = failure.sentence() else return http.json_errors(request, failure)
   var message = sentence
   for (name, value) in values { message = message.replace("\{{name}}", value) }

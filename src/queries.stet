@@ -56,3 +56,13 @@ pub NoQuery<Who: Admitted> is verbs.Caller<Text> {
 // Each DELETE takes this, since a body could be meant to narrow what's deleted. `Request.has_body`
 // won't do, because a body that's sent in chunks may turn out to be empty.
 pub type NoBody = http.Body where it.bytes.is_empty()
+
+// The library just calls a body invalid if it isn't a `NoBody`, so this says why. It rewords all of
+// a DELETE's bad inputs, so one with no body and an empty idempotency-key gets these words too.
+pub fn reword_for_no_body(request: http.Request, take failure: error.Error) -> error.Error {
+  if request.method == "DELETE" and http.refusal_of(failure) is some(:bad_input) {
+    return error.bad_request("This route doesn't take a body.")
+  }
+
+  failure
+}
