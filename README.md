@@ -1,16 +1,39 @@
 # Earthquakes Recorded Well Enough
 
-An HTTP service on Postgres that selects the earthquakes that were surrounded by enough working
-stations, and shows which station's repair would have made the most other events usable.
+A small earthquake can only be located well if stations recorded it from several sides. This HTTP
+service, which keeps its data in Postgres, finds the earthquakes that were, and shows which station's
+repair would have made the most others usable.
+
+Technicians log where each station stood, and its faults, which are outages and bad clocks. Analysts
+enter each earthquake as an *event*, with its *arrivals* or *picks*: the times at which its P and S waves
+reached the stations. A researcher then asks for a *selection*, which lists the events that meet
+their requirements, and ranks the repairs.
+
+- A station *counts* for an event if it had a position, has an arrival, and had no fault from the
+  event's origin time to its first arrival.
+- A *gap* is the angle between two neighboring stations that count, as seen from the epicenter. An
+  event's gaps total 360 degrees, so one of over 180 means that all of its stations were on one side.
+- The *requirements* are the fewest stations that have to count, the farthest that the nearest of them
+  may be, and the largest gap that you'll accept. You can also require S waves.
+- A *near miss* is an event that fails the requirements, and would have met them if one station had had
+  no fault. That station is credited with a *rescue*. If either of two repairs would do, both stations
+  are credited, and if it takes both, neither is.
 
 ## Running it
-Build it with `stet release`. It needs Postgres 14 or later, and makes its own tables.
+You need Stet, Postgres 14 or later, curl 7.82 or later, and openssl. Run all of the commands on this
+page in one shell, from the project's folder. These build the server, start it in the background on
+a development database, and wait until it answers:
 
-    export ADMIN_TOKEN=$(openssl rand -hex 16)
-    DATABASE_URL=postgres://USER:PASSWORD@HOST/DATABASE out/main
+```sh
+stet build
+export ADMIN_TOKEN=$(openssl rand -hex 16)
+kit/bin/with-database tmp/main > server.log 2>&1 &
+curl -s --retry 60 --retry-delay 1 --retry-connrefused "127.0.0.1:${PORT:-8080}/healthz"; echo
+```
 
-It listens on 127.0.0.1:8080, unless HOST or PORT says otherwise. This logs three stations, one of
-them out, and an earthquake that the other two recorded:
+The example needs an empty database. It logs three stations, one of them out, and an earthquake that
+the other two recorded. It then asks for the events that three stations recorded, the nearest within
+50 km, with no gap over 180 degrees:
 
 ```sh
 api() { path=$1; shift; curl -s -H "Authorization: Bearer $ADMIN_TOKEN" "127.0.0.1:${PORT:-8080}$path" "$@"; echo; }
@@ -32,13 +55,14 @@ api /events/1/arrivals --json '{"arrivals": [
 api '/selection?min_stations=3&max_nearest_km=50&max_gap_degrees=180'
 ```
 
-The event misses, and the last reply says that Adama might have rescued it:
+No event qualifies, but the last reply shows a near miss that Adama might have rescued:
 
     {"events_considered":1,"events":[],"repairs":[{"station":"ADAM","is_still_broken":true,"rescued_count":1,"rescued_event_ids":[1],"out_of_reach_count":0,"assumed_count":1}],"unplaced_stations":[],"silent_stations":[]}
 
 `is_still_broken` is true if a fault covers the station now, and it has a position now. So it's false
 for one that has been closed, which keeps its rescues and its place in the ranking. **A station that
 has moved keeps the rescues of its old site.** To leave those out, set `from` to the time of the move.
+A station's rescues also include those of faults that have since been mended.
 
 ### S waves
 A study of depths also wants S waves, which are the arrivals whose phase begins with S. An event's
@@ -50,7 +74,7 @@ even if the station counts by an earlier wave.
 api '/selection?min_stations=2&max_nearest_km=50&max_gap_degrees=240&min_s_stations=2'
 ```
 
-The event meets the first three, but only Awash has an S wave, so the reply is the same as above.
+The event meets the other three requirements, but only Awash has an S wave, so the reply is the same as above.
 **The ranking supposes that a broken station with no arrival would have given an S wave.** One that
 has arrivals would have given just those, so with only a P wave it adds no S station. A station that
 counts can be credited too, if its S wave was lost to a fault and the event lacks only that.
@@ -77,6 +101,25 @@ that nobody logged, look at `silent_stations`. It lists the stations that were w
 of an event, and have no arrival for it. Each has its `station`, `missed_count`, `first_event_id` and
 `last_event_id`, and the `in_reach_count` of events that it should have heard.
 
+### Giving a colleague an account
+ADMIN_TOKEN signs in as the first admin. An admin adds an account, and then makes a token for the `id`
+in the reply, which is 2 here:
+
+```sh
+api /accounts --json '{"name": "Hirut Bekele", "role": "researcher"}'
+api /accounts/2/token -X POST
+```
+
+Give your colleague the `token`, which is never shown again. They send it in an `Authorization: Bearer`
+header, as `api` does. An account can't be closed or given another role, but each new token ends its
+last one. **To shut someone out, make them a new token and throw it away.**
+
+### Stopping it, and running it for real
+`kill $!` stops the example's server. For real use, build it with `stet release`, which first runs the
+proofs and the tests. Start `out/main` with DATABASE_URL set to `postgres://USER:PASSWORD@HOST/DATABASE`,
+and ADMIN_TOKEN to a secret of at least 16 bytes. It makes its own tables, and listens on
+127.0.0.1:8080 unless HOST or PORT says otherwise.
+
 ## Routes
 Every request but `GET /healthz` needs a bearer token. An account's role is `researcher`,
 `technician`, `analyst` or `admin`, and an admin may do everything.
@@ -84,7 +127,7 @@ Every request but `GET /healthz` needs a bearer token. An account's role is `res
 | Who | Route | What it takes or gives |
 |-|-|-|
 | Any role | `GET /selection` | Takes `min_stations`, `max_nearest_km` and `max_gap_degrees`, and optionally `min_s_stations`, `from`, `until` and `default_reach`. Gives all of the qualifying `events`, oldest first and each with its `station_count` and `s_station_count`, the ranked `repairs`, the `silent_stations` that should have heard an event, and the `unplaced_stations`, whose arrivals couldn't be used for want of a position. Each of those has its `station`, `event_count` and `first_event_id` |
-| | `GET /events/:id/coverage` | Optionally takes `default_reach`. Gives the same two counts, the compass gaps, and each station's distance, direction, `standing` (`counted`, `silent`, `outage` or `clock_fault`) and `hearing` (`in_reach`, `out_of_reach` or `unknown`) |
+| | `GET /events/:id/coverage` | Optionally takes `default_reach`. Gives the event's *coverage*: the same two counts, the gaps, and each station's distance, direction, `standing` (`counted`, `silent`, `outage` or `clock_fault`) and `hearing` (`in_reach`, `out_of_reach` or `unknown`) |
 | | `GET /stations`, `GET /stations/:code` | The list, or one with its positions and faults |
 | | `GET /events`, `GET /events/:id` | The list, or one with its arrivals |
 | Technician | `POST /stations`, `DELETE /stations/:code` | `code`, `name` |
@@ -95,122 +138,76 @@ Every request but `GET /healthz` needs a bearer token. An account's role is `res
 | Admin | `GET` or `POST /accounts` | `name`, `role` |
 | | `POST /accounts/:id/token` | Gives a new token, and ends the account's last one. It's refused for account 1, whose token is ADMIN_TOKEN: change that and restart every copy of the server |
 
-Times are RFC 3339. The lists of stations, events and accounts come in pages: pass a reply's `next`
-as `after`, and set a page's size with `limit`. Only those lists, a selection and a coverage take a
-query. Any other name in a query gets 400, with that name in `field`, on every route but
-`GET /healthz`. A `DELETE` with a body gets 400 too. A write that's sent again within a day, with the
-same `idempotency-key` header, isn't done twice, apart from making a token. NOTES.md has the finer
-rules.
+Times are RFC 3339. A station's name has 1 to 200 characters, and an account's has 1 to 100.
+
+The lists of stations, events and accounts come in pages of up to 500 `items`. To get the following
+page, pass a reply's `next` as `after`. The last page has no `next`. For smaller pages, set `limit` to
+a number from 1 to 500.
+
+Only those lists, a selection and a coverage take a query. Any other name in a query gets 400, with
+that name in `field`, on every route but `GET /healthz`. A `DELETE` with a body gets 400 too. A write
+that's sent again within a day, with the same `idempotency-key` header, isn't done twice, apart from
+making a token. NOTES.md has the finer rules.
 
 ## What's proved, and what's tested
+### Proved
 The proofs begin with the rows that the database returns, and end with the reply, before it's written
 as JSON. They hold for any rows and any requirements, and say nothing of a request that fails or
 panics. **That the right rows are fetched is only tested, and so are distances and directions.**
 
-### Proved
-Which stations count:
-- Each position and fault is given to its own station, and each arrival to its own event.
-- An event's faults are asked for from its origin time to its last arrival. Faults at other times
-  would change nothing, and nor does joining a station's faults of one kind where they overlap.
-- A fault or a position includes its start and not its end.
-- A station is broken for an event exactly when a clock fault or an outage covers a moment from the
-  origin time to its first arrival. If it has no arrival, only the origin time matters.
-- A station counts exactly when it had a position at the origin time, has an arrival, and wasn't
-  broken. It counts only once.
-- `s_station_count` is the number of stations that count and have an S wave that wasn't timed during a
-  fault, in a selection and a coverage alike. It's never more than `station_count`.
-
-A coverage:
-- It has each station that had a position, with its standing, distance, direction and hearing.
-- Its gaps total exactly 360, and the largest is the widest arc with no counted station inside it.
-- Its `unplaced_stations` are just those that have an arrival and had no position.
-
-A selection:
-- It keeps reading events until the database says that there are no more.
-- It never works on several events at once that have over 100,000 arrivals between them, or as many
-  faults, or as many pairs of an event and a station. That the database sends no more is only tested.
-- It lists just the events that meet the four requirements, in the order read. Each has its own station
-  counts, nearest station and largest gap.
-- Tightening a requirement never adds an event, and counting one more station never spoils one.
-- Its `silent_stations` are just those that were silent and in reach for an event that it read, with the
-  right counts and the right first and last event. The most missed come first, and ties go by code.
-- Its `unplaced_stations` are just those that were unplaced for an event that it read, in order of code,
-  with the right count and first event.
-
-The ranking:
-- It has just the stations that had a position and were broken for an event that was read, and any
-  others that have a rescue. The most rescues come first, and ties go by code.
-- A broken station's near misses are the events that fail, and would pass if it had counted too. It's
-  supposed to have given an S wave if it has one, or has no arrival at all.
-- It's credited with just those near misses, less any that are out of its reach and that it has no
-  arrival for. `out_of_reach_count` counts the ones taken away. `assumed_count` counts the rescues with
-  unknown hearing and no arrival.
-- A station that counts is credited exactly when it has S waves, faults spoiled them all, and the
-  event lacks only one S station.
-- With `min_s_stations` 0, an S wave is like any other wave for the selection and the ranking, and only
-  broken stations are ranked.
-- `is_still_broken` is true exactly when both a fault and a position of the station's cover the time
-  that the server read from its clock.
-
-Reaches:
-- A station's hearing goes by the reach of its position at the origin time, or else by the request's
-  default. It's `unknown` exactly when there's no reach or no magnitude. It's `in_reach` exactly when
-  the distance is within the last step whose magnitude is at most the event's.
-- A reach that takes in an event also takes in a larger or a nearer one.
-- Reaches never change which stations count, or which events are selected.
-- A station's `rescued_count` and `out_of_reach_count` add up to the rescues that it would have if
-  there were no reaches.
-
-Requests:
-- Given the caller's role, the check for a technician passes just technicians and admins, and the check
-  for an analyst just analysts and admins, unless the query is refused. That each route makes the right
-  check is only tested.
-- A selection, a coverage or a list only uses its query after a check for unknown names. Once the caller
-  has signed in, no route reads or changes the stations' logs, the catalog or the accounts until that
-  check has passed. That the check refuses them is only tested, with generated names on every route,
-  and so is that a `DELETE` refuses a body.
-- A selection only goes through the catalog once it has been given a turn. How many turns there are is
-  only tested.
+- **The right stations count.** A station counts exactly when this page says that it does, and only once
+  for an event. An S wave that was timed during a fault never adds to `s_station_count`. A fault that
+  ended before an event's origin time, or began after its last arrival, changes nothing.
+- **A coverage is complete.** It shows each station that had a position, and names each that has an
+  arrival and had none. Its gaps total exactly 360, and the largest is the widest arc with no counted
+  station inside it.
+- **A selection has just the events that meet the requirements,** each with its own figures, and reads
+  on until the database has no more. Tightening a requirement never adds an event, and counting one
+  more station never spoils one. Its silent and unplaced stations are just those of the events that
+  it read, with the right counts.
+- **A station is credited with just its near misses,** less those that were out of its reach and that it
+  has no arrival for. The most rescues come first. `out_of_reach_count` and `assumed_count` are right,
+  and so is `is_still_broken`, for the time that the server read from its clock.
+- **Reaches never change which stations count, or which events are selected.** A rescue that one
+  takes away is counted in `out_of_reach_count`. A station's hearing goes by its reach at the origin
+  time, or else by the default. A reach that takes in an event also takes in a larger or a nearer one.
+- **No route skips the check on its query.** Once the caller has signed in, none reaches the stations'
+  logs, the catalog or the accounts until that check has passed.
+- **The check for a technician or an analyst passes just that role and admins.**
+- **A selection waits for its turn, and works in batches.** It never works on several events at once
+  that have over 100,000 arrivals between them, or as many faults, or as many pairs of an event and a
+  station.
 
 ### Only tested
-- Distances and directions. They're compared with known values and other formulas, and generated paths
-  all over the globe are followed to their ends.
-- That the right rows are fetched: every position, each event from `from` to `until` once, oldest
-  first, with all of its arrivals, and the faults at those events' times and at present. Events are
-  read in batches, so the tests' periods span several, which end in the middle of ties.
-- That a selection's answer doesn't depend on how its events are split into batches.
-- That faults at other times aren't fetched, even between two of a selection's events.
-- That a selection reads one snapshot. A test corrects events and a fault between each of its reads
-  and the next.
-- That a valid request is answered, how its query is read and its JSON written, and that the clock is
-  read when it arrives.
-- The order of the coverage's `stations` and `unplaced_stations`, and its gaps other than the largest.
-- That a write saves what was sent, its limits, retries, and writers who act at the same time.
-- Which values of `min_s_stations` are refused, and that an empty one means 0.
-- Which reaches and defaults are refused, and that a correction replaces, removes or keeps a reach.
-- Which arrival is named when a batch or an origin time is refused, and that the refusal saves nothing.
-- Signing in, and which role each route asks for. A search tries every route as each role, and finds
-  no way to change another role's tables.
-- That a token is never stored or logged, and that only an admin can tell that an account was added.
-- That only an account's newest token signs in.
-- That the selections' turns leave room for other requests, with up to 30 selections at once.
-- That a selection's time grows about as the history does, that a selection's and a coverage's grow
-  about as the stations do, and that a log of 1,461,300 faults keeps nobody from an answer. Those
-  scripts, in test/, need `psql`.
-- That a selection on a dense array is answered, even eight at once, or if the server stalls for 5 s.
-  That takes about five minutes, so the gate leaves it out. After `stet build`, run
-  `PROGRAM=tmp/main PORT=8099 DATA=$(mktemp -d) kit/bin/with-database slow/dense_selection.py`.
+- **Distances and directions** are compared with known values and with other formulas, all over the globe.
+- **Fetching the right rows** is tested with batches of many sizes, with ties, and with corrections that
+  are made during a selection, which has to see one snapshot. Faults at other times mustn't be fetched.
+- **Requests and replies** are tested on a running server. That covers how a query is read, which names,
+  values and bodies are refused, how JSON is written, the order of a coverage's lists, and its gaps
+  other than the largest.
+- **Writes** are tested at their limits, with retries, and with writers who act at the same time.
+- **Signing in, and the role that each route asks for,** are tested by a search that tries every route as
+  each role. Other tests check that only an account's newest token works, that none is stored or
+  logged, and that only an admin can tell that an account was added.
+- **Load** is tested with up to 30 selections at once, which have to leave room for other requests, and
+  with long histories, 32,000 stations and a log of 1,461,300 faults.
 
-The selection and the coverage are compared, field by field, with two plain models. The one in
-src/records.tests has generated worlds and ten crowded ones, whose stations move, lose their
-positions and break in the future. The one in test/large_catalog.py has 2,200 events, and
-stations whose first position was never logged. Both have reaches and S waves, and ask with and without
-a default and `min_s_stations`.
+Whole selections and coverages are also compared, field by field, with two separate plain models. The
+one in src/model.tests is tried on small generated worlds, and the one in test/large_catalog.py on
+2,200 events.
 
 ### Checked on every write
 The database checks that a station has one position at a time, that a position or a fault ends after
 it starts, that an arrival is within an hour after its origin time, and that each time is in the years
 0000 to 9999. Those aren't proved.
+
+### Running the checks
+`stet prove` checks the proofs, and `stet test --scripts` runs the tests, some of which need `psql`. A
+change has to pass both with `--thorough`. One more script asks for selections on a dense array, eight
+at once and with the server stalled for 5 s. It takes about five minutes, so it's run by hand, after
+`stet build`:
+
+    PROGRAM=tmp/main PORT=8099 DATA=$(mktemp -d) kit/bin/with-database slow/dense_selection.py
 
 ## Speed and limits
 A selection reads every event in its period. With 100 stations, 370,000 faults, 100,000 events and
