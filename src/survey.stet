@@ -75,11 +75,7 @@ pub fn Survey.new(requirements: Requirements) -> Survey {
 pub fn Survey.add_all(edit self, batch: [Observation]) {
   claim identical(@catalog, old @catalog + batch) and @requirements == old @requirements
 
-  for at, observation in batch {
-    invariant identical(@catalog, old @catalog + batch[..at])
-
-    @add(observation)
-  }
+  for observation in batch { @add(observation) }
 }
 
 fn Survey.add(edit self, observation: Observation) {
