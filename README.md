@@ -12,12 +12,13 @@ their requirements, and ranks the repairs.
 - A station *counts* for an event if it had a position, has an arrival, and had no fault from the
   event's origin time to its first arrival.
 - A *gap* is the angle between two neighboring stations that count, as seen from the epicenter. An
-  event's gaps total 360 degrees, so one of over 180 means that all of its stations were on one side.
-- The *requirements* are the fewest stations that have to count, the farthest that the nearest of them
-  may be, and the largest gap that you'll accept. You can also require S waves.
-- A *near miss* is an event that fails the requirements, and would have met them if one station had had
-  no fault. That station is credited with a *rescue*. If either of two repairs would do, both stations
-  are credited, and if it takes both, neither is.
+  event's gaps total 360 degrees, so one of over 180 means that all of its stations were on one
+  side.
+- The *requirements* are the fewest stations that have to count, the farthest that the nearest of
+  them may be, and the largest gap that you'll accept. You can also require S waves.
+- A *near miss* is an event that fails the requirements, and would have met them if one station had
+  had no fault. That station is credited with a *rescue*. If either of two repairs would do, both
+  stations are credited, and if it takes both, neither is.
 
 ## Running it
 You need Stet, Postgres 14 or later, curl 7.82 or later, and openssl. Run all of the commands on this
@@ -74,10 +75,11 @@ even if the station counts by an earlier wave.
 api '/selection?min_stations=2&max_nearest_km=50&max_gap_degrees=240&min_s_stations=2'
 ```
 
-The event meets the other three requirements, but only Awash has an S wave, so the reply is the same as above.
-**The ranking supposes that a broken station with no arrival would have given an S wave.** One that
-has arrivals would have given just those, so with only a P wave it adds no S station. A station that
-counts can be credited too, if its S wave was lost to a fault and the event lacks only that.
+The event meets the other three requirements, but only Awash has an S wave, so the reply is the same
+as above. **The ranking supposes that a broken station with no arrival would have given an S wave.**
+One that has arrivals would have given just those, so with only a P wave it adds no S station. A
+station that counts can be credited too, if its S wave was lost to a fault and the event lacks only
+that.
 
 ### Reaches
 Adama's `assumed_count` shows that it's only supposed to have heard the event. A position's
@@ -155,42 +157,45 @@ The proofs begin with the rows that the database returns, and end with the reply
 as JSON. They hold for any rows and any requirements, and say nothing of a request that fails or
 panics. **That the right rows are fetched is only tested, and so are distances and directions.**
 
-- **The right stations count.** A station counts exactly when this page says that it does, and only once
-  for an event. An S wave that was timed during a fault never adds to `s_station_count`. A fault that
-  ended before an event's origin time, or began after its last arrival, changes nothing.
+- **The right stations count.** A station counts exactly when this page says that it does, and only
+  once for an event. An S wave that was timed during a fault never adds to `s_station_count`. A
+  fault that ended before an event's origin time, or began after its last arrival, changes nothing.
 - **A coverage is complete.** It shows each station that had a position, and names each that has an
-  arrival and had none. Its gaps total exactly 360, and the largest is the widest arc with no counted
-  station inside it.
-- **A selection has just the events that meet the requirements,** each with its own figures, and reads
-  on until the database has no more. Tightening a requirement never adds an event, and counting one
-  more station never spoils one. Its silent and unplaced stations are just those of the events that
-  it read, with the right counts.
-- **A station is credited with just its near misses,** less those that were out of its reach and that it
-  has no arrival for. The most rescues come first. `out_of_reach_count` and `assumed_count` are right,
-  and so is `is_still_broken`, for the time that the server read from its clock.
+  arrival and had none. Its gaps total exactly 360, and the largest is the widest arc with no
+  counted station inside it.
+- **A selection has just the events that meet the requirements,** each with its own figures, and
+  reads on until the database has no more. Tightening a requirement never adds an event, and
+  counting one more station never spoils one. Its silent and unplaced stations are just those of the
+  events that it read, with the right counts.
+- **A station is credited with just its near misses,** less those that were out of its reach and
+  that it has no arrival for. The most rescues come first. `out_of_reach_count` and `assumed_count`
+  are right, and so is `is_still_broken`, for the time that the server read from its clock.
 - **Reaches never change which stations count, or which events are selected.** A rescue that one
   takes away is counted in `out_of_reach_count`. A station's hearing goes by its reach at the origin
-  time, or else by the default. A reach that takes in an event also takes in a larger or a nearer one.
-- **No route skips the check on its query.** Once the caller has signed in, none reaches the stations'
-  logs, the catalog or the accounts until that check has passed.
+  time, or else by the default. A reach that takes in an event also takes in a larger or a nearer
+  one.
+- **No route skips the check on its query.** Once the caller has signed in, none reaches the
+  stations' logs, the catalog or the accounts until that check has passed.
 - **The check for a technician or an analyst passes just that role and admins.**
 - **A selection waits for its turn, and works in batches.** It never works on several events at once
-  that have over 100,000 arrivals between them, or as many faults, or as many pairs of an event and a
-  station.
+  that have over 100,000 arrivals between them, or as many faults, or as many pairs of an event and
+  a station.
 
 ### Only tested
-- **Distances and directions** are compared with known values and with other formulas, all over the globe.
-- **Fetching the right rows** is tested with batches of many sizes, with ties, and with corrections that
-  are made during a selection, which has to see one snapshot. Faults at other times mustn't be fetched.
-- **Requests and replies** are tested on a running server. That covers how a query is read, which names,
-  values and bodies are refused, how JSON is written, the order of a coverage's lists, and its gaps
-  other than the largest.
+- **Distances and directions** are compared with known values and with other formulas, all over the
+  globe.
+- **Fetching the right rows** is tested with batches of many sizes, with ties, and with corrections
+  that are made during a selection, which has to see one snapshot. Faults at other times mustn't be
+  fetched.
+- **Requests and replies** are tested on a running server. That covers how a query is read, which
+  names, values and bodies are refused, how JSON is written, the order of a coverage's lists, and
+  its gaps other than the largest.
 - **Writes** are tested at their limits, with retries, and with writers who act at the same time.
-- **Signing in, and the role that each route asks for,** are tested by a search that tries every route as
-  each role. Other tests check that only an account's newest token works, that none is stored or
-  logged, and that only an admin can tell that an account was added.
-- **Load** is tested with up to 30 selections at once, which have to leave room for other requests, and
-  with long histories, 32,000 stations and a log of 1,461,300 faults.
+- **Signing in, and the role that each route asks for,** are tested by a search that tries every
+  route as each role. Other tests check that only an account's newest token works, that none is
+  stored or logged, and that only an admin can tell that an account was added.
+- **Load** is tested with up to 30 selections at once, which have to leave room for other requests,
+  and with long histories, 32,000 stations and a log of 1,461,300 faults.
 
 Whole selections and coverages are also compared, field by field, with two separate plain models. The
 one in src/model.tests is tried on small generated worlds, and the one in test/large_catalog.py on
